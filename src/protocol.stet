@@ -1,0 +1,22 @@
+// The requests, each of which is one line of JSON. README.md describes them.
+import json { Json }
+import ./refusal { Refusal }
+import ./vocabulary { Family, SpecimenId, Value }
+
+const max_items = 1_000
+
+pub type Request = catalog(Catalog) | specimen(AboutSpecimen)
+
+Request is Json { tag = :member("op") }
+
+pub data Catalog { specimens: List<CatalogEntry> }
+  where specimens.size <= max_items, "can have at most 1000 specimens"
+
+pub data CatalogEntry { id: SpecimenId, family: Family, name: Value?, place: Value?, date: Value? }
+  where date?.is_date() else true, "must have a date such as 1940, 1940-02 or 1940-02-29"
+
+pub data AboutSpecimen { specimen: SpecimenId }
+
+pub fn parse(line: [u8]) -> Request {
+  json.decode_strict<Request>(line) catch e { fail Refusal(:bad_request, e.public_message()) }
+}

@@ -1,0 +1,13 @@
+// Why a request was refused. A refused request changes nothing.
+import json { Json }
+
+pub type Code =
+  | bad_request       // It isn't a request, or one of its fields is malformed.
+  | unknown_specimen  // The herbarium doesn't hold that specimen.
+  | too_long          // The line is over the size limit.
+  | unavailable       // The server can't do it now, and nothing was saved.
+  | unsure            // It may have been saved, so this one isn't a refusal. Send it again.
+
+pub data Refusal is Json { error: Code, message: Text }
+
+pub fn Refusal.new(error: Code, take message: Text) -> Refusal { Refusal { error, message } }

@@ -1,0 +1,46 @@
+// The names and values that herbaria exchange. Each has one spelling, and is checked once, where
+// it's read from a request or from the disk.
+import time
+import unicode
+
+const max_value_bytes = 500
+
+// Names a gathering, and so is the same for all of its duplicates, as in "Cuatrecasas-8112".
+pub type SpecimenId = Text where is_identifier(it), "must be 1 to 64 letters, digits or . _ : -"
+
+pub type Family = Text where is_family(it), "must be a capital and then lower-case letters"
+
+// A name, a place or a date.
+pub type Value { pub readonly written: Text }
+
+pub Value is Equal
+
+pub Value is Shown {
+  fn text(self) -> Text { @written }
+}
+
+pub Value is FromText {
+  misfit = "must be 1 to 500 bytes of text, with no control characters"
+
+  // Two herbaria don't disagree just because they encode the accent in "Bogotá" differently.
+  fn read(text: Str) -> Value? {
+    written = unicode.nfc(unicode.trim(text))
+    if not 1 <= written.size <= max_value_bytes { return none }
+    if written.chars.any(c => c.is_unsafe_to_print()) { return none }
+    Value { written }
+  }
+}
+
+// Old labels often give only a year or a month.
+pub fn Value.is_date(self) -> Bool {
+  ["", "-01", "-01-01"].any(rest => time.Date.parse("{@written}{rest}") is not none)
+}
+
+fn is_identifier(text: Str) -> Bool {
+  1 <= text.size <= 64
+    and text.bytes.all(c => c.is_letter() or c.is_digit() or c is '.' | '_' | ':' | '-')
+}
+
+fn is_family(text: Str) -> Bool {
+  2 <= text.size <= 64 and text[0] is 'A'..='Z' and text.bytes[1..].all(c => c is 'a'..='z')
+}
