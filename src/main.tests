@@ -1,10 +1,33 @@
 // These tests run the real main on a simulated network, disk and clock.
-import server/scenarios { power_loss, start, write_bytes }
+import server/scenarios { close, power_loss, run_command, start, write_bytes }
 
 with scenarios
 
+const everyone = ["ana", "kew", "paris"]
+
+fn token(name: Str) -> Text { "{name}-0123456789abcdef" }
+
+// Starts the server, and signs everyone in on a connection that has their name.
 fn with_server(scenario: fn()) {
-  scenarios.run(main, settings: ["--listen", "127.0.0.1:8090"], scenario)
+  curators = "CURATOR_TOKENS=ana:{token("ana")}"
+  peers = "PEER_TOKENS=kew:{token("kew")},paris:{token("paris")}"
+  scenarios.run(main, settings: ["--listen", "127.0.0.1:8090", curators, peers], () => {
+    sign_everyone_in()
+    scenario()
+  })
+}
+
+fn hello(name: Str) -> Text { `{"op":"hello","token":"` + token(name) + `"}` }
+
+fn sign_everyone_in() {
+  for name in everyone {
+    expect send(name, hello(name)).starts_with(`{"name":"` + name)
+  }
+}
+
+fn reconnect_everyone() {
+  for name in everyone { close(name) }
+  sign_everyone_in()
 }
 
 // Sends a request on the named connection, which stays open. Returns the reply, which is empty if
@@ -19,13 +42,14 @@ const show_specimen = `{"op":"specimen","specimen":"s1"}`
 
 test "the catalog survives a power failure" {
   with_server(() => {
-    expect send("before", show_specimen)
+    expect send("ana", show_specimen)
       == `{"error":"unknown_specimen","message":"s1 isn't in the catalog"}`
-    expect send("before", catalog) == ok
+    expect send("ana", catalog) == ok
 
     power_loss()
     start([])
-    expect send("after", show_specimen)
+    reconnect_everyone()
+    expect send("kew", show_specimen)
       == `{"specimen":"s1","family":"Rubiaceae","place":{"value":"Bogotá","from":"label"}}`
   })
 }
@@ -39,9 +63,41 @@ test "a malformed request is refused, and the connection stays open" {
       catalog.replace("place", "plaec"),
       catalog.replace("place", "date"),
     ] {
-      expect send("curator", request).starts_with(`{"error":"bad_request"`)
+      expect send("ana", request).starts_with(`{"error":"bad_request"`)
     }
 
-    expect send("curator", catalog) == ok
+    expect send("ana", catalog) == ok
+  })
+}
+
+test "a caller is told their name and role" {
+  with_server(() => {
+    expect send("a", hello("ana")) == `{"name":"ana","role":"curator"}`
+    expect send("b", hello("kew")) == `{"name":"kew","role":"peer"}`
+  })
+}
+
+test "a stranger is turned away, and the lines after their first aren't run" {
+  with_server(() => {
+    first_line: Text = each(hello("eve"), catalog, "")
+    reply = write_bytes("stranger", "{first_line}\n{hello("ana")}\n{catalog}\n", 1s)
+    expect reply.bytes().starts_with(`{"error":"bad_token"`) and reply.is_closed()
+    expect send("ana", show_specimen).starts_with(`{"error":"unknown_specimen"`)
+  })
+}
+
+test "a peer can't do the curator's work" {
+  with_server(() => {
+    for request in [catalog] {
+      expect send("kew", request).starts_with(`{"error":"forbidden"`)
+    }
+  })
+}
+
+test "the server won't start with a shared token or a malformed source" {
+  peers: Text = each("kew:{token("ana")}", "Kew/Gardens:{token("kew")}")
+  curators = "CURATOR_TOKENS=ana:{token("ana")}"
+  scenarios.run(main, autostart: false, settings: [curators, "PEER_TOKENS={peers}"], () => {
+    expect run_command("--listen 127.0.0.1:8090").exit_code == 2
   })
 }

@@ -5,6 +5,13 @@ import ./vocabulary { Family, SpecimenId, Value }
 
 const max_items = 1_000
 
+// The first line on every connection.
+type Greeting = hello(Hello)
+
+Greeting is Json { tag = :member("op") }
+
+data Hello { token: Text }
+
 pub type Request = catalog(Catalog) | specimen(AboutSpecimen)
 
 Request is Json { tag = :member("op") }
@@ -16,6 +23,14 @@ pub data CatalogEntry { id: SpecimenId, family: Family, name: Value?, place: Val
   where date?.is_date() else true, "must have a date such as 1940, 1940-02 or 1940-02-29"
 
 pub data AboutSpecimen { specimen: SpecimenId }
+
+pub fn parse_token(line: [u8]) -> Text {
+  :hello(hello) = json.decode_strict<Greeting>(line) catch _ {
+    fail Refusal(:bad_token, "the first line must be a hello with a token")
+  }
+
+  hello.token
+}
 
 pub fn parse(line: [u8]) -> Request {
   json.decode_strict<Request>(line) catch e { fail Refusal(:bad_request, e.public_message()) }

@@ -3,6 +3,8 @@ import json { Json }
 
 pub type Code =
   | bad_request       // It isn't a request, or one of its fields is malformed.
+  | bad_token         // The first line isn't a hello with a known token.
+  | forbidden         // The caller's role doesn't allow it.
   | unknown_specimen  // The herbarium doesn't hold that specimen.
   | too_long          // The line is over the size limit.
   | unavailable       // The server can't do it now, and nothing was saved.

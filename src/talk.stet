@@ -1,15 +1,18 @@
 // Handles one connection. A write gets its reply only once it's on disk, and a read sees only
 // what's on disk.
 import error
-import json
+import json { Json }
 import net
 import server/listener
 import server/rules
+import ./access { Caller }
 import ./commands
 import ./protocol { Request }
 import ./queries
 import ./refusal { Refusal }
-import ./state { database }
+import ./state { database, State }
+
+const max_hello_bytes = 1_024
 
 // The largest request fits, even with all of its accents escaped.
 const max_line_bytes = 8 << 20
@@ -23,11 +26,20 @@ pub const options: listener.Options = listener.Options {
   files_per_connection: 0,
 }
 
-pub fn handle_connection(edit connection: listener.Connection) {
+data Welcome is Json { name: Text, role: access.Role }
+
+pub fn handle_connection(edit connection: listener.Connection, tokens: access.Tokens) {
+  connection.mark_idle()
+  hello = connection.read_line(max_hello_bytes)
+  caller = tokens.sign_in(connection.socket, protocol.parse_token(hello)) catch refusal {
+    return connection.send("{json.encode(refusal)}\n")
+  }
+
+  connection.send("{json.encode(Welcome { name: caller.name, role: caller.role })}\n")
   loop {
     connection.mark_idle()  // A shutdown doesn't wait for a connection that is between requests.
     line = connection.read_line(max_line_bytes)
-    reply = respond(protocol.parse(line)) catch e {
+    reply = respond(caller, protocol.parse(line)) catch e {
       match e {
         Refusal(refusal) => json.encode(refusal)
         error.Error(failure) => json.encode(report_failed_save(failure))
@@ -38,17 +50,20 @@ pub fn handle_connection(edit connection: listener.Connection) {
   }
 }
 
-fn respond(request: Request) -> Text {
+fn respond(caller: Caller, request: Request) -> Text {
   match request {
     :catalog(catalog) => {
-      database.change(
-        rules.no_caller(),
-        (state, _) => commands.catalog(edit state, catalog.specimens),
-      )
+      curator = caller.as_curator()
+      change(state => commands.catalog(edit state, curator, catalog.specimens))
       done
     }
     :specimen(about) => json.encode(queries.specimen(database.state(), about.specimen))
   }
+}
+
+// Runs `apply` on a draft of the State, and waits until its edits are on disk.
+fn change<T: Copy + Owned>(apply: pure fn(edit State) -> T fails Refusal uses nothing) -> T {
+  database.change(rules.no_caller(), (state, _) => apply(edit state))
 }
 
 fn report_failed_save(failure: error.Error) -> Refusal {

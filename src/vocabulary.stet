@@ -8,6 +8,9 @@ const max_value_bytes = 500
 // Names a gathering, and so is the same for all of its duplicates, as in "Cuatrecasas-8112".
 pub type SpecimenId = Text where is_identifier(it), "must be 1 to 64 letters, digits or . _ : -"
 
+// A herbarium that sends corrections, as it's named beside its token.
+pub type Source = Text where is_source(it), "must be 1 to 32 of a-z, 0-9 and -"
+
 pub type Family = Text where is_family(it), "must be a capital and then lower-case letters"
 
 // A name, a place or a date.
@@ -39,6 +42,10 @@ pub fn Value.is_date(self) -> Bool {
 fn is_identifier(text: Str) -> Bool {
   1 <= text.size <= 64
     and text.bytes.all(c => c.is_letter() or c.is_digit() or c is '.' | '_' | ':' | '-')
+}
+
+fn is_source(text: Str) -> Bool {
+  1 <= text.size <= 32 and text.bytes.all(c => c is 'a'..='z' | '0'..='9' | '-')
 }
 
 fn is_family(text: Str) -> Bool {

@@ -1,0 +1,49 @@
+// Who is calling. Only this module can make a Curator, so a function that takes one can't
+// be reached without the right token.
+import net
+import server/auth_throttle
+import server/config
+import ./refusal { Refusal }
+import ./vocabulary { Source }
+
+pub type Tokens { curators: config.Tokens, peers: config.Tokens }
+
+pub fn Tokens.from_settings() -> Tokens {
+  curators = config.tokens_from_env("CURATOR_TOKENS")
+  peers = config.tokens_from_env("PEER_TOKENS")
+  if curators.overlaps(peers) {
+    fail config.exit_error(2, "a token can't be in both CURATOR_TOKENS and PEER_TOKENS")
+  }
+
+  if peers.names().any(name => Source.of(name) is none) {
+    fail config.exit_error(2, "a name in PEER_TOKENS must be 1 to 32 of a-z, 0-9 and -")
+  }
+
+  Tokens { curators, peers }
+}
+
+pub type Role = curator | peer
+pub type Caller { pub readonly name: Text, pub readonly role: Role }
+
+pub fn Tokens.sign_in(self, socket: net.Conn, token: Str) -> Caller {
+  if owner(socket, token, @peers) is some(name) { return Caller { name, role: :peer } }
+  if owner(socket, token, @curators) is some(name) { return Caller { name, role: :curator } }
+  fail Refusal(:bad_token, "that token isn't known here")
+}
+
+fn owner(socket: net.Conn, token: Str, tokens: config.Tokens) -> Text? {
+  match auth_throttle.verify_token_text(socket, token, tokens) {
+    :valid(name) => name
+    :invalid => none
+    :try_later => fail Refusal(:unavailable, "too many wrong tokens, so try again later")
+  }
+}
+
+pub check Curator { pub name: Text }
+
+pub fn Caller.as_curator(self) -> Curator {
+  claim succeeds == (@role is :curator)
+
+  if @role is not :curator { fail Refusal(:forbidden, "only a curator may do that") }
+  Curator { name: @name }
+}
