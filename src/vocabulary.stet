@@ -4,6 +4,7 @@ import time
 import unicode
 
 const max_value_bytes = 500
+pub const max_rank = 100
 
 // Names a gathering, and so is the same for all of its duplicates, as in "Cuatrecasas-8112".
 pub type SpecimenId = Text where is_identifier(it), "must be 1 to 64 letters, digits or . _ : -"
@@ -12,6 +13,12 @@ pub type SpecimenId = Text where is_identifier(it), "must be 1 to 64 letters, di
 pub type Source = Text where is_source(it), "must be 1 to 32 of a-z, 0-9 and -"
 
 pub type Family = Text where is_family(it), "must be a capital and then lower-case letters"
+
+// How far the curator trusts a source. Higher is better, and 0 is not at all.
+pub type Rank = Int where 0 <= it <= max_rank
+
+// Batches are numbered from 1 as they arrive, so each has a higher number than those it builds on.
+pub type BatchNumber = distinct Int
 
 // A name, a place or a date.
 pub type Value { pub readonly written: Text }
