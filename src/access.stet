@@ -1,4 +1,4 @@
-// Who is calling. Only this module can make a Curator, so a function that takes one can't
+// Who is calling. Only this module can make a Curator or a Peer, so a function that takes one can't
 // be reached without the right token.
 import net
 import server/auth_throttle
@@ -46,4 +46,14 @@ pub fn Caller.as_curator(self) -> Curator {
 
   if @role is not :curator { fail Refusal(:forbidden, "only a curator may do that") }
   Curator { name: @name }
+}
+
+pub check Peer { pub source: Source }
+
+pub fn Caller.as_peer(self) -> Peer {
+  claim succeeds == (@role is :peer)
+  claim if succeeds { result.source == @name }
+
+  if @role is not :peer { fail Refusal(:forbidden, "only a peer may do that") }
+  Peer { source: Source.of(@name) else panic("the peers' names are checked at startup") }
 }

@@ -1,4 +1,4 @@
-// herbarium --listen HOST:PORT
+// herbarium --listen HOST:PORT [--quota N]
 //
 // Takes specimen corrections from other herbaria. README.md has the settings and the protocol.
 import cli
@@ -12,16 +12,18 @@ import ./state { database }
 import ./talk
 
 data Options is cli.Cli {
-  listen: net.Address,  // where peers and curators connect
+  listen: net.Address,    // where peers and curators connect
+  quota: Size = 200_000,  // how many corrections and links to earlier batches each peer may send
 }
 
-fn serve(address: net.Address, tokens: access.Tokens) {
+fn serve(options: Options, tokens: access.Tokens) {
+  Options { listen: address, quota } = options
   has_listened = listener.serve(
     address.host,
     address.port,
     talk.options,
     port => Console.line("listening on {address.line_with_port(port)}"),
-    connection => talk.handle_connection(edit connection, tokens),
+    connection => talk.handle_connection(edit connection, tokens, quota),
     talk.send_goodbye,
   )
   if not has_listened { tasks.quit(1) }
@@ -33,7 +35,5 @@ fn main() {
   system.private_file_modes()  // so that this machine's other users can't read what it saves
   options = cli.read<Options>("herbarium")
   tokens = access.Tokens.from_settings()
-  with saved_state.Store = database.open() {
-    database.upkeep().run(() => serve(options.listen, tokens))
-  }
+  with saved_state.Store = database.open() { database.upkeep().run(() => serve(options, tokens)) }
 }

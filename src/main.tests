@@ -101,3 +101,17 @@ test "the server won't start with a shared token or a malformed source" {
     expect run_command("--listen 127.0.0.1:8090").exit_code == 2
   })
 }
+
+const submit =
+  `{"op":"submit","id":"1","corrections":[{"specimen":"s1","field":"name","value":"Cinchona"}]}`
+
+test "a batch belongs to the peer that sent it, and a curator can't send one" {
+  with_server(() => {
+    expect send("ana", catalog) == ok
+    expect send("ana", submit).starts_with(`{"error":"forbidden"`)
+    expect send("paris", submit.replace(`"1"`, `"kew/1"`)).starts_with(`{"error":"bad_request"`)
+    expect send("paris", submit) == ok
+    expect send("kew", `{"op":"batch","batch":"kew/1"}`).starts_with(`{"error":"unknown_batch"`)
+    expect send("kew", `{"op":"batch","batch":"paris/1"}`).contains(`"value":"Cinchona"`)
+  })
+}

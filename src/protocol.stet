@@ -1,7 +1,7 @@
 // The requests, each of which is one line of JSON. README.md describes them.
 import json { Json }
 import ./refusal { Refusal }
-import ./vocabulary { Family, SpecimenId, Value }
+import ./vocabulary { BatchId, Family, Field, LocalId, SpecimenId, Value }
 
 const max_items = 1_000
 
@@ -12,7 +12,11 @@ Greeting is Json { tag = :member("op") }
 
 data Hello { token: Text }
 
-pub type Request = catalog(Catalog) | specimen(AboutSpecimen)
+pub type Request =
+  | catalog(Catalog)
+  | submit(Submission)
+  | specimen(AboutSpecimen)
+  | batch(AboutBatch)
 
 Request is Json { tag = :member("op") }
 
@@ -22,7 +26,21 @@ pub data Catalog { specimens: List<CatalogEntry> }
 pub data CatalogEntry { id: SpecimenId, family: Family, name: Value?, place: Value?, date: Value? }
   where date?.is_date() else true, "must have a date such as 1940, 1940-02 or 1940-02-29"
 
+pub data Submission { id: LocalId, builds_on: List<BatchId> = [], corrections: List<Correction> }
+  where builds_on.size <= max_items, "can build on at most 1000 batches",
+    1 <= corrections.size <= max_items, "must have 1 to 1000 corrections",
+    has_distinct_cells(corrections), "can correct a specimen's field only once"
+
+pub data Correction { specimen: SpecimenId, field: Field, value: Value }
+  where field is not :date or value.is_date(),
+    "must have a date such as 1940, 1940-02 or 1940-02-29"
+
+fn has_distinct_cells(corrections: [Correction]) -> Bool {
+  Set.of(corrections.map(it => (it.specimen, it.field))).size == corrections.size
+}
+
 pub data AboutSpecimen { specimen: SpecimenId }
+pub data AboutBatch { batch: BatchId }
 
 pub fn parse_token(line: [u8]) -> Text {
   :hello(hello) = json.decode_strict<Greeting>(line) catch _ {

@@ -1,7 +1,9 @@
 // The requests that only read, and their replies.
 import json { Json }
+import ./intake
+import ./protocol { Correction }
 import ./state { State }
-import ./vocabulary { Family, SpecimenId, Value }
+import ./vocabulary { BatchId, Family, SpecimenId, Value }
 
 pub data SpecimenReply is Json {
   specimen: SpecimenId,
@@ -26,3 +28,20 @@ pub fn specimen(state: State, id: SpecimenId) -> SpecimenReply {
 }
 
 fn from_label(value: Value?) -> SourcedValue? { SourcedValue { value: try value, from: "label" } }
+
+pub data BatchReply is Json {
+  batch: BatchId,
+  received: Moment,
+  builds_on: List<BatchId>,
+  corrections: List<Correction>,
+}
+
+pub fn batch(state: State, id: BatchId) -> BatchReply {
+  number = state.number_of(id)
+  BatchReply {
+    batch: id,
+    received: state.batch(number).received,
+    builds_on: state.bases_of(number).map(base => state.id_of(base)),
+    corrections: intake.corrections_of(state, number),
+  }
+}

@@ -6,6 +6,9 @@ pub type Code =
   | bad_token         // The first line isn't a hello with a known token.
   | forbidden         // The caller's role doesn't allow it.
   | unknown_specimen  // The herbarium doesn't hold that specimen.
+  | unknown_batch     // That batch hasn't arrived here.
+  | id_in_use         // The source has already sent a different batch with that id.
+  | over_quota        // The source has sent too much.
   | too_long          // The line is over the size limit.
   | unavailable       // The server can't do it now, and nothing was saved.
   | unsure            // It may have been saved, so this one isn't a refusal. Send it again.

@@ -1,22 +1,106 @@
 // The stored data.
 import server/saved_state
 import server/store
+import ./contests { Proposal }
 import ./refusal { Refusal }
-import ./vocabulary { Family, SpecimenId, Value }
+import ./vocabulary { BatchId, BatchNumber, Cell, Family, Source, SpecimenId, Value }
 
 // A specimen as the curator catalogued it, with what its own label says.
 pub data Specimen { family: Family, name: Value?, place: Value?, date: Value? }
 
-pub type State { pub specimens: store.Table<SpecimenId, Specimen> = store.Table() }
+// A batch as it arrived. Its values are in `State.proposals`, one for each of its cells.
+pub data Batch {
+  id: BatchId,
+  source: Source,
+  bases: List<BatchNumber>,
+  cells: List<Cell>,
+  received: Moment,
+}
+
+data BatchIndexes { id: store.Index<Text> }
+
+BatchIndexes is store.Indexes<BatchNumber, Batch> {
+  fn add_keys(edit self, _number: BatchNumber, batch: Batch) { @id.add_unique(batch.id) }
+}
+
+// How much of its quota a source has used.
+data Usage { entries: Size }
+
+// The text is the field's name. A cell's proposals are together, oldest first.
+type ProposalKey = (SpecimenId, Text, BatchNumber)
+
+pub type State {
+  pub specimens: store.Table<SpecimenId, Specimen> = store.Table(),
+  batches: store.Table<BatchNumber, Batch, store.InMemory, BatchIndexes> = store.Table(),
+  proposals: store.Table<ProposalKey, Proposal> = store.Table(),
+  usage: store.Table<Source, Usage> = store.Table(),
+}
 
 pub State is store.Tables
 
 pub const database = saved_state.Database<State>.new()
 
+pub fn State.new() -> State { State {} }
+
 pub State is saved_state.Stored {
-  fn rules(_before: State, _after: State, edit _tx: saved_state.Tx) {}
+  // This runs after every change, and nothing is saved if a rule is broken.
+  fn rules(before: State, after: State, edit tx: saved_state.Tx) {
+    history_is_fixed = after.batches.all_old_rows(before.batches, _ => false)
+      and after.proposals.all_old_rows(before.proposals, _ => false)
+    tx.guard_rule("a batch is never changed or removed", history_is_fixed)
+  }
 }
 
 pub fn State.specimen(self, id: SpecimenId) -> Specimen {
   @specimens.get(id) else fail Refusal(:unknown_specimen, "{id} isn't in the catalog")
+}
+
+// ## Batches
+
+pub fn State.find_batch(self, id: BatchId) -> BatchNumber? {
+  @batches.all_with_key(it => it.id, id).keys().first()
+}
+
+pub fn State.number_of(self, id: BatchId) -> BatchNumber {
+  @find_batch(id) else fail Refusal(:unknown_batch, "{id} hasn't arrived here")
+}
+
+pub fn State.batch(self, number: BatchNumber) -> Batch {
+  @batches.get(number) else panic("a batch is never removed")
+}
+
+// This and `bases_of` don't copy the batch's cells, as `batch` does.
+pub fn State.id_of(self, number: BatchNumber) -> BatchId {
+  @batches.read(number, batch => batch.id) else panic("a batch is never removed")
+}
+
+pub fn State.bases_of(self, number: BatchNumber) -> List<BatchNumber> {
+  @batches.read(number, batch => batch.bases) else panic("a batch is never removed")
+}
+
+pub fn State.proposal(self, cell: Cell, number: BatchNumber) -> Proposal {
+  @proposals.get((cell.specimen, cell.field.name, number))
+    else panic("a batch has a proposal for each of its cells")
+}
+
+// Oldest first.
+pub fn State.proposals_for(self, cell: Cell) -> List<Proposal> {
+  @proposals.all().under((cell.specimen, cell.field.name)).values()
+}
+
+pub fn State.usage_of(self, source: Source) -> Size { @usage.get(source)?.entries else 0 }
+
+pub fn State.next_batch_number(self) -> BatchNumber { BatchNumber(@batches.size() + 1) }
+
+pub fn State.add_batch(edit self, take batch: Batch, proposals: [Proposal]) {
+  require proposals.size == batch.cells.size
+
+  number = @next_batch_number()
+  for at, cell in batch.cells {
+    @proposals.insert((cell.specimen, cell.field.name, number), proposals[at])
+  }
+
+  entries = @usage_of(batch.source) + batch.cells.size + batch.bases.size
+  @usage.put(batch.source, Usage { entries })
+  @batches.insert(number, batch)
 }

@@ -7,6 +7,7 @@ import server/listener
 import server/rules
 import ./access { Caller }
 import ./commands
+import ./intake
 import ./protocol { Request }
 import ./queries
 import ./refusal { Refusal }
@@ -28,7 +29,7 @@ pub const options: listener.Options = listener.Options {
 
 data Welcome is Json { name: Text, role: access.Role }
 
-pub fn handle_connection(edit connection: listener.Connection, tokens: access.Tokens) {
+pub fn handle_connection(edit connection: listener.Connection, tokens: access.Tokens, quota: Int) {
   connection.mark_idle()
   hello = connection.read_line(max_hello_bytes)
   caller = tokens.sign_in(connection.socket, protocol.parse_token(hello)) catch refusal {
@@ -39,7 +40,7 @@ pub fn handle_connection(edit connection: listener.Connection, tokens: access.To
   loop {
     connection.mark_idle()  // A shutdown doesn't wait for a connection that is between requests.
     line = connection.read_line(max_line_bytes)
-    reply = respond(caller, protocol.parse(line)) catch e {
+    reply = respond(caller, protocol.parse(line), quota) catch e {
       match e {
         Refusal(refusal) => json.encode(refusal)
         error.Error(failure) => json.encode(report_failed_save(failure))
@@ -50,20 +51,28 @@ pub fn handle_connection(edit connection: listener.Connection, tokens: access.To
   }
 }
 
-fn respond(caller: Caller, request: Request) -> Text {
+fn respond(caller: Caller, request: Request, quota: Int) -> Text {
   match request {
     :catalog(catalog) => {
       curator = caller.as_curator()
-      change(state => commands.catalog(edit state, curator, catalog.specimens))
+      change((state, _) => commands.catalog(edit state, curator, catalog.specimens))
       done
     }
+    :submit(sent) => {
+      peer = caller.as_peer()
+      _ = change((state, now) => intake.record(edit state, peer, sent, now, quota))
+      done
+    }
+    :batch(about) => json.encode(queries.batch(database.state(), about.batch))
     :specimen(about) => json.encode(queries.specimen(database.state(), about.specimen))
   }
 }
 
 // Runs `apply` on a draft of the State, and waits until its edits are on disk.
-fn change<T: Copy + Owned>(apply: pure fn(edit State) -> T fails Refusal uses nothing) -> T {
-  database.change(rules.no_caller(), (state, _) => apply(edit state))
+fn change<T: Copy + Owned>(
+  apply: pure fn(edit State, Moment) -> T fails Refusal uses nothing,
+) -> T {
+  database.change(rules.no_caller(), (state, tx) => apply(edit state, tx.now))
 }
 
 fn report_failed_save(failure: error.Error) -> Refusal {

@@ -17,8 +17,19 @@ pub type Family = Text where is_family(it), "must be a capital and then lower-ca
 // How far the curator trusts a source. Higher is better, and 0 is not at all.
 pub type Rank = Int where 0 <= it <= max_rank
 
+// What a source calls one of its batches.
+pub type LocalId = Text where is_identifier(it), "must be 1 to 64 letters, digits or . _ : -"
+
+// What everyone calls it, as in "kew/17".
+pub type BatchId = Text where is_batch_id(it), "must be a source and its own id, as in kew/17"
+
 // Batches are numbered from 1 as they arrive, so each has a higher number than those it builds on.
 pub type BatchNumber = distinct Int
+
+pub type Field = name | place | date
+
+// One field of one specimen, which is what corrections compete for.
+pub data Cell { specimen: SpecimenId, field: Field }
 
 // A name, a place or a date.
 pub type Value { pub readonly written: Text }
@@ -53,6 +64,10 @@ fn is_identifier(text: Str) -> Bool {
 
 fn is_source(text: Str) -> Bool {
   1 <= text.size <= 32 and text.bytes.all(c => c is 'a'..='z' | '0'..='9' | '-')
+}
+
+fn is_batch_id(text: Str) -> Bool {
+  text.cut('/') is (source, some(local)) and is_source(source) and is_identifier(local)
 }
 
 fn is_family(text: Str) -> Bool {

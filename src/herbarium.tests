@@ -1,0 +1,40 @@
+// Helpers for tests that work on a State, with no server around it.
+import ./access
+import ./commands
+import ./intake
+import ./protocol { CatalogEntry, Correction, Submission }
+import ./state { State }
+import ./vocabulary { BatchId, BatchNumber, Family, Field, SpecimenId, Value }
+
+pub fn value(text: Str) -> Value { Value.read(text) else panic("not a value") }
+
+pub fn file_under(edit state: State, id: SpecimenId, family: Family) {
+  entry = CatalogEntry { id, family, name: value("unnamed"), place: none, date: none }
+  commands.catalog(edit state, access.curator(), [entry])
+}
+
+// A herbarium with two orchids and a coffee plant.
+pub fn small_herbarium() -> State {
+  var state = State.new()
+  file_under(edit state, "orchid", "Orchidaceae")
+  file_under(edit state, "vanilla", "Orchidaceae")
+  file_under(edit state, "coffee", "Rubiaceae")
+  state
+}
+
+// Sends a batch whose corrections are written as in "orchid.name=Cattleya coffee.date=1940".
+pub fn submit(edit state: State, id: Str, changes: Str, builds_on: [Str] = [], quota: Int = 1_000) {
+  [source, local] = id.split('/').list() else panic("not a batch id")
+  corrections = changes.words().map(word => {
+    [specimen, field, text] =
+      word.replace("=", ".").split('.').list() else panic("not a correction")
+    Correction {
+      specimen,
+      field: Field.from_name(field) else panic("not a field"),
+      value: value(text),
+    }
+  })
+
+  sent = Submission { id: local, builds_on: builds_on.map(base => BatchId(base)), corrections }
+  _ = intake.record(edit state, access.peer(source), sent, Moment.epoch(), quota)
+}
