@@ -1,4 +1,5 @@
 // The trust policy: how two corrections to one field of one specimen stand to each other.
+import ./verdicts { Verdict }
 import ./vocabulary { BatchNumber, Rank, Source, Value }
 
 // One batch's correction to a field, which doesn't change once it has arrived.
@@ -34,14 +35,16 @@ pub data Entrant {
   is_accepted: Bool,  // Whether the curator has accepted its batch.
 }
 
-// What one correction is, from its own side, to another.
-pub type Clash =
-  | outranks
-  | ties
-  | is_outranked
-  | revises_more_trusted
-  | revises_equally_trusted
-  | revises_accepted
+// What one correction is, from its own side, to another, and what that means for their batches.
+// A revision is weighed against what it revises, but never unseats it.
+pub table Clash           | threatens: Bool | is_threatened: Bool | at_best: Verdict {
+  outranks                | true            | false               | :adopted
+  ties                    | true            | true                | :adopted
+  is_outranked            | false           | true                | :adopted
+  revises_more_trusted    | false           | false               | :rejected
+  revises_equally_trusted | false           | false               | :held
+  revises_accepted        | false           | false               | :held
+}
 
 // Returns none if neither stands in the other's way, or if `other` is the one that revises.
 pub fn clash(mine: Entrant, other: Entrant) -> Clash? {

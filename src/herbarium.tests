@@ -4,7 +4,7 @@ import ./commands
 import ./intake
 import ./protocol { CatalogEntry, Correction, Submission }
 import ./state { State }
-import ./vocabulary { BatchId, BatchNumber, Family, Field, SpecimenId, Value }
+import ./vocabulary { BatchNumber, BatchId, Family, Field, Rank, Source, SpecimenId, Value }
 
 pub fn value(text: Str) -> Value { Value.read(text) else panic("not a value") }
 
@@ -20,6 +20,26 @@ pub fn small_herbarium() -> State {
   file_under(edit state, "vanilla", "Orchidaceae")
   file_under(edit state, "coffee", "Rubiaceae")
   state
+}
+
+pub fn rank(edit state: State, source: Source, rank: Rank?, family: Family? = none) {
+  commands.rank(edit state, access.curator(), source, family, rank)
+}
+
+// The same, where Kew is trusted most, Paris and Madrid equally, and Lima least.
+pub fn ranked_herbarium() -> State {
+  var state = small_herbarium()
+  rank(edit state, "kew", 9)
+  rank(edit state, "paris", 5)
+  rank(edit state, "madrid", 5)
+  rank(edit state, "lima", 1)
+  state
+}
+
+// Every batch's verdict, in order of arrival, as in "adopted held".
+pub fn verdicts_in(state: State) -> Text {
+  count = Int(state.next_batch_number()) - 1
+  List.filled_by(count, at => state.verdict_of(BatchNumber(at + 1)).name).join(" ")
 }
 
 // Sends a batch whose corrections are written as in "orchid.name=Cattleya coffee.date=1940".

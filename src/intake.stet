@@ -1,10 +1,11 @@
-// Records a peer's batch, whole or not at all.
+// Records a peer's batch, whole or not at all, and has it weighed.
 import ./access { Peer }
 import ./contests { Proposal }
 import ./protocol { Correction, Submission }
 import ./refusal { Refusal }
 import ./state { Batch, State }
 import ./vocabulary { BatchId, BatchNumber, Cell }
+import ./weighing
 
 // Weighing a field takes time for each pair of its corrections, so no one peer may pile them up.
 const max_corrections_per_cell = 50
@@ -48,6 +49,7 @@ pub fn record(
   })
 
   state.add_batch(Batch { id, source: peer.source, bases, cells, received: now }, proposals)
+  weighing.weigh_arrival(edit state, number)
   number
 }
 

@@ -88,7 +88,11 @@ test "a stranger is turned away, and the lines after their first aren't run" {
 
 test "a peer can't do the curator's work" {
   with_server(() => {
-    for request in [catalog] {
+    for request in [
+      catalog,
+      `{"op":"rank","source":"kew","rank":100}`,
+      `{"op":"unrank","source":"paris"}`,
+    ] {
       expect send("kew", request).starts_with(`{"error":"forbidden"`)
     }
   })

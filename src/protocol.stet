@@ -1,7 +1,7 @@
 // The requests, each of which is one line of JSON. README.md describes them.
 import json { Json }
 import ./refusal { Refusal }
-import ./vocabulary { BatchId, Family, Field, LocalId, SpecimenId, Value }
+import ./vocabulary { BatchId, Family, Field, LocalId, Rank, Source, SpecimenId, Value }
 
 const max_items = 1_000
 
@@ -14,6 +14,8 @@ data Hello { token: Text }
 
 pub type Request =
   | catalog(Catalog)
+  | rank(Ranking)
+  | unrank(Unranking)
   | submit(Submission)
   | specimen(AboutSpecimen)
   | batch(AboutBatch)
@@ -25,6 +27,10 @@ pub data Catalog { specimens: List<CatalogEntry> }
 
 pub data CatalogEntry { id: SpecimenId, family: Family, name: Value?, place: Value?, date: Value? }
   where date?.is_date() else true, "must have a date such as 1940, 1940-02 or 1940-02-29"
+
+// Without a family, these are about every family that the source has no other ranking for.
+pub data Ranking { source: Source, family: Family?, rank: Rank }
+pub data Unranking { source: Source, family: Family? }
 
 pub data Submission { id: LocalId, builds_on: List<BatchId> = [], corrections: List<Correction> }
   where builds_on.size <= max_items, "can build on at most 1000 batches",

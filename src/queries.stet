@@ -3,6 +3,7 @@ import json { Json }
 import ./intake
 import ./protocol { Correction }
 import ./state { State }
+import ./verdicts { Verdict }
 import ./vocabulary { BatchId, Family, SpecimenId, Value }
 
 pub data SpecimenReply is Json {
@@ -31,6 +32,7 @@ fn from_label(value: Value?) -> SourcedValue? { SourcedValue { value: try value,
 
 pub data BatchReply is Json {
   batch: BatchId,
+  verdict: Verdict,
   received: Moment,
   builds_on: List<BatchId>,
   corrections: List<Correction>,
@@ -40,6 +42,7 @@ pub fn batch(state: State, id: BatchId) -> BatchReply {
   number = state.number_of(id)
   BatchReply {
     batch: id,
+    verdict: state.verdict_of(number),
     received: state.batch(number).received,
     builds_on: state.bases_of(number).map(base => state.id_of(base)),
     corrections: intake.corrections_of(state, number),

@@ -3,7 +3,8 @@ import server/saved_state
 import server/store
 import ./contests { Proposal }
 import ./refusal { Refusal }
-import ./vocabulary { BatchId, BatchNumber, Cell, Family, Source, SpecimenId, Value }
+import ./verdicts { Verdict }
+import ./vocabulary { BatchId, BatchNumber, Cell, Family, Rank, Source, SpecimenId, Value }
 
 // A specimen as the curator catalogued it, with what its own label says.
 pub data Specimen { family: Family, name: Value?, place: Value?, date: Value? }
@@ -17,11 +18,27 @@ pub data Batch {
   received: Moment,
 }
 
-data BatchIndexes { id: store.Index<Text> }
+data BatchIndexes {
+  id: store.Index<Text>,
+  source: store.Index<Text>,
+  base: store.Index<BatchNumber>,
+}
 
 BatchIndexes is store.Indexes<BatchNumber, Batch> {
-  fn add_keys(edit self, _number: BatchNumber, batch: Batch) { @id.add_unique(batch.id) }
+  fn add_keys(edit self, _number: BatchNumber, batch: Batch) {
+    @id.add_unique(batch.id)
+    @source.add(batch.source)
+    for base in batch.bases { @base.add(base) }
+  }
 }
+
+// There's one verdict for a whole batch, and no other record of what's applied.
+data Standing { verdict: Verdict }
+
+data Ranking { rank: Rank }
+
+// In a ranking's key, this stands for every family that the source has no other ranking for.
+const other_families = "*"
 
 // How much of its quota a source has used.
 data Usage { entries: Size }
@@ -34,6 +51,8 @@ pub type State {
   batches: store.Table<BatchNumber, Batch, store.InMemory, BatchIndexes> = store.Table(),
   proposals: store.Table<ProposalKey, Proposal> = store.Table(),
   usage: store.Table<Source, Usage> = store.Table(),
+  standings: store.Table<BatchNumber, Standing> = store.Table(),
+  rankings: store.Table<(Source, Text), Ranking> = store.Table(),
 }
 
 pub State is store.Tables
@@ -53,6 +72,27 @@ pub State is saved_state.Stored {
 
 pub fn State.specimen(self, id: SpecimenId) -> Specimen {
   @specimens.get(id) else fail Refusal(:unknown_specimen, "{id} isn't in the catalog")
+}
+
+pub fn State.family_of(self, cell: Cell) -> Family {
+  @specimens.read(cell.specimen, it => it.family) else panic("a specimen is never removed")
+}
+
+// ## Trust
+
+// A source that the curator hasn't ranked isn't trusted.
+pub fn State.rank_of(self, source: Source, family: Family) -> Rank {
+  (@rankings.get((source, family)) else @rankings.get((source, other_families)))?.rank else 0
+}
+
+// With no family, this is the source's rank for all others. With no rank, it removes the ranking.
+pub fn State.set_rank(edit self, source: Source, family: Family?, rank: Rank?) {
+  key: (Source, Text) = (source, if family is some(named) { named } else { other_families })
+  if rank is some(given) {
+    @rankings.put(key, Ranking { rank: given })
+  } else {
+    @rankings.remove(key)
+  }
 }
 
 // ## Batches
@@ -76,6 +116,15 @@ pub fn State.id_of(self, number: BatchNumber) -> BatchId {
 
 pub fn State.bases_of(self, number: BatchNumber) -> List<BatchNumber> {
   @batches.read(number, batch => batch.bases) else panic("a batch is never removed")
+}
+
+// The batches that name this one as a base.
+pub fn State.dependents_of(self, number: BatchNumber) -> List<BatchNumber> {
+  @batches.all_with_key(it => it.base, number).keys()
+}
+
+pub fn State.cells_corrected_by(self, source: Source) -> List<Cell> {
+  @batches.all_with_key(it => it.source, source).values().flat_map(batch => batch.cells)
 }
 
 pub fn State.proposal(self, cell: Cell, number: BatchNumber) -> Proposal {
@@ -103,4 +152,14 @@ pub fn State.add_batch(edit self, take batch: Batch, proposals: [Proposal]) {
   entries = @usage_of(batch.source) + batch.cells.size + batch.bases.size
   @usage.put(batch.source, Usage { entries })
   @batches.insert(number, batch)
+}
+
+// ## Verdicts
+
+pub fn State.verdict_of(self, number: BatchNumber) -> Verdict {
+  @standings.get(number)?.verdict else panic("a batch is weighed as it arrives")
+}
+
+pub fn State.set_verdict(edit self, number: BatchNumber, verdict: Verdict) {
+  if @standings.get(number)?.verdict != verdict { @standings.put(number, Standing { verdict }) }
 }

@@ -58,6 +58,16 @@ fn respond(caller: Caller, request: Request, quota: Int) -> Text {
       change((state, _) => commands.catalog(edit state, curator, catalog.specimens))
       done
     }
+    :rank(it) => {
+      curator = caller.as_curator()
+      change((state, _) => commands.rank(edit state, curator, it.source, it.family, it.rank))
+      done
+    }
+    :unrank(it) => {
+      curator = caller.as_curator()
+      change((state, _) => commands.rank(edit state, curator, it.source, it.family, none))
+      done
+    }
     :submit(sent) => {
       peer = caller.as_peer()
       _ = change((state, now) => intake.record(edit state, peer, sent, now, quota))
