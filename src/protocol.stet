@@ -1,7 +1,7 @@
 // The requests, each of which is one line of JSON. README.md describes them.
 import json { Json }
 import ./refusal { Refusal }
-import ./vocabulary { BatchId, Family, Field, LocalId, Rank, Source, SpecimenId, Value }
+import ./vocabulary { BatchId, Cell, Family, Field, LocalId, Rank, Source, SpecimenId, Value }
 
 const max_items = 1_000
 
@@ -18,6 +18,7 @@ pub type Request =
   | unrank(Unranking)
   | submit(Submission)
   | specimen(AboutSpecimen)
+  | trace(Cell)
   | batch(AboutBatch)
 
 Request is Json { tag = :member("op") }

@@ -4,7 +4,9 @@ import ./intake
 import ./protocol { Correction }
 import ./state { State }
 import ./verdicts { Verdict }
-import ./vocabulary { BatchId, Family, SpecimenId, Value }
+import ./vocabulary { BatchId, Cell, Family, SpecimenId, Value }
+
+// ## Specimens
 
 pub data SpecimenReply is Json {
   specimen: SpecimenId,
@@ -14,21 +16,57 @@ pub data SpecimenReply is Json {
   date: SourcedValue?,
 }
 
-// `from` is "label" for what the curator catalogued.
+// `from` is the id of a batch, or "label" for what the curator catalogued.
 pub data SourcedValue { value: Value, from: Text }
 
 pub fn specimen(state: State, id: SpecimenId) -> SpecimenReply {
-  held = state.specimen(id)
   SpecimenReply {
     specimen: id,
-    family: held.family,
-    name: from_label(held.name),
-    place: from_label(held.place),
-    date: from_label(held.date),
+    family: state.specimen(id).family,
+    name: current_value(state, Cell { specimen: id, field: :name }),
+    place: current_value(state, Cell { specimen: id, field: :place }),
+    date: current_value(state, Cell { specimen: id, field: :date }),
   }
 }
 
-fn from_label(value: Value?) -> SourcedValue? { SourcedValue { value: try value, from: "label" } }
+// A value is never stored apart from its batch, so a batch can't be half applied. Adopted
+// corrections either agree or build on one another, so the last to arrive is the one that stands.
+pub fn current_value(state: State, cell: Cell) -> SourcedValue? {
+  label = state.specimen(cell.specimen).label(cell.field)
+  proposals = state.proposals_for(cell)
+  if proposals.last_where(it => state.verdict_of(it.batch) is :adopted) is some(latest) {
+    return SourcedValue { value: latest.value, from: state.id_of(latest.batch) }
+  }
+
+  SourcedValue { value: try label, from: "label" }
+}
+
+pub data TraceReply is Json { current: SourcedValue?, label: Value?, history: List<TraceEntry> }
+
+pub data TraceEntry {
+  batch: BatchId,
+  value: Value,
+  verdict: Verdict,
+  received: Moment,
+  revises: List<BatchId>,
+}
+
+// Everything that has been said about one field, oldest first.
+pub fn provenance(state: State, cell: Cell) -> TraceReply {
+  TraceReply {
+    current: current_value(state, cell),
+    label: state.specimen(cell.specimen).label(cell.field),
+    history: state.proposals_for(cell).map(proposal => TraceEntry {
+      batch: state.id_of(proposal.batch),
+      value: proposal.value,
+      verdict: state.verdict_of(proposal.batch),
+      received: state.batch(proposal.batch).received,
+      revises: proposal.revises.map(earlier => state.id_of(earlier)),
+    }),
+  }
+}
+
+// ## Batches
 
 pub data BatchReply is Json {
   batch: BatchId,

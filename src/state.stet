@@ -4,10 +4,18 @@ import server/store
 import ./contests { Proposal }
 import ./refusal { Refusal }
 import ./verdicts { Verdict }
-import ./vocabulary { BatchId, BatchNumber, Cell, Family, Rank, Source, SpecimenId, Value }
+import ./vocabulary { BatchId, BatchNumber, Cell, Family, Field, Rank, Source, SpecimenId, Value }
 
 // A specimen as the curator catalogued it, with what its own label says.
 pub data Specimen { family: Family, name: Value?, place: Value?, date: Value? }
+
+pub fn Specimen.label(self, field: Field) -> Value? {
+  match field {
+    :name => @name
+    :place => @place
+    :date => @date
+  }
+}
 
 // A batch as it arrived. Its values are in `State.proposals`, one for each of its cells.
 pub data Batch {

@@ -73,6 +73,7 @@ fn respond(caller: Caller, request: Request, quota: Int) -> Text {
       _ = change((state, now) => intake.record(edit state, peer, sent, now, quota))
       done
     }
+    :trace(cell) => json.encode(queries.provenance(database.state(), cell))
     :batch(about) => json.encode(queries.batch(database.state(), about.batch))
     :specimen(about) => json.encode(queries.specimen(database.state(), about.specimen))
   }

@@ -1,0 +1,40 @@
+import ./herbarium { rank, ranked_herbarium, submit }
+import ./vocabulary { Field }
+
+fn shown(state: State, specimen: SpecimenId, field: Field) -> Text {
+  current = current_value(state, Cell { specimen, field }) else return "nothing"
+  "{current.value} from {current.from}"
+}
+
+test "all of a withdrawn batch's values go, even those that nobody disputed" {
+  var state = ranked_herbarium()
+  submit(edit state, "paris/1", "orchid.name=a coffee.name=b coffee.place=c")
+  expect shown(state, "coffee", :name) == "b from paris/1"
+  expect shown(state, "coffee", :place) == "c from paris/1"
+
+  submit(edit state, "kew/1", "orchid.name=z")
+  expect shown(state, "orchid", :name) == "z from kew/1"
+  expect shown(state, "coffee", :name) == "unnamed from label"
+  expect shown(state, "coffee", :place) == "nothing"
+}
+
+test "the end of a chain stands, and the value before it returns if that is held" {
+  var state = ranked_herbarium()
+  submit(edit state, "paris/1", "orchid.name=a")
+  submit(edit state, "kew/1", "orchid.name=b", ["paris/1"])
+  expect shown(state, "orchid", :name) == "b from kew/1"
+
+  rank(edit state, "kew", 5)
+  expect shown(state, "orchid", :name) == "a from paris/1"
+}
+
+test "a trace has every correction to a field, with its source and its fate" {
+  var state = ranked_herbarium()
+  submit(edit state, "paris/1", "orchid.name=a orchid.place=x")
+  submit(edit state, "lima/1", "orchid.name=b")
+  submit(edit state, "kew/1", "orchid.name=c", ["paris/1"])
+  reply = provenance(state, Cell { specimen: "orchid", field: :name })
+  expect reply.label?.written == "unnamed" and reply.current?.from == "kew/1"
+  expect reply.history.map(it => "{it.batch} {it.value} {it.verdict.name} {it.revises.join(",")}")
+    == ["paris/1 a adopted ", "lima/1 b rejected ", "kew/1 c adopted paris/1"]
+}
