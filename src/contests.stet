@@ -39,8 +39,8 @@ pub data Entrant {
 // A revision is weighed against what it revises, but never unseats it.
 pub table Clash           | threatens: Bool | is_threatened: Bool | at_best: Verdict {
   outranks                | true            | false               | :adopted
-  ties                    | true            | true                | :adopted
-  is_outranked            | false           | true                | :adopted
+  tied                    | true            | true                | :adopted
+  outranked               | false           | true                | :adopted
   revises_more_trusted    | false           | false               | :rejected
   revises_equally_trusted | false           | false               | :held
   revises_accepted        | false           | false               | :held
@@ -55,13 +55,13 @@ pub fn clash(mine: Entrant, other: Entrant) -> Clash? {
   // Between rivals the higher rank wins, and equal ranks tie.
   claim if is_rivalry and not is_ruled {
     (result == some(:outranks)) == (mine.rank > other.rank)
-      and (result == some(:ties)) == (mine.rank == other.rank)
-      and (result == some(:is_outranked)) == (mine.rank < other.rank)
+      and (result == some(:tied)) == (mine.rank == other.rank)
+      and (result == some(:outranked)) == (mine.rank < other.rank)
   }
 
   // The curator's choice beats any rank.
   claim if is_rivalry and mine.is_accepted != other.is_accepted {
-    result == some(if mine.is_accepted { :outranks } else { :is_outranked })
+    result == some(if mine.is_accepted { :outranks } else { :outranked })
   }
 
   // **Citing isn't trust.** Building on another source's value is no way to overwrite it without a
@@ -82,18 +82,18 @@ pub proof fn rivals_agree_on_who_wins(one: Entrant, other: Entrant) {
   require one.proposal.value != other.proposal.value
   require not one.proposal.follows.has(other.proposal.batch)
   require not other.proposal.follows.has(one.proposal.batch)
-  claim (clash(one, other), clash(other, one)) is (some(:outranks), some(:is_outranked))
-    | (some(:is_outranked), some(:outranks))
-    | (some(:ties), some(:ties))
+  claim (clash(one, other), clash(other, one)) is (some(:outranks), some(:outranked))
+    | (some(:outranked), some(:outranks))
+    | (some(:tied), some(:tied))
 }
 
 fn rivalry(mine: Entrant, other: Entrant) -> Clash {
   if mine.weight() > other.weight() {
     :outranks
   } else if mine.weight() == other.weight() {
-    :ties
+    :tied
   } else {
-    :is_outranked
+    :outranked
   }
 }
 

@@ -14,7 +14,7 @@ test "corrections that agree don't clash" {
 }
 
 test "a source that contradicts itself without building on its first word ties with it" {
-  expect clash(ranked(propose(1, "kew", "a"), 5), ranked(propose(2, "kew", "b"), 5)) == :ties
+  expect clash(ranked(propose(1, "kew", "a"), 5), ranked(propose(2, "kew", "b"), 5)) == :tied
 }
 
 test "a revision of another source's value is weighed by rank, and leaves the first alone" {

@@ -1,4 +1,6 @@
 // These tests run the real main on a simulated network, disk and clock.
+import json
+import tasks
 import server/scenarios { close, power_loss, run_command, start, write_bytes }
 
 with scenarios
@@ -114,8 +116,84 @@ test "a batch belongs to the peer that sent it, and a curator can't send one" {
     expect send("ana", catalog) == ok
     expect send("ana", submit).starts_with(`{"error":"forbidden"`)
     expect send("paris", submit.replace(`"1"`, `"kew/1"`)).starts_with(`{"error":"bad_request"`)
-    expect send("paris", submit) == ok
+    expect send("paris", submit)
+      == `{"batch":"paris/1","verdict":"rejected","reasons":[{"why":"untrusted","specimen":"s1","field":"name"}]}`
     expect send("kew", `{"op":"batch","batch":"kew/1"}`).starts_with(`{"error":"unknown_batch"`)
     expect send("kew", `{"op":"batch","batch":"paris/1"}`).contains(`"value":"Cinchona"`)
+  })
+}
+
+// Catalogs a specimen, and ranks Kew and Paris.
+fn prepare(kew: Int, paris: Int) {
+  expect send("ana", catalog) == ok
+  expect send("ana", `{"op":"rank","source":"kew","rank":` + "{kew}}") == ok
+  expect send("ana", `{"op":"rank","source":"paris","family":"Rubiaceae","rank":` + "{paris}}")
+    == ok
+}
+
+fn verdict_in(reply: Str) -> Text { json.parse(reply).at("verdict").text() }
+
+fn verdict_of(batch: Str) -> Text {
+  verdict_in(send("ana", `{"op":"batch","batch":"` + batch + `"}`))
+}
+
+test "a peer is told what was adopted, and why not" {
+  with_server(() => {
+    prepare(kew: 9, paris: 5)
+    expect send("kew", submit) == `{"batch":"kew/1","verdict":"adopted","reasons":[]}`
+    expect send("paris", submit.replace("Cinchona", "Ladenbergia"))
+      == `{"batch":"paris/1","verdict":"rejected","reasons":`
+        + `[{"why":"outranked","other":"kew/1","specimen":"s1","field":"name"}]}`
+    expect send("paris", `{"op":"trace","specimen":"s1","field":"name"}`)
+      .starts_with(`{"current":{"value":"Cinchona","from":"kew/1"},"history":[{"batch":"kew/1"`)
+
+    expect send("ana", `{"op":"unrank","source":"kew"}`) == ok
+    expect send("kew", show_specimen).contains(`"name":{"value":"Ladenbergia","from":"paris/1"}`)
+  })
+}
+
+test "when equals contradict each other at once, both end up held" {
+  with_server(() => {
+    prepare(kew: 5, paris: 5)
+    replies = simulate(
+      only: [],
+      () => tasks.map(["kew", "paris"], name => send(name, submit.replace("Cinchona", name))),
+    )
+    expect replies.map(reply => verdict_in(reply)).sorted() == ["adopted", "held"]
+    expect verdict_of("kew/1") == "held" and verdict_of("paris/1") == "held"
+    expect not send("ana", show_specimen).contains(`"name"`)
+  })
+}
+
+test "when a peer sends two batches under one id at once, only one is taken" {
+  with_server(() => {
+    prepare(kew: 5, paris: 5)
+    _ = send("kew-too", hello("kew"))
+    replies = simulate(
+      only: [],
+      () => tasks.map(["kew", "kew-too"], name => send(name, submit.replace("Cinchona", name))),
+    )
+    expect replies.count(reply => reply.contains("adopted")) == 1
+    expect replies.count(reply => reply.contains("id_in_use")) == 1
+  })
+}
+
+// This runs many times, with a crash, a power loss or a bad disk at each write and sync in turn.
+test "whatever fails, a batch takes effect whole or not at all, and a confirmed one is kept" {
+  with_server(() => {
+    prepare(kew: 9, paris: 5)
+    expect verdict_in(send("paris", submit)) == "adopted"
+    rival =
+      `{"op":"submit","id":"1","corrections":[{"specimen":"s1","field":"name","value":"Remijia"},`
+        + `{"specimen":"s1","field":"date","value":"1940"}]}`
+    reply = simulate(() => send("kew", rival))
+
+    reconnect_everyone()
+    shown = send("ana", show_specimen)
+    was_saved = shown.count(`"from":"kew/1"`) == 2 and verdict_of("paris/1") == "rejected"
+    was_dropped = not shown.contains("kew/1") and verdict_of("paris/1") == "adopted"
+    expect (was_saved and not reply.contains("unavailable"))
+      or (was_dropped and not reply.contains("adopted"))
+    expect verdict_in(send("kew", rival)) == "adopted"
   })
 }

@@ -1,7 +1,9 @@
 // The requests that only read, and their replies.
+import format
 import json { Json }
 import ./intake
 import ./protocol { Correction }
+import ./reasons { Outcome }
 import ./state { State }
 import ./verdicts { Verdict }
 import ./vocabulary { BatchId, Cell, Family, SpecimenId, Value }
@@ -69,8 +71,7 @@ pub fn provenance(state: State, cell: Cell) -> TraceReply {
 // ## Batches
 
 pub data BatchReply is Json {
-  batch: BatchId,
-  verdict: Verdict,
+  outcome: format.Flat<Outcome>,
   received: Moment,
   builds_on: List<BatchId>,
   corrections: List<Correction>,
@@ -79,8 +80,7 @@ pub data BatchReply is Json {
 pub fn batch(state: State, id: BatchId) -> BatchReply {
   number = state.number_of(id)
   BatchReply {
-    batch: id,
-    verdict: state.verdict_of(number),
+    outcome: format.Flat(reasons.outcome(state, number)),
     received: state.batch(number).received,
     builds_on: state.bases_of(number).map(base => state.id_of(base)),
     corrections: intake.corrections_of(state, number),

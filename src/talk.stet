@@ -10,6 +10,7 @@ import ./commands
 import ./intake
 import ./protocol { Request }
 import ./queries
+import ./reasons
 import ./refusal { Refusal }
 import ./state { database, State }
 
@@ -70,8 +71,10 @@ fn respond(caller: Caller, request: Request, quota: Int) -> Text {
     }
     :submit(sent) => {
       peer = caller.as_peer()
-      _ = change((state, now) => intake.record(edit state, peer, sent, now, quota))
-      done
+      json.encode(change((state, now) => {
+        number = intake.record(edit state, peer, sent, now, quota)
+        reasons.outcome(state, number)
+      }))
     }
     :trace(cell) => json.encode(queries.provenance(database.state(), cell))
     :batch(about) => json.encode(queries.batch(database.state(), about.batch))

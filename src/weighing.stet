@@ -77,6 +77,11 @@ fn Assessment.case(self, position_of: fn(BatchNumber) -> Size) -> Case {
   case
 }
 
+pub fn assess(state: State, number: BatchNumber) -> Assessment {
+  var assessor = Assessor {}
+  assessor.assess(state, number)
+}
+
 // Remembers each cell's entrants, since all of the batches that meet there need them.
 type Assessor { entrants: Map<Cell, List<Entrant>> = Map() }
 

@@ -1,0 +1,64 @@
+// Says why a batch wasn't adopted. Reasons aren't stored, so they can't go out of date.
+import json { Json }
+import ./state { State }
+import ./verdicts { Verdict }
+import ./vocabulary { BatchId, BatchNumber, Field, SpecimenId }
+import ./weighing { Dispute }
+
+// A batch may have thousands of rivals. The rest come up as these are dealt with.
+const max_reasons = 20
+
+pub data Outcome is Json { batch: BatchId, verdict: Verdict, reasons: List<Reason> }
+
+// `why` is "untrusted", "builds_on" or the name of a contests.Clash, and `other` is the batch that
+// stands in the way.
+pub data Reason {
+  why: Text,
+  other: BatchId? = none,
+  specimen: SpecimenId? = none,
+  field: Field? = none,
+}
+
+pub fn outcome(state: State, number: BatchNumber) -> Outcome {
+  verdict = state.verdict_of(number)
+  reasons = if verdict is :adopted { [] } else { reasons_for(state, number, verdict) }
+  Outcome { batch: state.id_of(number), verdict, reasons: copy reasons.first_items(max_reasons) }
+}
+
+// Each reason would be enough for this verdict by itself.
+fn reasons_for(state: State, number: BatchNumber, verdict: Verdict) -> List<Reason> {
+  assessment = weighing.assess(state, number)
+  var reasons = List<Reason>()
+  if assessment.untrusted is some(cell) {
+    reasons.push(Reason { why: "untrusted", specimen: cell.specimen, field: cell.field })
+  }
+
+  for base in assessment.bases {
+    if state.verdict_of(base) == verdict {
+      reasons.push(Reason { why: "builds_on", other: state.id_of(base) })
+    }
+  }
+
+  for dispute in assessment.disputes {
+    if allowed_by(state, dispute) != verdict { continue }
+    reasons.push(Reason {
+      why: dispute.clash.name,
+      other: state.id_of(dispute.other),
+      specimen: dispute.cell.specimen,
+      field: dispute.cell.field,
+    })
+  }
+
+  reasons
+}
+
+// The best verdict that this dispute leaves open.
+fn allowed_by(state: State, dispute: Dispute) -> Verdict {
+  if not dispute.clash.is_threatened { return dispute.clash.at_best }
+  match state.verdict_of(dispute.other) {
+    // A tie is never why a batch is rejected. Its rival went ahead because it was already out.
+    :adopted => if dispute.clash is :tied { :held } else { :rejected }
+    :held => :held
+    :rejected => :adopted
+  }
+}

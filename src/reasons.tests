@@ -1,0 +1,39 @@
+import ./herbarium { ranked_herbarium, submit }
+
+fn why(state: State, id: BatchId) -> List<Text> {
+  outcome(state, state.number_of(id)).reasons
+    .map(it => "{it.why} {it.other else "-"} {it.specimen else "-"}")
+}
+
+test "a batch is told what stands in its way, and not what has been cleared" {
+  var state = ranked_herbarium()
+  submit(edit state, "lima/1", "orchid.name=a")
+  submit(edit state, "paris/1", "orchid.name=b coffee.name=b")
+  submit(edit state, "madrid/1", "orchid.name=c")
+  submit(edit state, "kew/1", "vanilla.name=d", ["paris/1"])
+  expect why(state, "lima/1") == ["outranked paris/1 orchid", "outranked madrid/1 orchid"]
+  expect why(state, "paris/1") == ["tied madrid/1 orchid"]
+  expect why(state, "kew/1") == ["builds_on paris/1 -"]
+
+  submit(edit state, "kew/2", "coffee.name=e")
+  expect why(state, "lima/1") == ["outranked madrid/1 orchid"]
+  expect why(state, "paris/1") == ["outranked kew/2 coffee"]
+  expect why(state, "madrid/1") == []
+}
+
+test "a revision or an untrusted source is told so" {
+  var state = ranked_herbarium()
+  submit(edit state, "paris/1", "orchid.name=a coffee.name=a")
+  submit(edit state, "lima/1", "orchid.name=b", ["paris/1"])
+  submit(edit state, "madrid/1", "coffee.name=b", ["paris/1"])
+  submit(edit state, "quito/1", "vanilla.name=b")
+  expect why(state, "lima/1") == ["revises_more_trusted paris/1 orchid"]
+  expect why(state, "madrid/1") == ["revises_equally_trusted paris/1 coffee"]
+  expect why(state, "quito/1") == ["untrusted - vanilla"]
+}
+
+test "at most 20 reasons are given" {
+  var state = ranked_herbarium()
+  for id in 0..22 { submit(edit state, "kew/{id}", "orchid.name=a{id}") }
+  expect why(state, "kew/0").size == 20
+}
