@@ -94,6 +94,9 @@ test "a peer can't do the curator's work" {
       catalog,
       `{"op":"rank","source":"kew","rank":100}`,
       `{"op":"unrank","source":"paris"}`,
+      `{"op":"accept","batch":"kew/1"}`,
+      `{"op":"reject","batch":"paris/1"}`,
+      `{"op":"reopen","batch":"kew/1"}`,
     ] {
       expect send("kew", request).starts_with(`{"error":"forbidden"`)
     }
@@ -195,5 +198,54 @@ test "whatever fails, a batch takes effect whole or not at all, and a confirmed 
     expect (was_saved and not reply.contains("unavailable"))
       or (was_dropped and not reply.contains("adopted"))
     expect verdict_in(send("kew", rival)) == "adopted"
+  })
+}
+
+// Leaves kew/1 and paris/1 held.
+fn make_tie() {
+  prepare(kew: 5, paris: 5)
+  for name in ["kew", "paris"] { _ = send(name, submit.replace("Cinchona", name)) }
+}
+
+fn rule(op: Str, batch: Str) -> Text { json.object().put("op", op).put("batch", batch).finish() }
+
+test "a ruling ends a tie, is signed, and can be taken back" {
+  with_server(() => {
+    make_tie()
+    expect send("ana", rule("accept", "paris/1")) == `{"accepted":["paris/1"]}`
+    expect send("kew", show_specimen).contains(`"name":{"value":"paris","from":"paris/1"}`)
+    expect send("kew", rule("batch", "paris/1"))
+      .contains(`"ruling":{"decision":"accepted","curator":"ana"`)
+
+    expect send("ana", rule("reopen", "paris/1")) == ok
+    expect verdict_of("kew/1") == "held" and verdict_of("paris/1") == "held"
+
+    expect send("ana", rule("reject", "paris/1")) == ok
+    expect verdict_of("kew/1") == "adopted"
+    expect send("paris", rule("batch", "paris/1")).contains(`"reasons":[{"why":"ruled_out"}]`)
+  })
+}
+
+test "when curators accept both sides of a tie at once, one is refused and leaves no mark" {
+  with_server(() => {
+    make_tie()
+    _ = send("ana-too", hello("ana"))
+    (first, second) = simulate(
+      only: [],
+      () => tasks.all(
+        () => send("ana", rule("accept", "kew/1")),
+        () => send("ana-too", rule("accept", "paris/1")),
+      ),
+    )
+    expect first.contains("blocked") != second.contains("blocked")
+
+    (winner, loser) = if second.contains("blocked") {
+      ("kew/1", "paris/1")
+    } else {
+      ("paris/1", "kew/1")
+    }
+
+    expect verdict_of(winner) == "adopted" and verdict_of(loser) == "rejected"
+    expect not send("ana", rule("batch", loser)).contains("ruling")
   })
 }

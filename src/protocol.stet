@@ -16,6 +16,9 @@ pub type Request =
   | catalog(Catalog)
   | rank(Ranking)
   | unrank(Unranking)
+  | accept(AboutBatch)
+  | reject(AboutBatch)
+  | reopen(AboutBatch)
   | submit(Submission)
   | specimen(AboutSpecimen)
   | trace(Cell)

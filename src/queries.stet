@@ -4,7 +4,7 @@ import json { Json }
 import ./intake
 import ./protocol { Correction }
 import ./reasons { Outcome }
-import ./state { State }
+import ./state { Ruling, State }
 import ./verdicts { Verdict }
 import ./vocabulary { BatchId, Cell, Family, SpecimenId, Value }
 
@@ -72,6 +72,7 @@ pub fn provenance(state: State, cell: Cell) -> TraceReply {
 
 pub data BatchReply is Json {
   outcome: format.Flat<Outcome>,
+  ruling: Ruling?,
   received: Moment,
   builds_on: List<BatchId>,
   corrections: List<Correction>,
@@ -81,6 +82,7 @@ pub fn batch(state: State, id: BatchId) -> BatchReply {
   number = state.number_of(id)
   BatchReply {
     outcome: format.Flat(reasons.outcome(state, number)),
+    ruling: state.ruling_on(number),
     received: state.batch(number).received,
     builds_on: state.bases_of(number).map(base => state.id_of(base)),
     corrections: intake.corrections_of(state, number),

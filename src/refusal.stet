@@ -9,6 +9,7 @@ pub type Code =
   | unknown_batch     // That batch hasn't arrived here.
   | id_in_use         // The source has already sent a different batch with that id.
   | over_quota        // The source has sent too much.
+  | blocked           // Accepting the batch wouldn't get it adopted.
   | too_long          // The line is over the size limit.
   | unavailable       // The server can't do it now, and nothing was saved.
   | unsure            // It may have been saved, so this one isn't a refusal. Send it again.

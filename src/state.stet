@@ -1,4 +1,5 @@
 // The stored data.
+import json { Json }
 import server/saved_state
 import server/store
 import ./contests { Proposal }
@@ -43,6 +44,11 @@ BatchIndexes is store.Indexes<BatchNumber, Batch> {
 // There's one verdict for a whole batch, and no other record of what's applied.
 data Standing { verdict: Verdict }
 
+pub type Decision = accepted | rejected
+pub data Ruling { decision: Decision, curator: Text, at: Moment }
+
+pub Ruling is Json  // Peers are shown all of it, as part of where a value came from.
+
 data Ranking { rank: Rank }
 
 // In a ranking's key, this stands for every family that the source has no other ranking for.
@@ -61,6 +67,7 @@ pub type State {
   usage: store.Table<Source, Usage> = store.Table(),
   standings: store.Table<BatchNumber, Standing> = store.Table(),
   rankings: store.Table<(Source, Text), Ranking> = store.Table(),
+  rulings: store.Table<BatchNumber, Ruling> = store.Table(),
 }
 
 pub State is store.Tables
@@ -160,6 +167,18 @@ pub fn State.add_batch(edit self, take batch: Batch, proposals: [Proposal]) {
   entries = @usage_of(batch.source) + batch.cells.size + batch.bases.size
   @usage.put(batch.source, Usage { entries })
   @batches.insert(number, batch)
+}
+
+// ## Rulings
+
+pub fn State.ruling_on(self, number: BatchNumber) -> Ruling? { @rulings.get(number) }
+
+pub fn State.decision_on(self, number: BatchNumber) -> Decision? {
+  @rulings.read(number, it => it.decision)
+}
+
+pub fn State.set_ruling(edit self, number: BatchNumber, ruling: Ruling?) {
+  if ruling is some(made) { @rulings.put(number, made) } else { @rulings.remove(number) }
 }
 
 // ## Verdicts

@@ -5,21 +5,20 @@ import json { Json }
 import net
 import server/listener
 import server/rules
-import ./access { Caller }
+import ./access { Caller, Curator }
 import ./commands
 import ./intake
 import ./protocol { Request }
 import ./queries
 import ./reasons
 import ./refusal { Refusal }
+import ./rulings
 import ./state { database, State }
 
 const max_hello_bytes = 1_024
 
 // The largest request fits, even with all of its accents escaped.
 const max_line_bytes = 8 << 20
-
-const done = `{"ok":true}`
 
 pub const options: listener.Options = listener.Options {
   idle_timeout: 5m,
@@ -54,20 +53,16 @@ pub fn handle_connection(edit connection: listener.Connection, tokens: access.To
 
 fn respond(caller: Caller, request: Request, quota: Int) -> Text {
   match request {
-    :catalog(catalog) => {
-      curator = caller.as_curator()
-      change((state, _) => commands.catalog(edit state, curator, catalog.specimens))
-      done
-    }
-    :rank(it) => {
-      curator = caller.as_curator()
-      change((state, _) => commands.rank(edit state, curator, it.source, it.family, it.rank))
-      done
-    }
-    :unrank(it) => {
-      curator = caller.as_curator()
-      change((state, _) => commands.rank(edit state, curator, it.source, it.family, none))
-      done
+    :catalog(it) => curate(caller, (state, by, _) => commands.catalog(edit state, by, it.specimens))
+    :rank(it) =>
+      curate(caller, (state, by, _) => commands.rank(edit state, by, it.source, it.family, it.rank))
+    :unrank(it) =>
+      curate(caller, (state, by, _) => commands.rank(edit state, by, it.source, it.family, none))
+    :reject(it) => curate(caller, (state, by, now) => rulings.reject(edit state, by, it.batch, now))
+    :reopen(it) => curate(caller, (state, by, _) => rulings.reopen(edit state, by, it.batch))
+    :accept(it) => {
+      by = caller.as_curator()
+      json.encode(change((state, now) => rulings.accept(edit state, by, it.batch, now)))
     }
     :submit(sent) => {
       peer = caller.as_peer()
@@ -80,6 +75,16 @@ fn respond(caller: Caller, request: Request, quota: Int) -> Text {
     :batch(about) => json.encode(queries.batch(database.state(), about.batch))
     :specimen(about) => json.encode(queries.specimen(database.state(), about.specimen))
   }
+}
+
+// Makes a change that only a curator may make, and that has nothing to report.
+fn curate(
+  caller: Caller,
+  apply: pure fn(edit State, Curator, Moment) fails Refusal uses nothing,
+) -> Text {
+  curator = caller.as_curator()
+  change((state, now) => apply(edit state, curator, now))
+  `{"ok":true}`
 }
 
 // Runs `apply` on a draft of the State, and waits until its edits are on disk.

@@ -11,6 +11,7 @@ pub data Dispute { other: BatchNumber, clash: Clash, cell: Cell }
 // What there is to say about a batch before any verdict is known.
 pub data Assessment {
   bases: List<BatchNumber>,
+  is_ruled_out: Bool,       // Whether the curator has rejected it.
   untrusted: Cell? = none,  // The first cell for whose family its source isn't trusted at all.
   disputes: List<Dispute> = [],
 }
@@ -20,7 +21,8 @@ pub fn weigh_arrival(edit state: State, number: BatchNumber) {
   reweigh(edit state, Set.of([number]))
 }
 
-// Revisits every batch that corrects one of these cells, after the ranks there have changed.
+// Revisits every batch that corrects one of these cells, after the ranks or rulings there have
+// changed.
 pub fn reweigh_cells(edit state: State, cells: [Cell]) {
   var batches = Set<BatchNumber>()
   for cell in Set.of(cells) {
@@ -68,7 +70,7 @@ fn assess_affected(state: State, changed: Set<BatchNumber>) -> Map<BatchNumber, 
 
 fn Assessment.case(self, position_of: fn(BatchNumber) -> Size) -> Case {
   var case = Case { bases: @bases.map(position_of) }
-  if @untrusted is not none { case.at_best = :rejected }
+  if @is_ruled_out or @untrusted is not none { case.at_best = :rejected }
   for dispute in @disputes {
     if Int(dispute.clash.at_best) < Int(case.at_best) { case.at_best = dispute.clash.at_best }
     if dispute.clash.is_threatened { case.threats.push(position_of(dispute.other)) }
@@ -87,12 +89,20 @@ type Assessor { entrants: Map<Cell, List<Entrant>> = Map() }
 
 fn Assessor.assess(edit self, state: State, number: BatchNumber) -> Assessment {
   batch = state.batch(number)
-  var assessment = Assessment { bases: batch.bases }, seen = Set<(BatchNumber, Clash)>()
+  var assessment = Assessment {
+    bases: batch.bases,
+    is_ruled_out: state.decision_on(number) == :rejected,
+  }
+
+  var seen = Set<(BatchNumber, Clash)>()
   for cell in batch.cells {
     entrants = @entrants.get_or_insert_by(cell, () => entrants_for(state, cell))
     mine = entrants.first_where(it => it.proposal.batch == number)
       else panic("a batch has a proposal for each of its cells")
-    if mine.rank == 0 and assessment.untrusted is none { assessment.untrusted = cell }
+    if mine.rank == 0 and not mine.is_accepted and assessment.untrusted is none {
+      assessment.untrusted = cell
+    }
+
     for other in entrants {
       clash = contests.clash(mine, other) else continue
       if seen.add((other.proposal.batch, clash)) {
@@ -109,6 +119,6 @@ fn entrants_for(state: State, cell: Cell) -> List<Entrant> {
   state.proposals_for(cell).map(proposal => Entrant {
     proposal,
     rank: state.rank_of(proposal.source, family),
-    is_accepted: false,
+    is_accepted: state.decision_on(proposal.batch) == :accepted,
   })
 }
