@@ -97,6 +97,8 @@ test "a peer can't do the curator's work" {
       `{"op":"accept","batch":"kew/1"}`,
       `{"op":"reject","batch":"paris/1"}`,
       `{"op":"reopen","batch":"kew/1"}`,
+      `{"op":"rankings"}`,
+      `{"op":"held"}`,
     ] {
       expect send("kew", request).starts_with(`{"error":"forbidden"`)
     }
@@ -247,5 +249,16 @@ test "when curators accept both sides of a tie at once, one is refused and leave
 
     expect verdict_of(winner) == "adopted" and verdict_of(loser) == "rejected"
     expect not send("ana", rule("batch", loser)).contains("ruling")
+  })
+}
+
+test "the curator can list the rankings and what's held" {
+  with_server(() => {
+    make_tie()
+    expect send("ana", `{"op":"rankings"}`)
+      == `{"rankings":[{"source":"kew","rank":5},{"source":"paris","family":"Rubiaceae","rank":5}]}`
+    expect send("ana", `{"op":"held","after":"kew/1"}`)
+      == `{"held":[{"batch":"paris/1","verdict":"held","reasons":`
+        + `[{"why":"tied","other":"kew/1","specimen":"s1","field":"name"}]}]}`
   })
 }

@@ -19,6 +19,8 @@ pub type Request =
   | accept(AboutBatch)
   | reject(AboutBatch)
   | reopen(AboutBatch)
+  | rankings
+  | held(HeldPage)
   | submit(Submission)
   | specimen(AboutSpecimen)
   | trace(Cell)
@@ -51,6 +53,7 @@ fn has_distinct_cells(corrections: [Correction]) -> Bool {
 
 pub data AboutSpecimen { specimen: SpecimenId }
 pub data AboutBatch { batch: BatchId }
+pub data HeldPage { after: BatchId? }
 
 pub fn parse_token(line: [u8]) -> Text {
   :hello(hello) = json.decode_strict<Greeting>(line) catch _ {

@@ -1,12 +1,15 @@
 // The requests that only read, and their replies.
 import format
 import json { Json }
+import ./access { Curator }
 import ./intake
-import ./protocol { Correction }
+import ./protocol { Correction, Ranking }
 import ./reasons { Outcome }
 import ./state { Ruling, State }
 import ./verdicts { Verdict }
 import ./vocabulary { BatchId, Cell, Family, SpecimenId, Value }
+
+const held_per_page = 50
 
 // ## Specimens
 
@@ -86,5 +89,26 @@ pub fn batch(state: State, id: BatchId) -> BatchReply {
     received: state.batch(number).received,
     builds_on: state.bases_of(number).map(base => state.id_of(base)),
     corrections: intake.corrections_of(state, number),
+  }
+}
+
+// ## For the curator
+
+// If there's a `next`, it's the `after` for the following page.
+pub data HeldReply is Json { held: List<Outcome>, next: BatchId? }
+
+pub fn held(state: State, _by: Curator, after: BatchId?) -> HeldReply {
+  start = if after is some(id) { some(state.number_of(id)) } else { none }
+  numbers = state.held_after(start, held_per_page + 1)
+  page = numbers.first_items(held_per_page).map(number => reasons.outcome(state, number))
+  HeldReply { next: if numbers.size > page.size { page.last()?.batch } else { none }, held: page }
+}
+
+pub data RankingsReply is Json { rankings: List<Ranking> }
+
+pub fn rankings(state: State, _by: Curator) -> RankingsReply {
+  RankingsReply {
+    rankings: state.all_rankings()
+      .map(((source, family, rank)) => Ranking { source, family, rank }),
   }
 }

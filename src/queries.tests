@@ -1,3 +1,4 @@
+import ./access { curator }
 import ./herbarium { rank, ranked_herbarium, submit }
 import ./vocabulary { Field }
 
@@ -37,4 +38,17 @@ test "a trace has every correction to a field, with its source and its fate" {
   expect reply.label?.written == "unnamed" and reply.current?.from == "kew/1"
   expect reply.history.map(it => "{it.batch} {it.value} {it.verdict.name} {it.revises.join(",")}")
     == ["paris/1 a adopted ", "lima/1 b rejected ", "kew/1 c adopted paris/1"]
+}
+
+test "held batches are listed oldest first, 50 at a time" {
+  var state = ranked_herbarium()
+  submit(edit state, "kew/0", "coffee.name=a")
+  for id in 1..=50 { submit(edit state, "paris/{id}", "orchid.name=a{id}") }
+  expect held(state, curator(), none).next is none
+
+  submit(edit state, "madrid/1", "orchid.name=b")
+  first = held(state, curator(), none)
+  expect first.held.map(it => it.batch) == List.filled_by(50, at => BatchId("paris/{at + 1}"))
+  second = held(state, curator(), first.next)
+  expect second.held.map(it => it.batch) == ["madrid/1"] and second.next is none
 }

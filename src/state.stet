@@ -44,6 +44,14 @@ BatchIndexes is store.Indexes<BatchNumber, Batch> {
 // There's one verdict for a whole batch, and no other record of what's applied.
 data Standing { verdict: Verdict }
 
+data StandingIndexes { verdict: store.Index<Text> }
+
+StandingIndexes is store.Indexes<BatchNumber, Standing> {
+  fn add_keys(edit self, _number: BatchNumber, standing: Standing) {
+    @verdict.add(standing.verdict.name)
+  }
+}
+
 pub type Decision = accepted | rejected
 pub data Ruling { decision: Decision, curator: Text, at: Moment }
 
@@ -65,7 +73,7 @@ pub type State {
   batches: store.Table<BatchNumber, Batch, store.InMemory, BatchIndexes> = store.Table(),
   proposals: store.Table<ProposalKey, Proposal> = store.Table(),
   usage: store.Table<Source, Usage> = store.Table(),
-  standings: store.Table<BatchNumber, Standing> = store.Table(),
+  standings: store.Table<BatchNumber, Standing, store.InMemory, StandingIndexes> = store.Table(),
   rankings: store.Table<(Source, Text), Ranking> = store.Table(),
   rulings: store.Table<BatchNumber, Ruling> = store.Table(),
 }
@@ -108,6 +116,13 @@ pub fn State.set_rank(edit self, source: Source, family: Family?, rank: Rank?) {
   } else {
     @rankings.remove(key)
   }
+}
+
+// A ranking's family is none if it's for all others.
+pub fn State.all_rankings(self) -> List<(Source, Family?, Rank)> {
+  @rankings.all()
+    .to_list()
+    .map((((source, family), ranking)) => (source, Family.of(family), ranking.rank))
 }
 
 // ## Batches
@@ -185,6 +200,11 @@ pub fn State.set_ruling(edit self, number: BatchNumber, ruling: Ruling?) {
 
 pub fn State.verdict_of(self, number: BatchNumber) -> Verdict {
   @standings.get(number)?.verdict else panic("a batch is weighed as it arrives")
+}
+
+// Oldest first.
+pub fn State.held_after(self, after: BatchNumber?, limit: Int) -> List<BatchNumber> {
+  @standings.all_with_key(it => it.verdict, Verdict.held.name).after(after).limit(limit).keys()
 }
 
 pub fn State.set_verdict(edit self, number: BatchNumber, verdict: Verdict) {

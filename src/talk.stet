@@ -64,6 +64,8 @@ fn respond(caller: Caller, request: Request, quota: Int) -> Text {
       by = caller.as_curator()
       json.encode(change((state, now) => rulings.accept(edit state, by, it.batch, now)))
     }
+    :rankings => json.encode(queries.rankings(database.state(), caller.as_curator()))
+    :held(page) => json.encode(queries.held(database.state(), caller.as_curator(), page.after))
     :submit(sent) => {
       peer = caller.as_peer()
       json.encode(change((state, now) => {
