@@ -1,7 +1,9 @@
 // These tests run the real main on a simulated network, disk and clock.
 import json
 import tasks
-import server/scenarios { close, power_loss, run_command, start, write_bytes }
+import server/scenarios {
+  checkpoint, close, power_loss, run_command, send_sigterm, start, write_bytes,
+}
 
 with scenarios
 
@@ -260,5 +262,39 @@ test "the curator can list the rankings and what's held" {
     expect send("ana", `{"op":"held","after":"kew/1"}`)
       == `{"held":[{"batch":"paris/1","verdict":"held","reasons":`
         + `[{"why":"tied","other":"kew/1","specimen":"s1","field":"name"}]}]}`
+  })
+}
+
+fn receive(connection: Str) -> Text {
+  write_bytes(connection, "", 1s).bytes().utf8_lossy().trim_end()
+}
+
+test "a follower is told when its batch is withdrawn, until its next request" {
+  with_server(() => {
+    prepare(kew: 9, paris: 5)
+    _ = send("paris", submit)
+    expect send("paris", `{"op":"follow"}`)
+      == `{"news":[{"batch":"paris/1","verdict":"adopted"}],"next":1,"more":false}`
+    expect send("ana", catalog) == ok
+    expect receive("paris") == ""
+
+    _ = send("kew", submit.replace("Cinchona", "Remijia"))
+    withdrawal = `{"news":[{"batch":"paris/1","verdict":"rejected"},`
+      + `{"batch":"kew/1","verdict":"adopted"}],"next":3,"more":false}`
+    expect receive("paris") == withdrawal
+
+    expect send("paris", `{"op":"news","after":1}`) == withdrawal
+    expect send("ana", rule("reject", "kew/1")) == ok
+    expect receive("paris") == ""
+  })
+}
+
+test "a shutdown doesn't wait for an idle caller or a follower" {
+  with_server(() => {
+    _ = send("kew", `{"op":"follow"}`)
+    since = checkpoint()
+    send_sigterm()
+    expect since.exit_codes() == [0]
+    expect checkpoint().at - since.at < 1_000
   })
 }

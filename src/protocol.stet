@@ -25,6 +25,8 @@ pub type Request =
   | specimen(AboutSpecimen)
   | trace(Cell)
   | batch(AboutBatch)
+  | news(NewsPage)
+  | follow(NewsPage)
 
 Request is Json { tag = :member("op") }
 
@@ -53,6 +55,7 @@ fn has_distinct_cells(corrections: [Correction]) -> Bool {
 
 pub data AboutSpecimen { specimen: SpecimenId }
 pub data AboutBatch { batch: BatchId }
+pub data NewsPage { after: Size = 0 }
 pub data HeldPage { after: BatchId? }
 
 pub fn parse_token(line: [u8]) -> Text {

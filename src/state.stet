@@ -42,13 +42,17 @@ BatchIndexes is store.Indexes<BatchNumber, Batch> {
 }
 
 // There's one verdict for a whole batch, and no other record of what's applied.
-data Standing { verdict: Verdict }
+pub data Standing {
+  verdict: Verdict,
+  position: Size,  // in the news
+}
 
-data StandingIndexes { verdict: store.Index<Text> }
+data StandingIndexes { verdict: store.Index<Text>, position: store.Index<Int> }
 
 StandingIndexes is store.Indexes<BatchNumber, Standing> {
   fn add_keys(edit self, _number: BatchNumber, standing: Standing) {
     @verdict.add(standing.verdict.name)
+    @position.add_unique(standing.position)
   }
 }
 
@@ -76,6 +80,7 @@ pub type State {
   standings: store.Table<BatchNumber, Standing, store.InMemory, StandingIndexes> = store.Table(),
   rankings: store.Table<(Source, Text), Ranking> = store.Table(),
   rulings: store.Table<BatchNumber, Ruling> = store.Table(),
+  pub readonly latest_news: Size = 0,
 }
 
 pub State is store.Tables
@@ -207,6 +212,12 @@ pub fn State.held_after(self, after: BatchNumber?, limit: Int) -> List<BatchNumb
   @standings.all_with_key(it => it.verdict, Verdict.held.name).after(after).limit(limit).keys()
 }
 
+pub fn State.news_after(self, position: Size, limit: Int) -> List<(BatchNumber, Standing)> {
+  @standings.all_by(it => it.position).after(position).limit(limit).to_list()
+}
+
 pub fn State.set_verdict(edit self, number: BatchNumber, verdict: Verdict) {
-  if @standings.get(number)?.verdict != verdict { @standings.put(number, Standing { verdict }) }
+  if @standings.get(number)?.verdict == verdict { return }
+  @latest_news += 1
+  @standings.put(number, Standing { verdict, position: @latest_news })
 }

@@ -8,6 +8,7 @@ import server/rules
 import ./access { Caller, Curator }
 import ./commands
 import ./intake
+import ./news
 import ./protocol { Request }
 import ./queries
 import ./reasons
@@ -37,10 +38,17 @@ pub fn handle_connection(edit connection: listener.Connection, tokens: access.To
   }
 
   connection.send("{json.encode(Welcome { name: caller.name, role: caller.role })}\n")
+  var following: Size? = none  // How far the news has been sent, while the caller is following it.
   loop {
     connection.mark_idle()  // A shutdown doesn't wait for a connection that is between requests.
-    line = connection.read_line(max_line_bytes)
-    reply = respond(caller, protocol.parse(line), quota) catch e {
+    line = if following is some(sent) {
+      push_news(edit connection, sent)
+    } else {
+      connection.read_line(max_line_bytes)
+    }
+
+    following = none
+    reply = respond(caller, protocol.parse(line), quota, edit following) catch e {
       match e {
         Refusal(refusal) => json.encode(refusal)
         error.Error(failure) => json.encode(report_failed_save(failure))
@@ -51,7 +59,27 @@ pub fn handle_connection(edit connection: listener.Connection, tokens: access.To
   }
 }
 
-fn respond(caller: Caller, request: Request, quota: Int) -> Text {
+// Sends the news as it happens, and returns the caller's next request. A slow reader skips to the
+// latest verdicts, so nothing piles up for it.
+fn push_news(edit connection: listener.Connection, after: Size) -> List<u8> {
+  var sent = after
+  loop {
+    watch = database.watch(state => state.latest_news > sent) catch _ {
+      fail listener.EndReason.aborted
+    }
+
+    if connection.read_line_or(max_line_bytes, watch.key, () => watch.is_due()) is some(line) {
+      return line
+    }
+
+    page = news.page(database.state(), sent) catch _ { panic("the news only grows") }
+    if not page.news.is_empty() { connection.send("{json.encode(page)}\n") }
+    connection.mark_idle()
+    sent = page.next
+  }
+}
+
+fn respond(caller: Caller, request: Request, quota: Int, edit following: Size?) -> Text {
   match request {
     :catalog(it) => curate(caller, (state, by, _) => commands.catalog(edit state, by, it.specimens))
     :rank(it) =>
@@ -72,6 +100,12 @@ fn respond(caller: Caller, request: Request, quota: Int) -> Text {
         number = intake.record(edit state, peer, sent, now, quota)
         reasons.outcome(state, number)
       }))
+    }
+    :news(it) => json.encode(news.page(database.state(), it.after))
+    :follow(it) => {
+      page = news.page(database.state(), it.after)
+      following = page.next
+      json.encode(page)
     }
     :trace(cell) => json.encode(queries.provenance(database.state(), cell))
     :batch(about) => json.encode(queries.batch(database.state(), about.batch))

@@ -1,0 +1,31 @@
+import ./herbarium { file_under, rank, ranked_herbarium, submit }
+
+fn headlines(state: State, after: Size) -> List<Text> {
+  page(state, after).news.map(item => "{item.batch} {item.verdict.name}")
+}
+
+test "a peer hears of each verdict that has changed since it last asked, and of no other" {
+  var state = ranked_herbarium()
+  submit(edit state, "paris/1", "orchid.name=a")
+  submit(edit state, "paris/2", "coffee.name=a")
+  seen = page(state, 0).next
+  rank(edit state, "paris", 6)
+  expect headlines(state, seen) == []
+
+  submit(edit state, "kew/1", "orchid.name=b")
+  expect headlines(state, seen) == ["paris/1 rejected", "kew/1 adopted"]
+  expect headlines(state, 0) == ["paris/2 adopted", "paris/1 rejected", "kew/1 adopted"]
+  expect page(state, 5) fails Refusal { error: :bad_request, .. }
+}
+
+test "the news comes 1,000 verdicts at a time" {
+  var state = ranked_herbarium()
+  for id in 0..1_001 {
+    file_under(edit state, "s{id}", "Poaceae")
+    submit(edit state, "kew/{id}", "s{id}.name=a", quota: 2_000)
+  }
+
+  first = page(state, 0)
+  expect first.news.size == 1_000 and first.more
+  expect headlines(state, first.next) == ["kew/1000 adopted"] and not page(state, first.next).more
+}
