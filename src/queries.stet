@@ -39,7 +39,7 @@ pub fn specimen(state: State, id: SpecimenId) -> SpecimenReply {
 pub fn current_value(state: State, cell: Cell) -> SourcedValue? {
   label = state.specimen(cell.specimen).label(cell.field)
   proposals = state.proposals_for(cell)
-  if proposals.last_where(it => state.verdict_of(it.batch) is :adopted) is some(latest) {
+  if proposals.last_where(it => state.is_adopted(it.batch)) is some(latest) {
     return SourcedValue { value: latest.value, from: state.id_of(latest.batch) }
   }
 

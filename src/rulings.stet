@@ -15,7 +15,7 @@ pub fn accept(edit state: State, by: Curator, id: BatchId, now: Moment) -> Accep
   number = state.number_of(id)
   chain = chain_to_accept(state, number)
   rule_on(edit state, chain, Ruling { decision: :accepted, curator: by.name, at: now })
-  if chain.first_where(link => state.verdict_of(link) is not :adopted) is some(stuck) {
+  if chain.first_where(link => not state.is_adopted(link)) is some(stuck) {
     fail blocked(state, stuck)
   }
 
@@ -46,7 +46,7 @@ fn rule_on(edit state: State, batches: [BatchNumber], ruling: Ruling?) {
 fn chain_to_accept(state: State, number: BatchNumber) -> List<BatchNumber> {
   var chain = Set.of([number]), due = state.bases_of(number)
   while due.pop() is some(base) {
-    if state.verdict_of(base) is :adopted or not chain.add(base) { continue }
+    if state.is_adopted(base) or not chain.add(base) { continue }
     if state.decision_on(base) == :rejected {
       fail Refusal(:blocked, "it builds on {state.id_of(base)}, which a curator rejected")
     }

@@ -95,7 +95,38 @@ pub State is saved_state.Stored {
     history_is_fixed = after.batches.all_old_rows(before.batches, _ => false)
       and after.proposals.all_old_rows(before.proposals, _ => false)
     tx.guard_rule("a batch is never changed or removed", history_is_fixed)
+
+    all_are_weighed =
+      after.batches.all_changes(before.batches, (number, _, _) => after.standings.has(number))
+    tx.guard_rule("every batch has a verdict", all_are_weighed)
+
+    chains_are_whole = after.standings.all_changes(
+      before.standings,
+      (number, _, _) => after.keeps_chain_whole(number),
+    )
+    tx.guard_rule("a batch is never adopted without the batches it builds on", chains_are_whole)
+
+    nothing_contradicts = after.standings.all_changes(before.standings, (number, _, _) => {
+      not after.is_adopted(number) or not after.has_adopted_rival(number)
+    })
+
+    tx.guard_rule("two rivals are never both adopted", nothing_contradicts)
   }
+}
+
+fn State.keeps_chain_whole(self, number: BatchNumber) -> Bool {
+  if @is_adopted(number) {
+    @bases_of(number).all(base => @is_adopted(base))
+  } else {
+    not @dependents_of(number).any(dependent => @is_adopted(dependent))
+  }
+}
+
+fn State.has_adopted_rival(self, number: BatchNumber) -> Bool {
+  @batch(number).cells.any(cell => {
+    mine = @proposal(cell, number)
+    @proposals_for(cell).any(other => contests.are_rivals(mine, other) and @is_adopted(other.batch))
+  })
 }
 
 pub fn State.specimen(self, id: SpecimenId) -> Specimen {
@@ -206,6 +237,8 @@ pub fn State.set_ruling(edit self, number: BatchNumber, ruling: Ruling?) {
 pub fn State.verdict_of(self, number: BatchNumber) -> Verdict {
   @standings.get(number)?.verdict else panic("a batch is weighed as it arrives")
 }
+
+pub fn State.is_adopted(self, number: BatchNumber) -> Bool { @verdict_of(number) is :adopted }
 
 // Oldest first.
 pub fn State.held_after(self, after: BatchNumber?, limit: Int) -> List<BatchNumber> {
