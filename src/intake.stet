@@ -19,6 +19,7 @@ pub fn record(
   now: Moment,
   quota: Int,
 ) -> BatchNumber {
+  // allow(slow-guard): an id is under 100 bytes.
   id: BatchId = "{peer.source}/{sent.id}"
   bases = Set.of(sent.builds_on.map(base => state.number_of(base))).keys().sorted()
   corrections = sent.corrections.sorted_by(it => (it.specimen[..], it.field.name))

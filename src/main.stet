@@ -5,6 +5,8 @@ import cli
 import net
 import system
 import tasks
+import tls
+import server/config
 import server/listener
 import server/saved_state
 import ./access
@@ -16,14 +18,20 @@ data Options is cli.Cli {
   quota: Size = 200_000,  // how many corrections and links to earlier batches each peer may send
 }
 
-fn serve(options: Options, tokens: access.Tokens) {
+fn serve(options: Options, tokens: access.Tokens, identity: tls.Identity?) {
   Options { listen: address, quota } = options
   has_listened = listener.serve(
     address.host,
     address.port,
     talk.options,
     port => Console.line("listening on {address.line_with_port(port)}"),
-    connection => talk.handle_connection(edit connection, tokens, quota),
+    connection => {
+      if identity is some(me) {
+        connection.start_tls(socket => Tls.accept(socket, me, [], none) is :secured)
+      }
+
+      talk.handle_connection(edit connection, tokens, quota)
+    },
     talk.send_goodbye,
   )
   if not has_listened { tasks.quit(1) }
@@ -35,5 +43,8 @@ fn main() {
   system.private_file_modes()  // so that this machine's other users can't read what it saves
   options = cli.read<Options>("herbarium")
   tokens = access.Tokens.from_settings()
-  with saved_state.Store = database.open() { database.upkeep().run(() => serve(options, tokens)) }
+  identity = config.identity_from_settings("NO_TLS", "TLS_CERT", "TLS_KEY")
+  with saved_state.Store = database.open() {
+    database.upkeep().run(() => serve(options, tokens, identity))
+  }
 }

@@ -15,7 +15,7 @@ fn token(name: Str) -> Text { "{name}-0123456789abcdef" }
 fn with_server(scenario: fn()) {
   curators = "CURATOR_TOKENS=ana:{token("ana")}"
   peers = "PEER_TOKENS=kew:{token("kew")},paris:{token("paris")}"
-  scenarios.run(main, settings: ["--listen", "127.0.0.1:8090", curators, peers], () => {
+  scenarios.run(main, settings: ["--listen", "127.0.0.1:8090", "NO_TLS=1", curators, peers], () => {
     sign_everyone_in()
     scenario()
   })
@@ -110,9 +110,12 @@ test "a peer can't do the curator's work" {
 test "the server won't start with a shared token or a malformed source" {
   peers: Text = each("kew:{token("ana")}", "Kew/Gardens:{token("kew")}")
   curators = "CURATOR_TOKENS=ana:{token("ana")}"
-  scenarios.run(main, autostart: false, settings: [curators, "PEER_TOKENS={peers}"], () => {
-    expect run_command("--listen 127.0.0.1:8090").exit_code == 2
-  })
+  scenarios.run(
+    main,
+    autostart: false,
+    settings: ["NO_TLS=1", curators, "PEER_TOKENS={peers}"],
+    () => { expect run_command("--listen 127.0.0.1:8090").exit_code == 2 },
+  )
 }
 
 const submit =
@@ -297,4 +300,17 @@ test "a shutdown doesn't wait for an idle caller or a follower" {
     expect since.exit_codes() == [0]
     expect checkpoint().at - since.at < 1_000
   })
+}
+
+test "the server won't take tokens in the clear unless it's told to" {
+  curators = "CURATOR_TOKENS=ana:{token("ana")}"
+  scenarios.run(
+    main,
+    autostart: false,
+    settings: [curators, "PEER_TOKENS=kew:{token("kew")}"],
+    () => {
+      outcome = run_command("--listen 127.0.0.1:8090")
+      expect outcome.exit_code == 2 and outcome.stderr.contains("TLS_CERT")
+    },
+  )
 }

@@ -26,6 +26,7 @@ pub const options: listener.Options = listener.Options {
   request_read_timeout: 2m,
   shutdown_timeout: 10s,
   files_per_connection: 0,
+  memory_per_connection: 1 << 20,
 }
 
 data Welcome is Json { name: Text, role: access.Role }

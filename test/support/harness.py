@@ -1,0 +1,72 @@
+"""Starts the built server and talks to it. The test runner sets PROGRAM and PORT."""
+import contextlib
+import json
+import os
+import socket
+import subprocess
+
+PORT = int(os.environ["PORT"])
+
+
+def token(name):
+    return f"{name}-0123456789abcdef"
+
+
+@contextlib.contextmanager
+def server(peers, **settings):
+    """Runs the server on ./data, with ana as its curator. It's killed if it's still running."""
+    settings = settings or {"NO_TLS": "1"}
+    process = subprocess.Popen(
+        [os.environ["PROGRAM"], "--listen", f"127.0.0.1:{PORT}"],
+        env={
+            **os.environ,
+            **settings,
+            "CURATOR_TOKENS": f"ana:{token('ana')}",
+            "PEER_TOKENS": ",".join(f"{name}:{token(name)}" for name in peers),
+        },
+        stdout=subprocess.PIPE,
+    )
+    try:
+        assert process.stdout.readline().startswith(b"listening"), "the server didn't start"
+        yield process
+    finally:
+        process.kill()
+        process.wait()
+
+
+class Client:
+    def __init__(self, name, tls=None):
+        connection = socket.create_connection(("127.0.0.1", PORT), timeout=120)
+        if tls:
+            connection = tls.wrap_socket(connection, server_hostname="localhost")
+        self.stream = connection.makefile("rwb")
+        self.ask("hello", token=token(name))
+
+    def attempt(self, op, **fields):
+        self.stream.write(json.dumps({"op": op, **fields}).encode() + b"\n")
+        self.stream.flush()
+        return json.loads(self.stream.readline())
+
+    def ask(self, op, **fields):
+        reply = self.attempt(op, **fields)
+        assert "error" not in reply, reply
+        return reply
+
+    def submit(self, id, specimens, value, builds_on=(), field="name"):
+        """Gives each of the specimens one value, and returns the batch's verdict."""
+        corrections = [{"specimen": it, "field": field, "value": value} for it in specimens]
+        reply = self.ask("submit", id=str(id), builds_on=builds_on, corrections=corrections)
+        return reply["verdict"]
+
+    def catalog(self, specimens, **label):
+        for start in range(0, len(specimens), 1000):
+            page = specimens[start : start + 1000]
+            self.ask("catalog", specimens=[{"id": it, "family": "Poaceae", **label} for it in page])
+
+    def verdicts(self):
+        """Reads all of the news."""
+        verdicts, page = {}, {"next": 0, "more": True}
+        while page["more"]:
+            page = self.ask("news", after=page["next"])
+            verdicts.update((item["batch"], item["verdict"]) for item in page["news"])
+        return verdicts
