@@ -8,7 +8,7 @@ import ./vocabulary { BatchId, BatchNumber, Cell }
 import ./weighing
 
 // Weighing a field takes time for each pair of its corrections, so no one peer may pile them up.
-const max_corrections_per_cell = 50
+const max_corrections_per_cell = 20
 
 // Returns the batch's number. Sending the same batch again changes nothing. A source's corrections
 // and links to other batches may add up to `quota`.

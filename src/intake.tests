@@ -57,10 +57,10 @@ test "a source can fill its own quota, and nobody else's" {
   submit(edit state, "lima/1", "vanilla.name=a", quota: 3)
 }
 
-test "a source can correct one field 50 times" {
+test "a source can correct one field 20 times" {
   var state = small_herbarium()
-  for id in 0..50 { submit(edit state, "kew/{id}", "orchid.name=a{id}") }
-  expect submit(edit state, "kew/50", "orchid.name=b") fails Refusal { error: :over_quota, .. }
-  submit(edit state, "kew/50", "orchid.place=b")
+  for id in 0..20 { submit(edit state, "kew/{id}", "orchid.name=a{id}") }
+  expect submit(edit state, "kew/20", "orchid.name=b") fails Refusal { error: :over_quota, .. }
+  submit(edit state, "kew/20", "orchid.place=b")
   submit(edit state, "lima/1", "orchid.name=b")
 }

@@ -44,7 +44,10 @@ fn main() {
   options = cli.read<Options>("herbarium")
   tokens = access.Tokens.from_settings()
   identity = config.identity_from_settings("NO_TLS", "TLS_CERT", "TLS_KEY")
-  with saved_state.Store = database.open() {
+
+  // However many verdicts a change turns, they have to be saved together.
+  with saved_state.Store =
+      database.open(saved_state.Options { max_change_bytes: system.no_limit }) {
     database.upkeep().run(() => serve(options, tokens, identity))
   }
 }

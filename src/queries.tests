@@ -43,7 +43,11 @@ test "a trace has every correction to a field, with its source and its fate" {
 test "held batches are listed oldest first, 50 at a time" {
   var state = ranked_herbarium()
   submit(edit state, "kew/0", "coffee.name=a")
-  for id in 1..=50 { submit(edit state, "paris/{id}", "orchid.name=a{id}") }
+  fields = ["name", "place", "date"]
+  for id in 1..=50 {
+    submit(edit state, "paris/{id}", "orchid.{fields[id % 3]}={1900 + id}")
+  }
+
   expect held(state, curator(), none).next is none
 
   submit(edit state, "madrid/1", "orchid.name=b")

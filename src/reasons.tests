@@ -34,6 +34,11 @@ test "a revision or an untrusted source is told so" {
 
 test "at most 20 reasons are given" {
   var state = ranked_herbarium()
-  for id in 0..22 { submit(edit state, "kew/{id}", "orchid.name=a{id}") }
-  expect why(state, "kew/0").size == 20
+  for id in 0..11 {
+    for source in ["paris", "madrid"] {
+      submit(edit state, "{source}/{id}", "orchid.name={source}{id}")
+    }
+  }
+
+  expect why(state, "paris/0").size == 20
 }

@@ -3,6 +3,7 @@
 import error
 import json { Json }
 import net
+import tasks
 import server/listener
 import server/rules
 import ./access { Caller, Curator }
@@ -27,6 +28,8 @@ pub const options: listener.Options = listener.Options {
   shutdown_timeout: 10s,
   files_per_connection: 0,
   memory_per_connection: 1 << 20,
+  // One ranking may turn every verdict, and the curator must be able to make it all the same.
+  limits: tasks.Limits { cpu: :per_slice(2m) },
 }
 
 data Welcome is Json { name: Text, role: access.Role }

@@ -1,0 +1,76 @@
+#!/usr/bin/env python3
+"""Fills peers' quotas in the shapes that cost the most to weigh, and times the worst requests.
+
+Run it in an empty folder, with the built server's path in PROGRAM and a free port in PORT.
+"""
+import os
+import shutil
+import sys
+import time
+
+sys.path.insert(0, os.path.join(os.path.dirname(__file__), "..", "test", "support"))
+from harness import Client, server
+
+QUOTA = 200_000
+PEERS = [f"peer-{number}" for number in range(5)]
+specimens = [f"s{number}" for number in range(QUOTA)]
+
+
+def timed(what, work):
+    start = time.monotonic()
+    result = work()
+    print(f"  {what}: {time.monotonic() - start:.2f} s", flush=True)
+    return result
+
+
+def one_long_chain(ana, peers):
+    for at in range(QUOTA // 2):
+        peers[0].submit(at, [specimens[at]], "a", [f"peer-0/{at - 1}"] if at else [])
+    assert timed("tie with its root", lambda: peers[1].submit(0, ["s0"], "b")) == "held"
+    timed("accept its end", lambda: ana.ask("accept", batch=f"peer-0/{QUOTA // 2 - 1}"))
+
+
+def many_small_batches(ana, peers):
+    for at in range(QUOTA):
+        peers[0].submit(at, [specimens[at]], "a")
+
+
+def all_dispute_everything(ana, peers):
+    """Each peer's batches straddle the others', so that all of them are linked by ties."""
+    slowest = 0
+    for shift, peer in enumerate(peers):
+        rotated = specimens[shift * 100 :] + specimens[: shift * 100]
+        for at in range(0, QUOTA, 1000):
+            start = time.monotonic()
+            peer.submit(at, rotated[at : at + 1000], f"value {shift}")
+            slowest = max(slowest, time.monotonic() - start)
+    print(f"  the slowest batch: {slowest:.2f} s")
+
+
+def crowded_fields(ana, peers):
+    """Each peer corrects each of 10,000 fields 20 times."""
+    slowest = 0
+    for shift, peer in enumerate(peers):
+        for at in range(QUOTA // 1000):
+            first, start = at % 10 * 1000, time.monotonic()
+            peer.submit(at, specimens[first : first + 1000], f"value {shift} {at}")
+            slowest = max(slowest, time.monotonic() - start)
+    print(f"  the slowest batch: {slowest:.2f} s")
+
+
+shapes = [one_long_chain, many_small_batches, all_dispute_everything, crowded_fields]
+for shape in shapes:
+    if sys.argv[1:] and shape.__name__ not in sys.argv[1:]:
+        continue
+    print(shape.__name__, flush=True)
+    with server(PEERS):
+        ana = Client("ana")
+        ana.catalog(specimens)
+        for name in PEERS:
+            ana.ask("rank", source=name, rank=5)
+        timed("all of that", lambda: shape(ana, [Client(name) for name in PEERS]))
+        ana = Client("ana")
+        timed("list the held", lambda: ana.ask("held"))
+        timed("distrust a peer", lambda: ana.ask("rank", source="peer-0", rank=0))
+        timed("promote it", lambda: ana.ask("rank", source="peer-0", rank=9))
+    shutil.rmtree("data")

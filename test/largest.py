@@ -1,0 +1,39 @@
+#!/usr/bin/env python3
+"""Sends the largest request of each kind, and one that's too large."""
+import json
+import os
+import sys
+
+sys.path.insert(0, os.path.join(os.path.dirname(__file__), "support"))
+from harness import Client, server
+
+specimens = [f"{number:064}" for number in range(1000)]
+peer = "p" * 32
+
+with server([peer, "rival"]):
+    ana, client, rival = Client("ana"), Client(peer), Client("rival")
+    ana.catalog(specimens, name="á" * 250, place="é" * 250, date="1940-02-29")
+    for source in [peer, "rival"]:
+        ana.ask("rank", source=source, rank=100)
+
+    for specimen in specimens:
+        assert client.submit(specimen, [specimen], "1941", field="date") == "adopted"
+    bases = [f"{peer}/{specimen}" for specimen in specimens]
+    assert client.submit("big", specimens, "í" * 250, bases) == "adopted"
+    shown = rival.ask("batch", batch=f"{peer}/big")
+    assert shown["builds_on"] == bases and len(shown["corrections"]) == 1000
+
+    # The rival ties with every base, and the curator then accepts the whole chain by its end.
+    assert rival.submit("big", specimens, "1942", field="date") == "held"
+    assert list(client.verdicts().values()) == ["held"] * 1002
+    assert len(ana.ask("held")["held"]) == 50
+    assert ana.ask("accept", batch=f"{peer}/big")["accepted"] == bases + [f"{peer}/big"]
+    assert rival.ask("specimen", specimen=specimens[-1])["name"]["value"] == "í" * 250
+
+    # A line of 8 MiB is read, and a longer one isn't.
+    request = b'{"op":"news"}'
+    rival.stream.write(request.ljust(8 << 20) + b"\n" + request.ljust((8 << 20) + 1) + b"\n")
+    rival.stream.flush()
+    assert json.loads(rival.stream.readline())["more"]
+    assert json.loads(rival.stream.readline())["error"] == "too_long"
+    assert rival.stream.readline() == b""
