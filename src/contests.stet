@@ -77,6 +77,16 @@ pub fn clash(mine: Entrant, other: Entrant) -> Clash? {
   none
 }
 
+// Building on a batch costs nothing, so it mustn't be a way past the rankings.
+pub proof fn citing_a_better_source_gets_nowhere(mine: Entrant, other: Entrant) {
+  require mine.proposal.follows.has(other.proposal.batch),
+    mine.proposal.revises.has(other.proposal.batch)
+  require mine.proposal.source != other.proposal.source,
+    mine.rank <= other.rank,
+    not mine.is_accepted
+  claim clash(mine, other) is some(it) and it.at_best is not :adopted and not it.threatens
+}
+
 // **No rivalry goes unnoticed.** Both sides see it, and they never both think that they've won.
 pub proof fn rivals_agree_on_who_wins(one: Entrant, other: Entrant) {
   require one.proposal.value != other.proposal.value
@@ -85,6 +95,13 @@ pub proof fn rivals_agree_on_who_wins(one: Entrant, other: Entrant) {
   claim (clash(one, other), clash(other, one)) is (some(:outranks), some(:outranked))
     | (some(:outranked), some(:outranks))
     | (some(:tied), some(:tied))
+
+  // A rival is a threat exactly when it's at least as trusted, and both sides see that alike.
+  claim if clash(one, other) is some(mine) and clash(other, one) is some(theirs) {
+    mine.is_threatened == theirs.threatens
+      and mine.is_threatened
+        == (other.is_accepted or (not one.is_accepted and other.rank >= one.rank))
+  }
 }
 
 fn rivalry(mine: Entrant, other: Entrant) -> Clash {
