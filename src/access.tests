@@ -1,6 +1,4 @@
 // Other modules' tests sign in with these.
-pub fn peer(name: Str) -> Peer {
-  Caller { name, role: :peer }.as_peer() catch _ { panic("not a peer") }
-}
+pub fn peer(source: Source) -> Peer { Peer { source } }
 
 pub fn curator() -> Curator { Curator { name: "ana" } }
