@@ -1,30 +1,40 @@
 // Compares the herbarium with a slow, plain model that's written from README.md's words. The model
 // works everything out afresh after each step, and calls none of the program's code.
 import random
+import server/saved_state
 import ./access { curator }
-import ./herbarium { file_under, rank, small_herbarium, submit }
+import ./commands
+import ./herbarium { rank, small_herbarium, submit, value }
 import ./news
+import ./protocol { CatalogEntry }
 import ./queries
 import ./reasons
 import ./refusal { Refusal }
 import ./rulings
 import ./state { State }
-import ./vocabulary { BatchId, Cell, Family, Rank, Source, SpecimenId }
+import ./vocabulary { BatchId, Cell, Family, Field, Rank, Source, SpecimenId }
 
 const sources: List<Source> = ["kew", "paris", "lima"]
 const families: List<Family> = ["Orchidaceae", "Rubiaceae"]
 const specimens: List<SpecimenId> = ["orchid", "vanilla", "coffee"]
+
+fn all_cells() -> List<Cell> {
+  specimens.flat_map(specimen => Field.all.map(field => Cell { specimen, field }))
+}
 
 type Fate = adopted | rejected | held
 
 data Sent {
   id: BatchId,
   source: Source,
-  bases: List<Int>,              // Positions in Model.batches.
-  names: Map<SpecimenId, Text>,  // The name that it gives each specimen.
+  bases: List<Int>,  // Positions in Model.batches.
+  values: Map<Cell, Text>,
 }
 
 type Model {
+  cells: List<Cell>,  // The few that this history corrects, so that its batches often meet.
+  labels: Map<Cell, Text> =
+    Map.of(specimens, specimen => (Cell { specimen, field: :name }, Text("unnamed"))),
   batches: List<Sent> = [],
   families: Map<SpecimenId, Family> =
     Map.of_pairs([("orchid", "Orchidaceae"), ("vanilla", "Orchidaceae"), ("coffee", "Rubiaceae")]),
@@ -38,31 +48,30 @@ fn Model.builds_on(self, later: Int, earlier: Int) -> Bool {
   @batches[later].bases.any(base => base == earlier or @builds_on(base, earlier))
 }
 
-fn Model.differ(self, one: Int, other: Int, specimen: SpecimenId) -> Bool {
-  @batches[one].names.get(specimen) is some(name)
-    and @batches[other].names.get(specimen) is some(other_name)
-    and name != other_name
+fn Model.differ(self, one: Int, other: Int, cell: Cell) -> Bool {
+  @batches[one].values.get(cell) is some(mine)
+    and @batches[other].values.get(cell) is some(theirs)
+    and mine != theirs
 }
 
-fn Model.rank(self, at: Int, specimen: SpecimenId) -> Int {
+fn Model.rank(self, at: Int, cell: Cell) -> Int {
   source = @batches[at].source
-  (@ranks.get((source, @families.get(specimen))) else @ranks.get((source, none))) else 0
+  (@ranks.get((source, @families.get(cell.specimen))) else @ranks.get((source, none))) else 0
 }
 
 fn Model.is_accepted(self, at: Int) -> Bool { @rulings.get(at) == some(:adopted) }
 
 fn Model.threatens(self, rival: Int, at: Int) -> Bool {
   if @builds_on(rival, at) or @builds_on(at, rival) { return false }
-  specimens.any(specimen => {
-    @differ(rival, at, specimen)
-      and (@is_accepted(rival)
-        or (not @is_accepted(at) and @rank(rival, specimen) >= @rank(at, specimen)))
+  @cells.any(cell => {
+    @differ(rival, at, cell)
+      and (@is_accepted(rival) or (not @is_accepted(at) and @rank(rival, cell) >= @rank(at, cell)))
   })
 }
 
-fn Model.revises(self, at: Int, earlier: Int, specimen: SpecimenId) -> Bool {
-  @builds_on(at, earlier) and @differ(at, earlier, specimen) and not @all().any(between => {
-    @builds_on(at, between) and @builds_on(between, earlier) and @differ(between, earlier, specimen)
+fn Model.revises(self, at: Int, earlier: Int, cell: Cell) -> Bool {
+  @builds_on(at, earlier) and @differ(at, earlier, cell) and not @all().any(between => {
+    @builds_on(at, between) and @builds_on(between, earlier) and @differ(between, earlier, cell)
   })
 }
 
@@ -70,14 +79,14 @@ fn Model.revises(self, at: Int, earlier: Int, specimen: SpecimenId) -> Bool {
 fn Model.ceiling(self, at: Int) -> Fate {
   if @rulings.get(at) is some(ruled) { return ruled }
   var fate = Fate.adopted
-  for specimen, _ in @batches[at].names {
-    if @rank(at, specimen) == 0 { return :rejected }
-    for earlier in @all().filter(earlier => @revises(at, earlier, specimen)) {
+  for cell, _ in @batches[at].values {
+    if @rank(at, cell) == 0 { return :rejected }
+    for earlier in @all().filter(earlier => @revises(at, earlier, cell)) {
       if @is_accepted(earlier) {
         fate = :held
-      } else if @rank(earlier, specimen) > @rank(at, specimen) {
+      } else if @rank(earlier, cell) > @rank(at, cell) {
         return :rejected
-      } else if @rank(earlier, specimen) == @rank(at, specimen)
+      } else if @rank(earlier, cell) == @rank(at, cell)
           and @batches[earlier].source != @batches[at].source {
         fate = :held
       }
@@ -128,22 +137,65 @@ fn pick<T: Copy + Owned>(edit rng: random.Rng, choices: [T]) -> T {
 
 fn send(edit state: State, model: Model, at: Int) {
   sent = model.batches[at]
-  changes = sent.names.map((specimen, name) => "{specimen}.name={name}").join(" ")
+  changes = sent.values.map((cell, text) => "{cell.specimen}.{cell.field.name}={text}").join(" ")
   submit(edit state, sent.id, changes, sent.bases.map(base => model.batches[base].id[..]))
 }
 
-fn random_batch(edit rng: random.Rng, earlier: Size) -> Sent {
+// Each of these can be a name, a place or a date.
+fn random_value(edit rng: random.Rng) -> Text { "194{rng.below(3)}" }
+
+// A history is about every specimen's name, every field of one specimen, or any four fields.
+fn random_cells(edit rng: random.Rng) -> List<Cell> {
+  var cells = all_cells()
+  rng.shuffle(edit cells)
+  match rng.below(4) {
+    0 => cells.filter(cell => cell.field is :name)
+    1 => cells.filter(cell => cell.specimen == cells[0].specimen)
+    else => copy cells.first_items(4)
+  }
+}
+
+fn random_batch(edit rng: random.Rng, model: Model) -> Sent {
+  earlier = model.batches.size
   source = pick(edit rng, sources)
-  var sent = Sent { id: "{source}/{earlier}", source, bases: [], names: Map() }
-  for _ in 0..=rng.below(2) { sent.names[pick(edit rng, specimens)] = "n{rng.below(3)}" }
+  var sent = Sent { id: "{source}/{earlier}", source, bases: [], values: Map() }
+  for _ in 0..pick(edit rng, [1, 1, 2, 2, 3]) {
+    sent.values[pick(edit rng, model.cells)] = random_value(edit rng)
+  }
+
   for _ in 0..min(rng.below(3), earlier) { sent.bases.push(rng.below(earlier)) }
   sent
+}
+
+// Catalogs one or two specimens again, or one twice, each with any family and label.
+fn refile(edit state: State, edit model: Model, edit rng: random.Rng) {
+  var entries = List<CatalogEntry>()
+  for _ in 0..=rng.below(2) {
+    (id, family) = (pick(edit rng, model.cells).specimen, pick(edit rng, families))
+    model.families[id] = family
+    model.labels.retain((cell, _) => cell.specimen != id)
+    for field in Field.all {
+      if rng.below(2) == 0 {
+        model.labels[Cell { specimen: id, field }] = random_value(edit rng)
+      }
+    }
+
+    entries.push(CatalogEntry {
+      id,
+      family,
+      name: model.labels.get(Cell { specimen: id, field: :name }).map(it => value(it)),
+      place: model.labels.get(Cell { specimen: id, field: :place }).map(it => value(it)),
+      date: model.labels.get(Cell { specimen: id, field: :date }).map(it => value(it)),
+    })
+  }
+
+  commands.catalog(edit state, curator(), entries)
 }
 
 fn take_step(edit state: State, edit model: Model, edit rng: random.Rng) {
   kind = rng.below(12)
   if kind < 6 or model.batches.is_empty() {
-    model.batches.push(random_batch(edit rng, model.batches.size))
+    model.batches.push(random_batch(edit rng, model))
     return send(edit state, model, model.batches.size - 1)
   }
 
@@ -161,11 +213,7 @@ fn take_step(edit state: State, edit model: Model, edit rng: random.Rng) {
         _ = model.ranks.swap_remove((source, family))
       }
     }
-    8 => {
-      (specimen, family) = (pick(edit rng, specimens), pick(edit rng, families))
-      file_under(edit state, specimen, family)
-      model.families[specimen] = family
-    }
+    8 => refile(edit state, edit model, edit rng)
     9 => {
       var draft = copy state
       if model.accept(at) {
@@ -193,39 +241,82 @@ fn random_rankings(edit state: State, edit model: Model, edit rng: random.Rng) {
     given: Rank = 1 + rng.below(2)
     rank(edit state, source, given)
     model.ranks[(source, none)] = given
-  }
-}
 
-// A specimen's name is the one that all of the adopted chains end on, and is credited to one of
-// them.
-fn expect_same_names(state: State, model: Model, fates: [Fate]) {
-  for specimen in specimens {
-    naming =
-      model.all().filter(at => fates[at] is :adopted and model.batches[at].names.has(specimen))
-    ends = naming.filter(at => not naming.any(later => model.builds_on(later, at)))
-    shown =
-      queries.current_value(state, Cell { specimen, field: :name }) else panic("it has a label")
-    expect ends.all(at => model.batches[at].names.get(specimen) == shown.value.written)
-    expect if ends.is_empty() {
-      shown.from == "label"
-    } else {
-      ends.any(at => model.batches[at].id == shown.from)
+    // With these, a change of family can turn a dispute from the start.
+    if rng.below(2) == 0 {
+      family = pick(edit rng, families)
+      rank(edit state, source, 3 - given, family)
+      model.ranks[(source, family)] = 3 - given
     }
   }
 }
 
+// A field's value is the one that all of the adopted chains end on, and is credited to the last of
+// them to arrive. If there's no such chain, it's the label's.
+fn expect_same_values(state: State, model: Model, fates: [Fate], arrivals: [Int]) {
+  for cell in all_cells() {
+    reply = queries.specimen(state, cell.specimen)
+    shown = match cell.field {
+      :name => reply.name
+      :place => reply.place
+      :date => reply.date
+    }
+
+    giving = arrivals.filter(at => fates[at] is :adopted and model.batches[at].values.has(cell))
+    ends = giving.filter(at => not giving.any(later => model.builds_on(later, at)))
+    expect ends.all(at => model.batches[at].values.get(cell) == shown?.value.written)
+    if ends.last() is some(last) {
+      expect shown?.from == Text(model.batches[last].id)
+    } else {
+      expect shown?.value.written == model.labels.get(cell)
+      expect (shown?.from else "label") == "label"
+    }
+  }
+}
+
+// A trace has every correction to the field, oldest first, with its batch, fate and revisions.
+fn expect_same_traces(state: State, model: Model, fates: [Fate]) {
+  for cell in model.cells {
+    expected = model.all().filter_map(at => {
+      sent = model.batches[at]
+      text = try sent.values.get(cell)
+      revised =
+        model.all().filter(it => model.revises(at, it, cell)).map(it => model.batches[it].id)
+      some("{sent.id} {text} {fates[at].name} {revised}")
+    })
+
+    reply = queries.provenance(state, cell)
+    expect reply.history.map(it => "{it.batch} {it.value} {it.verdict.name} {it.revises}")
+      == expected
+    expect reply.label?.written == model.labels.get(cell)
+    expect reply.current == queries.current_value(state, cell)
+  }
+}
+
+// The checks on save would refuse a fair request if they were too strict.
+fn expect_can_be_saved(before: State, after: State) {
+  var tx = saved_state.fake_tx("", Moment.epoch())
+  saved_state.run_rules(before, after, edit tx)
+  expect tx.broken_rule is none
+}
+
 test "verdicts, values and news agree with the model after every step" (seed: u64) {
-  var rng = random.new(seed), state = small_herbarium(), model = Model {}
+  var rng = random.new(seed)
+  var state = small_herbarium()
+  var model = Model { cells: random_cells(edit rng) }
   var heard = Map<BatchId, Text>(), position: Size = 0
   random_rankings(edit state, edit model, edit rng)
   for _ in 0..20 {
+    before = copy state
     take_step(edit state, edit model, edit rng)
+    expect_can_be_saved(before, state)
     page = news.page(state, position)
     position = page.next
     for item in page.news { heard[item.batch] = item.verdict.name }
 
     fates = model.fates()
-    expect_same_names(state, model, fates)
+    expect_same_values(state, model, fates, model.all())
+    expect_same_traces(state, model, fates)
     for at, sent in model.batches {
       outcome = reasons.outcome(state, state.number_of(sent.id))
       expect outcome.verdict.name == fates[at].name
@@ -236,19 +327,22 @@ test "verdicts, values and news agree with the model after every step" (seed: u6
 }
 
 test "the order of arrival makes no difference" (seed: u64) {
-  var rng = random.new(seed), in_order = small_herbarium(), model = Model {}
+  var rng = random.new(seed)
+  var in_order = small_herbarium()
+  var model = Model { cells: random_cells(edit rng) }
   random_rankings(edit in_order, edit model, edit rng)
   var shuffled = copy in_order
   for at in 0..8 {
-    model.batches.push(random_batch(edit rng, at))
+    model.batches.push(random_batch(edit rng, model))
     send(edit in_order, model, at)
   }
 
-  var unsent = model.all()
+  var unsent = model.all(), arrivals = List<Int>()
   while not unsent.is_empty() {
     next =
       pick(edit rng, unsent.filter(at => not model.batches[at].bases.any(base => unsent.has(base))))
     send(edit shuffled, model, next)
+    arrivals.push(next)
     unsent.retain(at => at != next)
   }
 
@@ -257,5 +351,5 @@ test "the order of arrival makes no difference" (seed: u64) {
       == in_order.verdict_of(in_order.number_of(sent.id))
   }
 
-  expect_same_names(shuffled, model, model.fates())
+  expect_same_values(shuffled, model, model.fates(), arrivals)
 }

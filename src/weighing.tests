@@ -85,3 +85,15 @@ test "a batch that builds on both sides of a contradiction is never adopted" {
   rank(edit state, "paris", 6)
   expect verdicts_in(state) == "adopted rejected rejected"
 }
+
+test "a change of family turns a dispute over any field" {
+  field = each("name", "place", "date")
+  var state = ranked_herbarium()
+  rank(edit state, "lima", 10, "Orchidaceae")
+  submit(edit state, "lima/1", "coffee.{field}=1940")
+  submit(edit state, "kew/1", "coffee.{field}=1941")
+  expect verdicts_in(state) == "rejected adopted"
+
+  file_under(edit state, "coffee", "Orchidaceae")
+  expect verdicts_in(state) == "adopted rejected"
+}
