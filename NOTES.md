@@ -37,7 +37,9 @@
   Only the latest ruling on a batch is kept.
 - Every peer can read every batch, verdict and ruling. Only curators can list the rankings.
 - The news has only each batch's latest verdict. It adds up to a consistent whole once `more` is false.
-- A batch is given at most 20 reasons, and each names the first field where it applies.
+- A batch is given at most 20 reasons, and each names the first field where it applies. Each would
+  be enough for the verdict by itself, so a rival that the batch threatens in turn is never given as
+  why it was rejected.
 - Values are trimmed and put in Unicode's composed form, and then compared exactly, so `1940`
   contradicts `1940-02`. Ids are case-sensitive, and a family is written as in `Orchidaceae`.
 - A correction can't empty a field, and nothing removes a specimen or a batch. Rejected batches count

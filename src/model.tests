@@ -129,6 +129,62 @@ fn Model.accept(edit self, at: Int) -> Bool {
   true
 }
 
+// ## Reasons
+
+// Everything that's enough by itself to give a batch its fate, each at the first field where it
+// applies.
+fn Model.reasons(self, at: Int, fates: [Fate]) -> List<Text> {
+  fate = fates[at]
+  var found = List<Text>()
+  if fate is :adopted { return found }
+  if @rulings.get(at) == some(:rejected) { found.push("ruled_out - - -") }
+
+  cells = @batches[at].values.keys().sorted_by(cell => (cell.specimen[..], cell.field.name))
+  if not @is_accepted(at) and cells.first_where(cell => @rank(at, cell) == 0) is some(cell) {
+    found.push("untrusted - {cell.specimen} {cell.field.name}")
+  }
+
+  for other, sent in @batches {
+    if @batches[at].bases.has(other) and fates[other] == fate {
+      found.push("builds_on {sent.id} - -")
+    }
+
+    var given = Set<Text>()
+    for cell in cells {
+      (why, leads_to) = @objection(at, other, cell, fates[other]) else continue
+      if leads_to == fate and given.add(why) {
+        found.push("{why} {sent.id} {cell.specimen} {cell.field.name}")
+      }
+    }
+  }
+
+  found
+}
+
+// How another batch stands in this one's way at a cell, and what that alone would do to it.
+fn Model.objection(self, at: Int, other: Int, cell: Cell, its_fate: Fate) -> (Text, Fate)? {
+  if not @differ(at, other, cell) or @builds_on(other, at) { return none }
+  (mine, theirs) = (@rank(at, cell), @rank(other, cell))
+  if @builds_on(at, other) {
+    if @is_accepted(at) or not @revises(at, other, cell) { return none }
+    if @is_accepted(other) { return ("revises_accepted", :held) }
+    if theirs > mine { return ("revises_more_trusted", :rejected) }
+    if theirs < mine or @batches[at].source == @batches[other].source { return none }
+    return ("revises_equally_trusted", :held)
+  }
+
+  if its_fate is :rejected { return none }
+  if @is_accepted(at) {
+    return if @is_accepted(other) { ("tied", :held) } else { none }
+  }
+
+  if not @is_accepted(other) and theirs < mine { return none }
+  if not @is_accepted(other) and theirs == mine { return ("tied", :held) }
+
+  // Two batches that threaten each other are both held, until something else rejects one.
+  ("outranked", if its_fate is :adopted and not @threatens(at, other) { :rejected } else { :held })
+}
+
 // ## Random histories
 
 fn pick<T: Copy + Owned>(edit rng: random.Rng, choices: [T]) -> T {
@@ -293,6 +349,16 @@ fn expect_same_traces(state: State, model: Model, fates: [Fate]) {
   }
 }
 
+// Every reason is true, none is given twice, and none is left out unless there are over 20.
+fn expect_same_reasons(outcome: reasons.Outcome, expected: [Text]) {
+  given = outcome.reasons.map(it => {
+    "{it.why} {it.other else "-"} {it.specimen else "-"} {it.field?.name else "-"}"
+  })
+
+  expect given.filter(it => not expected.has(it)) == []
+  expect Set.of(given).size == given.size and given.size == min(expected.size, 20)
+}
+
 // The checks on save would refuse a fair request if they were too strict.
 fn expect_can_be_saved(before: State, after: State) {
   var tx = saved_state.fake_tx("", Moment.epoch())
@@ -300,7 +366,7 @@ fn expect_can_be_saved(before: State, after: State) {
   expect tx.broken_rule is none
 }
 
-test "verdicts, values and news agree with the model after every step" (seed: u64) {
+test "verdicts, reasons, values and news agree with the model after every step" (seed: u64) {
   var rng = random.new(seed)
   var state = small_herbarium()
   var model = Model { cells: random_cells(edit rng) }
@@ -321,6 +387,7 @@ test "verdicts, values and news agree with the model after every step" (seed: u6
       outcome = reasons.outcome(state, state.number_of(sent.id))
       expect outcome.verdict.name == fates[at].name
       expect outcome.reasons.is_empty() == (fates[at] is :adopted)
+      expect_same_reasons(outcome, model.reasons(at, fates))
       expect heard.get(sent.id) == Text(fates[at].name)
     }
   }

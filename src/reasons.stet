@@ -40,8 +40,9 @@ fn reasons_for(state: State, number: BatchNumber, verdict: Verdict) -> List<Reas
     }
   }
 
+  threatened = Set.of(assessment.disputes.filter(it => it.clash.threatens).map(it => it.other))
   for dispute in assessment.disputes {
-    if allowed_by(state, dispute) != verdict { continue }
+    if allowed_by(state, dispute, threatened.has(dispute.other)) != verdict { continue }
     reasons.push(Reason {
       why: dispute.clash.name,
       other: state.id_of(dispute.other),
@@ -53,12 +54,13 @@ fn reasons_for(state: State, number: BatchNumber, verdict: Verdict) -> List<Reas
   reasons
 }
 
-// The best verdict that this dispute leaves open.
-fn allowed_by(state: State, dispute: Dispute) -> Verdict {
+// The best verdict that this dispute leaves open. `is_mutual` says whether the batch threatens the
+// other too, at this cell or any other.
+fn allowed_by(state: State, dispute: Dispute, is_mutual: Bool) -> Verdict {
   if not dispute.clash.is_threatened { return dispute.clash.at_best }
   match state.verdict_of(dispute.other) {
     // A tie is never why a batch is rejected. Its rival went ahead because it was already out.
-    :adopted => if dispute.clash is :tied { :held } else { :rejected }
+    :adopted => if is_mutual { :held } else { :rejected }
     :held => :held
     :rejected => :adopted
   }

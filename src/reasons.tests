@@ -1,4 +1,4 @@
-import ./herbarium { ranked_herbarium, submit }
+import ./herbarium { rank, ranked_herbarium, submit }
 
 fn why(state: State, id: BatchId) -> List<Text> {
   outcome(state, state.number_of(id)).reasons
@@ -19,6 +19,20 @@ test "a batch is told what stands in its way, and not what has been cleared" {
   expect why(state, "lima/1") == ["outranked madrid/1 orchid"]
   expect why(state, "paris/1") == ["outranked kew/2 coffee"]
   expect why(state, "madrid/1") == []
+}
+
+test "a rival that wins in only one of two families is never why a batch is rejected" {
+  var state = ranked_herbarium()
+  rank(edit state, "lima", 10, "Orchidaceae")
+  submit(edit state, "lima/1", "orchid.name=a coffee.name=a vanilla.name=a")
+  submit(edit state, "paris/1", "orchid.name=b coffee.name=b")
+  expect why(state, "lima/1") == ["outranked paris/1 coffee"]
+
+  // Paris goes ahead only because Lima's batch is out, so outranking Paris wouldn't bring it back.
+  rank(edit state, "kew", 11)
+  submit(edit state, "kew/1", "vanilla.name=c")
+  expect why(state, "paris/1") == []
+  expect why(state, "lima/1") == ["outranked kew/1 vanilla"]
 }
 
 test "a revision or an untrusted source is told so" {
