@@ -18,6 +18,20 @@ pub fn Proposal.new(
   value: Value,
   chain: [Proposal],
 ) -> Proposal {
+  claim result.batch == batch and result.source == source and result.value == value
+
+  // It follows just those that it differs from.
+  claim every number: BatchNumber {
+    result.follows.has(number)
+      == any earlier in chain { earlier.batch == number and earlier.value != value }
+  }
+
+  // It revises each of those, unless another in the chain follows it already.
+  claim every number: BatchNumber {
+    result.revises.has(number)
+      == (result.follows.has(number) and every later in chain { not later.follows.has(number) })
+  }
+
   replaced = Set.of(chain.flat_map(earlier => earlier.follows))
   follows = chain.filter(earlier => earlier.value != value).map(earlier => earlier.batch)
   Proposal { batch, source, value, follows, revises: follows.filter(it => not replaced.has(it)) }
@@ -48,9 +62,14 @@ pub table Clash           | threatens: Bool | is_threatened: Bool | at_best: Ver
 
 // Returns none if neither stands in the other's way, or if `other` is the one that revises.
 pub fn clash(mine: Entrant, other: Entrant) -> Clash? {
-  spec is_rivalry = are_rivals(mine.proposal, other.proposal)
+  spec is_rivalry = mine.proposal.value != other.proposal.value
+    and not mine.proposal.follows.has(other.proposal.batch)
+    and not other.proposal.follows.has(mine.proposal.batch)
   spec is_revision = not is_rivalry and mine.proposal.revises.has(other.proposal.batch)
   spec is_ruled = mine.is_accepted or other.is_accepted
+
+  // Only rivals and revisions clash.
+  claim if not is_rivalry and not is_revision { result is none }
 
   // Between rivals the higher rank wins, and equal ranks tie.
   claim if is_rivalry and not is_ruled {
@@ -62,6 +81,19 @@ pub fn clash(mine: Entrant, other: Entrant) -> Clash? {
   // The curator's choice beats any rank.
   claim if is_rivalry and mine.is_accepted != other.is_accepted {
     result == some(if mine.is_accepted { :outranks } else { :outranked })
+  }
+
+  claim if is_rivalry and mine.is_accepted and other.is_accepted { result == some(:tied) }
+
+  // Revising an equal waits for the curator, and revising a better source is rejected.
+  claim if is_revision and not is_ruled and mine.proposal.source != other.proposal.source {
+    (result == some(:revises_equally_trusted)) == (mine.rank == other.rank)
+      and (result == some(:revises_more_trusted)) == (mine.rank < other.rank)
+  }
+
+  // An accepted batch may revise anything, and revising one waits for the curator.
+  claim if is_revision and is_ruled {
+    if mine.is_accepted { result is none } else { result == some(:revises_accepted) }
   }
 
   // **Citing isn't trust.** Building on another source's value is no way to overwrite it without a
@@ -87,6 +119,34 @@ pub proof fn citing_a_better_source_gets_nowhere(mine: Entrant, other: Entrant) 
   claim clash(mine, other) is some(it) and it.at_best is not :adopted and not it.threatens
 }
 
+// **Agreement costs nothing,** whether or not the other correction is in this one's chain.
+pub proof fn corrections_that_agree_never_clash(
+  mine: Entrant,
+  other: Entrant,
+  chain: List<Proposal>,
+) {
+  require mine.proposal
+    == Proposal(mine.proposal.batch, mine.proposal.source, other.proposal.value, chain)
+  require every earlier in chain {
+    earlier.batch != other.proposal.batch or earlier == other.proposal
+  }
+
+  claim clash(mine, other) is none
+}
+
+// **Revising an equal is held, and revising a better source is rejected.** Neither unseats the
+// batch that's revised.
+pub proof fn a_revision_is_weighed_by_rank(mine: Entrant, other: Entrant) {
+  require mine.proposal.follows.has(other.proposal.batch),
+    mine.proposal.revises.has(other.proposal.batch)
+  require mine.proposal.source != other.proposal.source, not mine.is_accepted
+
+  spec at_best = clash(mine, other)?.at_best else :adopted
+  claim (at_best is :held) == (other.is_accepted or mine.rank == other.rank)
+  claim (at_best is :rejected) == (not other.is_accepted and mine.rank < other.rank)
+  claim if clash(mine, other) is some(it) { not it.threatens and not it.is_threatened }
+}
+
 // **No rivalry goes unnoticed.** Both sides see it, and they never both think that they've won.
 pub proof fn rivals_agree_on_who_wins(one: Entrant, other: Entrant) {
   require one.proposal.value != other.proposal.value
@@ -95,6 +155,9 @@ pub proof fn rivals_agree_on_who_wins(one: Entrant, other: Entrant) {
   claim (clash(one, other), clash(other, one)) is (some(:outranks), some(:outranked))
     | (some(:outranked), some(:outranks))
     | (some(:tied), some(:tied))
+
+  // A rivalry is settled by who threatens whom, and doesn't bar or hold either side by itself.
+  claim clash(one, other)?.at_best == some(:adopted)
 
   // A rival is a threat exactly when it's at least as trusted, and both sides see that alike.
   claim if clash(one, other) is some(mine) and clash(other, one) is some(theirs) {
