@@ -41,6 +41,20 @@ spec fn is_clearly_beaten(cases: [Case], verdicts: [Verdict], at: Int) -> Bool {
   }
 }
 
+// These verdicts leave no batch held or turned the other way that the rest call for adopting or
+// rejecting. Several lists may do that, as when either side of a tie is adopted.
+spec fn is_consistent(cases: [Case], verdicts: [Verdict]) -> Bool {
+  verdicts.size == cases.size and every at, case in cases {
+    (if is_clear(case, verdicts) { verdicts[at] is :adopted })
+      and (if is_unsound(case, verdicts) or is_beaten(case, verdicts) { verdicts[at] is :rejected })
+  }
+}
+
+// Whatever `verdicts` has decided, `other` decides alike.
+spec fn agrees_with(verdicts: [Verdict], other: [Verdict]) -> Bool {
+  every at, verdict in verdicts { verdict is :held or other.get(at) == some(verdict) }
+}
+
 // Returns a verdict for each case.
 pub fn decide(cases: [Case]) -> List<Verdict> {
   require is_closed(cases)
@@ -63,6 +77,12 @@ pub fn decide(cases: [Case]) -> List<Verdict> {
     }
   }
 
+  // **No verdict is its own grounds.** A batch is held unless every consistent way of deciding the
+  // cases gives it the same verdict. So only one result is right, however the work is ordered.
+  claim every other: List<Verdict> {
+    if is_consistent(cases, other) { agrees_with(result, other) }
+  }
+
   watchers = find_watchers(cases)
   var verdicts = List.filled(cases.size, Verdict.held)
   var due = Set.of(List.filled_by(cases.size, at => Size(at)))
@@ -71,6 +91,9 @@ pub fn decide(cases: [Case]) -> List<Verdict> {
     invariant every at in due { at < cases.size }
     invariant every at in 0..cases.size { is_justified(cases, verdicts, at) }
     invariant every at in 0..cases.size { due.has(at) or is_settled(cases, verdicts, at) }
+    invariant every other: List<Verdict> {
+      if is_consistent(cases, other) { agrees_with(verdicts, other) }
+    }
 
     round = due.keys()
     for at in round {
@@ -79,6 +102,10 @@ pub fn decide(cases: [Case]) -> List<Verdict> {
       invariant every other in 0..cases.size { is_justified(cases, verdicts, other) }
       invariant every other in 0..cases.size {
         due.has(other) or is_settled(cases, verdicts, other)
+      }
+
+      invariant every other: List<Verdict> {
+        if is_consistent(cases, other) { agrees_with(verdicts, other) }
       }
 
       due.swap_remove(at)
