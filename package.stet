@@ -5,3 +5,6 @@ limits src/main.stet
   may listen on $--listen
   may read $BACKUP_SENT, $TLS_CERT, $TLS_KEY
   may edit $DATA, data
+
+  // The rules in src/state.stet are proved of every change, with no exceptions.
+  nobody may use saved_state.Tx.skip_proof

@@ -1,14 +1,37 @@
 // Records a peer's batch, whole or not at all, and has it weighed.
 import ./access { Peer }
 import ./contests { Proposal }
+import ./lineage { is_in_chain, is_in_order }
 import ./protocol { Correction, Submission }
 import ./refusal { Refusal }
-import ./state { Batch, State }
+import ./state { Archive, Batch, State }
 import ./vocabulary { BatchId, BatchNumber, Cell }
 import ./weighing
 
 // Weighing a field takes time for each pair of its corrections, so no one peer may pile them up.
 const max_corrections_per_cell = 20
+
+spec fn is_stored_as_sent(
+  archive: Archive,
+  number: BatchNumber,
+  peer: Peer,
+  sent: Submission,
+) -> Bool {
+  archive.batch(number) is some(batch)
+    and batch.source == peer.source
+    and batch.id == "{peer.source}/{sent.id}"
+    and (every base in batch.bases {
+      archive.batch(base) is some(it) and sent.builds_on.has(it.id)
+    })
+    and (every id in sent.builds_on {
+      any base in batch.bases { archive.batch(base)?.id == some(id) }
+    })
+    and batch.cells.size == sent.corrections.size
+    and every it in sent.corrections {
+      archive.proposal(Cell { specimen: it.specimen, field: it.field }, number)?.value
+        == some(it.value)
+    }
+}
 
 // Returns the batch's number. Sending the same batch again changes nothing. A source's corrections
 // and links to other batches may add up to `quota`.
@@ -19,9 +42,23 @@ pub fn record(
   now: Moment,
   quota: Int,
 ) -> BatchNumber {
+  spec before = (old state).archive()
+  claim if is_in_order(before) { is_in_order(state.archive()) }
+  claim if fails { identical(state, old state) }
+
+  // **Nobody speaks for another source,** and a batch is stored whole, as it was sent.
+  claim if succeeds and before.batch(result) is none {
+    is_stored_as_sent(state.archive(), result, peer, sent)
+  }
+
+  // An older batch is only ever given back to its own source, under its own id.
+  claim if succeeds and before.batch(result) is some(again) {
+    again.id == "{peer.source}/{sent.id}" and identical(state, old state)
+  }
+
   // allow(slow-guard): an id is under 100 bytes.
   id: BatchId = "{peer.source}/{sent.id}"
-  bases = Set.of(sent.builds_on.map(base => state.number_of(base))).keys().sorted()
+  bases = find_bases(state, sent.builds_on)
   corrections = sent.corrections.sorted_by(it => (it.specimen[..], it.field.name))
   if state.find_batch(id) is some(number) {
     if state.batch(number).bases == bases and corrections_of(state, number) == corrections {
@@ -37,19 +74,17 @@ pub fn record(
   }
 
   cells = corrections.map(it => Cell { specimen: it.specimen, field: it.field })
-  earlier = cells.map(cell => proposals_with_room(state, peer, cell))
-  chain = find_chain(state, bases, earlier.filter_map(it => it.first()?.batch).min())
   number = state.next_batch_number()
-  proposals = List.filled_by(cells.size, at => {
-    Proposal(
-      number,
-      peer.source,
-      corrections[at].value,
-      earlier[at].filter(it => chain.has(it.batch)),
-    )
-  })
+  proposals = propose(state, peer, bases, cells, corrections)
+  batch = Batch { id, source: peer.source, bases, cells, received: now }
+  spec added = batch
+  prove if is_in_order(before) { lineage.fits(before, number, batch, proposals) }
+  state.add_batch(batch, proposals)
+  prove if is_in_order(before) { is_in_order(state.archive()) } by {
+    lineage.adding_keeps_order(before, state.archive(), number, added, proposals)
+  }
 
-  state.add_batch(Batch { id, source: peer.source, bases, cells, received: now }, proposals)
+  prove is_stored_as_sent(state.archive(), number, peer, sent)
   weighing.weigh_arrival(edit state, number)
   number
 }
@@ -63,8 +98,96 @@ pub fn corrections_of(state: State, number: BatchNumber) -> List<Correction> {
   })
 }
 
+// Returns the numbers of these batches, in order and once each.
+fn find_bases(state: State, ids: [BatchId]) -> List<BatchNumber> {
+  spec archive = state.archive()
+  claim if succeeds {
+    every base in result { archive.batch(base) is some(batch) and ids.has(batch.id) }
+  }
+
+  claim if succeeds {
+    every id in ids {
+      any base in result { archive.batch(base)?.id == some(id) }
+    }
+  }
+
+  var bases = Set<BatchNumber>()
+  for at, id in ids {
+    invariant every base in bases { archive.batch(base) is some(batch) and ids.has(batch.id) }
+    invariant every i in 0..at {
+      any base in bases { archive.batch(base)?.id == some(ids[i]) }
+    }
+
+    bases.add(state.number_of(id))
+  }
+
+  bases.keys().sorted()
+}
+
+// Returns a proposal for each of a new batch's cells, placed after those of its chain.
+fn propose(
+  state: State,
+  peer: Peer,
+  bases: [BatchNumber],
+  cells: [Cell],
+  corrections: [Correction],
+) -> List<Proposal> {
+  require cells.size == corrections.size
+  spec archive = state.archive()
+  claim if succeeds { result.size == cells.size }
+  claim if succeeds {
+    every at, it in result {
+      it.batch == state.next_batch_number()
+        and it.source == peer.source
+        and it.value == corrections[at].value
+    }
+  }
+
+  claim if succeeds and is_in_order(archive) {
+    every at, it in result { lineage.is_placed(archive, bases, cells[at], it) }
+  }
+
+  earlier = cells.map(cell => proposals_with_room(state, peer, cell))
+  chain = find_chain(state, bases, oldest_of(earlier))
+  number = state.next_batch_number()
+  var proposals = List<Proposal>()
+  for at, cell in cells {
+    invariant proposals.size == at
+    invariant every i, it in proposals {
+      it.batch == number and it.source == peer.source and it.value == corrections[i].value
+    }
+
+    invariant if is_in_order(archive) {
+      every i, it in proposals { lineage.is_placed(archive, bases, cells[i], it) }
+    }
+
+    ancestors = earlier[at].filter(it => chain.has(it.batch))
+    prove if is_in_order(archive) { archive.lists(cell, earlier[at]) }
+    prove if is_in_order(archive) {
+      every it in earlier[at] { chain.has(it.batch) == is_in_chain(archive, bases, it.batch) }
+    }
+
+    prove if is_in_order(archive) { lineage.are_in_chain(archive, bases, cell, ancestors) }
+    proposal = Proposal(number, peer.source, corrections[at].value, ancestors)
+    prove if is_in_order(archive) { lineage.is_placed(archive, bases, cell, proposal) }
+    proposals.push(proposal)
+  }
+
+  proposals
+}
+
+fn oldest_of(groups: [List<Proposal>]) -> BatchNumber? {
+  claim every group in groups {
+    every it in group { result is some(oldest) and oldest <= it.batch }
+  }
+
+  groups.filter_map(group => group.min_by(it => it.batch)?.batch).min()
+}
+
 // Returns a field's earlier corrections, if this peer may add another.
 fn proposals_with_room(state: State, peer: Peer, cell: Cell) -> List<Proposal> {
+  claim if succeeds and state.archive().is_filed() { state.archive().lists(cell, result) }
+
   _ = state.specimen(cell.specimen)
   earlier = state.proposals_for(cell)
   if earlier.count(it => it.source == peer.source) >= max_corrections_per_cell {
@@ -80,10 +203,54 @@ fn proposals_with_room(state: State, peer: Peer, cell: Cell) -> List<Proposal> {
 // Returns these bases and all that they build on, but only as far back as `oldest`, so that a long
 // chain costs nothing when its new batch corrects fresh fields.
 fn find_chain(state: State, bases: [BatchNumber], oldest: BatchNumber?) -> Set<BatchNumber> {
+  spec archive = state.archive()
+  claim if lineage.is_complete(archive) {
+    every number in result { is_in_chain(archive, bases, number) }
+  }
+
+  claim every number: BatchNumber {
+    if oldest is some(first) and number >= first and is_in_chain(archive, bases, number) {
+      result.has(number)
+    }
+  }
+
   var chain = Set<BatchNumber>(), due = copy bases
   limit = oldest else return chain
   while due.pop() is some(number) {
+    invariant if lineage.is_complete(archive) {
+      every it in due { is_in_chain(archive, bases, it) }
+    }
+
+    invariant if lineage.is_complete(archive) {
+      every it in chain { is_in_chain(archive, bases, it) }
+    }
+
+    invariant every base in bases { base < limit or chain.has(base) or due.has(base) }
+    invariant every it in chain {
+      if archive.batch(it) is some(batch) {
+        every base in batch.bases { base < limit or chain.has(base) or due.has(base) }
+      }
+    }
+
+    prove every last in bases {
+      every first: BatchNumber {
+        if lineage.builds_on(archive, last, number) and lineage.builds_on(archive, number, first) {
+          lineage.builds_on(archive, last, first)
+        }
+      }
+    } by {
+      lineage.building_is_transitive(archive, last, number, first)
+    }
+
     if number >= limit and chain.add(number) { due.extend(state.bases_of(number)) }
+  }
+
+  prove every base in bases {
+    every number: BatchNumber {
+      if number >= limit and lineage.builds_on(archive, base, number) { chain.has(number) }
+    }
+  } by {
+    lineage.closed_set_has_chain(archive, chain, limit, base, number)
   }
 
   chain

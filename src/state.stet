@@ -1,8 +1,11 @@
 // The stored data.
+part state_facts
+
 import json { Json }
 import server/saved_state
 import server/store
 import ./contests { Proposal }
+import ./lineage
 import ./refusal { Refusal }
 import ./verdicts { Verdict }
 import ./vocabulary { BatchId, BatchNumber, Cell, Family, Field, Rank, Source, SpecimenId, Value }
@@ -35,6 +38,15 @@ data BatchIndexes {
 
 BatchIndexes is store.Indexes<BatchNumber, Batch> {
   fn add_keys(edit self, _number: BatchNumber, batch: Batch) {
+    claim every id: Text { @id.has(id) == ((old @id).has(id) or id == batch.id) }
+    claim every source: Text {
+      @source.has(source) == ((old @source).has(source) or source == batch.source)
+    }
+
+    claim every base: BatchNumber {
+      @base.has(base) == ((old @base).has(base) or batch.bases.has(base))
+    }
+
     @id.add_unique(batch.id)
     @source.add(batch.source)
     for base in batch.bases { @base.add(base) }
@@ -111,6 +123,13 @@ pub State is saved_state.Stored {
     })
 
     tx.guard_rule("two rivals are never both adopted", nothing_contradicts)
+
+    // This one never runs. It's proved of every request, including any that's added later.
+    if not tx.skips_proof {
+      proved require if lineage.is_in_order(before.archive()) {
+        lineage.is_in_order(after.archive())
+      }
+    }
   }
 }
 
@@ -164,6 +183,8 @@ pub fn State.all_rankings(self) -> List<(Source, Family?, Rank)> {
 // ## Batches
 
 pub fn State.find_batch(self, id: BatchId) -> BatchNumber? {
+  claim if result is some(number) { @archive().batch(number)?.id == some(id) }
+
   @batches.all_with_key(it => it.id, id).keys().first()
 }
 
@@ -200,7 +221,23 @@ pub fn State.proposal(self, cell: Cell, number: BatchNumber) -> Proposal {
 
 // Oldest first.
 pub fn State.proposals_for(self, cell: Cell) -> List<Proposal> {
-  @proposals.all().under((cell.specimen, cell.field.name)).values()
+  claim if @archive().is_filed() { @archive().lists(cell, result) }
+
+  walk = @proposals.all().under((cell.specimen, cell.field.name))
+  spec rows = walk.plan.rows
+  prove every key: ProposalKey {
+    if rows.get(key) is some(it) {
+      key.0 == cell.specimen and key.1 == cell.field.name and @proposals.row(key) == some(it)
+    }
+  }
+
+  prove if @archive().is_filed() {
+    every key: ProposalKey {
+      if rows.get(key) is some(it) { @archive().proposal(cell, it.batch) == some(it) }
+    }
+  }
+
+  walk.values()
 }
 
 pub fn State.usage_of(self, source: Source) -> Size { @usage.get(source)?.entries else 0 }
@@ -209,9 +246,33 @@ pub fn State.next_batch_number(self) -> BatchNumber { BatchNumber(@batches.size(
 
 pub fn State.add_batch(edit self, take batch: Batch, proposals: [Proposal]) {
   require proposals.size == batch.cells.size
+  claim (old self).archive().batch((old self).next_batch_number()) is none
+  claim @archive().adds((old self).archive(), (old self).next_batch_number(), old batch, proposals)
+  claim if (old self).archive().is_filed()
+      and every it in proposals { it.batch == (old self).next_batch_number() } {
+    @archive().is_filed()
+  }
 
   number = @next_batch_number()
   for at, cell in batch.cells {
+    invariant every i in 0..at {
+      identical(@archive().proposal(batch.cells[i], number), some(proposals[i]))
+    }
+
+    invariant every other: Cell {
+      every earlier: BatchNumber {
+        (earlier == number and batch.cells[..at].has(other))
+          or identical(
+            @archive().proposal(other, earlier),
+            (old self).archive().proposal(other, earlier),
+          )
+      }
+    }
+
+    invariant if (old self).archive().is_filed() and every it in proposals { it.batch == number } {
+      @archive().is_filed()
+    }
+
     @proposals.insert((cell.specimen, cell.field.name, number), proposals[at])
   }
 

@@ -1,0 +1,57 @@
+// What claims can know of a State. None of this runs.
+part of state
+
+// All that the peers have sent.
+pub spec type Archive {
+  batches: store.Table<BatchNumber, Batch, store.InMemory, BatchIndexes>,
+  proposals: store.Table<ProposalKey, Proposal>,
+}
+
+pub spec fn State.archive(self) -> Archive { Archive { batches: @batches, proposals: @proposals } }
+
+pub spec fn Archive.size(self) -> Int { @batches.count_in(:all) }
+
+pub spec fn Archive.batch(self, number: BatchNumber) -> Batch? { @batches.row(number) }
+
+pub spec fn Archive.proposal(self, cell: Cell, number: BatchNumber) -> Proposal? {
+  @proposals.row((cell.specimen, cell.field.name, number))
+}
+
+// Each proposal is kept under its own batch's number.
+pub spec fn Archive.is_filed(self) -> Bool {
+  every key: ProposalKey {
+    if @proposals.row(key) is some(it) { it.batch == key.2 }
+  }
+}
+
+// These are all of the cell's proposals and no others.
+pub spec fn Archive.lists(self, cell: Cell, proposals: [Proposal]) -> Bool {
+  (every number: BatchNumber {
+    if @proposal(cell, number) is some(it) { proposals.has(it) }
+  }) and (every it in proposals { @proposal(cell, it.batch) == some(it) })
+}
+
+// This is `before` with one more batch, under the next number, and nothing else is different.
+pub spec fn Archive.adds(
+  self,
+  before: Archive,
+  number: BatchNumber,
+  batch: Batch,
+  proposals: [Proposal],
+) -> Bool {
+  Int(number) == @size()
+    and @size() == before.size() + 1
+    and before.size() >= 0
+    and identical(@batch(number), some(batch))
+    and proposals.size == batch.cells.size
+    and (every at, cell in batch.cells { identical(@proposal(cell, number), some(proposals[at])) })
+    and (every other: BatchNumber {
+      other == number or identical(@batch(other), before.batch(other))
+    })
+    and every cell: Cell {
+      every other: BatchNumber {
+        (other == number and batch.cells.has(cell))
+          or identical(@proposal(cell, other), before.proposal(cell, other))
+      }
+    }
+}
