@@ -55,3 +55,29 @@ pub spec fn Archive.adds(
       }
     }
 }
+
+// All that the verdicts may depend on: the batches, and what the curator says today.
+pub spec type Facts {
+  pub archive: Archive,
+  specimens: store.Table<SpecimenId, Specimen>,
+  rankings: store.Table<(Source, Text), Ranking>,
+  rulings: store.Table<BatchNumber, Ruling>,
+}
+
+pub spec fn State.facts(self) -> Facts {
+  Facts { archive: @archive(), specimens: @specimens, rankings: @rankings, rulings: @rulings }
+}
+
+pub spec fn Facts.family(self, id: SpecimenId) -> Family? { @specimens.row(id)?.family }
+
+pub spec fn Facts.family_ranking(self, source: Source, family: Family) -> Rank? {
+  @rankings.row((source, family))?.rank
+}
+
+pub spec fn Facts.general_ranking(self, source: Source) -> Rank? {
+  @rankings.row((source, other_families))?.rank
+}
+
+pub spec fn Facts.decision(self, number: BatchNumber) -> Decision? {
+  @rulings.row(number)?.decision
+}

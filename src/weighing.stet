@@ -1,7 +1,11 @@
 // Keeps every batch's verdict up to date. A verdict depends only on the batches that it builds on
 // and the rivals that threaten it, so a change is followed along those links and no further.
+part proofs/weighing
+
 import ./contests { Clash, Entrant }
-import ./state { State }
+import ./lineage { is_complete }
+import ./policy { clash_at, entrant_at, is_untrusted_at }
+import ./state { Facts, State }
 import ./verdicts { Case, Verdict }
 import ./vocabulary { BatchNumber, Cell }
 
@@ -80,6 +84,8 @@ fn Assessment.case(self, position_of: fn(BatchNumber) -> Size) -> Case {
 }
 
 pub fn assess(state: State, number: BatchNumber) -> Assessment {
+  claim if is_complete(state.archive()) { result.describes(state.facts(), number) }
+
   var assessor = Assessor {}
   assessor.assess(state, number)
 }
@@ -88,25 +94,38 @@ pub fn assess(state: State, number: BatchNumber) -> Assessment {
 type Assessor { entrants: Map<Cell, List<Entrant>> = Map() }
 
 fn Assessor.assess(edit self, state: State, number: BatchNumber) -> Assessment {
+  spec facts = state.facts()
+  spec is_sound = is_complete(state.archive()) and (old self).is_fresh(facts)
+  claim if is_sound { @is_fresh(facts) and result.describes(facts, number) }
+
   batch = state.batch(number)
+  spec cells = batch.cells
   var assessment = Assessment {
     bases: batch.bases,
     is_ruled_out: state.decision_on(number) == :rejected,
   }
 
   var seen = Set<(BatchNumber, Clash)>()
-  for cell in batch.cells {
-    entrants = @entrants.get_or_insert_by(cell, () => entrants_for(state, cell))
-    mine = entrants.first_where(it => it.proposal.batch == number)
-      else panic("a batch has a proposal for each of its cells")
-    if mine.rank == 0 and not mine.is_accepted and assessment.untrusted is none {
-      assessment.untrusted = cell
+  for at, cell in batch.cells {
+    invariant every (other, clash) in seen { assessment.has(other, clash) }
+    invariant if is_sound { @is_fresh(facts) and assessment.is_true(facts, number) }
+    invariant if is_sound {
+      every i in 0..at { assessment.covers(facts, number, cells[i]) }
     }
 
-    for other in entrants {
-      clash = contests.clash(mine, other) else continue
-      if seen.add((other.proposal.batch, clash)) {
-        assessment.disputes.push(Dispute { other: other.proposal.batch, clash, cell })
+    entrants = @entrants.get_or_insert_by(cell, () => entrants_for(state, cell))
+    prove if is_sound { are_entrants(facts, cell, entrants) }
+    assessment.add_cell(proof_only(facts), number, cell, entrants, edit seen)
+  }
+
+  prove if is_sound {
+    every cell: Cell { cells.has(cell) or entrant_at(facts, cell, number) is none }
+  }
+
+  prove if is_sound {
+    every cell: Cell {
+      every other: BatchNumber {
+        cells.has(cell) or clash_at(facts, cell, number, other) is none
       }
     }
   }
@@ -114,7 +133,57 @@ fn Assessor.assess(edit self, state: State, number: BatchNumber) -> Assessment {
   assessment
 }
 
+// Adds what one cell has to say. `seen` has each kind of dispute that's noted already.
+fn Assessment.add_cell(
+  edit self,
+  facts: ProofOnly<Facts>,
+  number: BatchNumber,
+  cell: Cell,
+  entrants: [Entrant],
+  edit seen: Set<(BatchNumber, Clash)>,
+) {
+  proved require every (other, clash) in seen { @has(other, clash) }
+  spec is_sound = are_entrants(facts, cell, entrants) and (old self).is_true(facts, number)
+  claim every (other, clash) in seen { @has(other, clash) }
+  claim (old @disputes).is_prefix_of(@disputes)
+    and (old @untrusted is none or @untrusted is not none)
+  claim if is_sound { @is_true(facts, number) and @covers(facts, number, cell) }
+
+  mine = entrants.first_where(it => it.proposal.batch == number)
+    else panic("a batch has a proposal for each of its cells")
+  if mine.rank == 0 and not mine.is_accepted and @untrusted is none { @untrusted = cell }
+  prove if is_sound {
+    every it in entrants {
+      clash_at(facts, cell, number, it.proposal.batch) == contests.clash(mine, it)
+    }
+  }
+
+  for at, other in entrants {
+    invariant every (batch, clash) in seen { @has(batch, clash) }
+    invariant (old @disputes).is_prefix_of(@disputes)
+    invariant if is_sound { @is_true(facts, number) }
+    invariant if is_sound {
+      every i in 0..at {
+        if clash_at(facts, cell, number, entrants[i].proposal.batch) is some(clash) {
+          seen.has((entrants[i].proposal.batch, clash))
+        }
+      }
+    }
+
+    clash = contests.clash(mine, other) else continue
+    if seen.add((other.proposal.batch, clash)) {
+      @disputes.push(Dispute { other: other.proposal.batch, clash, cell })
+    }
+  }
+
+  prove every other: BatchNumber {
+    clash_at(facts, cell, number, other) is none or entrant_at(facts, cell, other) is not none
+  }
+}
+
 fn entrants_for(state: State, cell: Cell) -> List<Entrant> {
+  claim if is_complete(state.archive()) { are_entrants(state.facts(), cell, result) }
+
   family = state.family_of(cell)
   state.proposals_for(cell).map(proposal => Entrant {
     proposal,
