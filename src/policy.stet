@@ -2,7 +2,7 @@
 // README.md's "How batches are weighed", with no caches and no choice of which batches to look at.
 import ./contests { Clash, Entrant }
 import ./lineage
-import ./state { Facts }
+import ./state { Facts, State }
 import ./verdicts { Verdict }
 import ./vocabulary { BatchNumber, Cell, Rank, Source }
 
@@ -30,4 +30,141 @@ pub spec fn clash_at(facts: Facts, cell: Cell, number: BatchNumber, other: Batch
 
 pub spec fn is_untrusted_at(facts: Facts, cell: Cell, number: BatchNumber) -> Bool {
   entrant_at(facts, cell, number) is some(mine) and mine.rank == 0 and not mine.is_accepted
+}
+
+// ## Whole batches
+
+pub spec fn threatens(facts: Facts, rival: BatchNumber, number: BatchNumber) -> Bool {
+  opaque
+  any cell: Cell {
+    clash_at(facts, cell, number, rival) is some(clash) and clash.is_threatened
+  }
+}
+
+// One of its clashes allows it this verdict at best.
+pub spec fn is_capped(facts: Facts, number: BatchNumber, verdict: Verdict) -> Bool {
+  opaque
+  any cell: Cell {
+    any other: BatchNumber {
+      clash_at(facts, cell, number, other) is some(clash) and clash.at_best == verdict
+    }
+  }
+}
+
+// Its verdict if no other batch stands in its way.
+pub spec fn at_best(facts: Facts, number: BatchNumber) -> Verdict {
+  opaque
+  if facts.decision(number) == some(:rejected)
+      or (any cell: Cell { is_untrusted_at(facts, cell, number) })
+      or is_capped(facts, number, :rejected) {
+    :rejected
+  } else if is_capped(facts, number, :held) {
+    :held
+  } else {
+    :adopted
+  }
+}
+
+pub spec fn is_base(facts: Facts, base: BatchNumber, number: BatchNumber) -> Bool {
+  facts.archive.batch(number) is some(batch) and batch.bases.has(base)
+}
+
+pub spec fn is_clear(state: State, number: BatchNumber) -> Bool {
+  facts = state.facts()
+  at_best(facts, number) is :adopted
+    and (every base: BatchNumber {
+      if is_base(facts, base, number) { state.saved_verdict(base) == some(:adopted) }
+    })
+    and every rival: BatchNumber {
+      if threatens(facts, rival, number) { state.saved_verdict(rival) == some(:rejected) }
+    }
+}
+
+pub spec fn is_unsound(state: State, number: BatchNumber) -> Bool {
+  facts = state.facts()
+  at_best(facts, number) is :rejected or any base: BatchNumber {
+    is_base(facts, base, number) and state.saved_verdict(base) == some(:rejected)
+  }
+}
+
+pub spec fn is_beaten(state: State, number: BatchNumber) -> Bool {
+  any rival: BatchNumber {
+    threatens(state.facts(), rival, number) and state.saved_verdict(rival) == some(:adopted)
+  }
+}
+
+pub spec fn is_clearly_beaten(state: State, number: BatchNumber) -> Bool {
+  facts = state.facts()
+  any rival: BatchNumber {
+    threatens(facts, rival, number)
+      and not threatens(facts, number, rival)
+      and state.saved_verdict(rival) == some(:adopted)
+  }
+}
+
+// Its stored verdict is the one that today's ranks and rulings, and the other verdicts, call for.
+pub spec fn is_weighed(state: State, number: BatchNumber) -> Bool {
+  opaque
+  state.saved_verdict(number) is some(verdict)
+    and (verdict is :adopted) == is_clear(state, number)
+    and (verdict is :rejected) == (is_unsound(state, number) or is_beaten(state, number))
+    and if verdict is :rejected {
+      is_unsound(state, number) or is_clearly_beaten(state, number)
+    }
+}
+
+pub spec fn is_all_weighed(state: State) -> Bool {
+  every number: BatchNumber {
+    state.archive().batch(number) is none or is_weighed(state, number)
+  }
+}
+
+// ## Lemmas
+
+// Both sides of a clash see it alike, and both are stored batches.
+pub proof fn threats_are_seen_from_both_sides(
+  facts: Facts,
+  rival: BatchNumber,
+  number: BatchNumber,
+) {
+  claim threatens(facts, rival, number) == any cell: Cell {
+    clash_at(facts, cell, rival, number) is some(clash) and clash.threatens
+  }
+
+  prove every cell: Cell {
+    (clash_at(facts, cell, number, rival) is some(clash) and clash.is_threatened)
+      == (clash_at(facts, cell, rival, number) is some(theirs) and theirs.threatens)
+  }
+}
+
+// A verdict stays right if nothing that it rests on has changed.
+pub proof fn stays_weighed(before: State, after: State, number: BatchNumber) {
+  spec was = before.facts()
+  spec now = after.facts()
+
+  require is_weighed(before, number), after.saved_verdict(number) == before.saved_verdict(number)
+  require at_best(now, number) == at_best(was, number)
+  require every base: BatchNumber { is_base(now, base, number) == is_base(was, base, number) }
+  require every rival: BatchNumber {
+    threatens(now, rival, number) == threatens(was, rival, number)
+  }
+
+  require every rival: BatchNumber {
+    if threatens(was, rival, number) {
+      threatens(now, number, rival) == threatens(was, number, rival)
+    }
+  }
+
+  require every other: BatchNumber {
+    if is_base(was, other, number) or threatens(was, other, number) {
+      after.saved_verdict(other) == before.saved_verdict(other)
+    }
+  }
+
+  claim is_weighed(after, number)
+
+  prove is_clear(after, number) == is_clear(before, number)
+  prove is_unsound(after, number) == is_unsound(before, number)
+  prove is_beaten(after, number) == is_beaten(before, number)
+  prove is_clearly_beaten(after, number) == is_clearly_beaten(before, number)
 }

@@ -207,6 +207,10 @@ pub fn State.bases_of(self, number: BatchNumber) -> List<BatchNumber> {
 
 // The batches that name this one as a base.
 pub fn State.dependents_of(self, number: BatchNumber) -> List<BatchNumber> {
+  claim every other: BatchNumber {
+    result.has(other) == (@archive().batch(other) is some(batch) and batch.bases.has(number))
+  }
+
   @batches.all_with_key(it => it.base, number).keys()
 }
 
@@ -311,6 +315,11 @@ pub fn State.news_after(self, position: Size, limit: Int) -> List<(BatchNumber, 
 }
 
 pub fn State.set_verdict(edit self, number: BatchNumber, verdict: Verdict) {
+  claim @saved_verdict(number) == some(verdict) and identical(@facts(), (old self).facts())
+  claim every other: BatchNumber {
+    other == number or @saved_verdict(other) == (old self).saved_verdict(other)
+  }
+
   if @standings.get(number)?.verdict == verdict { return }
   @latest_news += 1
   @standings.put(number, Standing { verdict, position: @latest_news })

@@ -81,3 +81,7 @@ pub spec fn Facts.general_ranking(self, source: Source) -> Rank? {
 pub spec fn Facts.decision(self, number: BatchNumber) -> Decision? {
   @rulings.row(number)?.decision
 }
+
+pub spec fn State.saved_verdict(self, number: BatchNumber) -> Verdict? {
+  @standings.row(number)?.verdict
+}

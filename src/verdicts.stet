@@ -20,21 +20,21 @@ fn is_closed(cases: [Case]) -> Bool {
   })
 }
 
-spec fn is_clear(case: Case, verdicts: [Verdict]) -> Bool {
+pub spec fn is_clear(case: Case, verdicts: [Verdict]) -> Bool {
   case.at_best is :adopted
     and (every base in case.bases { verdicts.get(base) == some(:adopted) })
     and (every threat in case.threats { verdicts.get(threat) == some(:rejected) })
 }
 
-spec fn is_unsound(case: Case, verdicts: [Verdict]) -> Bool {
+pub spec fn is_unsound(case: Case, verdicts: [Verdict]) -> Bool {
   case.at_best is :rejected or any base in case.bases { verdicts.get(base) == some(:rejected) }
 }
 
-spec fn is_beaten(case: Case, verdicts: [Verdict]) -> Bool {
+pub spec fn is_beaten(case: Case, verdicts: [Verdict]) -> Bool {
   any threat in case.threats { verdicts.get(threat) == some(:adopted) }
 }
 
-spec fn is_clearly_beaten(cases: [Case], verdicts: [Verdict], at: Int) -> Bool {
+pub spec fn is_clearly_beaten(cases: [Case], verdicts: [Verdict], at: Int) -> Bool {
   any winner in cases[at].threats {
     verdicts.get(winner) == some(:adopted)
       and every threat in cases[winner].threats { threat != at }

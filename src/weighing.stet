@@ -4,7 +4,9 @@ part proofs/weighing
 
 import ./contests { Clash, Entrant }
 import ./lineage { is_complete }
-import ./policy { clash_at, entrant_at, is_untrusted_at }
+import ./policy {
+  clash_at, entrant_at, is_all_weighed, is_base, is_untrusted_at, is_weighed, threatens,
+}
 import ./state { Facts, State }
 import ./verdicts { Case, Verdict }
 import ./vocabulary { BatchNumber, Cell }
@@ -37,50 +39,216 @@ pub fn reweigh_cells(edit state: State, cells: [Cell]) {
 }
 
 fn reweigh(edit state: State, changed: Set<BatchNumber>) {
+  spec before = old state
+  spec facts = before.facts()
+  spec is_sound = is_complete(before.archive())
+  claim identical(state.facts(), facts)
+  claim if is_sound and is_weighed_but_for(before, changed) { is_all_weighed(state) }
+
   affected = assess_affected(state, changed)
   numbers = affected.keys().sorted()
-
-  // The first cases are one for each verdict, and stand in for the batches that aren't affected.
-  var cases = Verdict.all.map(verdict => Case { at_best: verdict })
-  first = cases.size
-  positions = Map.of_pairs(List.filled_by(numbers.size, at => (numbers[at], Size(first + at))))
-  for number in numbers {
-    assessment = affected.get(number) else panic("the numbers are its keys")
-    cases.push(
-      assessment.case(other => positions.get(other) else Size(Int(state.verdict_of(other))))
-    )
+  prove every j in 0..numbers.size {
+    every i in 0..j { numbers[i] != numbers[j] }
   }
 
+  positions = positions_of(numbers)
+  prove every number: BatchNumber { positions.has(number) == affected.has(number) }
+  cases = cases_for(state, numbers, positions, affected)
   decided = verdicts.decide(cases)
-  for at, number in numbers { state.set_verdict(number, decided[first + at]) }
+  prove every verdict: Verdict { decided[Int(verdict)] == verdict } by { cases verdict }
+  for at, number in numbers {
+    invariant identical(state.facts(), facts)
+    invariant every other: BatchNumber {
+      state.saved_verdict(other)
+        == if positions.get(other) is some(position) and position < stand_ins + at {
+          decided.get(position)
+        } else {
+          before.saved_verdict(other)
+        }
+    }
+
+    state.set_verdict(number, decided[stand_ins + at])
+  }
+
+  prove every other: BatchNumber {
+    decided.get(position_in(before, positions, other)) == state.saved_verdict(other)
+  }
+
+  prove every number, at in positions {
+    if is_sound { is_weighed(state, number) }
+  } by {
+    decided_is_weighed(before, state, positions, cases, decided, number, at)
+  }
+
+  prove every number: BatchNumber {
+    if is_sound and not affected.has(number) and is_weighed(before, number) {
+      is_weighed(state, number)
+    }
+  } by {
+    policy.stays_weighed(before, state, number)
+  }
+}
+
+// The first cases are one for each verdict, and stand in for the batches that aren't affected.
+const stand_ins = Verdict.all.size
+
+// Returns where each of these batches is among the cases.
+fn positions_of(numbers: [BatchNumber]) -> Map<BatchNumber, Size> {
+  proved require every j in 0..numbers.size {
+    every i in 0..j { numbers[i] != numbers[j] }
+  }
+
+  claim are_positions(result, numbers)
+
+  var positions = Map<BatchNumber, Size>()
+  for at, number in numbers {
+    invariant are_positions(positions, numbers[..at])
+
+    positions[number] = stand_ins + at
+  }
+
+  positions
+}
+
+fn cases_for(
+  state: State,
+  numbers: [BatchNumber],
+  positions: Map<BatchNumber, Size>,
+  affected: Map<BatchNumber, Assessment>,
+) -> List<Case> {
+  proved require are_positions(positions, numbers)
+  spec is_sound = every number, assessment in affected {
+    assessment.describes(state.facts(), number)
+  }
+
+  claim result.size == stand_ins + numbers.size and has_stand_ins(result)
+  claim if is_sound {
+    every number, at in positions { is_case_of(state, positions, number, result[at]) }
+  }
+
+  var cases = Verdict.all.map(verdict => Case { at_best: verdict })
+  for at, number in numbers {
+    invariant cases.size == stand_ins + at and has_stand_ins(cases)
+    invariant if is_sound {
+      every i in 0..at {
+        is_case_of(state, positions, numbers[i], cases[stand_ins + i])
+      }
+    }
+
+    assessment = affected.get(number) else panic("the numbers are its keys")
+    case = assessment.case(state, positions)
+    prove if is_sound { is_case_of(state, positions, number, case) } by {
+      assessment_makes_case(state, positions, number, assessment, case)
+    }
+
+    cases.push(case)
+  }
+
+  cases
 }
 
 // Assesses these batches, and all whose verdicts depend on theirs.
 fn assess_affected(state: State, changed: Set<BatchNumber>) -> Map<BatchNumber, Assessment> {
+  spec facts = state.facts()
+  spec is_sound = is_complete(state.archive())
+  claim every number in changed { result.has(number) }
+  claim if is_sound { is_whole(facts, result) }
+
   var affected = Map<BatchNumber, Assessment>(), assessor = Assessor {}, due = changed.keys()
   while due.pop() is some(number) {
-    if affected.has(number) { continue }
-    assessment = assessor.assess(state, number)
-    due.extend(state.dependents_of(number))
-    for dispute in assessment.disputes {
-      if dispute.clash.threatens { due.push(dispute.other) }
+    invariant every it in changed { affected.has(it) or due.has(it) }
+    invariant if is_sound { assessor.is_fresh(facts) }
+    invariant if is_sound {
+      every it, assessment in affected { assessment.describes(facts, it) }
     }
 
+    invariant if is_sound {
+      every it, _ in affected {
+        every other: BatchNumber {
+          if depends_on(facts, other, it) { affected.has(other) or due.has(other) }
+        }
+      }
+    }
+
+    if affected.has(number) { continue }
+    assessment = assessor.assess(state, number)
+    due.extend(upset_by(state, number, assessment))
     affected[number] = assessment
   }
 
   affected
 }
 
-fn Assessment.case(self, position_of: fn(BatchNumber) -> Size) -> Case {
-  var case = Case { bases: @bases.map(position_of) }
+// The batches that build on this one, and those that it threatens.
+fn upset_by(state: State, number: BatchNumber, assessment: Assessment) -> List<BatchNumber> {
+  spec facts = state.facts()
+  claim if assessment.describes(facts, number) {
+    every other: BatchNumber {
+      if depends_on(facts, other, number) { result.has(other) }
+    }
+  }
+
+  var upset = state.dependents_of(number)
+  for at, dispute in assessment.disputes {
+    invariant every other: BatchNumber {
+      if is_base(facts, number, other) { upset.has(other) }
+    }
+
+    invariant every i in 0..at {
+      if assessment.disputes[i].clash.threatens { upset.has(assessment.disputes[i].other) }
+    }
+
+    if dispute.clash.threatens { upset.push(dispute.other) }
+  }
+
+  proof if assessment.describes(facts, number) { assessment_has_targets(facts, number, assessment) }
+  upset
+}
+
+fn Assessment.case(self, state: State, positions: Map<BatchNumber, Size>) -> Case {
+  claim @is_boiled_down_to(state, positions, result)
+
+  var case = Case {}
+  for at, base in @bases {
+    invariant case.bases.size == at
+      and every i in 0..at { case.bases[i] == position_in(state, positions, @bases[i]) }
+
+    case.bases.push(position_of(state, positions, base))
+  }
+
   if @is_ruled_out or @untrusted is not none { case.at_best = :rejected }
-  for dispute in @disputes {
+  for at, dispute in @disputes {
+    invariant (case.at_best is :rejected)
+      == (@is_ruled_out
+        or @untrusted is not none
+        or any i in 0..at { @disputes[i].clash.at_best is :rejected })
+    invariant case.at_best is :rejected
+      or (case.at_best is :held) == any i in 0..at { @disputes[i].clash.at_best is :held }
+    invariant every i in 0..at {
+      if @disputes[i].clash.is_threatened {
+        any threat in case.threats { threat == position_in(state, positions, @disputes[i].other) }
+      }
+    }
+
+    invariant every threat in case.threats {
+      any it in @disputes {
+        it.clash.is_threatened and threat == position_in(state, positions, it.other)
+      }
+    }
+
     if Int(dispute.clash.at_best) < Int(case.at_best) { case.at_best = dispute.clash.at_best }
-    if dispute.clash.is_threatened { case.threats.push(position_of(dispute.other)) }
+    if dispute.clash.is_threatened {
+      case.threats.push(position_of(state, positions, dispute.other))
+    }
   }
 
   case
+}
+
+fn position_of(state: State, positions: Map<BatchNumber, Size>, number: BatchNumber) -> Size {
+  claim result == position_in(state, positions, number)
+
+  positions.get(number) else Size(Int(state.verdict_of(number)))
 }
 
 pub fn assess(state: State, number: BatchNumber) -> Assessment {

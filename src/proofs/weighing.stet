@@ -41,3 +41,215 @@ spec fn are_entrants(facts: Facts, cell: Cell, entrants: [Entrant]) -> Bool {
       }
     }
 }
+
+// ## Which batches are affected
+
+// Its verdict rests directly on the other's.
+spec fn depends_on(facts: Facts, number: BatchNumber, other: BatchNumber) -> Bool {
+  is_base(facts, other, number) or threatens(facts, other, number)
+}
+
+// Each is described truly, and whatever depends on one is affected too.
+spec fn is_whole(facts: Facts, affected: Map<BatchNumber, Assessment>) -> Bool {
+  (every number, assessment in affected { assessment.describes(facts, number) })
+    and every number, _ in affected {
+      every other: BatchNumber {
+        if depends_on(facts, other, number) { affected.has(other) }
+      }
+    }
+}
+
+// Every batch is rightly weighed, apart from these and the ones that they threaten.
+spec fn is_weighed_but_for(state: State, changed: Set<BatchNumber>) -> Bool {
+  every number: BatchNumber {
+    state.archive().batch(number) is none
+      or is_weighed(state, number)
+      or changed.has(number)
+      or any rival in changed { threatens(state.facts(), rival, number) }
+  }
+}
+
+proof fn assessment_has_threats(facts: Facts, number: BatchNumber, assessment: Assessment) {
+  require assessment.describes(facts, number)
+  claim every other: BatchNumber {
+    threatens(facts, other, number)
+      == any it in assessment.disputes { it.other == other and it.clash.is_threatened }
+  }
+}
+
+proof fn assessment_has_targets(facts: Facts, number: BatchNumber, assessment: Assessment) {
+  require assessment.describes(facts, number)
+  claim every other: BatchNumber {
+    if threatens(facts, number, other) {
+      any it in assessment.disputes { it.other == other and it.clash.threatens }
+    }
+  } by {
+    policy.threats_are_seen_from_both_sides(facts, number, other)
+  }
+}
+
+spec fn Assessment.at_best(self) -> Verdict {
+  if @is_ruled_out
+      or @untrusted is not none
+      or any it in @disputes { it.clash.at_best is :rejected } {
+    :rejected
+  } else if any it in @disputes { it.clash.at_best is :held } {
+    :held
+  } else {
+    :adopted
+  }
+}
+
+proof fn assessment_has_ceiling(facts: Facts, number: BatchNumber, assessment: Assessment) {
+  require assessment.describes(facts, number)
+  claim assessment.at_best() == policy.at_best(facts, number)
+
+  prove policy.is_capped(facts, number, :rejected)
+    == any it in assessment.disputes { it.clash.at_best is :rejected }
+  prove policy.is_capped(facts, number, :held)
+    == any it in assessment.disputes { it.clash.at_best is :held }
+  prove (assessment.untrusted is not none)
+    == any cell: Cell { is_untrusted_at(facts, cell, number) }
+}
+
+// ## From batches to cases, and back
+
+spec fn are_positions(positions: Map<BatchNumber, Size>, numbers: [BatchNumber]) -> Bool {
+  (every at, number in numbers {
+    positions.get(number) is some(position) and position == stand_ins + at
+  }) and every number, position in positions { numbers.get(position - stand_ins) == some(number) }
+}
+
+spec fn has_stand_ins(cases: [Case]) -> Bool {
+  cases.size >= stand_ins and every at in 0..stand_ins {
+    Int(cases[at].at_best) == at and cases[at].bases.size == 0 and cases[at].threats.size == 0
+  }
+}
+
+// Where a batch's verdict is among the cases: in its own, or else in a stand-in.
+spec fn position_in(state: State, positions: Map<BatchNumber, Size>, number: BatchNumber) -> Int {
+  opaque
+  if positions.get(number) is some(at) { return at }
+  if state.saved_verdict(number) is some(verdict) { Int(verdict) } else { -1 }
+}
+
+// The case says what the facts do about this batch.
+spec fn is_case_of(
+  state: State,
+  positions: Map<BatchNumber, Size>,
+  number: BatchNumber,
+  case: Case,
+) -> Bool {
+  opaque
+  facts = state.facts()
+  case.at_best == policy.at_best(facts, number)
+    and (every base: BatchNumber {
+      if is_base(facts, base, number) {
+        any at in case.bases { at == position_in(state, positions, base) }
+      }
+    })
+    and (every at in case.bases {
+      any base: BatchNumber {
+        is_base(facts, base, number) and at == position_in(state, positions, base)
+      }
+    })
+    and (every rival: BatchNumber {
+      if threatens(facts, rival, number) {
+        any at in case.threats { at == position_in(state, positions, rival) }
+      }
+    })
+    and (every at in case.threats {
+      any rival: BatchNumber {
+        threatens(facts, rival, number) and at == position_in(state, positions, rival)
+      }
+    })
+}
+
+spec fn Assessment.is_boiled_down_to(
+  self,
+  state: State,
+  positions: Map<BatchNumber, Size>,
+  case: Case,
+) -> Bool {
+  case.at_best == @at_best()
+    and case.bases.size == @bases.size
+    and (every at, base in @bases { case.bases[at] == position_in(state, positions, base) })
+    and (every it in @disputes {
+      if it.clash.is_threatened {
+        any threat in case.threats { threat == position_in(state, positions, it.other) }
+      }
+    })
+    and every threat in case.threats {
+      any it in @disputes {
+        it.clash.is_threatened and threat == position_in(state, positions, it.other)
+      }
+    }
+}
+
+proof fn assessment_makes_case(
+  state: State,
+  positions: Map<BatchNumber, Size>,
+  number: BatchNumber,
+  assessment: Assessment,
+  case: Case,
+) {
+  require assessment.describes(state.facts(), number),
+    assessment.is_boiled_down_to(state, positions, case)
+  claim is_case_of(state, positions, number, case)
+
+  assessment_has_threats(state.facts(), number, assessment)
+  assessment_has_ceiling(state.facts(), number, assessment)
+}
+
+// An affected batch is rightly weighed, once the verdicts on the cases are stored.
+proof fn decided_is_weighed(
+  before: State,
+  after: State,
+  positions: Map<BatchNumber, Size>,
+  cases: [Case],
+  decided: [Verdict],
+  number: BatchNumber,
+  at: Size,
+) {
+  spec facts = before.facts()
+
+  require identical(after.facts(), facts), positions.get(number) == some(at)
+  require decided.size == cases.size, at < cases.size
+  require (decided[at] is :adopted) == verdicts.is_clear(cases[at], decided)
+  require (decided[at] is :rejected)
+    == (verdicts.is_unsound(cases[at], decided) or verdicts.is_beaten(cases[at], decided))
+  require if decided[at] is :rejected {
+    verdicts.is_unsound(cases[at], decided) or verdicts.is_clearly_beaten(cases, decided, at)
+  }
+
+  require every other, position in positions {
+    position < cases.size and is_case_of(before, positions, other, cases[position])
+  }
+
+  require every other: BatchNumber {
+    decided.get(position_in(before, positions, other)) == after.saved_verdict(other)
+  }
+
+  require every other: BatchNumber {
+    if threatens(facts, number, other) { positions.has(other) }
+  }
+
+  claim is_weighed(after, number)
+
+  spec case = cases[at]
+  prove position_in(before, positions, number) == at
+  prove is_case_of(before, positions, number, case)
+  prove policy.is_clear(after, number) == verdicts.is_clear(case, decided)
+  prove policy.is_unsound(after, number) == verdicts.is_unsound(case, decided)
+  prove policy.is_beaten(after, number) == verdicts.is_beaten(case, decided)
+  prove every rival: BatchNumber {
+    if threatens(facts, number, rival) {
+      0 <= position_in(before, positions, rival) < cases.size
+        and cases[position_in(before, positions, rival)].threats.has(at)
+    }
+  }
+
+  prove if verdicts.is_clearly_beaten(cases, decided, at) {
+    policy.is_clearly_beaten(after, number)
+  }
+}
