@@ -1,17 +1,45 @@
 // The curator's requests that write. Each edits a draft of the State, which is discarded if the
 // request is refused.
 import ./access { Curator }
+import ./policy { is_valid }
 import ./protocol
 import ./state { Specimen, State }
-import ./vocabulary { Cell, Family, Field, Rank, Source }
+import ./vocabulary { BatchNumber, Cell, Family, Field, Rank, Source, SpecimenId }
 import ./weighing
+
+// Each of these specimens has the family and the label of its last entry.
+spec fn has_entries(state: State, entries: [protocol.CatalogEntry]) -> Bool {
+  every at, entry in entries {
+    (any later in at + 1..entries.size { entries[later].id == entry.id })
+      or (state.specimens.row(entry.id) is some(it)
+        and it.family == entry.family
+        and it.name == entry.name
+        and it.place == entry.place
+        and it.date == entry.date)
+  }
+}
 
 // Adds specimens, or replaces their families and labels.
 pub fn catalog(edit state: State, _by: Curator, entries: [protocol.CatalogEntry]) {
+  spec was = old state
+  claim if is_valid(was) { is_valid(state) }
+  claim has_entries(state, entries)
+
   var refiled = List<Cell>()
-  for entry in entries {
+  for at, entry in entries {
+    invariant has_entries(state, entries[..at])
+    invariant every id: SpecimenId {
+      was.facts().family(id) is none or state.facts().family(id) is not none
+    }
+
+    invariant every cell: Cell {
+      was.facts().family(cell.specimen) is none
+        or state.facts().family(cell.specimen) == was.facts().family(cell.specimen)
+        or refiled.has(cell)
+    }
+
     if state.specimens.get(entry.id) is some(before) and before.family != entry.family {
-      for field in Field.all { refiled.push(Cell { specimen: entry.id, field }) }
+      refiled.extend(cells_of(entry.id))
     }
 
     state.specimens.put(entry.id, Specimen {
@@ -22,13 +50,59 @@ pub fn catalog(edit state: State, _by: Curator, entries: [protocol.CatalogEntry]
     })
   }
 
+  proof if is_valid(was) { policy.change_is_local(was, state, refiled) }
   weighing.reweigh_cells(edit state, refiled)
+}
+
+fn cells_of(specimen: SpecimenId) -> List<Cell> {
+  claim every cell: Cell { result.has(cell) == (cell.specimen == specimen) }
+
+  Field.all.map(field => Cell { specimen, field })
 }
 
 // Sets or removes a ranking, which applies to the batches that have already arrived too.
 pub fn rank(edit state: State, _by: Curator, source: Source, family: Family?, rank: Rank?) {
+  spec was = old state
+  claim if is_valid(was) { is_valid(state) }
+  claim rank
+    == if family is some(named) {
+      state.facts().family_ranking(source, named)
+    } else {
+      state.facts().general_ranking(source)
+    }
+
   state.set_rank(source, family, rank)
-  cells = state.cells_corrected_by(source)
-    .filter(cell => family is none or family == state.family_of(cell))
+  corrected = state.cells_corrected_by(source)
+  cells = if family is some(named) { cells_in_family(state, corrected, named) } else { corrected }
+  prove if is_valid(was) {
+    every cell: Cell {
+      every number: BatchNumber {
+        if state.archive().proposal(cell, number) is some(it)
+            and it.source == source
+            and (family is none or family == state.facts().family(cell.specimen)) {
+          cells.has(cell)
+        }
+      }
+    }
+  }
+
+  proof if is_valid(was) { policy.change_is_local(was, state, cells) }
   weighing.reweigh_cells(edit state, cells)
+}
+
+fn cells_in_family(state: State, take cells: List<Cell>, family: Family) -> List<Cell> {
+  claim every cell in old cells {
+    if state.facts().family(cell.specimen) == some(family) { result.has(cell) }
+  }
+
+  var found = List<Cell>()
+  for at, cell in take cells {
+    invariant every done in (old cells)[..at] {
+      if state.facts().family(done.specimen) == some(family) { found.has(done) }
+    }
+
+    if state.family_of(cell) == family { found.push(cell) }
+  }
+
+  found
 }

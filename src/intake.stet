@@ -2,6 +2,7 @@
 import ./access { Peer }
 import ./contests { Proposal }
 import ./lineage { is_in_chain, is_in_order }
+import ./policy { is_valid }
 import ./protocol { Correction, Submission }
 import ./refusal { Refusal }
 import ./state { Archive, Batch, State }
@@ -43,7 +44,7 @@ pub fn record(
   quota: Int,
 ) -> BatchNumber {
   spec before = (old state).archive()
-  claim if is_in_order(before) { is_in_order(state.archive()) }
+  claim if is_valid(old state) { is_valid(state) }
   claim if fails { identical(state, old state) }
 
   // **Nobody speaks for another source,** and a batch is stored whole, as it was sent.
@@ -77,16 +78,41 @@ pub fn record(
   number = state.next_batch_number()
   proposals = propose(state, peer, bases, cells, corrections)
   batch = Batch { id, source: peer.source, bases, cells, received: now }
-  spec added = batch
   prove if is_in_order(before) { lineage.fits(before, number, batch, proposals) }
+  add(edit state, batch, proposals)
+  prove is_stored_as_sent(state.archive(), number, peer, sent)
+  number
+}
+
+// Stores a batch under the next number, and has it weighed.
+fn add(edit state: State, take batch: Batch, proposals: [Proposal]) {
+  spec was = old state
+  spec added = old batch
+  spec can_be_added = is_valid(was)
+    and lineage.fits(was.archive(), was.next_batch_number(), added, proposals)
+    and every cell in added.cells { was.facts().family(cell.specimen) is not none }
+  claim was.archive().batch(was.next_batch_number()) is none
+  claim state.archive().adds(was.archive(), was.next_batch_number(), added, proposals)
+  claim if can_be_added { is_valid(state) }
+
+  number = state.next_batch_number()
   state.add_batch(batch, proposals)
-  prove if is_in_order(before) { is_in_order(state.archive()) } by {
-    lineage.adding_keeps_order(before, state.archive(), number, added, proposals)
+  proof if can_be_added {
+    lineage.adding_keeps_order(was.archive(), state.archive(), number, added, proposals)
   }
 
-  prove is_stored_as_sent(state.archive(), number, peer, sent)
+  prove if can_be_added { policy.is_catalogued(state.facts()) }
+  prove every other: BatchNumber {
+    if can_be_added
+        and was.archive().batch(other) is not none
+        and not policy.threatens(state.facts(), number, other) {
+      policy.is_weighed(state, other)
+    }
+  } by {
+    policy.arrival_is_local(was, state, number, other)
+  }
+
   weighing.weigh_arrival(edit state, number)
-  number
 }
 
 // A batch's corrections, in order of specimen and then field.
@@ -135,6 +161,10 @@ fn propose(
   require cells.size == corrections.size
   spec archive = state.archive()
   claim if succeeds { result.size == cells.size }
+  claim if succeeds {
+    every cell in cells { state.facts().family(cell.specimen) is not none }
+  }
+
   claim if succeeds {
     every at, it in result {
       it.batch == state.next_batch_number()
@@ -187,6 +217,7 @@ fn oldest_of(groups: [List<Proposal>]) -> BatchNumber? {
 // Returns a field's earlier corrections, if this peer may add another.
 fn proposals_with_room(state: State, peer: Peer, cell: Cell) -> List<Proposal> {
   claim if succeeds and state.archive().is_filed() { state.archive().lists(cell, result) }
+  claim if succeeds { state.facts().family(cell.specimen) is not none }
 
   _ = state.specimen(cell.specimen)
   earlier = state.proposals_for(cell)

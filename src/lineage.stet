@@ -2,7 +2,7 @@
 // this runs. A proposal's `follows` and `revises` are worked out once, as it arrives, and all of
 // the weighing believes them. So here they're defined afresh, from the bases that the peers named.
 import ./contests { Proposal }
-import ./state { Archive, Batch, State }
+import ./state { Archive, Batch }
 import ./vocabulary { BatchNumber, Cell }
 
 // However far back.
@@ -277,5 +277,3 @@ pub proof fn adding_keeps_order(
     }
   }
 }
-
-pub proof fn a_new_archive_is_in_order() { claim is_in_order(State.new().archive()) }

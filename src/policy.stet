@@ -119,6 +119,30 @@ pub spec fn is_all_weighed(state: State) -> Bool {
   }
 }
 
+// Every batch that corrects none of these cells is rightly weighed.
+pub spec fn is_weighed_outside(state: State, cells: [Cell]) -> Bool {
+  every number: BatchNumber {
+    state.archive().batch(number) is none
+      or is_weighed(state, number)
+      or any cell in cells { state.archive().proposal(cell, number) is not none }
+  }
+}
+
+pub spec fn is_catalogued(facts: Facts) -> Bool {
+  every cell: Cell {
+    every number: BatchNumber {
+      facts.archive.proposal(cell, number) is none or facts.family(cell.specimen) is not none
+    }
+  }
+}
+
+// A new server is like this, and `State.rules` has every change prove that it stays so.
+pub spec fn is_valid(state: State) -> Bool {
+  lineage.is_in_order(state.archive()) and is_catalogued(state.facts()) and is_all_weighed(state)
+}
+
+pub proof fn a_new_state_is_valid() { claim is_valid(State.new()) }
+
 // ## Lemmas
 
 // Both sides of a clash see it alike, and both are stored batches.
@@ -167,4 +191,105 @@ pub proof fn stays_weighed(before: State, after: State, number: BatchNumber) {
   prove is_unsound(after, number) == is_unsound(before, number)
   prove is_beaten(after, number) == is_beaten(before, number)
   prove is_clearly_beaten(after, number) == is_clearly_beaten(before, number)
+}
+
+// If the curator's change shows only at these cells, it leaves all other batches rightly weighed.
+pub proof fn change_is_local(before: State, after: State, cells: [Cell]) {
+  spec was = before.facts()
+  spec now = after.facts()
+
+  require is_valid(before), identical(after.archive(), before.archive())
+  require every number: BatchNumber { after.saved_verdict(number) == before.saved_verdict(number) }
+  require every cell: Cell {
+    every number: BatchNumber {
+      cells.has(cell)
+        or was.archive.proposal(cell, number) is none
+        or (identical(entrant_at(now, cell, number), entrant_at(was, cell, number))
+          and now.decision(number) == was.decision(number))
+    }
+  }
+
+  claim is_weighed_outside(after, cells)
+
+  prove every number: BatchNumber {
+    if was.archive.batch(number) is not none
+        and every cell in cells { was.archive.proposal(cell, number) is none } {
+      is_weighed(after, number)
+    }
+  } by {
+    prove was.archive.batch(number) is some(batch)
+      and was.archive.proposal(batch.cells[0], number) is not none
+    prove now.decision(number) == was.decision(number)
+    prove every cell: Cell {
+      every other: BatchNumber {
+        clash_at(now, cell, number, other) == clash_at(was, cell, number, other)
+          and clash_at(now, cell, other, number) == clash_at(was, cell, other, number)
+      }
+    }
+
+    prove every cell: Cell {
+      is_untrusted_at(now, cell, number) == is_untrusted_at(was, cell, number)
+    }
+
+    prove every verdict: Verdict {
+      is_capped(now, number, verdict) == is_capped(was, number, verdict)
+    }
+
+    stays_weighed(before, after, number)
+  }
+}
+
+// A new batch leaves the older ones rightly weighed, apart from those that it threatens.
+pub proof fn arrival_is_local(
+  before: State,
+  after: State,
+  arrival: BatchNumber,
+  number: BatchNumber,
+) {
+  spec was = before.facts()
+  spec now = after.facts()
+
+  require is_valid(before), was.archive.batch(arrival) is none, number < arrival
+  require was.archive.batch(number) is not none,
+    identical(now.archive.batch(number), was.archive.batch(number))
+  require lineage.is_complete(now.archive)
+  require every other: BatchNumber { after.saved_verdict(other) == before.saved_verdict(other) }
+  require now.decision(number) == was.decision(number)
+  require every cell: Cell {
+    every other: BatchNumber {
+      other == arrival or identical(entrant_at(now, cell, other), entrant_at(was, cell, other))
+    }
+  }
+
+  require not threatens(now, arrival, number)
+
+  claim is_weighed(after, number)
+
+  prove every cell: Cell {
+    every one: BatchNumber {
+      every other: BatchNumber {
+        one == arrival
+          or other == arrival
+          or clash_at(now, cell, one, other) == clash_at(was, cell, one, other)
+      }
+    }
+  }
+
+  prove every cell: Cell { clash_at(was, cell, number, arrival) is none }
+  prove every cell: Cell {
+    if was.archive.proposal(cell, number) is some(it) { not it.revises.has(arrival) }
+  }
+
+  prove every cell: Cell {
+    if clash_at(now, cell, number, arrival) is some(clash) { clash.at_best is :adopted }
+  }
+
+  prove every cell: Cell {
+    is_untrusted_at(now, cell, number) == is_untrusted_at(was, cell, number)
+  }
+
+  prove is_capped(now, number, :rejected) == is_capped(was, number, :rejected)
+  prove is_capped(now, number, :held) == is_capped(was, number, :held)
+  prove not threatens(was, arrival, number)
+  stays_weighed(before, after, number)
 }

@@ -1,10 +1,11 @@
 // The curator's rulings on batches, which come before any ranking.
 import json { Json }
 import ./access { Curator }
+import ./policy { is_valid }
 import ./reasons
 import ./refusal { Refusal }
 import ./state { Ruling, State }
-import ./vocabulary { BatchId, BatchNumber }
+import ./vocabulary { BatchId, BatchNumber, Cell }
 import ./weighing
 
 pub data Acceptance is Json { accepted: List<BatchId> }
@@ -12,6 +13,17 @@ pub data Acceptance is Json { accepted: List<BatchId> }
 // Accepts a batch, and whatever it builds on that isn't adopted. If that wouldn't get it adopted,
 // this fails, and the draft of the State must be discarded.
 pub fn accept(edit state: State, by: Curator, id: BatchId, now: Moment) -> Acceptance {
+  claim if is_valid(old state) { is_valid(state) }
+
+  // If it isn't refused, the batch is accepted and adopted.
+  claim if succeeds {
+    any number: BatchNumber {
+      state.archive().batch(number)?.id == some(id)
+        and state.facts().decision(number) == some(:accepted)
+        and state.saved_verdict(number) == some(:adopted)
+    }
+  }
+
   number = state.number_of(id)
   chain = chain_to_accept(state, number)
   rule_on(edit state, chain, Ruling { decision: :accepted, curator: by.name, at: now })
@@ -24,6 +36,14 @@ pub fn accept(edit state: State, by: Curator, id: BatchId, now: Moment) -> Accep
 
 // Rejects a batch, and so all that builds on it.
 pub fn reject(edit state: State, by: Curator, id: BatchId, now: Moment) {
+  claim if is_valid(old state) { is_valid(state) }
+  claim if succeeds {
+    any number: BatchNumber {
+      state.archive().batch(number)?.id == some(id)
+        and state.facts().decision(number) == some(:rejected)
+    }
+  }
+
   rule_on(edit state, [state.number_of(id)], Ruling {
     decision: :rejected,
     curator: by.name,
@@ -33,17 +53,51 @@ pub fn reject(edit state: State, by: Curator, id: BatchId, now: Moment) {
 
 // Takes back the ruling on a batch, which leaves it to the rankings again.
 pub fn reopen(edit state: State, _by: Curator, id: BatchId) {
+  claim if is_valid(old state) { is_valid(state) }
+  claim if succeeds {
+    any number: BatchNumber {
+      state.archive().batch(number)?.id == some(id) and state.facts().decision(number) is none
+    }
+  }
+
   rule_on(edit state, [state.number_of(id)], none)
 }
 
 fn rule_on(edit state: State, batches: [BatchNumber], ruling: Ruling?) {
-  for number in batches { state.set_ruling(number, ruling) }
-  weighing.reweigh_cells(edit state, batches.flat_map(number => state.batch(number).cells))
+  spec was = old state
+  claim if is_valid(was) { is_valid(state) }
+  claim identical(state.archive(), was.archive())
+  claim every number: BatchNumber {
+    state.facts().decision(number)
+      == if batches.has(number) { ruling?.decision } else { was.facts().decision(number) }
+  }
+
+  var cells = List<Cell>()
+  for at, number in batches {
+    invariant every other: BatchNumber {
+      state.facts().decision(other)
+        == if batches[..at].has(other) { ruling?.decision } else { was.facts().decision(other) }
+    }
+
+    invariant every other in batches[..at] {
+      if was.archive().batch(other) is some(batch) {
+        every cell in batch.cells { cells.has(cell) }
+      }
+    }
+
+    state.set_ruling(number, ruling)
+    cells.append(state.batch(number).cells)
+  }
+
+  proof if is_valid(was) { policy.change_is_local(was, state, cells) }
+  weighing.reweigh_cells(edit state, cells)
 }
 
 // Oldest first. The adopted part of the chain is left out, so that a ruling doesn't shield batches
 // that the curator had no cause to look at.
 fn chain_to_accept(state: State, number: BatchNumber) -> List<BatchNumber> {
+  claim if succeeds { result.has(number) }
+
   var chain = Set.of([number]), due = state.bases_of(number)
   while due.pop() is some(base) {
     if state.is_adopted(base) or not chain.add(base) { continue }

@@ -5,7 +5,7 @@ import json { Json }
 import server/saved_state
 import server/store
 import ./contests { Proposal }
-import ./lineage
+import ./policy
 import ./refusal { Refusal }
 import ./verdicts { Verdict }
 import ./vocabulary { BatchId, BatchNumber, Cell, Family, Field, Rank, Source, SpecimenId, Value }
@@ -126,9 +126,7 @@ pub State is saved_state.Stored {
 
     // This one never runs. It's proved of every request, including any that's added later.
     if not tx.skips_proof {
-      proved require if lineage.is_in_order(before.archive()) {
-        lineage.is_in_order(after.archive())
-      }
+      proved require if policy.is_valid(before) { policy.is_valid(after) }
     }
   }
 }
@@ -165,6 +163,23 @@ pub fn State.rank_of(self, source: Source, family: Family) -> Rank {
 
 // With no family, this is the source's rank for all others. With no rank, it removes the ranking.
 pub fn State.set_rank(edit self, source: Source, family: Family?, rank: Rank?) {
+  spec was = (old self).facts()
+  claim every other: Source {
+    every named: Family {
+      @facts().family_ranking(other, named)
+        == if other == source and family == some(named) {
+          rank
+        } else {
+          was.family_ranking(other, named)
+        }
+    }
+  }
+
+  claim every other: Source {
+    @facts().general_ranking(other)
+      == if other == source and family is none { rank } else { was.general_ranking(other) }
+  }
+
   key: (Source, Text) = (source, if family is some(named) { named } else { other_families })
   if rank is some(given) {
     @rankings.put(key, Ranking { rank: given })
@@ -215,6 +230,12 @@ pub fn State.dependents_of(self, number: BatchNumber) -> List<BatchNumber> {
 }
 
 pub fn State.cells_corrected_by(self, source: Source) -> List<Cell> {
+  claim every number: BatchNumber {
+    if @archive().batch(number) is some(batch) and batch.source == source {
+      every cell in batch.cells { result.has(cell) }
+    }
+  }
+
   @batches.all_with_key(it => it.source, source).values().flat_map(batch => batch.cells)
 }
 

@@ -24,14 +24,40 @@ pub data Assessment {
 
 // Gives a batch that has just arrived its verdict, and revisits those that it upsets.
 pub fn weigh_arrival(edit state: State, number: BatchNumber) {
+  spec before = old state
+  claim identical(state.facts(), before.facts())
+  claim if is_complete(before.archive()) and every other: BatchNumber {
+    other == number
+      or before.archive().batch(other) is none
+      or is_weighed(before, other)
+      or threatens(before.facts(), number, other)
+  } {
+    is_all_weighed(state)
+  }
+
   reweigh(edit state, Set.of([number]))
 }
 
 // Revisits every batch that corrects one of these cells, after the ranks or rulings there have
 // changed.
 pub fn reweigh_cells(edit state: State, cells: [Cell]) {
+  spec before = old state
+  claim identical(state.facts(), before.facts())
+  claim if is_complete(before.archive()) and policy.is_weighed_outside(before, cells) {
+    is_all_weighed(state)
+  }
+
   var batches = Set<BatchNumber>()
-  for cell in Set.of(cells) {
+  distinct_cells = Set.of(cells)
+  for cell in distinct_cells {
+    invariant if is_complete(before.archive()) {
+      every done in cells {
+        every number: BatchNumber {
+          _rest.has(done) or before.archive().proposal(done, number) is none or batches.has(number)
+        }
+      }
+    }
+
     batches.extend(state.proposals_for(cell).map(it => it.batch))
   }
 
