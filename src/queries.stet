@@ -2,12 +2,16 @@
 import format
 import json { Json }
 import ./access { Curator }
+import ./contests { Proposal }
+import ./guarantees
 import ./intake
+import ./lineage
+import ./policy { is_valid }
 import ./protocol { Correction, Ranking }
 import ./reasons { Outcome }
 import ./state { Ruling, State }
 import ./verdicts { Verdict }
-import ./vocabulary { BatchId, Cell, Family, SpecimenId, Value }
+import ./vocabulary { BatchId, BatchNumber, Cell, Family, SpecimenId, Value }
 
 const held_per_page = 50
 
@@ -24,7 +28,76 @@ pub data SpecimenReply is Json {
 // `from` is the id of a batch, or "label" for what the curator catalogued.
 pub data SourcedValue { value: Value, from: Text }
 
+// **Every value can be traced.** It's the one that the credited batch gave this field, and that's
+// the last to arrive of the adopted batches that correct it. If there are none, it's the label's.
+spec fn is_shown(state: State, cell: Cell, shown: SourcedValue?) -> Bool {
+  if every number: BatchNumber { not is_applied(state, cell, number) } {
+    shown?.value == label_at(state, cell) and if shown is some(it) { it.from == "label" }
+  } else {
+    shown is some(it) and any number: BatchNumber { is_credited(state, cell, it, number) }
+  }
+}
+
+spec fn is_applied(state: State, cell: Cell, number: BatchNumber) -> Bool {
+  state.archive().proposal(cell, number) is not none
+    and state.saved_verdict(number) == some(:adopted)
+}
+
+spec fn is_credited(state: State, cell: Cell, shown: SourcedValue, number: BatchNumber) -> Bool {
+  is_applied(state, cell, number)
+    and state.archive().proposal(cell, number)?.value == some(shown.value)
+    and state.archive().batch(number) is some(batch)
+    and batch.id == shown.from
+    and every later: BatchNumber { later <= number or not is_applied(state, cell, later) }
+}
+
+spec fn label_at(state: State, cell: Cell) -> Value? {
+  catalogued = state.specimens.row(cell.specimen) else return none
+  match cell.field {
+    :name => catalogued.name
+    :place => catalogued.place
+    :date => catalogued.date
+  }
+}
+
+// **A batch is applied whole.** Each field that an adopted batch corrects shows its value, unless
+// an adopted batch that builds on it has replaced that.
+pub proof fn an_adopted_batch_is_applied_whole(
+  state: State,
+  number: BatchNumber,
+  cell: Cell,
+  shown: SourcedValue?,
+) {
+  require is_valid(state), is_shown(state, cell, shown)
+  require state.saved_verdict(number) == some(:adopted),
+    state.archive().batch(number) is some(batch) and batch.cells.has(cell)
+  claim shown is some(it)
+    and (state.archive().proposal(cell, number)?.value == some(it.value) or any later: BatchNumber {
+      is_credited(state, cell, it, later) and lineage.builds_on(state.archive(), later, number)
+    })
+
+  prove is_applied(state, cell, number)
+  prove every later: BatchNumber {
+    if later > number
+        and lineage.differ(state.archive(), cell, later, number)
+        and not lineage.builds_on(state.archive(), later, number) {
+      not is_applied(state, cell, later)
+    }
+  } by {
+    guarantees.rivals_are_never_both_adopted(state, cell, later, number)
+  }
+}
+
 pub fn specimen(state: State, id: SpecimenId) -> SpecimenReply {
+  claim succeeds == (state.specimens.row(id) is not none)
+  claim if succeeds and is_valid(state) {
+    result.specimen == id
+      and state.facts().family(id) == some(result.family)
+      and is_shown(state, Cell { specimen: id, field: :name }, result.name)
+      and is_shown(state, Cell { specimen: id, field: :place }, result.place)
+      and is_shown(state, Cell { specimen: id, field: :date }, result.date)
+  }
+
   SpecimenReply {
     specimen: id,
     family: state.specimen(id).family,
@@ -37,13 +110,46 @@ pub fn specimen(state: State, id: SpecimenId) -> SpecimenReply {
 // A value is never stored apart from its batch, so a batch can't be half applied. Adopted
 // corrections either agree or build on one another, so the last to arrive is the one that stands.
 pub fn current_value(state: State, cell: Cell) -> SourcedValue? {
+  claim succeeds == (state.specimens.row(cell.specimen) is not none)
+  claim if succeeds and is_valid(state) { is_shown(state, cell, result) }
+
   label = state.specimen(cell.specimen).label(cell.field)
-  proposals = state.proposals_for(cell)
-  if proposals.last_where(it => state.is_adopted(it.batch)) is some(latest) {
+  if last_adopted(state, state.proposals_for(cell)) is some(latest) {
     return SourcedValue { value: latest.value, from: state.id_of(latest.batch) }
   }
 
   SourcedValue { value: try label, from: "label" }
+}
+
+// A proof doesn't know that the store lists these oldest first, so this compares their numbers.
+fn last_adopted(state: State, proposals: [Proposal]) -> Proposal? {
+  claim if result is some(it) {
+    proposals.has(it) and state.saved_verdict(it.batch) == some(:adopted)
+  }
+
+  claim every other in proposals {
+    if state.saved_verdict(other.batch) == some(:adopted) {
+      result is some(it) and other.batch <= it.batch
+    }
+  }
+
+  var latest: Proposal? = none
+  for at, proposal in reverse proposals {
+    invariant if latest is some(it) {
+      proposals.has(it) and state.saved_verdict(it.batch) == some(:adopted)
+    }
+
+    invariant every other in proposals[at..] {
+      if state.saved_verdict(other.batch) == some(:adopted) {
+        latest is some(it) and other.batch <= it.batch
+      }
+    }
+
+    if latest is some(it) and it.batch >= proposal.batch { continue }
+    if state.is_adopted(proposal.batch) { latest = proposal }
+  }
+
+  latest
 }
 
 pub data TraceReply is Json { current: SourcedValue?, label: Value?, history: List<TraceEntry> }
@@ -58,6 +164,10 @@ pub data TraceEntry {
 
 // Everything that has been said about one field, oldest first.
 pub fn provenance(state: State, cell: Cell) -> TraceReply {
+  claim if succeeds and is_valid(state) {
+    is_shown(state, cell, result.current) and result.label == label_at(state, cell)
+  }
+
   TraceReply {
     current: current_value(state, cell),
     label: state.specimen(cell.specimen).label(cell.field),

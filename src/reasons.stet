@@ -20,6 +20,9 @@ pub data Reason {
 }
 
 pub fn outcome(state: State, number: BatchNumber) -> Outcome {
+  claim state.saved_verdict(number) == some(result.verdict)
+  claim state.archive().batch(number)?.id == some(result.batch)
+
   verdict = state.verdict_of(number)
   reasons = if verdict is :adopted { [] } else { reasons_for(state, number, verdict) }
   Outcome { batch: state.id_of(number), verdict, reasons: copy reasons.first_items(max_reasons) }
