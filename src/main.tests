@@ -108,7 +108,11 @@ test "a peer can't do the curator's work" {
 }
 
 test "the server won't start with a shared token or a malformed source" {
-  peers: Text = each("kew:{token("ana")}", "Kew/Gardens:{token("kew")}")
+  peers: Text = each(
+    "kew:{token("ana")}",
+    "kew:{token("kew")},paris:{token("kew")}",
+    "Kew/Gardens:{token("kew")}",
+  )
   curators = "CURATOR_TOKENS=ana:{token("ana")}"
   scenarios.run(
     main,

@@ -124,6 +124,14 @@ pub State is saved_state.Stored {
 
     tx.guard_rule("two rivals are never both adopted", nothing_contradicts)
 
+    // A peer that has read the news so far would never hear of a verdict at an earlier position.
+    all_are_told = before.latest_news <= after.latest_news
+      and after.standings.all_changes(before.standings, (_, _, standing) => {
+        standing is some(it) and before.latest_news < it.position <= after.latest_news
+      })
+
+    tx.guard_rule("every change of verdict is in the news", all_are_told)
+
     // This one never runs. It's proved of every request, including any that's added later.
     if not tx.skips_proof {
       proved require if policy.is_valid(before) { policy.is_valid(after) }

@@ -43,3 +43,16 @@ test "a batch can't go without a verdict" {
   unweighed = Batch { id: "kew/3", source: "kew", bases: [], cells: [], received: Moment.epoch() }
   expect broken_by(state => state.add_batch(unweighed, [])).contains("has a verdict")
 }
+
+test "a verdict can't change without being in the news" {
+  expect broken_by(state => {
+    _ = state.standings.update(BatchNumber(4), it => { it.verdict = :held })
+  }).contains("in the news")
+
+  expect broken_by(state => {
+    state.set_verdict(BatchNumber(4), :held)
+    state.latest_news -= 1
+  }).contains("in the news")
+
+  expect broken_by(state => { state.latest_news = 0 }).contains("in the news")
+}
