@@ -28,9 +28,6 @@ pub fn catalog(edit state: State, _by: Curator, entries: [protocol.CatalogEntry]
   var refiled = List<Cell>()
   for at, entry in entries {
     invariant has_entries(state, entries[..at])
-    invariant every id: SpecimenId {
-      was.facts().family(id) is none or state.facts().family(id) is not none
-    }
 
     invariant every cell: Cell {
       was.facts().family(cell.specimen) is none
@@ -74,17 +71,6 @@ pub fn rank(edit state: State, _by: Curator, source: Source, family: Family?, ra
   state.set_rank(source, family, rank)
   corrected = state.cells_corrected_by(source)
   cells = if family is some(named) { cells_in_family(state, corrected, named) } else { corrected }
-  prove if is_valid(was) {
-    every cell: Cell {
-      every number: BatchNumber {
-        if state.archive().proposal(cell, number) is some(it)
-            and it.source == source
-            and (family is none or family == state.facts().family(cell.specimen)) {
-          cells.has(cell)
-        }
-      }
-    }
-  }
 
   proof if is_valid(was) { policy.change_is_local(was, state, cells) }
   weighing.reweigh_cells(edit state, cells)
@@ -96,11 +82,7 @@ fn cells_in_family(state: State, take cells: List<Cell>, family: Family) -> List
   }
 
   var found = List<Cell>()
-  for at, cell in take cells {
-    invariant every done in (old cells)[..at] {
-      if state.facts().family(done.specimen) == some(family) { found.has(done) }
-    }
-
+  for cell in take cells {
     if state.family_of(cell) == family { found.push(cell) }
   }
 

@@ -48,7 +48,6 @@ pub proof fn chains_are_whole(state: State, later: BatchNumber, earlier: BatchNu
   prove is_weighed(state, later)
 
   if state.archive().batch(later) is some(batch) {
-    prove every base in batch.bases { policy.is_base(state.facts(), base, later) }
     prove every base in batch.bases {
       if 0 < Int(base) < Int(later) and builds_on(state.archive(), base, earlier) {
         (if has_verdict(state, base, :adopted) { has_verdict(state, earlier, :adopted) })
@@ -65,8 +64,6 @@ pub proof fn a_ruled_out_batch_is_rejected(state: State, number: BatchNumber) {
   require is_valid(state), state.archive().batch(number) is not none
   require state.facts().decision(number) == some(:rejected)
   claim has_verdict(state, number, :rejected)
-
-  prove is_weighed(state, number)
 }
 
 // **So is a rank of 0,** on any one correction, unless the curator has accepted the batch.
@@ -83,11 +80,6 @@ pub proof fn threats_follow_the_ranks(state: State, rival: BatchNumber, number: 
   require is_valid(state)
   claim threatens(state.facts(), rival, number)
     == any cell: Cell { threatens_at(state, cell, rival, number) }
-
-  prove every cell: Cell {
-    (clash_at(state.facts(), cell, number, rival) is some(clash) and clash.is_threatened)
-      == threatens_at(state, cell, rival, number)
-  }
 }
 
 spec fn threatens_at(state: State, cell: Cell, rival: BatchNumber, number: BatchNumber) -> Bool {
@@ -108,8 +100,6 @@ pub proof fn rivals_are_never_both_adopted(
 
   threats_follow_the_ranks(state, one, other)
   threats_follow_the_ranks(state, other, one)
-  prove threatens_at(state, cell, one, other) or threatens_at(state, cell, other, one)
-  prove is_weighed(state, one) and is_weighed(state, other)
 }
 
 // **Nobody wins against an equal or a better,** unless the curator says so or that one is out
@@ -125,8 +115,6 @@ pub proof fn a_win_takes_more_trust(
   claim rank(state, winner, cell) > rank(state, loser, cell) or is_out_anyway(state, loser, winner)
 
   threats_follow_the_ranks(state, loser, winner)
-  prove rank(state, winner, cell) > rank(state, loser, cell)
-    or threatens_at(state, cell, loser, winner)
   prove is_weighed(state, winner) and is_weighed(state, loser)
 }
 

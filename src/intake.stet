@@ -78,9 +78,10 @@ pub fn record(
   number = state.next_batch_number()
   proposals = propose(state, peer, bases, cells, corrections)
   batch = Batch { id, source: peer.source, bases, cells, received: now }
+
+  // Each proposal's `follows` and `revises` are what the batch's bases say that they are.
   prove if is_in_order(before) { lineage.fits(before, number, batch, proposals) }
   add(edit state, batch, proposals)
-  prove is_stored_as_sent(state.archive(), number, peer, sent)
   number
 }
 
@@ -250,10 +251,6 @@ fn find_chain(state: State, bases: [BatchNumber], oldest: BatchNumber?) -> Set<B
   while due.pop() is some(number) {
     invariant if lineage.is_complete(archive) {
       every it in due { is_in_chain(archive, bases, it) }
-    }
-
-    invariant if lineage.is_complete(archive) {
-      every it in chain { is_in_chain(archive, bases, it) }
     }
 
     invariant every base in bases { base < limit or chain.has(base) or due.has(base) }

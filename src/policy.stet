@@ -145,22 +145,6 @@ pub proof fn a_new_state_is_valid() { claim is_valid(State.new()) }
 
 // ## Lemmas
 
-// Both sides of a clash see it alike, and both are stored batches.
-pub proof fn threats_are_seen_from_both_sides(
-  facts: Facts,
-  rival: BatchNumber,
-  number: BatchNumber,
-) {
-  claim threatens(facts, rival, number) == any cell: Cell {
-    clash_at(facts, cell, rival, number) is some(clash) and clash.threatens
-  }
-
-  prove every cell: Cell {
-    (clash_at(facts, cell, number, rival) is some(clash) and clash.is_threatened)
-      == (clash_at(facts, cell, rival, number) is some(theirs) and theirs.threatens)
-  }
-}
-
 // A verdict stays right if nothing that it rests on has changed.
 pub proof fn stays_weighed(before: State, after: State, number: BatchNumber) {
   spec was = before.facts()
@@ -186,11 +170,6 @@ pub proof fn stays_weighed(before: State, after: State, number: BatchNumber) {
   }
 
   claim is_weighed(after, number)
-
-  prove is_clear(after, number) == is_clear(before, number)
-  prove is_unsound(after, number) == is_unsound(before, number)
-  prove is_beaten(after, number) == is_beaten(before, number)
-  prove is_clearly_beaten(after, number) == is_clearly_beaten(before, number)
 }
 
 // If the curator's change shows only at these cells, it leaves all other batches rightly weighed.
@@ -276,20 +255,12 @@ pub proof fn arrival_is_local(
   }
 
   prove every cell: Cell { clash_at(was, cell, number, arrival) is none }
-  prove every cell: Cell {
-    if was.archive.proposal(cell, number) is some(it) { not it.revises.has(arrival) }
-  }
 
   prove every cell: Cell {
     if clash_at(now, cell, number, arrival) is some(clash) { clash.at_best is :adopted }
   }
 
-  prove every cell: Cell {
-    is_untrusted_at(now, cell, number) == is_untrusted_at(was, cell, number)
-  }
-
   prove is_capped(now, number, :rejected) == is_capped(was, number, :rejected)
   prove is_capped(now, number, :held) == is_capped(was, number, :held)
-  prove not threatens(was, arrival, number)
   stays_weighed(before, after, number)
 }

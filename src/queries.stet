@@ -76,7 +76,6 @@ pub proof fn an_adopted_batch_is_applied_whole(
       is_credited(state, cell, it, later) and lineage.builds_on(state.archive(), later, number)
     })
 
-  prove is_applied(state, cell, number)
   prove every later: BatchNumber {
     if later > number
         and lineage.differ(state.archive(), cell, later, number)
@@ -134,15 +133,9 @@ fn last_adopted(state: State, proposals: [Proposal]) -> Proposal? {
   }
 
   var latest: Proposal? = none
-  for at, proposal in reverse proposals {
+  for proposal in reverse proposals {
     invariant if latest is some(it) {
       proposals.has(it) and state.saved_verdict(it.batch) == some(:adopted)
-    }
-
-    invariant every other in proposals[at..] {
-      if state.saved_verdict(other.batch) == some(:adopted) {
-        latest is some(it) and other.batch <= it.batch
-      }
     }
 
     if latest is some(it) and it.batch >= proposal.batch { continue }

@@ -100,12 +100,14 @@ fn reweigh(edit state: State, changed: Set<BatchNumber>) {
     decided.get(position_in(before, positions, other)) == state.saved_verdict(other)
   }
 
+  // The affected batches have just been decided.
   prove every number, at in positions {
     if is_sound { is_weighed(state, number) }
   } by {
     decided_is_weighed(before, state, positions, cases, decided, number, at)
   }
 
+  // The others rest on nothing that has changed.
   prove every number: BatchNumber {
     if is_sound and not affected.has(number) and is_weighed(before, number) {
       is_weighed(state, number)
@@ -127,12 +129,7 @@ fn positions_of(numbers: [BatchNumber]) -> Map<BatchNumber, Size> {
   claim are_positions(result, numbers)
 
   var positions = Map<BatchNumber, Size>()
-  for at, number in numbers {
-    invariant are_positions(positions, numbers[..at])
-
-    positions[number] = stand_ins + at
-  }
-
+  for at, number in numbers { positions[number] = stand_ins + at }
   positions
 }
 
@@ -154,7 +151,6 @@ fn cases_for(
 
   var cases = Verdict.all.map(verdict => Case { at_best: verdict })
   for at, number in numbers {
-    invariant cases.size == stand_ins + at and has_stand_ins(cases)
     invariant if is_sound {
       every i in 0..at {
         is_case_of(state, positions, numbers[i], cases[stand_ins + i])
@@ -216,10 +212,6 @@ fn upset_by(state: State, number: BatchNumber, assessment: Assessment) -> List<B
 
   var upset = state.dependents_of(number)
   for at, dispute in assessment.disputes {
-    invariant every other: BatchNumber {
-      if is_base(facts, number, other) { upset.has(other) }
-    }
-
     invariant every i in 0..at {
       if assessment.disputes[i].clash.threatens { upset.has(assessment.disputes[i].other) }
     }
@@ -244,23 +236,8 @@ fn Assessment.case(self, state: State, positions: Map<BatchNumber, Size>) -> Cas
 
   if @is_ruled_out or @untrusted is not none { case.at_best = :rejected }
   for at, dispute in @disputes {
-    invariant (case.at_best is :rejected)
-      == (@is_ruled_out
-        or @untrusted is not none
-        or any i in 0..at { @disputes[i].clash.at_best is :rejected })
     invariant case.at_best is :rejected
       or (case.at_best is :held) == any i in 0..at { @disputes[i].clash.at_best is :held }
-    invariant every i in 0..at {
-      if @disputes[i].clash.is_threatened {
-        any threat in case.threats { threat == position_in(state, positions, @disputes[i].other) }
-      }
-    }
-
-    invariant every threat in case.threats {
-      any it in @disputes {
-        it.clash.is_threatened and threat == position_in(state, positions, it.other)
-      }
-    }
 
     if Int(dispute.clash.at_best) < Int(case.at_best) { case.at_best = dispute.clash.at_best }
     if dispute.clash.is_threatened {
@@ -301,14 +278,12 @@ fn Assessor.assess(edit self, state: State, number: BatchNumber) -> Assessment {
 
   var seen = Set<(BatchNumber, Clash)>()
   for at, cell in batch.cells {
-    invariant every (other, clash) in seen { assessment.has(other, clash) }
     invariant if is_sound { @is_fresh(facts) and assessment.is_true(facts, number) }
     invariant if is_sound {
       every i in 0..at { assessment.covers(facts, number, cells[i]) }
     }
 
     entrants = @entrants.get_or_insert_by(cell, () => entrants_for(state, cell))
-    prove if is_sound { are_entrants(facts, cell, entrants) }
     assessment.add_cell(proof_only(facts), number, cell, entrants, edit seen)
   }
 

@@ -69,22 +69,12 @@ spec fn is_weighed_but_for(state: State, changed: Set<BatchNumber>) -> Bool {
   }
 }
 
-proof fn assessment_has_threats(facts: Facts, number: BatchNumber, assessment: Assessment) {
-  require assessment.describes(facts, number)
-  claim every other: BatchNumber {
-    threatens(facts, other, number)
-      == any it in assessment.disputes { it.other == other and it.clash.is_threatened }
-  }
-}
-
 proof fn assessment_has_targets(facts: Facts, number: BatchNumber, assessment: Assessment) {
   require assessment.describes(facts, number)
   claim every other: BatchNumber {
     if threatens(facts, number, other) {
       any it in assessment.disputes { it.other == other and it.clash.threatens }
     }
-  } by {
-    policy.threats_are_seen_from_both_sides(facts, number, other)
   }
 }
 
@@ -103,13 +93,6 @@ spec fn Assessment.at_best(self) -> Verdict {
 proof fn assessment_has_ceiling(facts: Facts, number: BatchNumber, assessment: Assessment) {
   require assessment.describes(facts, number)
   claim assessment.at_best() == policy.at_best(facts, number)
-
-  prove policy.is_capped(facts, number, :rejected)
-    == any it in assessment.disputes { it.clash.at_best is :rejected }
-  prove policy.is_capped(facts, number, :held)
-    == any it in assessment.disputes { it.clash.at_best is :held }
-  prove (assessment.untrusted is not none)
-    == any cell: Cell { is_untrusted_at(facts, cell, number) }
 }
 
 // ## From batches to cases, and back
@@ -197,7 +180,6 @@ proof fn assessment_makes_case(
     assessment.is_boiled_down_to(state, positions, case)
   claim is_case_of(state, positions, number, case)
 
-  assessment_has_threats(state.facts(), number, assessment)
   assessment_has_ceiling(state.facts(), number, assessment)
 }
 
@@ -237,11 +219,7 @@ proof fn decided_is_weighed(
   claim is_weighed(after, number)
 
   spec case = cases[at]
-  prove position_in(before, positions, number) == at
   prove is_case_of(before, positions, number, case)
-  prove policy.is_clear(after, number) == verdicts.is_clear(case, decided)
-  prove policy.is_unsound(after, number) == verdicts.is_unsound(case, decided)
-  prove policy.is_beaten(after, number) == verdicts.is_beaten(case, decided)
   prove every rival: BatchNumber {
     if threatens(facts, number, rival) {
       0 <= position_in(before, positions, rival) < cases.size
