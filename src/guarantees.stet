@@ -152,6 +152,22 @@ pub proof fn a_revision_takes_more_trust(
   prove clash_at(state.facts(), cell, later, earlier) is none
 }
 
+// Revising a better source doesn't even wait for the curator.
+pub proof fn revising_a_better_source_is_rejected(
+  state: State,
+  cell: Cell,
+  later: BatchNumber,
+  earlier: BatchNumber,
+) {
+  require is_valid(state), lineage.revises(state.archive(), cell, later, earlier)
+  require not is_accepted(state, later), not is_accepted(state, earlier)
+  require rank(state, later, cell) < rank(state, earlier, cell)
+  claim has_verdict(state, later, :rejected)
+
+  prove is_weighed(state, later)
+  prove clash_at(state.facts(), cell, later, earlier) == some(:revises_more_trusted)
+}
+
 // **A clear winner is adopted,** so a server that held or rejected everything wouldn't pass. This
 // is a batch on adopted bases that outranks every correction that it differs from.
 pub proof fn a_clear_winner_is_adopted(state: State, number: BatchNumber) {
