@@ -87,25 +87,50 @@ A refusal is `{"error":…,"message":…}`, with a code from src/refusal.stet, a
 A line may have 8 MiB, a list 1,000 items and a value 500 bytes. Each peer may correct one field of a
 specimen 20 times, and send 200,000 corrections and `builds_on` links in all (`--quota N`). A
 connection that sends nothing for five minutes is closed, so a follower should repeat its `follow`.
-With five peers at full quota, the slowest request took about two seconds, and other writes wait for it.
+With five peers at full quota, the slowest request took two to three seconds. Other writes wait for it.
 
 ## What's proved, and what isn't
 
-**Proved,** given which batches build on and threaten which, and which are barred or must wait
-(src/verdicts.stet):
-- A batch is adopted only with all that it builds on, and never beside a threat.
-- A tie is never broken: a batch loses only to a rival that it doesn't threaten in turn.
-- A batch isn't left held if its bases and threats call for adopting or rejecting it.
+**Proved of everything that's saved,** whatever requests led to it, including any kind that's added
+later (src/guarantees.stet, and the last rule in `State.rules`):
+- A batch is never adopted without all that it builds on, however far back.
+- If two adopted batches give a field different values, one builds on the other.
+- No verdict is stale. Each follows from today's ranks, families and rulings, and the verdicts on
+  its bases and threats (src/policy.stet). So a batch is rejected for as long as the curator's
+  rejection stands, or it's unaccepted and has rank 0 for any correction.
+- A batch never wins against an equal or a better, unless the curator accepted it or the other is
+  out for some other reason. Two equal rivals are both held, unless one is accepted or is out.
+- Revising another source's value takes a higher rank, or the curator. Unless the curator accepted
+  one of the two, revising an equal is at best held, and revising a better source is rejected.
+- A batch with no ruling is adopted if its bases are, its source is trusted, and it outranks every
+  correction that it differs from, none of which is accepted. Corrections that agree never clash.
+- What a correction is recorded as following and revising is just what the bases imply
+  (src/lineage.stet).
 
-**Proved,** given two corrections to one field and their ranks (src/contests.stet):
-- A rival is a threat exactly when it's at least as trusted, and the curator's choice beats any rank.
-- Revising another source's value takes a higher rank, or the curator.
+**Proved of single requests:**
+- A new batch is stored under its sender's name, with just the corrections and bases that were sent.
+- A value that's shown is the one that the credited batch gave that field, and that batch is the
+  last adopted one to correct it. If there's none, it's the label's.
+- Each field of an adopted batch shows its value, unless an adopted batch that builds on it has
+  replaced that.
+- The verdict that's given with a batch's reasons is the one that's stored for it.
+- A catalog entry, a ranking or a ruling's decision is stored as given, and an `accept` that isn't
+  refused leaves its batch adopted.
+- Among the batches that one change revisits, no verdict is its own grounds (src/verdicts.stet).
+
+**Where the proofs stop.** They start from an empty store, and nothing checks older or hand-edited
+data against them at startup. They take the store's word for its tables and indexes. They begin at a
+parsed request from a signed-in caller and end at the reply's record, so they don't cover sign-in,
+JSON, or src/talk.stet passing on the right arguments. They don't say that a request is ever
+answered, or that a fair one isn't refused.
 
 **Checked on every change,** which isn't saved if one is broken: no batch is adopted without its
-bases, no two rivals are both adopted, and no batch is ever altered or removed.
+bases, no two rivals are both adopted, no batch is ever altered or removed or left without a verdict,
+and every change of verdict takes a new place in the news.
 
-**Only tested:** looking up ranks, working out who builds on, revises and disputes whom, passing
-that between the two proved parts, and choosing which verdicts to revisit. So are the values and
-sources shown, the news, and that arrival order doesn't change a verdict. All of these are compared
-with a plain model on random histories. Other tests cover the reasons, sign-in and roles, callers
-that act at once, and crashes and bad disks. slow/full_quota.py times the heaviest loads.
+**Only tested,** against a plain model on random histories of names, places, dates, labels, families,
+ranks and rulings: the reasons, the history in a trace, reading the news, which bases an `accept`
+covers and when it's blocked, and that fair batches are taken. So is that no verdict is its own
+grounds across several changes, and with it that arrival order doesn't change a verdict. Other tests
+cover sign-in and roles, batches that are sent again, quotas, paging, callers that act at once, and
+crashes and bad disks. slow/full_quota.py times the heaviest loads.
