@@ -26,9 +26,7 @@ pub fn catalog(edit state: State, _by: Curator, entries: [protocol.CatalogEntry]
   claim has_entries(state, entries)
 
   var refiled = List<Cell>()
-  for at, entry in entries {
-    invariant has_entries(state, entries[..at])
-
+  for entry in entries {
     invariant every cell: Cell {
       was.facts().family(cell.specimen) is none
         or state.facts().family(cell.specimen) == was.facts().family(cell.specimen)

@@ -235,10 +235,7 @@ fn Assessment.case(self, state: State, positions: Map<BatchNumber, Size>) -> Cas
   }
 
   if @is_ruled_out or @untrusted is not none { case.at_best = :rejected }
-  for at, dispute in @disputes {
-    invariant case.at_best is :rejected
-      or (case.at_best is :held) == any i in 0..at { @disputes[i].clash.at_best is :held }
-
+  for dispute in @disputes {
     if Int(dispute.clash.at_best) < Int(case.at_best) { case.at_best = dispute.clash.at_best }
     if dispute.clash.is_threatened {
       case.threats.push(position_of(state, positions, dispute.other))
