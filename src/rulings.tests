@@ -72,3 +72,16 @@ test "not even the curator can adopt both sides of a contradiction" {
     message: "madrid/1 still couldn't be adopted, because of paris/1",
   }
 }
+
+test "an accept covers a base that it would otherwise bring down" {
+  var state = ranked_herbarium()
+  submit(edit state, "paris/1", "orchid.name=a")
+  submit(edit state, "madrid/1", "orchid.name=b coffee.name=b")
+  submit(edit state, "kew/1", "coffee.name=c")
+  submit(edit state, "lima/1", "coffee.name=b", ["paris/1"])
+  expect verdicts_in(state) == "adopted rejected adopted rejected"
+
+  // Paris is adopted only while Kew keeps Madrid out, and Lima is about to beat Kew.
+  expect accepts(edit state, "lima/1") == ["paris/1", "lima/1"]
+  expect verdicts_in(state) == "adopted rejected rejected adopted"
+}
