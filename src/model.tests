@@ -420,3 +420,47 @@ test "the order of arrival makes no difference" (seed: u64) {
 
   expect_same_values(shuffled, model, model.fates(), arrivals)
 }
+
+// ## The curator's last word
+
+// Whether something other than a ranking opposes the batch or its chain: the chain itself, or an
+// earlier ruling. This doesn't look at any verdict, or at how `accept` picks its bases.
+fn Model.is_opposed(self, at: Int) -> Bool {
+  bases = @all().filter(base => @builds_on(at, base))
+  chain = bases + [at]
+  firm = chain + @all().filter(other => @is_accepted(other))
+  bases.any(base => @rulings.get(base) == some(:rejected)) or chain.any(link => {
+    firm.any(other => @threatens(link, other) or @threatens(other, link))
+  })
+}
+
+test "no ranking can stop an accept, which rules on its own chain and nothing else" (seed: u64) {
+  var rng = random.new(seed)
+  var state = small_herbarium()
+
+  // With many fields and three ranks, a batch is often adopted only while one keeps another out.
+  var model = Model { cells: all_cells() }
+  for at, source in sources {
+    rank(edit state, source, at + 1)
+    model.ranks[(source, none)] = at + 1
+  }
+
+  for _ in 0..24 {
+    take_step(edit state, edit model, edit rng)
+    for at, sent in model.batches {
+      if model.is_opposed(at) { continue }
+      var draft = copy state
+      reply = rulings.accept(edit draft, curator(), sent.id, Moment.epoch())
+      expect draft.is_adopted(draft.number_of(sent.id))
+      for other, it in model.batches {
+        number = state.number_of(it.id)
+        if reply.accepted.has(it.id) {
+          expect other == at or model.builds_on(at, other)
+          expect draft.decision_on(number) == :accepted
+        } else {
+          expect draft.decision_on(number) == state.decision_on(number)
+        }
+      }
+    }
+  }
+}
