@@ -31,8 +31,8 @@
   the one thing that depends on the order of arrival.
 - `accept` is refused as `blocked` if the batch still wouldn't be adopted: its chain contradicts
   itself, builds on a batch that a curator rejected, or has an accepted rival.
-- Accepting a batch doesn't shield the bases that were already adopted. Accept those too, to keep a
-  later rival from taking the chain down.
+- Accepting a batch doesn't shield the bases that stay adopted without a ruling. Accept those too,
+  to keep a later rival from taking the chain down.
 - A ruling is about a batch and not a value, so the same correction in a new batch is weighed afresh.
   Only the latest ruling on a batch is kept.
 - Every peer can read every batch, verdict and ruling. Only curators can list the rankings.

@@ -73,7 +73,7 @@ Each request is one line of JSON over TCP, and gets one line back. The first mus
 | curator | `unrank` | `source`, `family?` | Removes one |
 | curator | `rankings` | | Lists them |
 | curator | `held` | `after?` | Lists the held batches and why, 50 at a time. Pass `next` as `after` |
-| curator | `accept` | `batch` | Accepts it, and whatever it builds on that isn't adopted |
+| curator | `accept` | `batch` | Accepts it, and whatever it builds on that isn't adopted or wouldn't stay so |
 | curator | `reject` | `batch` | Rejects it, and so all that builds on it |
 | curator | `reopen` | `batch` | Takes back the ruling on it |
 

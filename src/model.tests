@@ -118,13 +118,19 @@ fn Model.fates(self) -> List<Fate> {
 
 // Returns false, and changes nothing, if the batch wouldn't be adopted.
 fn Model.accept(edit self, at: Int) -> Bool {
-  fates = @fates()
-  bases = @all().filter(base => @builds_on(at, base) and fates[base] is not :adopted)
+  bases = @all().filter(base => @builds_on(at, base))
   if bases.any(base => @rulings.get(base) == some(:rejected)) { return false }
 
-  var draft = copy self
-  for link in bases + [at] { draft.rulings[link] = :adopted }
-  if draft.fates()[at] is not :adopted { return false }
+  var draft = copy self, fates = @fates()
+  for _ in 0..=bases.size {
+    for link in bases.filter(base => fates[base] is not :adopted) + [at] {
+      draft.rulings[link] = :adopted
+    }
+
+    fates = draft.fates()
+  }
+
+  if fates[at] is not :adopted { return false }
   self = draft
   true
 }

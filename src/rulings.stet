@@ -10,8 +10,8 @@ import ./weighing
 
 pub data Acceptance is Json { accepted: List<BatchId> }
 
-// Accepts a batch, and whatever it builds on that isn't adopted. If that wouldn't get it adopted,
-// this fails, and the draft of the State must be discarded.
+// Accepts a batch, and whatever it builds on that isn't adopted or wouldn't stay so. If that
+// wouldn't get it adopted, this fails, and the draft of the State must be discarded.
 pub fn accept(edit state: State, by: Curator, id: BatchId, now: Moment) -> Acceptance {
   claim if is_valid(old state) { is_valid(state) }
 
@@ -25,8 +25,22 @@ pub fn accept(edit state: State, by: Curator, id: BatchId, now: Moment) -> Accep
   }
 
   number = state.number_of(id)
-  chain = chain_to_accept(state, number)
-  rule_on(edit state, chain, Ruling { decision: :accepted, curator: by.name, at: now })
+  ruling = Ruling { decision: :accepted, curator: by.name, at: now }
+
+  // Beating a rival lets in the batches that it kept out, and those may bring down more bases.
+  var accepted = Set<BatchNumber>()
+  loop {
+    invariant identical(state.archive(), (old state).archive())
+    invariant every link in accepted { state.facts().decision(link) == some(:accepted) }
+
+    due = chain_to_accept(state, number).filter(link => not accepted.has(link))
+    if due.is_empty() { break }
+    rule_on(edit state, due, ruling)
+    accepted.extend(due)
+  }
+
+  chain = accepted.keys().sorted()
+  prove accepted.has(number) and chain.has(number)
   if chain.first_where(link => not state.is_adopted(link)) is some(stuck) {
     fail blocked(state, stuck)
   }
