@@ -2,7 +2,8 @@
 import json
 import tasks
 import server/scenarios {
-  checkpoint, close, power_loss, run_command, send_sigterm, start, write_bytes,
+  checkpoint, close, power_loss, run_command, send_sigterm, set_disk_fault, start, wait,
+  write_bytes,
 }
 
 with scenarios
@@ -293,6 +294,32 @@ test "a follower is told when its batch is withdrawn, until its next request" {
     expect send("paris", `{"op":"news","after":1}`) == withdrawal
     expect send("ana", rule("reject", "kew/1")) == ok
     expect receive("paris") == ""
+  })
+}
+
+// Sends a request, and doesn't wait for its reply.
+fn post(connection: Str, request: Str) { _ = write_bytes(connection, "{request}\n", 1ms) }
+
+// Where this batch is in the news, counting from 0.
+fn place_in_news(batch: Str) -> Int {
+  news = send("ana", `{"op":"news"}`)
+  (earlier, rest) = news.cut_text(`"` + batch + `"`)
+  expect rest is not none
+  earlier.count("verdict")
+}
+
+test "a distrusted peer with many connections doesn't keep the curator waiting" {
+  with_server(() => {
+    prepare(kew: 0, paris: 5)
+    _ = send("paris", submit)
+    for at in 0..20 { _ = send("kew-{at}", hello("kew")) }
+
+    set_disk_fault(:slow(1s))
+    for at in 0..20 { post("kew-{at}", submit.replace(`"1"`, `"` + "{at}" + `"`)) }
+    post("ana", rule("reject", "paris/1"))
+    wait(2m)
+    expect receive("ana") == ok
+    expect place_in_news("paris/1") <= 1
   })
 }
 
