@@ -300,26 +300,35 @@ test "a follower is told when its batch is withdrawn, until its next request" {
 // Sends a request, and doesn't wait for its reply.
 fn post(connection: Str, request: Str) { _ = write_bytes(connection, "{request}\n", 1ms) }
 
-// Where this batch is in the news, counting from 0.
-fn place_in_news(batch: Str) -> Int {
-  news = send("ana", `{"op":"news"}`)
-  (earlier, rest) = news.cut_text(`"` + batch + `"`)
-  expect rest is not none
-  earlier.count("verdict")
+// A write by Ana or Paris that puts one of Paris's batches in the news.
+fn write_for(name: Str) -> Text {
+  if name == "ana" { rule("reject", "paris/1") } else { submit.replace(`"1"`, `"2"`) }
 }
 
-test "a distrusted peer with many connections doesn't keep the curator waiting" {
+test "a write waits for just one of a peer's, however many it sends, and all of those are taken" {
+  (connections, each_sends) = (each(1, 3, 20), each(1, 2))
+  (other, batch): (Text, Text) = each(("ana", "paris/1"), ("paris", "paris/2"))
   with_server(() => {
-    prepare(kew: 0, paris: 5)
+    prepare(kew: each(0, 9), paris: 5)
     _ = send("paris", submit)
-    for at in 0..20 { _ = send("kew-{at}", hello("kew")) }
+    for at in 0..connections { _ = send("kew-{at}", hello("kew")) }
+    since = json.parse(send("ana", `{"op":"news"}`)).at("next").int()
 
     set_disk_fault(:slow(1s))
-    for at in 0..20 { post("kew-{at}", submit.replace(`"1"`, `"` + "{at}" + `"`)) }
-    post("ana", rule("reject", "paris/1"))
+    for at in 0..connections {
+      for turn in 0..each_sends {
+        field = if turn == 0 { "name" } else { "place" }
+        post("kew-{at}", submit.replace(`"1"`, `"` + "{at}-{turn}" + `"`).replace("name", field))
+      }
+    }
+
+    post(other, write_for(other))
     wait(2m)
-    expect receive("ana") == ok
-    expect place_in_news("paris/1") <= 1
+    _ = receive(other)
+    news = send("ana", `{"op":"news","after":` + "{since}}")
+    (earlier, later) = news.cut_text(batch)
+    expect later is not none and earlier.count("kew/") <= 1
+    expect news.count("kew/") == connections * each_sends
   })
 }
 
