@@ -44,4 +44,6 @@
   contradicts `1940-02`. Ids are case-sensitive, and a family is written as in `Orchidaceae`.
 - A correction can't empty a field, and nothing removes a specimen or a batch. Rejected batches count
   toward their source's quota.
+- Each caller's writes are made one after another, whichever connections they come on. So a write
+  waits for at most one from each other caller.
 - Tokens are read at startup. Removing a peer's token leaves its batches as they are.

@@ -14,7 +14,7 @@ fn token(name: Str) -> Text { "{name}-0123456789abcdef" }
 
 // Starts the server, and signs everyone in on a connection that has their name.
 fn with_server(scenario: fn()) {
-  curators = "CURATOR_TOKENS=ana:{token("ana")}"
+  curators = "CURATOR_TOKENS=ana:{token("ana")},luis:{token("luis")}"
   peers = "PEER_TOKENS=kew:{token("kew")},paris:{token("paris")}"
   scenarios.run(main, settings: ["--listen", "127.0.0.1:8090", "NO_TLS=1", curators, peers], () => {
     sign_everyone_in()
@@ -241,12 +241,12 @@ test "a ruling ends a tie, is signed, and can be taken back" {
 test "when curators accept both sides of a tie at once, one is refused and leaves no mark" {
   with_server(() => {
     make_tie()
-    _ = send("ana-too", hello("ana"))
+    _ = send("luis", hello("luis"))
     (first, second) = simulate(
       only: [],
       () => tasks.all(
         () => send("ana", rule("accept", "kew/1")),
-        () => send("ana-too", rule("accept", "paris/1")),
+        () => send("luis", rule("accept", "paris/1")),
       ),
     )
     expect first.contains("blocked") != second.contains("blocked")

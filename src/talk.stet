@@ -6,6 +6,7 @@ import net
 import tasks
 import server/listener
 import server/rules
+import server/slots
 import ./access { Caller, Curator }
 import ./commands
 import ./intake
@@ -94,13 +95,13 @@ fn respond(caller: Caller, request: Request, quota: Int, edit following: Size?) 
     :reopen(it) => curate(caller, (state, by, _) => rulings.reopen(edit state, by, it.batch))
     :accept(it) => {
       by = caller.as_curator()
-      json.encode(change((state, now) => rulings.accept(edit state, by, it.batch, now)))
+      json.encode(change(caller, (state, now) => rulings.accept(edit state, by, it.batch, now)))
     }
     :rankings => json.encode(queries.rankings(database.state(), caller.as_curator()))
     :held(page) => json.encode(queries.held(database.state(), caller.as_curator(), page.after))
     :submit(sent) => {
       peer = caller.as_peer()
-      json.encode(change((state, now) => {
+      json.encode(change(caller, (state, now) => {
         number = intake.record(edit state, peer, sent, now, quota)
         reasons.outcome(state, number)
       }))
@@ -123,15 +124,19 @@ fn curate(
   apply: pure fn(edit State, Curator, Moment) fails Refusal uses nothing,
 ) -> Text {
   curator = caller.as_curator()
-  change((state, now) => apply(edit state, curator, now))
+  change(caller, (state, now) => apply(edit state, curator, now))
   `{"ok":true}`
 }
 
-// Runs `apply` on a draft of the State, and waits until its edits are on disk.
+// Runs `apply` on a draft of the State, and waits until its edits are on disk. Changes are made one
+// at a time, so each caller gets just one place in that line, however many connections it has.
 fn change<T: Copy + Owned>(
+  caller: Caller,
   apply: pure fn(edit State, Moment) -> T fails Refusal uses nothing,
 ) -> T {
-  database.change(rules.no_caller(), (state, tx) => apply(edit state, tx.now))
+  slots.run_when_free("{caller.role.name} {caller.name}", () => 1, forever, () => {
+    database.change(rules.no_caller(), (state, tx) => apply(edit state, tx.now))
+  }) else fail Refusal(:unavailable, "nothing was saved, so try again later")
 }
 
 fn report_failed_save(failure: error.Error) -> Refusal {
