@@ -374,8 +374,14 @@ fn call_as(name: Str) -> Text {
   reply
 }
 
-test "a curator can sign in again and again" {
+test "only wrong tokens count against an address, and each counts once" {
+  (name, wrong_tries): (Text, Int) = (each("ana", "kew"), each(0, 29))
   with_short_tokens(() => {
-    for _ in 0..60 { expect call_as("ana") == `{"name":"ana","role":"curator"}` }
+    for _ in 0..wrong_tries { expect call_as("eve").starts_with(`{"error":"bad_token"`) }
+    for _ in 0..60 { expect call_as(name).starts_with(`{"name":"` + name) }
+
+    // Guessing is still slowed down.
+    for _ in 0..60 { _ = call_as("eve") }
+    expect [call_as("eve"), call_as("eve")].any(it => it.starts_with(`{"error":"unavailable"`))
   })
 }
