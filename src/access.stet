@@ -1,6 +1,7 @@
 // Who is calling. Only this module can make a Curator or a Peer, so a function that takes one can't
 // be reached without the right token.
 import net
+import server/auth
 import server/auth_throttle
 import server/config
 import ./refusal { Refusal }
@@ -25,18 +26,22 @@ pub fn Tokens.from_settings() -> Tokens {
 pub type Role = curator | peer
 pub type Caller { pub readonly name: Text, pub readonly role: Role }
 
+// Both lists are searched in one attempt, or a curator's token would count as a peer's wrong one.
 pub fn Tokens.sign_in(self, socket: net.Conn, token: Str) -> Caller {
-  if owner(socket, token, @peers) is some(name) { return Caller { name, role: :peer } }
-  if owner(socket, token, @curators) is some(name) { return Caller { name, role: :curator } }
-  fail Refusal(:bad_token, "that token isn't known here")
-}
-
-fn owner(socket: net.Conn, token: Str, tokens: config.Tokens) -> Text? {
-  match auth_throttle.verify_token_text(socket, token, tokens) {
-    :valid(name) => name
-    :invalid => none
+  origin = auth_throttle.from_conn(socket).unless_long_token_text(token)
+  match auth_throttle.attempt(origin, () => @owner_of(token)) {
+    :valid(caller) => caller
+    :invalid => fail Refusal(:bad_token, "that token isn't known here")
     :try_later => fail Refusal(:unavailable, "too many wrong tokens, so try again later")
   }
+}
+
+fn Tokens.owner_of(self, token: Str) -> Caller? {
+  if auth.verify_token_text(token, @peers) is some(it) {
+    return Caller { name: it.subject, role: :peer }
+  }
+
+  Caller { name: (try auth.verify_token_text(token, @curators)).subject, role: :curator }
 }
 
 pub check Curator { pub name: Text }

@@ -355,20 +355,22 @@ test "the server won't take tokens in the clear unless it's told to" {
   )
 }
 
-// Runs a server whose tokens are short enough to be guessed, and whose callers all seem to come
-// from one public address.
+// Runs a server whose tokens are short enough that guessing them is limited.
 fn with_short_tokens(scenario: fn()) {
   (curators, peers) = ("CURATOR_TOKENS=ana:short-ana", "PEER_TOKENS=kew:short-kew")
-  scenarios.run(main, settings: ["--listen", "127.0.0.1:8090", "NO_TLS=1", curators, peers], () => {
-    for _ in 0..1_000 {
-      Net.peer_key.answer_next(net.PeerKey { network: 7, subnet: 7, is_public: true })
-    }
-
-    scenario()
-  })
+  scenarios.run(
+    main,
+    settings: ["--listen", "127.0.0.1:8090", "NO_TLS=1", curators, peers],
+    scenario,
+  )
 }
 
+// Signs in from a public address. The listener asks for that twice, and the sign-in once.
 fn call_as(name: Str) -> Text {
+  for _ in 0..3 {
+    Net.peer_key.answer_next(net.PeerKey { network: 7, subnet: 7, is_public: true })
+  }
+
   reply = send("caller", `{"op":"hello","token":"short-` + name + `"}`)
   close("caller")
   reply
