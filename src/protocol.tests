@@ -26,3 +26,10 @@ test "a batch can't contradict itself, or give a date that never was" {
     ..,
   }
 }
+
+test "a correction can't empty a field with a value that shows nothing" {
+  expect parse(submission([correction(1, "name", each("\u{200b}", "\u{feff}"))])) fails Refusal {
+    error: :bad_request,
+    ..,
+  }
+}
