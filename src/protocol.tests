@@ -1,3 +1,5 @@
+import unicode
+
 fn submission(corrections: [Text]) -> Text {
   `{"op":"submit","id":"1","corrections":[` + corrections.join(",") + "]}"
 }
@@ -27,9 +29,33 @@ test "a batch can't contradict itself, or give a date that never was" {
   }
 }
 
-test "a correction can't empty a field with a value that shows nothing" {
-  expect parse(submission([correction(1, "name", each("\u{200b}", "\u{feff}"))])) fails Refusal {
-    error: :bad_request,
-    ..,
+fn catalog(field: Str, value: Str) -> Text {
+  entry = json.object().put("id", "s1").put("family", "Poaceae").put(field, value).finish()
+  `{"op":"catalog","specimens":[` + entry + "]}"
+}
+
+test "a correction or a label needs something that shows, and may have joiners beside it" {
+  field: Text = each("name", "place")
+  is_label = each(false, true)
+  for code in 0..0xF_0000 {
+    c = Char.of(u32(code)) else continue
+    if not (c.is_space() or unicode.is_default_ignorable(c)) { continue }
+    for (value, is_taken) in [
+      ("{c}", false),
+      ("{c} {c}", false),
+      ("a{c}b", not c.is_unsafe_to_print()),
+    ] {
+      request = if is_label {
+        catalog(field, value)
+      } else {
+        submission([correction(1, field, value)])
+      }
+
+      if is_taken {
+        expect parse(request) succeeds
+      } else {
+        expect parse(request) fails Refusal { error: :bad_request, .. }
+      }
+    }
   }
 }
