@@ -42,8 +42,8 @@
   why it was rejected.
 - Values are trimmed and put in Unicode's composed form, and then compared exactly, so `1940`
   contradicts `1940-02`. Ids are case-sensitive, and a family is written as in `Orchidaceae`.
-- A correction can't empty a field, and nothing removes a specimen or a batch. Rejected batches count
-  toward their source's quota.
+- A correction can't empty a field, so a value of only spaces or invisible characters is refused.
+- Nothing removes a specimen or a batch. Rejected batches count toward their source's quota.
 - Each caller's writes are made one after another, whichever connections they come on. So a write
   waits for at most one from each other caller.
 - Tokens are read at startup. Removing a peer's token leaves its batches as they are.

@@ -34,7 +34,8 @@ pub data Catalog { specimens: List<CatalogEntry> }
   where specimens.size <= max_items, "can have at most 1000 specimens"
 
 pub data CatalogEntry { id: SpecimenId, family: Family, name: Value?, place: Value?, date: Value? }
-  where date?.is_date() else true, "must have a date such as 1940, 1940-02 or 1940-02-29"
+  where date?.is_date() else true, "must have a date such as 1940, 1940-02 or 1940-02-29",
+    (name?.is_visible() else true) and (place?.is_visible() else true), "can't have a blank value"
 
 // Without a family, these are about every family that the source has no other ranking for.
 pub data Ranking { source: Source, family: Family?, rank: Rank }
@@ -43,7 +44,8 @@ pub data Unranking { source: Source, family: Family? }
 pub data Submission { id: LocalId, builds_on: List<BatchId> = [], corrections: List<Correction> }
   where builds_on.size <= max_items, "can build on at most 1000 batches",
     1 <= corrections.size <= max_items, "must have 1 to 1000 corrections",
-    has_distinct_cells(corrections), "can correct a specimen's field only once"
+    has_distinct_cells(corrections), "can correct a specimen's field only once",
+    corrections.all(it => it.value.is_visible()), "can't have a blank value"
 
 pub data Correction { specimen: SpecimenId, field: Field, value: Value }
   where field is not :date or value.is_date(),

@@ -52,6 +52,11 @@ pub Value is FromText {
   }
 }
 
+// Requests test this, and `read` doesn't, since it also reads values that were saved without it.
+pub fn Value.is_visible(self) -> Bool {
+  @written.chars.any(c => not c.is_space() and not unicode.is_default_ignorable(c))
+}
+
 // Old labels often give only a year or a month.
 pub fn Value.is_date(self) -> Bool {
   ["", "-01", "-01-01"].any(rest => time.Date.parse("{@written}{rest}") is not none)
