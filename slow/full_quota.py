@@ -23,6 +23,12 @@ def timed(what, work):
     return result
 
 
+def seconds(what, work):
+    start = time.monotonic()
+    timed(what, work)
+    return time.monotonic() - start
+
+
 def one_long_chain(ana, peers):
     for at in range(QUOTA // 2):
         peers[0].submit(at, [specimens[at]], "a", [f"peer-0/{at - 1}"] if at else [])
@@ -58,7 +64,33 @@ def crowded_fields(ana, peers):
     print(f"  the slowest batch: {slowest:.2f} s")
 
 
-shapes = [one_long_chain, many_small_batches, all_dispute_everything, crowded_fields]
+def revised_fields(ana, peers):
+    """One chain revises each of 10,000 fields 95 times, by peers of rising rank."""
+    bases = []
+    for shift, name in enumerate(PEERS):
+        Client("ana").ask("rank", source=name, rank=5 + shift)
+        peer = Client(name)
+        for at in range(190):
+            first = at % 10 * 1000
+            peer.submit(at, specimens[first : first + 1000], f"value {shift} {at}", bases)
+            bases = [f"{name}/{at}"]
+    assert_adopting_is_cheap(Client("ana"))
+
+
+def assert_adopting_is_cheap(ana):
+    """Both of these weigh the same batches, but only the second has adoptions to check on save."""
+    withdrawing = seconds("distrust a peer", lambda: ana.ask("rank", source="peer-0", rank=0))
+    adopting = seconds("trust it again", lambda: ana.ask("rank", source="peer-0", rank=5))
+    assert adopting < 1.75 * withdrawing + 1, "the checks on save cost more than the weighing"
+
+
+shapes = [
+    one_long_chain,
+    many_small_batches,
+    all_dispute_everything,
+    crowded_fields,
+    revised_fields,
+]
 for shape in shapes:
     if sys.argv[1:] and shape.__name__ not in sys.argv[1:]:
         continue
