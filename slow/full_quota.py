@@ -23,9 +23,10 @@ def timed(what, work):
     return result
 
 
-def seconds(what, work):
+def timed_rank(what, ana, rank):
+    """Ranks the first peer, and returns the seconds that it took."""
     start = time.monotonic()
-    timed(what, work)
+    timed(what, lambda: ana.ask("rank", source="peer-0", rank=rank))
     return time.monotonic() - start
 
 
@@ -74,14 +75,14 @@ def revised_fields(ana, peers):
             first = at % 10 * 1000
             peer.submit(at, specimens[first : first + 1000], f"value {shift} {at}", bases)
             bases = [f"{name}/{at}"]
-    assert_adopting_is_cheap(Client("ana"))
 
 
-def assert_adopting_is_cheap(ana):
-    """Both of these weigh the same batches, but only the second has adoptions to check on save."""
-    withdrawing = seconds("distrust a peer", lambda: ana.ask("rank", source="peer-0", rank=0))
-    adopting = seconds("trust it again", lambda: ana.ask("rank", source="peer-0", rank=5))
-    assert adopting < 1.75 * withdrawing + 1, "the checks on save cost more than the weighing"
+def all_agree(ana, peers):
+    """Each peer gives each of 10,000 fields the same value 20 times."""
+    for peer in peers:
+        for at in range(QUOTA // 1000):
+            first = at % 10 * 1000
+            peer.submit(at, specimens[first : first + 1000], "a")
 
 
 shapes = [
@@ -90,6 +91,7 @@ shapes = [
     all_dispute_everything,
     crowded_fields,
     revised_fields,
+    all_agree,
 ]
 for shape in shapes:
     if sys.argv[1:] and shape.__name__ not in sys.argv[1:]:
@@ -103,6 +105,10 @@ for shape in shapes:
         timed("all of that", lambda: shape(ana, [Client(name) for name in PEERS]))
         ana = Client("ana")
         timed("list the held", lambda: ana.ask("held"))
-        timed("distrust a peer", lambda: ana.ask("rank", source="peer-0", rank=0))
-        timed("promote it", lambda: ana.ask("rank", source="peer-0", rank=9))
+
+        # These two weigh the same batches, but the second has more adoptions to check on save.
+        withdrawing = timed_rank("distrust a peer", ana, 0)
+        adopting = timed_rank("trust it again", ana, 5)
+        assert adopting < 1.75 * withdrawing + 1, "the checks on save cost too much"
+        timed_rank("promote it", ana, 9)
     shutil.rmtree("data")
