@@ -87,7 +87,10 @@ A refusal is `{"error":…,"message":…}`, with a code from src/refusal.stet, a
 A line may have 8 MiB, a list 1,000 items and a value 500 bytes. Each peer may correct one field of a
 specimen 20 times, and send 200,000 corrections and `builds_on` links in all (`--quota N`). A
 connection that sends nothing for five minutes is closed, so a follower should repeat its `follow`.
-With five peers at full quota, the slowest request took two to three seconds. Other writes wait for it.
+
+With five peers at full quota, a write took up to 5 s if each field had few corrections, and 20 s if
+10,000 fields had about 100 each. That grows with the square of a field's corrections, and even a
+small batch takes as long as all the batches that it could upset. Other writes wait for it.
 
 ## What's proved, and what isn't
 

@@ -118,10 +118,8 @@ pub State is saved_state.Stored {
     )
     tx.guard_rule("a batch is never adopted without the batches it builds on", chains_are_whole)
 
-    nothing_contradicts = after.standings.all_changes(before.standings, (number, _, _) => {
-      not after.is_adopted(number) or not after.has_adopted_rival(number)
-    })
-
+    nothing_contradicts = not after.adoptions_since(before)
+      .any((cell, numbers) => after.has_adopted_rival(cell, numbers))
     tx.guard_rule("two rivals are never both adopted", nothing_contradicts)
 
     // A peer that has read the news so far would never hear of a verdict at an earlier position.
@@ -147,11 +145,34 @@ fn State.keeps_chain_whole(self, number: BatchNumber) -> Bool {
   }
 }
 
-fn State.has_adopted_rival(self, number: BatchNumber) -> Bool {
-  @batch(number).cells.any(cell => {
-    mine = @proposal(cell, number)
-    @proposals_for(cell).any(other => contests.are_rivals(mine, other) and @is_adopted(other.batch))
+// The batches that this change adopted, by cell, so that a crowded cell is read only once.
+fn State.adoptions_since(self, before: State) -> Map<Cell, List<BatchNumber>> {
+  var adoptions = Map<Cell, List<BatchNumber>>()
+  _ = @standings.all_changes(before.standings, (number, _, _) => {
+    if @is_adopted(number) {
+      for cell in @batch(number).cells { adoptions.get_or_insert(cell, []).push(number) }
+    }
+
+    true
   })
+
+  adoptions
+}
+
+// Whether any of these adopted batches has an adopted rival at this cell.
+fn State.has_adopted_rival(self, cell: Cell, numbers: [BatchNumber]) -> Bool {
+  adopted = @proposals_for(cell).filter(it => @is_adopted(it.batch))
+  is_new = adopted.map(it => numbers.has(it.batch))
+  for later in 0..adopted.size {
+    for earlier in 0..later {
+      if (is_new[later] or is_new[earlier])
+          and contests.are_rivals(adopted[later], adopted[earlier]) {
+        return true
+      }
+    }
+  }
+
+  false
 }
 
 pub fn State.specimen(self, id: SpecimenId) -> Specimen {

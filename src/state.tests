@@ -30,6 +30,18 @@ test "a rival can't be adopted beside the winner" {
   expect broken_by(state => state.set_verdict(BatchNumber(3), :adopted)).contains("rivals")
 }
 
+test "nor can an older one, or two at once" {
+  var before = ranked_herbarium()
+  submit(edit before, "paris/1", "orchid.name=a coffee.name=a")
+  submit(edit before, "madrid/1", "orchid.name=b")
+  var after = copy before, tx = saved_state.fake_tx("", Moment.epoch())
+  after.set_verdict(BatchNumber(2), :adopted)
+  if each(true, false) { before = copy after }
+  after.set_verdict(BatchNumber(1), :adopted)
+  saved_state.run_rules(before, after, edit tx)
+  expect tx.broken_rule is some(broken) and "{broken.text()}".contains("rivals")
+}
+
 test "a batch can't be credited to another source" {
   expect broken_by(state => {
     _ = state.batches.update(BatchNumber(1), it => { it.source = "lima" })
