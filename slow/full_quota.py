@@ -2,6 +2,7 @@
 """Fills peers' quotas in the shapes that cost the most to weigh, and times the worst requests.
 
 Run it in an empty folder, with the built server's path in PROGRAM and a free port in PORT.
+Each caller connects when its turn comes, since one that's idle for five minutes is cut off.
 """
 import os
 import shutil
@@ -30,22 +31,25 @@ def timed_rank(what, ana, rank):
     return time.monotonic() - start
 
 
-def one_long_chain(ana, peers):
+def one_long_chain():
+    peer = Client("peer-0")
     for at in range(QUOTA // 2):
-        peers[0].submit(at, [specimens[at]], "a", [f"peer-0/{at - 1}"] if at else [])
-    assert timed("tie with its root", lambda: peers[1].submit(0, ["s0"], "b")) == "held"
+        peer.submit(at, [specimens[at]], "a", [f"peer-0/{at - 1}"] if at else [])
+    ana, rival = Client("ana"), Client("peer-1")
+    assert timed("tie with its root", lambda: rival.submit(0, ["s0"], "b")) == "held"
     timed("accept its end", lambda: ana.ask("accept", batch=f"peer-0/{QUOTA // 2 - 1}"))
 
 
-def many_small_batches(ana, peers):
+def many_small_batches():
+    peer = Client("peer-0")
     for at in range(QUOTA):
-        peers[0].submit(at, [specimens[at]], "a")
+        peer.submit(at, [specimens[at]], "a")
 
 
-def all_dispute_everything(ana, peers):
+def all_dispute_everything():
     """Each peer's batches straddle the others', so that all of them are linked by ties."""
     slowest = 0
-    for shift, peer in enumerate(peers):
+    for shift, peer in enumerate(map(Client, PEERS)):
         rotated = specimens[shift * 100 :] + specimens[: shift * 100]
         for at in range(0, QUOTA, 1000):
             start = time.monotonic()
@@ -54,10 +58,10 @@ def all_dispute_everything(ana, peers):
     print(f"  the slowest batch: {slowest:.2f} s")
 
 
-def crowded_fields(ana, peers):
+def crowded_fields():
     """Each peer corrects each of 10,000 fields 20 times."""
     slowest = 0
-    for shift, peer in enumerate(peers):
+    for shift, peer in enumerate(map(Client, PEERS)):
         for at in range(QUOTA // 1000):
             first, start = at % 10 * 1000, time.monotonic()
             peer.submit(at, specimens[first : first + 1000], f"value {shift} {at}")
@@ -65,7 +69,7 @@ def crowded_fields(ana, peers):
     print(f"  the slowest batch: {slowest:.2f} s")
 
 
-def revised_fields(ana, peers):
+def revised_fields():
     """One chain revises each of 10,000 fields 95 times, by peers of rising rank."""
     bases = []
     for shift, name in enumerate(PEERS):
@@ -77,9 +81,9 @@ def revised_fields(ana, peers):
             bases = [f"{name}/{at}"]
 
 
-def all_agree(ana, peers):
+def all_agree():
     """Each peer gives each of 10,000 fields the same value 20 times."""
-    for peer in peers:
+    for peer in map(Client, PEERS):
         for at in range(QUOTA // 1000):
             first = at % 10 * 1000
             peer.submit(at, specimens[first : first + 1000], "a")
@@ -102,7 +106,7 @@ for shape in shapes:
         ana.catalog(specimens)
         for name in PEERS:
             ana.ask("rank", source=name, rank=5)
-        timed("all of that", lambda: shape(ana, [Client(name) for name in PEERS]))
+        timed("all of that", shape)
         ana = Client("ana")
         timed("list the held", lambda: ana.ask("held"))
 
