@@ -112,13 +112,14 @@ later (src/guarantees.stet, and the last rule in `State.rules`):
 
 **Proved of single requests:**
 - A new batch is stored under its sender's name, with just the corrections and bases that were sent.
+  Sending one never changes the catalog, a ranking or a ruling.
 - A value that's shown is the one that the credited batch gave that field, and that batch is the
   last adopted one to correct it. If there's none, it's the label's.
 - Each field of an adopted batch shows its value, unless an adopted batch that builds on it has
   replaced that.
 - The verdict that's given with a batch's reasons is the one that's stored for it.
 - A catalog entry, a ranking or a ruling's decision is stored as given, and an `accept` that isn't
-  refused leaves its batch adopted.
+  refused leaves its batch adopted. A `reject` or a `reopen` changes no other batch's decision.
 - Among the batches that one change revisits, no verdict is its own grounds (src/verdicts.stet).
 
 **Where the proofs stop.** They start from an empty store, and nothing checks older or hand-edited

@@ -47,6 +47,9 @@ pub fn record(
   claim if is_valid(old state) { is_valid(state) }
   claim if fails { identical(state, old state) }
 
+  // **A peer can't do the curator's work.**
+  claim state.facts().is_curated_like((old state).facts())
+
   // **Nobody speaks for another source,** and a batch is stored whole, as it was sent.
   claim if succeeds and before.batch(result) is none {
     is_stored_as_sent(state.archive(), result, peer, sent)
@@ -95,6 +98,7 @@ fn add(edit state: State, take batch: Batch, proposals: [Proposal]) {
   claim was.archive().batch(was.next_batch_number()) is none
   claim state.archive().adds(was.archive(), was.next_batch_number(), added, proposals)
   claim if can_be_added { is_valid(state) }
+  claim state.facts().is_curated_like(was.facts())
 
   number = state.next_batch_number()
   state.add_batch(batch, proposals)

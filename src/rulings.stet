@@ -48,9 +48,17 @@ pub fn accept(edit state: State, by: Curator, id: BatchId, now: Moment) -> Accep
   Acceptance { accepted: chain.map(link => state.id_of(link)) }
 }
 
+spec fn rules_only_on(before: State, after: State, id: BatchId) -> Bool {
+  every number: BatchNumber {
+    before.archive().batch(number)?.id == some(id)
+      or after.facts().decision(number) == before.facts().decision(number)
+  }
+}
+
 // Rejects a batch, and so all that builds on it.
 pub fn reject(edit state: State, by: Curator, id: BatchId, now: Moment) {
   claim if is_valid(old state) { is_valid(state) }
+  claim rules_only_on(old state, state, id)
   claim if succeeds {
     any number: BatchNumber {
       state.archive().batch(number)?.id == some(id)
@@ -68,6 +76,7 @@ pub fn reject(edit state: State, by: Curator, id: BatchId, now: Moment) {
 // Takes back the ruling on a batch, which leaves it to the rankings again.
 pub fn reopen(edit state: State, _by: Curator, id: BatchId) {
   claim if is_valid(old state) { is_valid(state) }
+  claim rules_only_on(old state, state, id)
   claim if succeeds {
     any number: BatchNumber {
       state.archive().batch(number)?.id == some(id) and state.facts().decision(number) is none

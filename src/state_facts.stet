@@ -68,6 +68,13 @@ pub spec fn State.facts(self) -> Facts {
   Facts { archive: @archive(), specimens: @specimens, rankings: @rankings, rulings: @rulings }
 }
 
+// The catalog, the rankings and the rulings are all as they were.
+pub spec fn Facts.is_curated_like(self, before: Facts) -> Bool {
+  identical(@specimens, before.specimens)
+    and identical(@rankings, before.rankings)
+    and identical(@rulings, before.rulings)
+}
+
 pub spec fn Facts.family(self, id: SpecimenId) -> Family? { @specimens.row(id)?.family }
 
 pub spec fn Facts.family_ranking(self, source: Source, family: Family) -> Rank? {
