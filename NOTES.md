@@ -9,6 +9,27 @@
   trusted sources. Revising an equally trusted source waits for the curator.
 - **What if each of two batches wins in a different family?** Neither is a clear winner, so both
   wait for the curator.
+- **Should a value that its chain has replaced still be disputed?** Today it is. Say Paris sent `a`,
+  and Madrid's revision to `b` was accepted. If an equal then sends `b` by itself, all three are held
+  and the label shows, though everyone now agrees. And if Kew builds on a lesser source's value to
+  replace it, that source can put Kew's on hold just by contradicting itself. The alternative is to
+  compare only the ends of chains, or to have an `accept` shield all of its bases.
+- **Should a rejection outlast its batch?** Today a peer can send a rejected value again under a new
+  id, and have it adopted with no word to the curator. It could be held instead.
+- **Who is credited when batches agree?** Today it's the last to arrive, so a source of rank 1 takes
+  the credit for Kew's value by repeating it. It could be the first, or the most trusted.
+- **What about a specimen that isn't held here?** Today one such correction has its batch refused,
+  and so all that builds on it. Few herbaria hold the same duplicates, so peers have to cut their
+  batches to fit. The alternative is to keep the batch, and apply it to what's held.
+- **Should near matches tie?** Today `1940` ties with `1940-02`, and a no-break space with a plain
+  one. Dates such as `0000` and `9999` are taken.
+- **How do peers learn that a backup was restored?** Today `news` refuses an `after` that's past its
+  end. Once it has grown that far again, a peer misses verdicts with no warning, and still believes in
+  the batches that were lost. So tell each peer to read it from 0. The protocol could name each
+  history instead.
+- **How much work may a peer cause?** Today only its quota and 20 corrections to a field limit that,
+  and nothing paces its reads. With many more than five peers crowding the same fields, a ranking
+  could pass the limit of two minutes on a request. A lower limit for each field would prevent that.
 
 ## Rules that must always hold
 1. A batch is applied whole, or left out whole.

@@ -136,5 +136,5 @@ and every change of verdict takes a new place in the news.
 ranks and rulings: the reasons, the history in a trace, reading the news, which bases an `accept`
 covers and when it's blocked, and that fair batches are taken. So is that no verdict is its own
 grounds across several changes, and with it that arrival order doesn't change a verdict. Other tests
-cover sign-in and roles, batches that are sent again, quotas, paging, callers that act at once, and
-crashes and bad disks. slow/full_quota.py times the heaviest loads.
+cover sign-in and roles, batches that are sent again, quotas, paging, callers that act at once or
+crowd others out, and crashes and bad disks. slow/full_quota.py times the heaviest loads.
