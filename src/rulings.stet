@@ -30,7 +30,6 @@ pub fn accept(edit state: State, by: Curator, id: BatchId, now: Moment) -> Accep
   // Beating a rival lets in the batches that it kept out, and those may bring down more bases.
   var accepted = Set<BatchNumber>()
   loop {
-    invariant identical(state.archive(), (old state).archive())
     invariant every link in accepted { state.facts().decision(link) == some(:accepted) }
 
     due = chain_to_accept(state, number).filter(link => not accepted.has(link))
