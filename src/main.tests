@@ -203,6 +203,8 @@ test "whatever fails, a batch takes effect whole or not at all, and a confirmed 
         + `{"specimen":"s1","field":"date","value":"1940"}]}`
     reply = simulate(() => send("kew", rival))
 
+    // A save that outlives its connection could otherwise finish between the two reads below.
+    wait(1m)
     reconnect_everyone()
     shown = send("ana", show_specimen)
     was_saved = shown.count(`"from":"kew/1"`) == 2 and verdict_of("paris/1") == "rejected"
