@@ -55,6 +55,10 @@ if it changes a value of that batch's which its chain hadn't changed already.
 
 Verdicts are revisited whenever a batch arrives, or a ranking, a ruling or a family changes.
 
+A value is credited to one of the field's adopted corrections, leaving out any that an adopted batch
+builds on and gives another value. `from` names the one whose source ranks highest for the specimen
+today, and among equals the first to arrive.
+
 ## The protocol
 
 Each request is one line of JSON over TCP, and gets one line back. The first must be
@@ -113,8 +117,9 @@ later (src/guarantees.stet, and the last rule in `State.rules`):
 **Proved of single requests:**
 - A new batch is stored under its sender's name, with just the corrections and bases that were sent.
   Sending one never changes the catalog, a ranking or a ruling.
-- A value that's shown is the one that the credited batch gave that field, and that batch is the
-  last adopted one to correct it. If there's none, it's the label's.
+- A value that's shown is the one that the credited batch gave that field. That batch is adopted,
+  and no adopted batch has replaced its correction. No other such batch ranks higher, or ranks the
+  same and arrived earlier. If no adopted batch corrects the field, the value is the label's.
 - Each field of an adopted batch shows its value, unless an adopted batch that builds on it has
   replaced that.
 - The verdict that's given with a batch's reasons is the one that's stored for it.

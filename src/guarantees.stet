@@ -16,7 +16,7 @@ spec fn is_accepted(state: State, number: BatchNumber) -> Bool {
 }
 
 // Its source's rank for this cell's family.
-spec fn rank(state: State, number: BatchNumber, cell: Cell) -> Int {
+pub spec fn rank(state: State, number: BatchNumber, cell: Cell) -> Int {
   batch = state.archive().batch(number) else return 0
   policy.rank_at(state.facts(), batch.source, cell)
 }

@@ -313,8 +313,9 @@ fn random_rankings(edit state: State, edit model: Model, edit rng: random.Rng) {
   }
 }
 
-// A field's value is the one that all of the adopted chains end on, and is credited to the last of
-// them to arrive. If there's no such chain, it's the label's.
+// A field's value is the one that all of the adopted chains end on, and is credited to the most
+// trusted correction that hasn't been replaced, or the first to arrive of those. If there's no such
+// chain, it's the label's.
 fn expect_same_values(state: State, model: Model, fates: [Fate], arrivals: [Int]) {
   for cell in all_cells() {
     reply = queries.specimen(state, cell.specimen)
@@ -327,8 +328,14 @@ fn expect_same_values(state: State, model: Model, fates: [Fate], arrivals: [Int]
     giving = arrivals.filter(at => fates[at] is :adopted and model.batches[at].values.has(cell))
     ends = giving.filter(at => not giving.any(later => model.builds_on(later, at)))
     expect ends.all(at => model.batches[at].values.get(cell) == shown?.value.written)
-    if ends.last() is some(last) {
-      expect shown?.from == Text(model.batches[last].id)
+    left = giving.filter(at => {
+      not giving.any(later => model.builds_on(later, at) and model.differ(later, at, cell))
+    })
+
+    best = left.first_where(at => left.all(it => model.rank(it, cell) <= model.rank(at, cell)))
+    if best is some(at) {
+      expect shown?.from == Text(model.batches[at].id)
+      expect shown?.value.written == model.batches[at].values.get(cell)
     } else {
       expect shown?.value.written == model.labels.get(cell)
       expect (shown?.from else "label") == "label"

@@ -28,8 +28,9 @@ pub data SpecimenReply is Json {
 // `from` is the id of a batch, or "label" for what the curator catalogued.
 pub data SourcedValue { value: Value, from: Text }
 
-// **Every value can be traced.** It's the one that the credited batch gave this field, and that's
-// the last to arrive of the adopted batches that correct it. If there are none, it's the label's.
+// **Every value can be traced.** It's the one that the credited batch gave this field. That batch
+// is adopted, and no adopted batch has replaced its correction. Of all such batches, it's from the
+// most trusted source, and among equals the first to arrive. If there are none, it's the label's.
 spec fn is_shown(state: State, cell: Cell, shown: SourcedValue?) -> Bool {
   if every number: BatchNumber { not is_applied(state, cell, number) } {
     shown?.value == label_at(state, cell) and if shown is some(it) { it.from == "label" }
@@ -43,12 +44,24 @@ spec fn is_applied(state: State, cell: Cell, number: BatchNumber) -> Bool {
     and state.saved_verdict(number) == some(:adopted)
 }
 
+spec fn stands(state: State, cell: Cell, number: BatchNumber) -> Bool {
+  is_applied(state, cell, number) and every later: BatchNumber {
+    not (is_applied(state, cell, later) and lineage.follows(state.archive(), cell, later, number))
+  }
+}
+
 spec fn is_credited(state: State, cell: Cell, shown: SourcedValue, number: BatchNumber) -> Bool {
-  is_applied(state, cell, number)
+  stands(state, cell, number)
     and state.archive().proposal(cell, number)?.value == some(shown.value)
     and state.archive().batch(number) is some(batch)
     and batch.id == shown.from
-    and every later: BatchNumber { later <= number or not is_applied(state, cell, later) }
+    and every other: BatchNumber {
+      if stands(state, cell, other) {
+        guarantees.rank(state, other, cell) < guarantees.rank(state, number, cell)
+          or (guarantees.rank(state, other, cell) == guarantees.rank(state, number, cell)
+            and number <= other)
+      }
+    }
 }
 
 spec fn label_at(state: State, cell: Cell) -> Value? {
@@ -77,7 +90,7 @@ pub proof fn an_adopted_batch_is_applied_whole(
     })
 
   prove every later: BatchNumber {
-    if later > number
+    if stands(state, cell, later)
         and lineage.differ(state.archive(), cell, later, number)
         and not lineage.builds_on(state.archive(), later, number) {
       not is_applied(state, cell, later)
@@ -107,42 +120,25 @@ pub fn specimen(state: State, id: SpecimenId) -> SpecimenReply {
 }
 
 // A value is never stored apart from its batch, so a batch can't be half applied. Adopted
-// corrections either agree or build on one another, so the last to arrive is the one that stands.
+// corrections either agree or build on one another, so all of those that still stand agree.
 pub fn current_value(state: State, cell: Cell) -> SourcedValue? {
   claim succeeds == (state.specimens.row(cell.specimen) is not none)
   claim if succeeds and is_valid(state) { is_shown(state, cell, result) }
 
-  label = state.specimen(cell.specimen).label(cell.field)
-  if last_adopted(state, state.proposals_for(cell)) is some(latest) {
-    return SourcedValue { value: latest.value, from: state.id_of(latest.batch) }
+  specimen = state.specimen(cell.specimen)
+  standing = standing_among(state, state.proposals_for(cell))
+  if standing.min_by(it => (-state.rank_of(it.source, specimen.family), it.batch)) is some(best) {
+    return SourcedValue { value: best.value, from: state.id_of(best.batch) }
   }
 
-  SourcedValue { value: try label, from: "label" }
+  SourcedValue { value: try specimen.label(cell.field), from: "label" }
 }
 
-// A proof doesn't know that the store lists these oldest first, so this compares their numbers.
-fn last_adopted(state: State, proposals: [Proposal]) -> Proposal? {
-  claim if result is some(it) {
-    proposals.has(it) and state.saved_verdict(it.batch) == some(:adopted)
-  }
-
-  claim every other in proposals {
-    if state.saved_verdict(other.batch) == some(:adopted) {
-      result is some(it) and other.batch <= it.batch
-    }
-  }
-
-  var latest: Proposal? = none
-  for proposal in reverse proposals {
-    invariant if latest is some(it) {
-      proposals.has(it) and state.saved_verdict(it.batch) == some(:adopted)
-    }
-
-    if latest is some(it) and it.batch >= proposal.batch { continue }
-    if state.is_adopted(proposal.batch) { latest = proposal }
-  }
-
-  latest
+// The adopted corrections to a field that no adopted one has replaced.
+fn standing_among(state: State, proposals: [Proposal]) -> List<Proposal> {
+  adopted = proposals.filter(it => state.is_adopted(it.batch))
+  replaced = Set.of(adopted.flat_map(it => it.follows))
+  adopted.filter(it => not replaced.has(it.batch))
 }
 
 pub data TraceReply is Json { current: SourcedValue?, label: Value?, history: List<TraceEntry> }

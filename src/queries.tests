@@ -1,5 +1,6 @@
 import ./access { curator }
-import ./herbarium { rank, ranked_herbarium, submit }
+import ./herbarium { file_under, rank, ranked_herbarium, submit }
+import ./rulings
 import ./vocabulary { Field }
 
 fn shown(state: State, specimen: SpecimenId, field: Field) -> Text {
@@ -27,6 +28,34 @@ test "the end of a chain stands, and the value before it returns if that is held
 
   rank(edit state, "kew", 5)
   expect shown(state, "orchid", :name) == "a from paris/1"
+}
+
+test "credit goes to the most trusted source whose correction stands, and then to the first" {
+  var state = ranked_herbarium()
+  ids: List<Str> = ["paris/1", "kew/1", "madrid/1", "lima/1"]
+  for id in ids { submit(edit state, id, "orchid.name=a") }
+  expect shown(state, "orchid", :name) == "a from kew/1"
+  rank(edit state, "kew", 5)
+  expect shown(state, "orchid", :name) == "a from paris/1"
+
+  rank(edit state, "kew", 9)
+  submit(edit state, "kew/2", "orchid.name=b", ids)
+  expect shown(state, "orchid", :name) == "b from kew/2"
+
+  // Kew's first correction was replaced, so it gets no credit when its value comes back.
+  submit(edit state, "lima/2", "orchid.name=a", ["kew/2"])
+  _ = rulings.accept(edit state, curator(), "lima/2", Moment.epoch())
+  expect shown(state, "orchid", :name) == "a from lima/2"
+}
+
+test "building on a batch to repeat it takes no credit, unless the family's ranks say so" {
+  var state = ranked_herbarium()
+  rank(edit state, "lima", 10, "Orchidaceae")
+  submit(edit state, "kew/1", "coffee.name=a")
+  submit(edit state, "lima/1", "coffee.name=a", ["kew/1"])
+  expect shown(state, "coffee", :name) == "a from kew/1"
+  file_under(edit state, "coffee", "Orchidaceae")
+  expect shown(state, "coffee", :name) == "a from lima/1"
 }
 
 test "a trace has every correction to a field, with its source and its fate" {
