@@ -9,14 +9,17 @@ pub type Verdict = rejected | held | adopted
 // One batch. The numbers are positions in the list of cases.
 pub data Case {
   at_best: Verdict = :adopted,  // Its verdict if no other case stands in its way.
-  bases: List<Size> = [],       // The batches that it builds on.
-  threats: List<Size> = [],     // Its rivals that are at least as trusted on something disputed.
+  bases: List<Size> = [],  // The batches that it builds on.
+  threats: List<Size> = [],  // Its rivals that are at least as trusted on something disputed.
+  awaits: List<Size> = [],  // Rivals that hold it back until they're rejected, and never beat it.
 }
 
 // No case refers to one outside the list.
 fn is_closed(cases: [Case]) -> Bool {
   cases.all(case => {
-    case.bases.all(base => base < cases.size) and case.threats.all(threat => threat < cases.size)
+    case.bases.all(base => base < cases.size)
+      and case.threats.all(threat => threat < cases.size)
+      and case.awaits.all(rival => rival < cases.size)
   })
 }
 
@@ -24,6 +27,7 @@ pub spec fn is_clear(case: Case, verdicts: [Verdict]) -> Bool {
   case.at_best is :adopted
     and (every base in case.bases { verdicts.get(base) == some(:adopted) })
     and (every threat in case.threats { verdicts.get(threat) == some(:rejected) })
+    and (every rival in case.awaits { verdicts.get(rival) == some(:rejected) })
 }
 
 pub spec fn is_unsound(case: Case, verdicts: [Verdict]) -> Bool {
@@ -60,8 +64,8 @@ pub fn decide(cases: [Case]) -> List<Verdict> {
   require is_closed(cases)
   claim result.size == cases.size
 
-  // A batch is adopted exactly when all that it builds on is adopted, and all that threatens it is
-  // rejected.
+  // A batch is adopted exactly when all that it builds on is adopted, and all that threatens it or
+  // that it awaits is rejected.
   claim every at, case in cases { (result[at] is :adopted) == is_clear(case, result) }
 
   // It's rejected exactly when it's barred, builds on a rejected batch or loses to an adopted one.
@@ -164,7 +168,8 @@ fn Case.verdict_among(self, verdicts: [Verdict]) -> Verdict {
       or @threats.any(threat => verdicts[threat] is :adopted) {
     :rejected
   } else if @bases.all(base => verdicts[base] is :adopted)
-      and @threats.all(threat => verdicts[threat] is :rejected) {
+      and @threats.all(threat => verdicts[threat] is :rejected)
+      and @awaits.all(rival => verdicts[rival] is :rejected) {
     @at_best
   } else {
     :held
@@ -182,12 +187,14 @@ fn find_watchers(cases: [Case]) -> List<List<Size>> {
   claim every at, case in cases {
     (every base in case.bases { result[base].has(at) })
       and (every threat in case.threats { result[threat].has(at) })
+      and (every rival in case.awaits { result[rival].has(at) })
   }
 
   var watchers = List.filled(cases.size, List<Size>())
   for at, case in cases {
     for base in case.bases { watchers[base].push(at) }
     for threat in case.threats { watchers[threat].push(at) }
+    for rival in case.awaits { watchers[rival].push(at) }
   }
 
   watchers

@@ -23,6 +23,13 @@ test "a batch that has to wait can still lose" {
   expect decide(cases) == [:held, :rejected, :adopted]
 }
 
+test "a batch that awaits a rival never loses to it, and goes ahead only if that is rejected" {
+  expect decide([Case { awaits: [1] }, Case {}]) == [:held, :adopted]
+  expect decide([Case { awaits: [1] }, Case { at_best: :held }]) == [:held, :held]
+  expect decide([Case { awaits: [1] }, Case { threats: [2] }, Case {}])
+    == [:adopted, :rejected, :adopted]
+}
+
 test "a long line of defeats is decided from its far end" {
   cases = List.filled_by(20_000, at => Case { threats: if at < 19_999 { [at + 1] } else { [] } })
   expect decide(cases)
