@@ -52,6 +52,11 @@ if it changes a value of that batch's which its chain hadn't changed already.
   other are both held until something else rejects one.
 - The curator can reject any batch, or accept one, which then outranks every batch that isn't
   accepted and may revise anything. It still needs the batches that it builds on.
+- Those are **backed** while the accept stands, however far back, unless they're accepted too. Take a
+  field that a backed batch disputes with a rival that's neither accepted nor backed. If the rival
+  ranks lower there, it's threatened as usual. Otherwise that field makes neither a threat, and the
+  rival is at best held, unless the backed batch is rejected anyway. In all else a backed batch is
+  weighed as any other, so the curator can still bring it down by accepting the rival.
 
 Verdicts are revisited whenever a batch arrives, or a ranking, a ruling or a family changes.
 
@@ -77,13 +82,14 @@ Each request is one line of JSON over TCP, and gets one line back. The first mus
 | curator | `unrank` | `source`, `family?` | Removes one |
 | curator | `rankings` | | Lists them |
 | curator | `held` | `after?` | Lists the held batches and why, 50 at a time. Pass `next` as `after` |
-| curator | `accept` | `batch` | Accepts it, and whatever it builds on that isn't adopted or wouldn't stay so |
+| curator | `accept` | `batch` | Accepts it, and whatever it builds on that isn't adopted or would fall even when backed |
 | curator | `reject` | `batch` | Rejects it, and so all that builds on it |
 | curator | `reopen` | `batch` | Takes back the ruling on it |
 
 A `field` is `name`, `place` or `date`, and a date is like `1940`, `1940-02` or `1940-02-29`. A
 reason's `why` is `tied`, `outranked`, `builds_on`, `untrusted`, `ruled_out`, `revises_more_trusted`,
-`revises_equally_trusted` or `revises_accepted`, and `other` is the batch in the way.
+`revises_equally_trusted`, `revises_accepted` or `upsets_accepted`, and `other` is the batch in the
+way.
 
 A refusal is `{"error":…,"message":…}`, with a code from src/refusal.stet, and changes nothing. After
 `unsure`, or no reply, a write may have been saved, so send it again.

@@ -47,18 +47,25 @@ pub data Entrant {
   proposal: Proposal,
   rank: Rank,         // Its source's, for the specimen's family.
   is_accepted: Bool,  // Whether the curator has accepted its batch.
+  is_backed: Bool,    // Whether the curator has instead accepted a batch that builds on it.
 }
 
 // What one correction is, from its own side, to another, and what that means for their batches.
 // A revision is weighed against what it revises, but never unseats it.
+// One that upsets a backed batch waits for that to be rejected, and neither threatens the other.
 pub table Clash           | threatens: Bool | is_threatened: Bool | at_best: Verdict {
   outranks                | true            | false               | :adopted
   tied                    | true            | true                | :adopted
   outranked               | false           | true                | :adopted
+  holds_off               | false           | false               | :adopted
+  upsets_accepted         | false           | false               | :adopted
   revises_more_trusted    | false           | false               | :rejected
   revises_equally_trusted | false           | false               | :held
   revises_accepted        | false           | false               | :held
 }
+
+// Whether the other batch's verdict rests on this one's.
+pub fn Clash.bears_on_other(self) -> Bool { @threatens or self is :holds_off }
 
 // Returns none if neither stands in the other's way, or if `other` is the one that revises.
 pub fn clash(mine: Entrant, other: Entrant) -> Clash? {
@@ -72,10 +79,19 @@ pub fn clash(mine: Entrant, other: Entrant) -> Clash? {
   claim if not is_rivalry and not is_revision { result is none }
 
   // Between rivals the higher rank wins, and equal ranks tie.
-  claim if is_rivalry and not is_ruled {
+  claim if is_rivalry and not is_ruled and mine.is_backed == other.is_backed {
     (result == some(:outranks)) == (mine.rank > other.rank)
       and (result == some(:tied)) == (mine.rank == other.rank)
       and (result == some(:outranked)) == (mine.rank < other.rank)
+  }
+
+  // A backed batch beats a lesser rival that isn't backed, and holds off any other.
+  claim if is_rivalry and not is_ruled and mine.is_backed and not other.is_backed {
+    result == some(if mine.rank > other.rank { :outranks } else { :holds_off })
+  }
+
+  claim if is_rivalry and not is_ruled and other.is_backed and not mine.is_backed {
+    result == some(if other.rank > mine.rank { :outranked } else { :upsets_accepted })
   }
 
   // The curator's choice beats any rank.
@@ -155,26 +171,44 @@ pub proof fn rivals_agree_on_who_wins(one: Entrant, other: Entrant) {
   claim (clash(one, other), clash(other, one)) is (some(:outranks), some(:outranked))
     | (some(:outranked), some(:outranks))
     | (some(:tied), some(:tied))
+    | (some(:holds_off), some(:upsets_accepted))
+    | (some(:upsets_accepted), some(:holds_off))
 
   // A rivalry is settled by who threatens whom, and doesn't bar or hold either side by itself.
   claim clash(one, other)?.at_best == some(:adopted)
 
-  // A rival is a threat exactly when it's at least as trusted, and both sides see that alike.
+  // A rival is a threat exactly when it's at least as trusted, unless one side's backing rules that
+  // out, and both sides see that alike.
   claim if clash(one, other) is some(mine) and clash(other, one) is some(theirs) {
     mine.is_threatened == theirs.threatens
       and mine.is_threatened
-        == (other.is_accepted or (not one.is_accepted and other.rank >= one.rank))
+        == (other.is_accepted
+          or (not one.is_accepted
+            and if one.is_backed == other.is_backed {
+              other.rank >= one.rank
+            } else {
+              other.is_backed and other.rank > one.rank
+            }))
   }
 }
 
 fn rivalry(mine: Entrant, other: Entrant) -> Clash {
-  if mine.weight() > other.weight() {
+  if mine.holds_off(other) {
+    :holds_off
+  } else if other.holds_off(mine) {
+    :upsets_accepted
+  } else if mine.weight() > other.weight() {
     :outranks
   } else if mine.weight() == other.weight() {
     :tied
   } else {
     :outranked
   }
+}
+
+// Whether its backing is all that keeps this rival from being a threat.
+fn Entrant.holds_off(self, rival: Entrant) -> Bool {
+  @is_backed and not rival.is_backed and not rival.is_accepted and rival.rank >= @weight()
 }
 
 // All of the curator's choices weigh the same, and more than any rank.

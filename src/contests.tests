@@ -3,10 +3,10 @@ fn propose(batch: Int, source: Source, text: Str, chain: [Proposal] = []) -> Pro
 }
 
 fn ranked(proposal: Proposal, rank: Rank) -> Entrant {
-  Entrant { proposal, rank, is_accepted: false }
+  Entrant { proposal, rank, is_accepted: false, is_backed: false }
 }
 
-fn accepted(proposal: Proposal) -> Entrant { Entrant { proposal, rank: 0, is_accepted: true } }
+fn accepted(proposal: Proposal) -> Entrant { Entrant { ..ranked(proposal, 0), is_accepted: true } }
 
 test "corrections that agree don't clash" {
   expect clash(ranked(propose(1, "kew", "a"), 5), ranked(propose(2, "paris", "a"), each(4, 5, 6)))

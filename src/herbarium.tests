@@ -3,8 +3,10 @@ import ./access
 import ./commands
 import ./intake
 import ./protocol { CatalogEntry, Correction, Submission }
+import ./queries
+import ./reasons
 import ./state { State }
-import ./vocabulary { BatchNumber, BatchId, Family, Field, Rank, Source, SpecimenId, Value }
+import ./vocabulary { BatchNumber, BatchId, Cell, Family, Field, Rank, Source, SpecimenId, Value }
 
 pub fn value(text: Str) -> Value { Value.read(text) else panic("not a value") }
 
@@ -40,6 +42,17 @@ pub fn ranked_herbarium() -> State {
 pub fn verdicts_in(state: State) -> Text {
   count = Int(state.next_batch_number()) - 1
   List.filled_by(count, at => state.verdict_of(BatchNumber(at + 1)).name).join(" ")
+}
+
+// A batch's reasons, as in "tied madrid/1 orchid".
+pub fn why(state: State, id: BatchId) -> List<Text> {
+  reasons.outcome(state, state.number_of(id)).reasons
+    .map(it => "{it.why} {it.other else "-"} {it.specimen else "-"}")
+}
+
+pub fn shown(state: State, specimen: SpecimenId, field: Field) -> Text {
+  current = queries.current_value(state, Cell { specimen, field }) else return "nothing"
+  "{current.value} from {current.from}"
 }
 
 // Sends a batch whose corrections are written as in "orchid.name=Cattleya coffee.date=1940".

@@ -8,14 +8,14 @@ import server/scenarios {
 
 with scenarios
 
-const everyone = ["ana", "kew", "paris"]
+const everyone = ["ana", "kew", "madrid", "paris"]
 
 fn token(name: Str) -> Text { "{name}-0123456789abcdef" }
 
 // Starts the server, and signs everyone in on a connection that has their name.
 fn with_server(scenario: fn()) {
   curators = "CURATOR_TOKENS=ana:{token("ana")},luis:{token("luis")}"
-  peers = "PEER_TOKENS=kew:{token("kew")},paris:{token("paris")}"
+  peers = "PEER_TOKENS=kew:{token("kew")},madrid:{token("madrid")},paris:{token("paris")}"
   scenarios.run(main, settings: ["--listen", "127.0.0.1:8090", "NO_TLS=1", curators, peers], () => {
     sign_everyone_in()
     scenario()
@@ -261,6 +261,62 @@ test "when curators accept both sides of a tie at once, one is refused and leave
 
     expect verdict_of(winner) == "adopted" and verdict_of(loser) == "rejected"
     expect not send("ana", rule("batch", loser)).contains("ruling")
+  })
+}
+
+// A batch that names one specimen.
+fn naming(id: Str, specimen: Str, name: Str, builds_on: Str = "[]") -> Text {
+  submit
+    .replace(`"1"`, `"` + id + `","builds_on":` + builds_on)
+    .replace("s1", specimen)
+    .replace("Cinchona", name)
+}
+
+// Leaves paris/2, which builds on paris/1, tied with madrid/1.
+fn make_tie_on_a_base() {
+  prepare(kew: 9, paris: 5)
+  expect send("ana", catalog.replace("s1", "s2")) == ok
+  expect send("ana", `{"op":"rank","source":"madrid","rank":5}`) == ok
+  _ = send("paris", naming("1", "s1", "a"))
+  _ = send("paris", naming("2", "s2", "b", `["paris/1"]`))
+  expect verdict_in(send("madrid", naming("1", "s2", "c"))) == "held"
+}
+
+test "a peer can't overturn an accept by disputing its base, even after a restart" {
+  with_server(() => {
+    make_tie_on_a_base()
+    expect send("ana", rule("accept", "paris/2")) == `{"accepted":["paris/2"]}`
+    held = `{"batch":"kew/1","verdict":"held","reasons":`
+      + `[{"why":"upsets_accepted","other":"paris/1","specimen":"s1","field":"name"}]}`
+    for _ in 0..2 {
+      expect send("kew", naming("1", "s1", "k")) == held
+      expect send("ana", `{"op":"held"}`) == `{"held":[` + held + "]}"
+      expect ["paris/1", "paris/2", "madrid/1"].map(it => verdict_of(it))
+        == ["adopted", "adopted", "rejected"]
+      expect send("kew", show_specimen).contains(`"name":{"value":"a","from":"paris/1"}`)
+      expect send("kew", show_specimen.replace("s1", "s2"))
+        .contains(`"name":{"value":"b","from":"paris/2"}`)
+      expect not send("kew", rule("batch", "paris/1")).contains("ruling")
+
+      power_loss()
+      start([])
+      reconnect_everyone()
+    }
+  })
+}
+
+test "an accept sticks whether it comes just before or just after a rival to its base" {
+  with_server(() => {
+    make_tie_on_a_base()
+    (accepted, _) = simulate(
+      only: [],
+      () => tasks.all(
+        () => send("ana", rule("accept", "paris/2")),
+        () => send("kew", naming("1", "s1", "k")),
+      ),
+    )
+    expect verdict_of("paris/2") == "adopted" and verdict_of("madrid/1") == "rejected"
+    expect verdict_of("kew/1") == if accepted.contains("paris/1") { "rejected" } else { "held" }
   })
 }
 

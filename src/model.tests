@@ -61,10 +61,27 @@ fn Model.rank(self, at: Int, cell: Cell) -> Int {
 
 fn Model.is_accepted(self, at: Int) -> Bool { @rulings.get(at) == some(:adopted) }
 
+fn Model.is_backed(self, at: Int) -> Bool {
+  not @is_accepted(at) and @all().any(later => @is_accepted(later) and @builds_on(later, at))
+}
+
+fn Model.dispute(self, one: Int, other: Int, cell: Cell) -> Bool {
+  @differ(one, other, cell) and not @builds_on(one, other) and not @builds_on(other, one)
+}
+
+// It's neither accepted nor backed, and disputes the field with a backed batch that ranks no
+// higher.
+fn Model.upsets(self, at: Int, backed: Int, cell: Cell) -> Bool {
+  @dispute(at, backed, cell)
+    and @is_backed(backed)
+    and not (@is_accepted(at) or @is_backed(at))
+    and not (@rank(at, cell) < @rank(backed, cell))
+}
+
 fn Model.threatens(self, rival: Int, at: Int) -> Bool {
-  if @builds_on(rival, at) or @builds_on(at, rival) { return false }
   @cells.any(cell => {
-    @differ(rival, at, cell)
+    @dispute(rival, at, cell)
+      and not (@upsets(rival, at, cell) or @upsets(at, rival, cell))
       and (@is_accepted(rival) or (not @is_accepted(at) and @rank(rival, cell) >= @rank(at, cell)))
   })
 }
@@ -99,6 +116,7 @@ fn Model.ceiling(self, at: Int) -> Fate {
 fn Model.fates(self) -> List<Fate> {
   ceilings = @all().map(at => @ceiling(at))
   threats = @all().map(at => @all().filter(rival => @threatens(rival, at)))
+  upset = @all().map(at => @all().filter(backed => @cells.any(cell => @upsets(at, backed, cell))))
   var fates = List.filled(@batches.size, Fate.held)
   for _ in @all() {
     for at, sent in @batches {
@@ -108,7 +126,8 @@ fn Model.fates(self) -> List<Fate> {
         fates[at] = :rejected
       } else if sent.bases.all(base => fates[base] is :adopted)
           and threats[at].all(rival => fates[rival] is :rejected) {
-        fates[at] = ceilings[at]
+        is_free = upset[at].all(backed => fates[backed] is :rejected)
+        fates[at] = if is_free { ceilings[at] } else { :held }
       }
     }
   }
@@ -179,7 +198,8 @@ fn Model.objection(self, at: Int, other: Int, cell: Cell, its_fate: Fate) -> (Te
     return ("revises_equally_trusted", :held)
   }
 
-  if its_fate is :rejected { return none }
+  if its_fate is :rejected or @upsets(other, at, cell) { return none }
+  if @upsets(at, other, cell) { return ("upsets_accepted", :held) }
   if @is_accepted(at) {
     return if @is_accepted(other) { ("tied", :held) } else { none }
   }
@@ -402,6 +422,8 @@ test "verdicts, reasons, values and news agree with the model after every step" 
       expect outcome.reasons.is_empty() == (fates[at] is :adopted)
       expect_same_reasons(outcome, model.reasons(at, fates))
       expect heard.get(sent.id) == Text(fates[at].name)
+      expect state.decision_on(state.number_of(sent.id))?.name
+        == model.rulings.get(at).map(it => if it is :adopted { "accepted" } else { "rejected" })
     }
   }
 }
@@ -443,7 +465,7 @@ fn Model.is_opposed(self, at: Int) -> Bool {
   chain = bases + [at]
   firm = chain + @all().filter(other => @is_accepted(other))
   bases.any(base => @rulings.get(base) == some(:rejected)) or chain.any(link => {
-    firm.any(other => @threatens(link, other) or @threatens(other, link))
+    firm.any(other => @cells.any(cell => @dispute(link, other, cell)))
   })
 }
 
@@ -474,6 +496,29 @@ test "no ranking can stop an accept, which rules on its own chain and nothing el
           expect draft.decision_on(number) == state.decision_on(number)
         }
       }
+    }
+  }
+}
+
+test "no batch that a peer sends changes the verdict on an accepted one" (seed: u64) {
+  var rng = random.new(seed)
+  var state = small_herbarium()
+  var model = Model { cells: all_cells() }
+  random_rankings(edit state, edit model, edit rng)
+  for _ in 0..16 {
+    take_step(edit state, edit model, edit rng)
+    at = rng.below(model.batches.size)
+    if rng.below(3) == 0 and model.accept(at) {
+      _ = rulings.accept(edit state, curator(), model.batches[at].id, Moment.epoch())
+    }
+
+    accepted = model.all().filter(it => model.is_accepted(it))
+    numbers = accepted.map(it => state.number_of(model.batches[it].id))
+    var (draft, more) = (copy state, copy model)
+    for _ in 0..4 {
+      more.batches.push(random_batch(edit rng, more))
+      send(edit draft, more, more.batches.size - 1)
+      expect numbers.all(it => draft.verdict_of(it) == state.verdict_of(it))
     }
   }
 }

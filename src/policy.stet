@@ -18,6 +18,7 @@ pub spec fn entrant_at(facts: Facts, cell: Cell, number: BatchNumber) -> Entrant
     proposal,
     rank: rank_at(facts, proposal.source, cell),
     is_accepted: facts.decision(number) == some(:accepted),
+    is_backed: facts.is_backed(number),
   }
 }
 
@@ -38,6 +39,14 @@ pub spec fn threatens(facts: Facts, rival: BatchNumber, number: BatchNumber) -> 
   opaque
   any cell: Cell {
     clash_at(facts, cell, number, rival) is some(clash) and clash.is_threatened
+  }
+}
+
+// It can't be adopted unless this backed rival is rejected.
+pub spec fn awaits(facts: Facts, number: BatchNumber, rival: BatchNumber) -> Bool {
+  opaque
+  any cell: Cell {
+    clash_at(facts, cell, number, rival) == some(:upsets_accepted)
   }
 }
 
@@ -76,7 +85,9 @@ pub spec fn is_clear(state: State, number: BatchNumber) -> Bool {
       if is_base(facts, base, number) { state.saved_verdict(base) == some(:adopted) }
     })
     and every rival: BatchNumber {
-      if threatens(facts, rival, number) { state.saved_verdict(rival) == some(:rejected) }
+      if threatens(facts, rival, number) or awaits(facts, number, rival) {
+        state.saved_verdict(rival) == some(:rejected)
+      }
     }
 }
 

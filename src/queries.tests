@@ -1,12 +1,6 @@
 import ./access { curator }
-import ./herbarium { file_under, rank, ranked_herbarium, submit }
+import ./herbarium { file_under, rank, ranked_herbarium, shown, submit }
 import ./rulings
-import ./vocabulary { Field }
-
-fn shown(state: State, specimen: SpecimenId, field: Field) -> Text {
-  current = current_value(state, Cell { specimen, field }) else return "nothing"
-  "{current.value} from {current.from}"
-}
 
 test "all of a withdrawn batch's values go, even those that nobody disputed" {
   var state = ranked_herbarium()

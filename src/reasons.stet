@@ -60,6 +60,10 @@ fn reasons_for(state: State, number: BatchNumber, verdict: Verdict) -> List<Reas
 // The best verdict that this dispute leaves open. `is_mutual` says whether the batch threatens the
 // other too, at this cell or any other.
 fn allowed_by(state: State, dispute: Dispute, is_mutual: Bool) -> Verdict {
+  if dispute.clash is :upsets_accepted and state.verdict_of(dispute.other) is not :rejected {
+    return :held
+  }
+
   if not dispute.clash.is_threatened { return dispute.clash.at_best }
   match state.verdict_of(dispute.other) {
     // A tie is never why a batch is rejected. Its rival went ahead because it was already out.

@@ -1,9 +1,4 @@
-import ./herbarium { rank, ranked_herbarium, submit }
-
-fn why(state: State, id: BatchId) -> List<Text> {
-  outcome(state, state.number_of(id)).reasons
-    .map(it => "{it.why} {it.other else "-"} {it.specimen else "-"}")
-}
+import ./herbarium { rank, ranked_herbarium, submit, why }
 
 test "a batch is told what stands in its way, and not what has been cleared" {
   var state = ranked_herbarium()

@@ -1,17 +1,18 @@
 // The curator's rulings on batches, which come before any ranking.
 import json { Json }
 import ./access { Curator }
+import ./backing
 import ./policy { is_valid }
 import ./reasons
 import ./refusal { Refusal }
 import ./state { Ruling, State }
-import ./vocabulary { BatchId, BatchNumber, Cell }
+import ./vocabulary { BatchId, BatchNumber }
 import ./weighing
 
 pub data Acceptance is Json { accepted: List<BatchId> }
 
-// Accepts a batch, and whatever it builds on that isn't adopted or wouldn't stay so. If that
-// wouldn't get it adopted, this fails, and the draft of the State must be discarded.
+// Accepts a batch, and whatever it builds on that isn't adopted or would fall even when backed.
+// If that wouldn't get it adopted, this fails, and the draft of the State must be discarded.
 pub fn accept(edit state: State, by: Curator, id: BatchId, now: Moment) -> Acceptance {
   claim if is_valid(old state) { is_valid(state) }
 
@@ -94,29 +95,23 @@ fn rule_on(edit state: State, batches: [BatchNumber], ruling: Ruling?) {
       == if batches.has(number) { ruling?.decision } else { was.facts().decision(number) }
   }
 
-  var cells = List<Cell>()
   for at, number in batches {
     invariant every other: BatchNumber {
       state.facts().decision(other)
         == if batches[..at].has(other) { ruling?.decision } else { was.facts().decision(other) }
     }
 
-    invariant every other in batches[..at] {
-      if was.archive().batch(other) is some(batch) {
-        every cell in batch.cells { cells.has(cell) }
-      }
-    }
-
     state.set_ruling(number, ruling)
-    cells.append(state.batch(number).cells)
   }
 
+  touched = backing.update(edit state, batches) + batches
+  cells = touched.flat_map(number => state.batch(number).cells)
   proof if is_valid(was) { policy.change_is_local(was, state, cells) }
   weighing.reweigh_cells(edit state, cells)
 }
 
-// Oldest first. The adopted part of the chain is left out, so that a ruling doesn't shield batches
-// that the curator had no cause to look at.
+// Oldest first. The adopted part of the chain is left out, so that there's no ruling on batches
+// that the curator had no cause to look at. Those are only backed.
 fn chain_to_accept(state: State, number: BatchNumber) -> List<BatchNumber> {
   claim if succeeds { result.has(number) }
 

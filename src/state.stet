@@ -73,6 +73,9 @@ pub data Ruling { decision: Decision, curator: Text, at: Moment }
 
 pub Ruling is Json  // Peers are shown all of it, as part of where a value came from.
 
+// A batch has one of these while it's backed (src/backing.stet).
+data Backing {}
+
 data Ranking { rank: Rank }
 
 // In a ranking's key, this stands for every family that the source has no other ranking for.
@@ -92,6 +95,7 @@ pub type State {
   standings: store.Table<BatchNumber, Standing, store.InMemory, StandingIndexes> = store.Table(),
   rankings: store.Table<(Source, Text), Ranking> = store.Table(),
   rulings: store.Table<BatchNumber, Ruling> = store.Table(),
+  backings: store.Table<BatchNumber, Backing> = store.Table(),
   pub readonly latest_news: Size = 0,
 }
 
@@ -345,6 +349,12 @@ pub fn State.decision_on(self, number: BatchNumber) -> Decision? {
 
 pub fn State.set_ruling(edit self, number: BatchNumber, ruling: Ruling?) {
   if ruling is some(made) { @rulings.put(number, made) } else { @rulings.remove(number) }
+}
+
+pub fn State.is_backed(self, number: BatchNumber) -> Bool { @backings.has(number) }
+
+pub fn State.set_backed(edit self, number: BatchNumber, is_backed: Bool) {
+  if is_backed { @backings.put(number, Backing {}) } else { @backings.remove(number) }
 }
 
 // ## Verdicts

@@ -62,10 +62,17 @@ pub spec type Facts {
   specimens: store.Table<SpecimenId, Specimen>,
   rankings: store.Table<(Source, Text), Ranking>,
   rulings: store.Table<BatchNumber, Ruling>,
+  backings: store.Table<BatchNumber, Backing>,
 }
 
 pub spec fn State.facts(self) -> Facts {
-  Facts { archive: @archive(), specimens: @specimens, rankings: @rankings, rulings: @rulings }
+  Facts {
+    archive: @archive(),
+    specimens: @specimens,
+    rankings: @rankings,
+    rulings: @rulings,
+    backings: @backings,
+  }
 }
 
 // The catalog, the rankings and the rulings are all as they were.
@@ -73,6 +80,7 @@ pub spec fn Facts.is_curated_like(self, before: Facts) -> Bool {
   identical(@specimens, before.specimens)
     and identical(@rankings, before.rankings)
     and identical(@rulings, before.rulings)
+    and identical(@backings, before.backings)
 }
 
 pub spec fn Facts.family(self, id: SpecimenId) -> Family? { @specimens.row(id)?.family }
@@ -88,6 +96,8 @@ pub spec fn Facts.general_ranking(self, source: Source) -> Rank? {
 pub spec fn Facts.decision(self, number: BatchNumber) -> Decision? {
   @rulings.row(number)?.decision
 }
+
+pub spec fn Facts.is_backed(self, number: BatchNumber) -> Bool { @backings.row(number) is not none }
 
 pub spec fn State.saved_verdict(self, number: BatchNumber) -> Verdict? {
   @standings.row(number)?.verdict

@@ -1,5 +1,6 @@
 // Keeps every batch's verdict up to date. A verdict depends only on the batches that it builds on
-// and the rivals that threaten it, so a change is followed along those links and no further.
+// and the rivals that threaten it or hold it off, so a change is followed along those links and no
+// further.
 part proofs/weighing
 
 import ./contests { Clash, Entrant }
@@ -201,7 +202,7 @@ fn assess_affected(state: State, changed: Set<BatchNumber>) -> Map<BatchNumber, 
   affected
 }
 
-// The batches that build on this one, and those that it threatens.
+// The batches that build on this one, and those that it threatens or holds off.
 fn upset_by(state: State, number: BatchNumber, assessment: Assessment) -> List<BatchNumber> {
   spec facts = state.facts()
   claim if assessment.describes(facts, number) {
@@ -213,10 +214,10 @@ fn upset_by(state: State, number: BatchNumber, assessment: Assessment) -> List<B
   var upset = state.dependents_of(number)
   for at, dispute in assessment.disputes {
     invariant every i in 0..at {
-      if assessment.disputes[i].clash.threatens { upset.has(assessment.disputes[i].other) }
+      if assessment.disputes[i].clash.bears_on_other() { upset.has(assessment.disputes[i].other) }
     }
 
-    if dispute.clash.threatens { upset.push(dispute.other) }
+    if dispute.clash.bears_on_other() { upset.push(dispute.other) }
   }
 
   proof if assessment.describes(facts, number) { assessment_has_targets(facts, number, assessment) }
@@ -239,6 +240,8 @@ fn Assessment.case(self, state: State, positions: Map<BatchNumber, Size>) -> Cas
     if Int(dispute.clash.at_best) < Int(case.at_best) { case.at_best = dispute.clash.at_best }
     if dispute.clash.is_threatened {
       case.threats.push(position_of(state, positions, dispute.other))
+    } else if dispute.clash is :upsets_accepted {
+      case.awaits.push(position_of(state, positions, dispute.other))
     }
   }
 
@@ -355,5 +358,6 @@ fn entrants_for(state: State, cell: Cell) -> List<Entrant> {
     proposal,
     rank: state.rank_of(proposal.source, family),
     is_accepted: state.decision_on(proposal.batch) == :accepted,
+    is_backed: state.is_backed(proposal.batch),
   })
 }
