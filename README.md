@@ -57,6 +57,9 @@ if it changes a value of that batch's which its chain hadn't changed already.
   ranks lower there, it's threatened as usual. Otherwise that field makes neither a threat, and the
   rival is at best held, unless the backed batch is rejected anyway. In all else a backed batch is
   weighed as any other, so the curator can still bring it down by accepting the rival.
+- A batch is at best held if it gives any field the same value as a batch from its own source on
+  which a curator's rejection stands, whichever arrived first. That doesn't apply if it's accepted or
+  backed, or if the rejected batch builds on it, however far back.
 
 Verdicts are revisited whenever a batch arrives, or a ranking, a ruling or a family changes.
 
@@ -88,8 +91,8 @@ Each request is one line of JSON over TCP, and gets one line back. The first mus
 
 A `field` is `name`, `place` or `date`, and a date is like `1940`, `1940-02` or `1940-02-29`. A
 reason's `why` is `tied`, `outranked`, `builds_on`, `untrusted`, `ruled_out`, `revises_more_trusted`,
-`revises_equally_trusted`, `revises_accepted` or `upsets_accepted`, and `other` is the batch in the
-way.
+`revises_equally_trusted`, `revises_accepted`, `upsets_accepted` or `repeats_ruled_out`, and `other`
+is the batch in the way.
 
 A refusal is `{"error":…,"message":…}`, with a code from src/refusal.stet, and changes nothing. After
 `unsure`, or no reply, a write may have been saved, so send it again.

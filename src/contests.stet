@@ -45,9 +45,11 @@ pub fn are_rivals(one: Proposal, other: Proposal) -> Bool {
 // A Proposal with what the curator thinks of it today.
 pub data Entrant {
   proposal: Proposal,
-  rank: Rank,         // Its source's, for the specimen's family.
-  is_accepted: Bool,  // Whether the curator has accepted its batch.
-  is_backed: Bool,    // Whether the curator has instead accepted a batch that builds on it.
+  rank: Rank,                 // Its source's, for the specimen's family.
+  is_accepted: Bool,          // Whether the curator has accepted its batch.
+  is_backed: Bool,            // Whether the curator has instead accepted a batch that builds on it.
+  is_ruled_out: Bool,         // Whether the curator has rejected its batch.
+  spares: List<BatchNumber>,  // If so, the batches that it repeats and builds on.
 }
 
 // What one correction is, from its own side, to another, and what that means for their batches.
@@ -62,6 +64,7 @@ pub table Clash           | threatens: Bool | is_threatened: Bool | at_best: Ver
   revises_more_trusted    | false           | false               | :rejected
   revises_equally_trusted | false           | false               | :held
   revises_accepted        | false           | false               | :held
+  repeats_ruled_out       | false           | false               | :held
 }
 
 // Whether the other batch's verdict rests on this one's.
@@ -75,8 +78,16 @@ pub fn clash(mine: Entrant, other: Entrant) -> Clash? {
   spec is_revision = not is_rivalry and mine.proposal.revises.has(other.proposal.batch)
   spec is_ruled = mine.is_accepted or other.is_accepted
 
-  // Only rivals and revisions clash.
-  claim if not is_rivalry and not is_revision { result is none }
+  // Apart from rivals and revisions, the only clash is a source's repeat of what was ruled out.
+  claim if not is_rivalry and not is_revision { result is none | some(:repeats_ruled_out) }
+  claim if not is_revision {
+    (result == some(:repeats_ruled_out))
+      == (other.is_ruled_out
+        and mine.proposal.source == other.proposal.source
+        and mine.proposal.value == other.proposal.value
+        and mine.proposal.batch != other.proposal.batch
+        and not (mine.is_accepted or mine.is_backed or other.spares.has(mine.proposal.batch)))
+  }
 
   // Between rivals the higher rank wins, and equal ranks tie.
   claim if is_rivalry and not is_ruled and mine.is_backed == other.is_backed {
@@ -122,6 +133,7 @@ pub fn clash(mine: Entrant, other: Entrant) -> Clash? {
 
   if are_rivals(mine.proposal, other.proposal) { return rivalry(mine, other) }
   if mine.proposal.revises.has(other.proposal.batch) { return revision(mine, other) }
+  if mine.repeats_ruled_out(other) { return :repeats_ruled_out }
   none
 }
 
@@ -135,7 +147,8 @@ pub proof fn citing_a_better_source_gets_nowhere(mine: Entrant, other: Entrant) 
   claim clash(mine, other) is some(it) and it.at_best is not :adopted and not it.threatens
 }
 
-// **Agreement costs nothing,** whether or not the other correction is in this one's chain.
+// **Agreement costs nothing,** whether or not the other correction is in this one's chain, unless
+// it's from the same source and the curator has rejected it.
 pub proof fn corrections_that_agree_never_clash(
   mine: Entrant,
   other: Entrant,
@@ -147,6 +160,7 @@ pub proof fn corrections_that_agree_never_clash(
     earlier.batch != other.proposal.batch or earlier == other.proposal
   }
 
+  require not other.is_ruled_out or other.proposal.source != mine.proposal.source
   claim clash(mine, other) is none
 }
 
@@ -221,4 +235,13 @@ fn revision(mine: Entrant, earlier: Entrant) -> Clash? {
   if earlier.is_accepted { return :revises_accepted }
   if mine.proposal.source == earlier.proposal.source or mine.rank > earlier.rank { return none }
   if mine.rank == earlier.rank { :revises_equally_trusted } else { :revises_more_trusted }
+}
+
+fn Entrant.repeats_ruled_out(self, other: Entrant) -> Bool {
+  other.is_ruled_out
+    and not (@is_accepted or @is_backed)
+    and other.proposal.batch != @proposal.batch
+    and other.proposal.source == @proposal.source
+    and other.proposal.value == @proposal.value
+    and not other.spares.has(@proposal.batch)
 }

@@ -211,7 +211,7 @@ fn propose(
   proposals
 }
 
-fn oldest_of(groups: [List<Proposal>]) -> BatchNumber? {
+pub fn oldest_of(groups: [List<Proposal>]) -> BatchNumber? {
   claim every group in groups {
     every it in group { result is some(oldest) and oldest <= it.batch }
   }
@@ -238,7 +238,7 @@ fn proposals_with_room(state: State, peer: Peer, cell: Cell) -> List<Proposal> {
 
 // Returns these bases and all that they build on, but only as far back as `oldest`, so that a long
 // chain costs nothing when its new batch corrects fresh fields.
-fn find_chain(state: State, bases: [BatchNumber], oldest: BatchNumber?) -> Set<BatchNumber> {
+pub fn find_chain(state: State, bases: [BatchNumber], oldest: BatchNumber?) -> Set<BatchNumber> {
   spec archive = state.archive()
   claim if lineage.is_complete(archive) {
     every number in result { is_in_chain(archive, bases, number) }

@@ -320,6 +320,17 @@ test "an accept sticks whether it comes just before or just after a rival to its
   })
 }
 
+test "a peer can't overturn a reject by sending the same value under a new id" {
+  with_server(() => {
+    prepare(kew: 9, paris: 5)
+    _ = send("paris", naming("1", "s1", "a"))
+    expect send("ana", rule("reject", "paris/1")) == ok
+    expect send("paris", naming("2", "s1", "a"))
+      == `{"batch":"paris/2","verdict":"held","reasons":`
+        + `[{"why":"repeats_ruled_out","other":"paris/1","specimen":"s1","field":"name"}]}`
+  })
+}
+
 test "the curator can list the rankings and what's held" {
   with_server(() => {
     make_tie()

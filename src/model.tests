@@ -92,12 +92,20 @@ fn Model.revises(self, at: Int, earlier: Int, cell: Cell) -> Bool {
   })
 }
 
+fn Model.repeats(self, at: Int, rejected: Int, cell: Cell) -> Bool {
+  @rulings.get(rejected) == some(:rejected)
+    and @batches[at].source == @batches[rejected].source
+    and @batches[at].values.get(cell) == @batches[rejected].values.get(cell)
+    and not (@is_accepted(at) or @is_backed(at) or @builds_on(rejected, at))
+}
+
 // The best that a batch can hope for, whatever becomes of the others.
 fn Model.ceiling(self, at: Int) -> Fate {
   if @rulings.get(at) is some(ruled) { return ruled }
   var fate = Fate.adopted
   for cell, _ in @batches[at].values {
     if @rank(at, cell) == 0 { return :rejected }
+    if @all().any(rejected => @repeats(at, rejected, cell)) { fate = :held }
     for earlier in @all().filter(earlier => @revises(at, earlier, cell)) {
       if @is_accepted(earlier) {
         fate = :held
@@ -188,6 +196,7 @@ fn Model.reasons(self, at: Int, fates: [Fate]) -> List<Text> {
 
 // How another batch stands in this one's way at a cell, and what that alone would do to it.
 fn Model.objection(self, at: Int, other: Int, cell: Cell, its_fate: Fate) -> (Text, Fate)? {
+  if @repeats(at, other, cell) { return ("repeats_ruled_out", :held) }
   if not @differ(at, other, cell) or @builds_on(other, at) { return none }
   (mine, theirs) = (@rank(at, cell), @rank(other, cell))
   if @builds_on(at, other) {
@@ -520,5 +529,30 @@ test "no batch that a peer sends changes the verdict on an accepted one" (seed: 
       send(edit draft, more, more.batches.size - 1)
       expect numbers.all(it => draft.verdict_of(it) == state.verdict_of(it))
     }
+  }
+}
+
+test "nothing that a source sends lets in a correction of its own that was ruled out" (seed: u64) {
+  var rng = random.new(seed)
+  var state = small_herbarium()
+  var model = Model { cells: random_cells(edit rng) }
+  random_rankings(edit state, edit model, edit rng)
+  for _ in 0..8 { take_step(edit state, edit model, edit rng) }
+  ruled_out = pick(edit rng, model.batches)
+  rulings.reject(edit state, curator(), ruled_out.id, Moment.epoch())
+
+  var again = List<BatchId>()
+  for at in 0..10 {
+    var sent = random_batch(edit rng, model)
+    if rng.below(2) == 0 {
+      (cell, text) = pick(edit rng, ruled_out.values.map((cell, text) => (copy cell, copy text)))
+      sent = Sent { ..sent, id: "{ruled_out.source}/again-{at}", source: ruled_out.source }
+      sent.values[cell] = text
+      again.push(sent.id)
+    }
+
+    model.batches.push(sent)
+    send(edit state, model, model.batches.size - 1)
+    expect again.all(id => not state.is_adopted(state.number_of(id)))
   }
 }

@@ -19,6 +19,8 @@ pub spec fn entrant_at(facts: Facts, cell: Cell, number: BatchNumber) -> Entrant
     rank: rank_at(facts, proposal.source, cell),
     is_accepted: facts.decision(number) == some(:accepted),
     is_backed: facts.is_backed(number),
+    is_ruled_out: facts.decision(number) == some(:rejected),
+    spares: facts.spared_by(cell, number),
   }
 }
 

@@ -5,6 +5,7 @@ import ./backing
 import ./policy { is_valid }
 import ./reasons
 import ./refusal { Refusal }
+import ./repeats
 import ./state { Ruling, State }
 import ./vocabulary { BatchId, BatchNumber }
 import ./weighing
@@ -102,6 +103,7 @@ fn rule_on(edit state: State, batches: [BatchNumber], ruling: Ruling?) {
     }
 
     state.set_ruling(number, ruling)
+    if ruling?.decision == :rejected { repeats.find_spared(edit state, number) }
   }
 
   touched = backing.update(edit state, batches) + batches

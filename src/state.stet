@@ -76,6 +76,10 @@ pub Ruling is Json  // Peers are shown all of it, as part of where a value came 
 // A batch has one of these while it's backed (src/backing.stet).
 data Backing {}
 
+// The batches that a rejected correction repeats and builds on, if it has any (src/repeats.stet).
+// That never changes, so the row may outlast the rejection.
+data Spared { batches: List<BatchNumber> }
+
 data Ranking { rank: Rank }
 
 // In a ranking's key, this stands for every family that the source has no other ranking for.
@@ -96,6 +100,7 @@ pub type State {
   rankings: store.Table<(Source, Text), Ranking> = store.Table(),
   rulings: store.Table<BatchNumber, Ruling> = store.Table(),
   backings: store.Table<BatchNumber, Backing> = store.Table(),
+  spared: store.Table<ProposalKey, Spared> = store.Table(),
   pub readonly latest_news: Size = 0,
 }
 
@@ -355,6 +360,20 @@ pub fn State.is_backed(self, number: BatchNumber) -> Bool { @backings.has(number
 
 pub fn State.set_backed(edit self, number: BatchNumber, is_backed: Bool) {
   if is_backed { @backings.put(number, Backing {}) } else { @backings.remove(number) }
+}
+
+pub fn State.spared_by(self, cell: Cell, number: BatchNumber) -> List<BatchNumber> {
+  @spared.read((cell.specimen, cell.field.name, number), it => it.batches) else []
+}
+
+pub fn State.set_spared(
+  edit self,
+  cell: Cell,
+  number: BatchNumber,
+  take batches: List<BatchNumber>,
+) {
+  key: ProposalKey = (cell.specimen, cell.field.name, number)
+  if batches.is_empty() { @spared.remove(key) } else { @spared.put(key, Spared { batches }) }
 }
 
 // ## Verdicts

@@ -63,6 +63,7 @@ pub spec type Facts {
   rankings: store.Table<(Source, Text), Ranking>,
   rulings: store.Table<BatchNumber, Ruling>,
   backings: store.Table<BatchNumber, Backing>,
+  spared: store.Table<ProposalKey, Spared>,
 }
 
 pub spec fn State.facts(self) -> Facts {
@@ -72,6 +73,7 @@ pub spec fn State.facts(self) -> Facts {
     rankings: @rankings,
     rulings: @rulings,
     backings: @backings,
+    spared: @spared,
   }
 }
 
@@ -81,6 +83,7 @@ pub spec fn Facts.is_curated_like(self, before: Facts) -> Bool {
     and identical(@rankings, before.rankings)
     and identical(@rulings, before.rulings)
     and identical(@backings, before.backings)
+    and identical(@spared, before.spared)
 }
 
 pub spec fn Facts.family(self, id: SpecimenId) -> Family? { @specimens.row(id)?.family }
@@ -98,6 +101,10 @@ pub spec fn Facts.decision(self, number: BatchNumber) -> Decision? {
 }
 
 pub spec fn Facts.is_backed(self, number: BatchNumber) -> Bool { @backings.row(number) is not none }
+
+pub spec fn Facts.spared_by(self, cell: Cell, number: BatchNumber) -> List<BatchNumber> {
+  @spared.row((cell.specimen, cell.field.name, number))?.batches else []
+}
 
 pub spec fn State.saved_verdict(self, number: BatchNumber) -> Verdict? {
   @standings.row(number)?.verdict

@@ -359,5 +359,7 @@ fn entrants_for(state: State, cell: Cell) -> List<Entrant> {
     rank: state.rank_of(proposal.source, family),
     is_accepted: state.decision_on(proposal.batch) == :accepted,
     is_backed: state.is_backed(proposal.batch),
+    is_ruled_out: state.decision_on(proposal.batch) == :rejected,
+    spares: state.spared_by(cell, proposal.batch),
   })
 }
