@@ -15,7 +15,12 @@ For real use, make each token from 16 random bytes, and set `TLS_CERT` and `TLS_
 place of `NO_TLS`. The data is kept in `./data`, or the folder in `DATA`. To make corrections of your
 own, list your herbarium as a peer too.
 
-Then, in another bash:
+After you restore a backup, tell each peer that it must read the news from 0 and send its batches
+again. The first start on data from before there was backing weighs every batch again before it
+listens, and each verdict that changes is in the news. The earlier program can't open the data after
+that.
+
+To try it, in another bash:
 
     as() {
       exec 3<>/dev/tcp/127.0.0.1/7400

@@ -8,10 +8,12 @@ import tasks
 import tls
 import server/config
 import server/listener
+import server/rules
 import server/saved_state
 import ./access
 import ./state { database }
 import ./talk
+import ./upgrade
 
 data Options is cli.Cli {
   listen: net.Address,    // where peers and curators connect
@@ -19,6 +21,10 @@ data Options is cli.Cli {
 }
 
 fn serve(options: Options, tokens: access.Tokens, identity: tls.Identity?) {
+  if not database.state().is_upgraded {
+    database.change(rules.no_caller(), (state, _) => upgrade.weigh_afresh(edit state))
+  }
+
   Options { listen: address, quota } = options
   has_listened = listener.serve(
     address.host,

@@ -12,6 +12,8 @@ import ./reasons
 import ./refusal { Refusal }
 import ./rulings
 import ./state { State }
+import ./upgrade
+import ./verdicts { Verdict }
 import ./vocabulary { BatchId, Cell, Family, Field, Rank, Source, SpecimenId }
 
 const sources: List<Source> = ["kew", "paris", "lima"]
@@ -463,6 +465,30 @@ test "the order of arrival makes no difference" (seed: u64) {
   }
 
   expect_same_values(shuffled, model, model.fates(), arrivals)
+}
+
+test "an upgrade gives the model's verdicts, whatever the old ones were" (seed: u64) {
+  var rng = random.new(seed)
+  var state = small_herbarium()
+  var model = Model { cells: random_cells(edit rng) }
+  random_rankings(edit state, edit model, edit rng)
+  for _ in 0..20 { take_step(edit state, edit model, edit rng) }
+  for number in state.all_batches() {
+    state.set_verdict(number, pick(edit rng, Verdict.all))
+    state.set_backed(number, false)
+    for cell in model.cells { state.set_spared(cell, number, []) }
+  }
+
+  before = copy state
+  upgrade.weigh_afresh(edit state)
+  expect_can_be_saved(before, state)
+  fates = model.fates()
+  told = news.page(state, before.latest_news).news.map(it => it.batch)
+  for at, sent in model.batches {
+    number = state.number_of(sent.id)
+    expect state.verdict_of(number).name == fates[at].name
+    expect told.has(sent.id) == (state.verdict_of(number) != before.verdict_of(number))
+  }
 }
 
 // ## The curator's last word

@@ -102,6 +102,7 @@ pub type State {
   backings: store.Table<BatchNumber, Backing> = store.Table(),
   spared: store.Table<ProposalKey, Spared> = store.Table(),
   pub readonly latest_news: Size = 0,
+  pub is_upgraded: Bool = false,  // Whether src/upgrade.stet has been run on this data.
 }
 
 pub State is store.Tables
@@ -239,6 +240,12 @@ pub fn State.find_batch(self, id: BatchId) -> BatchNumber? {
   claim if result is some(number) { @archive().batch(number)?.id == some(id) }
 
   @batches.all_with_key(it => it.id, id).keys().first()
+}
+
+pub fn State.all_batches(self) -> List<BatchNumber> {
+  claim every number: BatchNumber { result.has(number) == (@archive().batch(number) is not none) }
+
+  @batches.all().keys()
 }
 
 pub fn State.number_of(self, id: BatchId) -> BatchNumber {

@@ -65,6 +65,14 @@ pub fn reweigh_cells(edit state: State, cells: [Cell]) {
   reweigh(edit state, batches)
 }
 
+// Revisits every batch, whatever its verdict was.
+pub fn reweigh_all(edit state: State) {
+  claim identical(state.facts(), (old state).facts())
+  claim if is_complete(state.archive()) { is_all_weighed(state) }
+
+  reweigh(edit state, Set.of(state.all_batches()))
+}
+
 fn reweigh(edit state: State, changed: Set<BatchNumber>) {
   spec before = old state
   spec facts = before.facts()
