@@ -40,6 +40,25 @@ def one_long_chain():
     timed("accept its end", lambda: ana.ask("accept", batch=f"peer-0/{QUOTA // 2 - 1}"))
 
 
+def rulings_on_a_long_chain():
+    """The curator backs a whole chain by its end, and rejects batches that repeat its start."""
+    peer, length = Client("peer-0"), QUOTA // 2 - 1000
+    for at in range(length):
+        peer.submit(at, [specimens[at]], "a", [f"peer-0/{at - 1}"] if at else [])
+    ana, rival, end = Client("ana"), Client("peer-1"), f"peer-0/{length - 1}"
+    assert timed("accept its end", lambda: ana.ask("accept", batch=end))["accepted"] == [end]
+    assert timed("dispute its root", lambda: rival.submit(0, ["s0"], "b")) == "held"
+    timed("reopen its end", lambda: ana.ask("reopen", batch=end))
+    ana.ask("reject", batch="peer-1/0")
+
+    for at in range(200):
+        peer.submit(f"repeat-{at}", [specimens[at]], "a", [end])
+    for at in range(199):
+        ana.ask("reject", batch=f"peer-0/repeat-{at}")
+    timed("reject the 200th repeat", lambda: ana.ask("reject", batch="peer-0/repeat-199"))
+    assert ana.ask("batch", batch=end)["verdict"] == "adopted"
+
+
 def many_small_batches():
     peer = Client("peer-0")
     for at in range(QUOTA):
@@ -91,6 +110,7 @@ def all_agree():
 
 shapes = [
     one_long_chain,
+    rulings_on_a_long_chain,
     many_small_batches,
     all_dispute_everything,
     crowded_fields,
