@@ -117,20 +117,27 @@ later (src/guarantees.stet, and the last rule in `State.rules`):
 - A batch is never adopted without all that it builds on, however far back.
 - If two adopted batches give a field different values, one builds on the other.
 - No verdict is stale. Each follows from today's ranks, families and rulings, and the verdicts on
-  its bases and threats (src/policy.stet). So a batch is rejected for as long as the curator's
+  its bases and rivals (src/policy.stet). So a batch is rejected for as long as the curator's
   rejection stands, or it's unaccepted and has rank 0 for any correction.
-- A batch never wins against an equal or a better, unless the curator accepted it or the other is
-  out for some other reason. Two equal rivals are both held, unless one is accepted or is out.
+- A batch never wins against an equal or a better, unless it's accepted, or it's backed and the other
+  is neither, or the other is out for some other reason. Two equal rivals are both held, unless one
+  is accepted or is out, or just one is backed.
+- A rival of a backed batch is never adopted, unless it's accepted or backed too, or the backed
+  batch is rejected.
+- A batch that repeats a correction of its source's that the curator rejected is never adopted,
+  unless it's accepted or backed, or the rejected batch builds on it.
 - Revising another source's value takes a higher rank, or the curator. Unless the curator accepted
   one of the two, revising an equal is at best held, and revising a better source is rejected.
 - A batch with no ruling is adopted if its bases are, its source is trusted, and it outranks every
-  correction that it differs from, none of which is accepted. Corrections that agree never clash.
+  correction that it differs from, none of which is accepted, unless the rules above on backed
+  rivals and repeats hold it. Corrections that agree never clash, except as such a repeat.
 - What a correction is recorded as following and revising is just what the bases imply
-  (src/lineage.stet).
+  (src/lineage.stet). So is which batches are backed (src/backing.stet), and which a rejection spares
+  (src/repeats.stet).
 
 **Proved of single requests:**
 - A new batch is stored under its sender's name, with just the corrections and bases that were sent.
-  Sending one never changes the catalog, a ranking or a ruling.
+  Sending one never changes the catalog, a ranking or a ruling, nor the verdict on an accepted batch.
 - A value that's shown is the one that the credited batch gave that field. That batch is adopted,
   and no adopted batch has replaced its correction. No other such batch ranks higher, or ranks the
   same and arrived earlier. If no adopted batch corrects the field, the value is the label's.
@@ -141,11 +148,12 @@ later (src/guarantees.stet, and the last rule in `State.rules`):
   refused leaves its batch adopted. A `reject` or a `reopen` changes no other batch's decision.
 - Among the batches that one change revisits, no verdict is its own grounds (src/verdicts.stet).
 
-**Where the proofs stop.** They start from an empty store, and nothing checks older or hand-edited
-data against them at startup. They take the store's word for its tables and indexes. They begin at a
-parsed request from a signed-in caller and end at the reply's record, so they don't cover sign-in,
-JSON, or src/talk.stet passing on the right arguments. They don't say that a request is ever
-answered, or that a fair one isn't refused.
+**Where the proofs stop.** They start from an empty store, or from the earlier program's data once
+it's weighed again (src/upgrade.stet). That takes its batches, catalog and rulings to be in order,
+and nothing checks those, or hand-edited data, at startup. They take the store's word for its tables
+and indexes. They begin at a parsed request from a signed-in caller and end at the reply's record, so
+they don't cover sign-in, JSON, or src/talk.stet passing on the right arguments. They don't say that
+a request is ever answered, or that a fair one isn't refused.
 
 **Checked on every change,** which isn't saved if one is broken: no batch is adopted without its
 bases, no two rivals are both adopted, no batch is ever altered or removed or left without a verdict,
@@ -156,4 +164,5 @@ ranks and rulings: the reasons, the history in a trace, reading the news, which 
 covers and when it's blocked, and that fair batches are taken. So is that no verdict is its own
 grounds across several changes, and with it that arrival order doesn't change a verdict. Other tests
 cover sign-in and roles, batches that are sent again, quotas, paging, callers that act at once or
-crowd others out, and crashes and bad disks. slow/full_quota.py times the heaviest loads.
+crowd others out, crashes and bad disks, and that old data is weighed again before the server
+listens. slow/full_quota.py times the heaviest loads.

@@ -1,8 +1,10 @@
-// NOTES.md's rules 2 to 4, as the harm that must never happen. They're proved of every valid State,
-// and so of every one that's saved. They're worded in bases, values, ranks and rulings, so a
+// NOTES.md's rules 2 to 4 and 9, as the harm that must never happen. They're proved of every valid
+// State, and so of every one that's saved. They're worded in bases, values, ranks and rulings, so a
 // mistake in `follows`, `clash` or policy.stet can't hide in them too.
+import ./backing
 import ./lineage { builds_on, differ }
-import ./policy { clash_at, is_valid, is_weighed, threatens }
+import ./policy { awaits, clash_at, is_valid, is_weighed, threatens }
+import ./repeats
 import ./state { State }
 import ./verdicts { Verdict }
 import ./vocabulary { BatchNumber, Cell }
@@ -13,6 +15,30 @@ spec fn has_verdict(state: State, number: BatchNumber, verdict: Verdict) -> Bool
 
 spec fn is_accepted(state: State, number: BatchNumber) -> Bool {
   state.facts().decision(number) == some(:accepted)
+}
+
+spec fn is_backed(state: State, number: BatchNumber) -> Bool {
+  not is_accepted(state, number) and any later: BatchNumber {
+    is_accepted(state, later) and builds_on(state.archive(), later, number)
+  }
+}
+
+// It's backed, and the rival is neither accepted nor backed.
+spec fn is_backed_against(state: State, number: BatchNumber, rival: BatchNumber) -> Bool {
+  is_backed(state, number) and not is_accepted(state, rival) and not is_backed(state, rival)
+}
+
+// Its source said the same of this cell in a batch that the curator has rejected, and that doesn't
+// build on this one.
+spec fn repeats_ruled_out(
+  state: State,
+  cell: Cell,
+  number: BatchNumber,
+  other: BatchNumber,
+) -> Bool {
+  state.facts().decision(other) == some(:rejected)
+    and repeats.say_the_same(state.archive(), cell, other, number)
+    and not builds_on(state.archive(), other, number)
 }
 
 // Its source's rank for this cell's family.
@@ -66,7 +92,25 @@ pub proof fn a_ruled_out_batch_is_rejected(state: State, number: BatchNumber) {
   claim has_verdict(state, number, :rejected)
 }
 
-// **So is a rank of 0,** on any one correction, unless the curator has accepted the batch.
+// **Only the curator lets a ruled-out correction in again,** by accepting the batch that repeats it
+// or one that builds on that.
+pub proof fn a_repeat_needs_the_curator(
+  state: State,
+  cell: Cell,
+  number: BatchNumber,
+  ruled_out: BatchNumber,
+) {
+  require is_valid(state), repeats_ruled_out(state, cell, number, ruled_out)
+  require has_verdict(state, number, :adopted)
+  claim is_accepted(state, number) or is_backed(state, number)
+
+  backing.is_as_defined(state.facts(), number)
+  prove is_weighed(state, number) and repeats.has_true_spares_at(state.facts(), cell, ruled_out)
+  prove not policy.is_capped(state.facts(), number, :held)
+  prove clash_at(state.facts(), cell, number, ruled_out) != some(:repeats_ruled_out)
+}
+
+// **A rank of 0 is obeyed too,** on any one correction, unless the curator has accepted the batch.
 pub proof fn an_untrusted_batch_is_rejected(state: State, number: BatchNumber, cell: Cell) {
   require is_valid(state), state.archive().proposal(cell, number) is not none
   require rank(state, number, cell) == 0, not is_accepted(state, number)
@@ -80,12 +124,39 @@ pub proof fn threats_follow_the_ranks(state: State, rival: BatchNumber, number: 
   require is_valid(state)
   claim threatens(state.facts(), rival, number)
     == any cell: Cell { threatens_at(state, cell, rival, number) }
+
+  backing.is_as_defined(state.facts(), rival)
+  backing.is_as_defined(state.facts(), number)
 }
 
 spec fn threatens_at(state: State, cell: Cell, rival: BatchNumber, number: BatchNumber) -> Bool {
   are_rivals(state, cell, rival, number)
+    and not upsets(state, cell, rival, number)
+    and not upsets(state, cell, number, rival)
     and (is_accepted(state, rival)
       or (not is_accepted(state, number) and rank(state, rival, cell) >= rank(state, number, cell)))
+}
+
+spec fn upsets(state: State, cell: Cell, rival: BatchNumber, backed: BatchNumber) -> Bool {
+  is_backed_against(state, backed, rival) and rank(state, rival, cell) >= rank(state, backed, cell)
+}
+
+// **No rank gets past a backed batch,** unless that is rejected anyway.
+pub proof fn backing_holds_off_a_rival(
+  state: State,
+  cell: Cell,
+  backed: BatchNumber,
+  rival: BatchNumber,
+) {
+  require is_valid(state), are_rivals(state, cell, backed, rival)
+  require is_backed_against(state, backed, rival), has_verdict(state, rival, :adopted)
+  claim has_verdict(state, backed, :rejected)
+
+  backing.is_as_defined(state.facts(), backed)
+  backing.is_as_defined(state.facts(), rival)
+  prove clash_at(state.facts(), cell, rival, backed) is some(:outranked) | some(:upsets_accepted)
+  prove threatens(state.facts(), backed, rival) or awaits(state.facts(), rival, backed)
+  prove is_weighed(state, rival)
 }
 
 // **No contradiction is applied.** If two adopted batches differ, one builds on the other.
@@ -100,10 +171,16 @@ pub proof fn rivals_are_never_both_adopted(
 
   threats_follow_the_ranks(state, one, other)
   threats_follow_the_ranks(state, other, one)
+  if has_verdict(state, one, :adopted) and has_verdict(state, other, :adopted) {
+    if is_backed_against(state, one, other) { backing_holds_off_a_rival(state, cell, one, other) }
+    if is_backed_against(state, other, one) { backing_holds_off_a_rival(state, cell, other, one) }
+    prove is_weighed(state, one) and is_weighed(state, other)
+    prove not threatens_at(state, cell, one, other) and not threatens_at(state, cell, other, one)
+  }
 }
 
-// **Nobody wins against an equal or a better,** unless the curator says so or that one is out
-// anyway.
+// **Nobody wins against an equal or a better,** unless the curator says so, by an accept or by
+// backing, or that one is out anyway.
 pub proof fn a_win_takes_more_trust(
   state: State,
   cell: Cell,
@@ -112,18 +189,26 @@ pub proof fn a_win_takes_more_trust(
 ) {
   require is_valid(state), are_rivals(state, cell, winner, loser)
   require has_verdict(state, winner, :adopted), not is_accepted(state, winner)
+  require not is_backed_against(state, winner, loser)
   claim rank(state, winner, cell) > rank(state, loser, cell) or is_out_anyway(state, loser, winner)
 
   threats_follow_the_ranks(state, loser, winner)
+  threats_follow_the_ranks(state, winner, loser)
+  if is_backed_against(state, loser, winner) {
+    backing_holds_off_a_rival(state, cell, loser, winner)
+  }
+
   prove is_weighed(state, winner) and is_weighed(state, loser)
 }
 
-// **Equally trusted contradictions wait for the curator,** unless one is out anyway.
+// **Equally trusted contradictions wait for the curator,** unless one is out anyway, or just one is
+// backed.
 pub proof fn a_tie_waits(state: State, cell: Cell, one: BatchNumber, other: BatchNumber) {
   require is_valid(state), are_rivals(state, cell, one, other)
   require rank(state, one, cell) == rank(state, other, cell),
     not is_accepted(state, one),
     not is_accepted(state, other)
+  require is_backed(state, one) == is_backed(state, other)
   require not is_out_anyway(state, one, other), not is_out_anyway(state, other, one)
   claim has_verdict(state, one, :held) and has_verdict(state, other, :held)
 
@@ -169,7 +254,8 @@ pub proof fn revising_a_better_source_is_rejected(
 }
 
 // **A clear winner is adopted,** so a server that held or rejected everything wouldn't pass. This
-// is a batch on adopted bases that outranks every correction that it differs from.
+// is a batch on adopted bases that outranks every correction that it differs from, and that no
+// ruling stands against.
 pub proof fn a_clear_winner_is_adopted(state: State, number: BatchNumber) {
   require is_valid(state), state.facts().decision(number) is none
   require state.archive().batch(number) is some(batch)
@@ -178,17 +264,36 @@ pub proof fn a_clear_winner_is_adopted(state: State, number: BatchNumber) {
   require every cell: Cell {
     every other: BatchNumber {
       if differ(state.archive(), cell, number, other) {
-        rank(state, number, cell) > rank(state, other, cell) and not is_accepted(state, other)
+        rank(state, number, cell) > rank(state, other, cell)
+          and not is_accepted(state, other)
+          and not (are_rivals(state, cell, number, other)
+            and is_backed_against(state, other, number))
       }
     }
+  }
+
+  require is_backed(state, number) or every cell: Cell {
+    every other: BatchNumber { not repeats_ruled_out(state, cell, number, other) }
   }
 
   claim has_verdict(state, number, :adopted)
 
   prove is_weighed(state, number)
+  prove every other: BatchNumber { state.facts().is_backed(other) == is_backed(state, other) } by {
+    backing.is_as_defined(state.facts(), other)
+  }
+
   prove every cell: Cell {
     every other: BatchNumber {
-      clash_at(state.facts(), cell, number, other) is none | some(:outranks)
+      if state.facts().decision(other) == some(:rejected) {
+        repeats.has_true_spares_at(state.facts(), cell, other)
+      }
+    }
+  }
+
+  prove every cell: Cell {
+    every other: BatchNumber {
+      clash_at(state.facts(), cell, number, other) is none | some(:outranks) | some(:holds_off)
     }
   }
 

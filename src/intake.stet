@@ -1,10 +1,12 @@
 // Records a peer's batch, whole or not at all, and has it weighed.
 import ./access { Peer }
+import ./backing
 import ./contests { Proposal }
 import ./lineage { is_in_chain, is_in_order }
 import ./policy { is_valid }
 import ./protocol { Correction, Submission }
 import ./refusal { Refusal }
+import ./repeats
 import ./state { Archive, Batch, State }
 import ./vocabulary { BatchId, BatchNumber, Cell }
 import ./weighing
@@ -49,6 +51,15 @@ pub fn record(
 
   // **A peer can't do the curator's work.**
   claim state.facts().is_curated_like((old state).facts())
+
+  // **Nor can it overturn an accept.**
+  claim if is_valid(old state) {
+    every number: BatchNumber {
+      if (old state).facts().decision(number) == some(:accepted) {
+        state.saved_verdict(number) == (old state).saved_verdict(number)
+      }
+    }
+  }
 
   // **Nobody speaks for another source,** and a batch is stored whole, as it was sent.
   claim if succeeds and before.batch(result) is none {
@@ -97,7 +108,10 @@ fn add(edit state: State, take batch: Batch, proposals: [Proposal]) {
     and every cell in added.cells { was.facts().family(cell.specimen) is not none }
   claim was.archive().batch(was.next_batch_number()) is none
   claim state.archive().adds(was.archive(), was.next_batch_number(), added, proposals)
-  claim if can_be_added { is_valid(state) }
+  claim if can_be_added {
+    is_valid(state) and weighing.keeps_upheld_verdicts(was, state)
+  }
+
   claim state.facts().is_curated_like(was.facts())
 
   number = state.next_batch_number()
@@ -107,6 +121,18 @@ fn add(edit state: State, take batch: Batch, proposals: [Proposal]) {
   }
 
   prove if can_be_added { policy.is_catalogued(state.facts()) }
+  proof if can_be_added {
+    backing.arrival_keeps_step(was.facts(), state.facts(), number)
+  }
+
+  prove every other: BatchNumber {
+    if can_be_added and was.facts().decision(other) == some(:rejected) {
+      repeats.has_true_spares(state.facts(), other)
+    }
+  } by {
+    repeats.arrival_keeps_spares(was.facts(), state.facts(), number, other)
+  }
+
   prove every other: BatchNumber {
     if can_be_added
         and was.archive().batch(other) is not none

@@ -1,7 +1,9 @@
 // What the verdicts have to be, given today's ranks and rulings. None of this runs. It's
 // README.md's "How batches are weighed", with no caches and no choice of which batches to look at.
+import ./backing
 import ./contests { Clash, Entrant }
 import ./lineage
+import ./repeats
 import ./state { Facts, State }
 import ./verdicts { Verdict }
 import ./vocabulary { BatchNumber, Cell, Rank, Source }
@@ -149,9 +151,25 @@ pub spec fn is_catalogued(facts: Facts) -> Bool {
   }
 }
 
+// There's no ruling on a batch that hasn't arrived.
+pub spec fn has_no_stray_rulings(facts: Facts) -> Bool {
+  every number: BatchNumber {
+    facts.decision(number) is none or facts.archive.batch(number) is not none
+  }
+}
+
+// What the peers and the curator have said is in order.
+pub spec fn is_well_formed(facts: Facts) -> Bool {
+  lineage.is_in_order(facts.archive) and is_catalogued(facts) and has_no_stray_rulings(facts)
+}
+
 // A new server is like this, and `State.rules` has every change prove that it stays so.
 pub spec fn is_valid(state: State) -> Bool {
-  lineage.is_in_order(state.archive()) and is_catalogued(state.facts()) and is_all_weighed(state)
+  facts = state.facts()
+  is_well_formed(facts)
+    and backing.is_in_step(facts)
+    and repeats.are_all_found(facts)
+    and is_all_weighed(state)
 }
 
 pub proof fn a_new_state_is_valid() { claim is_valid(State.new()) }
@@ -168,6 +186,7 @@ pub proof fn stays_weighed(before: State, after: State, number: BatchNumber) {
   require every base: BatchNumber { is_base(now, base, number) == is_base(was, base, number) }
   require every rival: BatchNumber {
     threatens(now, rival, number) == threatens(was, rival, number)
+      and awaits(now, number, rival) == awaits(was, number, rival)
   }
 
   require every rival: BatchNumber {
@@ -177,7 +196,7 @@ pub proof fn stays_weighed(before: State, after: State, number: BatchNumber) {
   }
 
   require every other: BatchNumber {
-    if is_base(was, other, number) or threatens(was, other, number) {
+    if is_base(was, other, number) or threatens(was, other, number) or awaits(was, number, other) {
       after.saved_verdict(other) == before.saved_verdict(other)
     }
   }
@@ -253,6 +272,7 @@ pub proof fn arrival_is_local(
     }
   }
 
+  require now.decision(arrival) is none, not now.is_backed(arrival)
   require not threatens(now, arrival, number)
 
   claim is_weighed(after, number)
@@ -270,7 +290,9 @@ pub proof fn arrival_is_local(
   prove every cell: Cell { clash_at(was, cell, number, arrival) is none }
 
   prove every cell: Cell {
-    if clash_at(now, cell, number, arrival) is some(clash) { clash.at_best is :adopted }
+    if clash_at(now, cell, number, arrival) is some(clash) {
+      clash.at_best is :adopted and clash is not :upsets_accepted
+    }
   }
 
   prove is_capped(now, number, :rejected) == is_capped(was, number, :rejected)

@@ -56,12 +56,13 @@ spec fn is_credited(state: State, cell: Cell, shown: SourcedValue, number: Batch
     and state.archive().batch(number) is some(batch)
     and batch.id == shown.from
     and every other: BatchNumber {
-      if stands(state, cell, other) {
-        guarantees.rank(state, other, cell) < guarantees.rank(state, number, cell)
-          or (guarantees.rank(state, other, cell) == guarantees.rank(state, number, cell)
-            and number <= other)
-      }
+      if stands(state, cell, other) { is_preferred(state, cell, number, other) }
     }
+}
+
+spec fn is_preferred(state: State, cell: Cell, number: BatchNumber, other: BatchNumber) -> Bool {
+  (mine, theirs) = (guarantees.rank(state, number, cell), guarantees.rank(state, other, cell))
+  mine > theirs or (mine == theirs and number <= other)
 }
 
 spec fn label_at(state: State, cell: Cell) -> Value? {
@@ -126,8 +127,27 @@ pub fn current_value(state: State, cell: Cell) -> SourcedValue? {
   claim if succeeds and is_valid(state) { is_shown(state, cell, result) }
 
   specimen = state.specimen(cell.specimen)
-  standing = standing_among(state, state.proposals_for(cell))
+  standing = standing_at(state, cell)
+  prove if is_valid(state) {
+    every it in standing {
+      state.rank_of(it.source, specimen.family) == guarantees.rank(state, it.batch, cell)
+    }
+  }
+
   if standing.min_by(it => (-state.rank_of(it.source, specimen.family), it.batch)) is some(best) {
+    prove if is_valid(state) {
+      every it in standing { is_preferred(state, cell, best.batch, it.batch) }
+    }
+
+    prove if is_valid(state) {
+      is_credited(
+        state,
+        cell,
+        SourcedValue { value: best.value, from: state.id_of(best.batch) },
+        best.batch,
+      )
+    }
+
     return SourcedValue { value: best.value, from: state.id_of(best.batch) }
   }
 
@@ -135,9 +155,53 @@ pub fn current_value(state: State, cell: Cell) -> SourcedValue? {
 }
 
 // The adopted corrections to a field that no adopted one has replaced.
-fn standing_among(state: State, proposals: [Proposal]) -> List<Proposal> {
-  adopted = proposals.filter(it => state.is_adopted(it.batch))
+fn standing_at(state: State, cell: Cell) -> List<Proposal> {
+  spec is_sound = lineage.is_in_order(state.archive())
+  claim if is_sound {
+    every it in result {
+      state.archive().proposal(cell, it.batch) == some(it) and stands(state, cell, it.batch)
+    }
+  }
+
+  claim if is_sound {
+    every number: BatchNumber {
+      if stands(state, cell, number) {
+        any it in result { it.batch == number }
+      }
+    }
+  }
+
+  claim if is_sound and result.is_empty() {
+    every number: BatchNumber { not is_applied(state, cell, number) }
+  }
+
+  adopted = state.proposals_for(cell).filter(it => state.is_adopted(it.batch))
   replaced = Set.of(adopted.flat_map(it => it.follows))
+  prove if is_sound {
+    every number: BatchNumber {
+      replaced.has(number) == any later: BatchNumber {
+        is_applied(state, cell, later) and lineage.follows(state.archive(), cell, later, number)
+      }
+    }
+  }
+
+  // Nothing can have replaced the last to arrive.
+  spec last = adopted.map(it => it.batch).max()
+  prove if is_sound {
+    every later: BatchNumber {
+      if is_applied(state, cell, later) { last is some(number) and later <= number }
+    }
+  }
+
+  prove if is_sound and last is some(number) { stands(state, cell, number) }
+  prove if is_sound {
+    every number: BatchNumber {
+      if is_applied(state, cell, number) {
+        any it in adopted { it.batch == number }
+      }
+    }
+  }
+
   adopted.filter(it => not replaced.has(it.batch))
 }
 

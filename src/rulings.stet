@@ -7,7 +7,7 @@ import ./reasons
 import ./refusal { Refusal }
 import ./repeats
 import ./state { Ruling, State }
-import ./vocabulary { BatchId, BatchNumber }
+import ./vocabulary { BatchId, BatchNumber, Cell }
 import ./weighing
 
 pub data Acceptance is Json { accepted: List<BatchId> }
@@ -103,13 +103,28 @@ fn rule_on(edit state: State, batches: [BatchNumber], ruling: Ruling?) {
     }
 
     state.set_ruling(number, ruling)
-    if ruling?.decision == :rejected { repeats.find_spared(edit state, number) }
   }
 
+  proof if is_valid(was) {
+    repeats.rulings_are_local(was.facts(), state.facts(), batches)
+  }
+
+  repeats.update(edit state, batches)
+  spec found = state.facts()
+  proof if is_valid(was) { backing.rulings_are_local(was.facts(), found, batches) }
   touched = backing.update(edit state, batches) + batches
-  cells = touched.flat_map(number => state.batch(number).cells)
+  proof if is_valid(was) { repeats.rulings_are_local(found, state.facts(), []) }
+  cells = cells_of(state, touched)
   proof if is_valid(was) { policy.change_is_local(was, state, cells) }
   weighing.reweigh_cells(edit state, cells)
+}
+
+fn cells_of(state: State, batches: [BatchNumber]) -> List<Cell> {
+  claim every number in batches {
+    state.archive().batch(number) is some(batch) and every cell in batch.cells { result.has(cell) }
+  }
+
+  batches.flat_map(number => state.batch(number).cells)
 }
 
 // Oldest first. The adopted part of the chain is left out, so that there's no ruling on batches

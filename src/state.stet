@@ -379,6 +379,17 @@ pub fn State.set_spared(
   number: BatchNumber,
   take batches: List<BatchNumber>,
 ) {
+  claim every at: Cell {
+    every other: BatchNumber {
+      @facts().spared_by(at, other)
+        == if at == cell and other == number {
+          old batches
+        } else {
+          (old self).facts().spared_by(at, other)
+        }
+    }
+  }
+
   key: ProposalKey = (cell.specimen, cell.field.name, number)
   if batches.is_empty() { @spared.remove(key) } else { @spared.put(key, Spared { batches }) }
 }

@@ -3,10 +3,11 @@
 // further.
 part proofs/weighing
 
+import ./backing { is_upheld }
 import ./contests { Clash, Entrant }
 import ./lineage { is_complete }
 import ./policy {
-  clash_at, entrant_at, is_all_weighed, is_base, is_untrusted_at, is_weighed, threatens,
+  awaits, clash_at, entrant_at, is_all_weighed, is_base, is_untrusted_at, is_weighed, threatens,
 }
 import ./state { Facts, State }
 import ./verdicts { Case, Verdict }
@@ -34,6 +35,12 @@ pub fn weigh_arrival(edit state: State, number: BatchNumber) {
       or threatens(before.facts(), number, other)
   } {
     is_all_weighed(state)
+  }
+
+  claim if is_complete(before.archive())
+      and backing.is_in_step(before.facts())
+      and not is_upheld(before.facts(), number) {
+    keeps_upheld_verdicts(before, state)
   }
 
   reweigh(edit state, Set.of([number]))
@@ -79,6 +86,7 @@ fn reweigh(edit state: State, changed: Set<BatchNumber>) {
   spec is_sound = is_complete(before.archive())
   claim identical(state.facts(), facts)
   claim if is_sound and is_weighed_but_for(before, changed) { is_all_weighed(state) }
+  claim if is_sound and has_none_upheld(facts, changed) { keeps_upheld_verdicts(before, state) }
 
   affected = assess_affected(state, changed)
   numbers = affected.keys().sorted()
@@ -183,7 +191,11 @@ fn assess_affected(state: State, changed: Set<BatchNumber>) -> Map<BatchNumber, 
   spec facts = state.facts()
   spec is_sound = is_complete(state.archive())
   claim every number in changed { result.has(number) }
+  spec stays_clear = is_sound and has_none_upheld(facts, changed)
   claim if is_sound { is_whole(facts, result) }
+  claim if stays_clear {
+    every number, _ in result { not is_upheld(facts, number) }
+  }
 
   var affected = Map<BatchNumber, Assessment>(), assessor = Assessor {}, due = changed.keys()
   while due.pop() is some(number) {
@@ -201,7 +213,21 @@ fn assess_affected(state: State, changed: Set<BatchNumber>) -> Map<BatchNumber, 
       }
     }
 
+    invariant if stays_clear {
+      every it: BatchNumber {
+        if affected.has(it) or due.has(it) { not is_upheld(facts, it) }
+      }
+    }
+
     if affected.has(number) { continue }
+    prove every other: BatchNumber {
+      if stays_clear and depends_on(facts, other, number) and is_upheld(facts, other) {
+        is_upheld(facts, number)
+      }
+    } by {
+      upheld_rests_on_upheld(facts, other, number)
+    }
+
     assessment = assessor.assess(state, number)
     due.extend(upset_by(state, number, assessment))
     affected[number] = assessment
@@ -214,15 +240,18 @@ fn assess_affected(state: State, changed: Set<BatchNumber>) -> Map<BatchNumber, 
 fn upset_by(state: State, number: BatchNumber, assessment: Assessment) -> List<BatchNumber> {
   spec facts = state.facts()
   claim if assessment.describes(facts, number) {
-    every other: BatchNumber {
-      if depends_on(facts, other, number) { result.has(other) }
-    }
+    every other: BatchNumber { depends_on(facts, other, number) == result.has(other) }
   }
 
   var upset = state.dependents_of(number)
   for at, dispute in assessment.disputes {
     invariant every i in 0..at {
       if assessment.disputes[i].clash.bears_on_other() { upset.has(assessment.disputes[i].other) }
+    }
+
+    invariant every other in upset {
+      is_base(facts, number, other)
+        or any it in assessment.disputes { it.other == other and it.clash.bears_on_other() }
     }
 
     if dispute.clash.bears_on_other() { upset.push(dispute.other) }

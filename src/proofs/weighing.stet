@@ -46,7 +46,15 @@ spec fn are_entrants(facts: Facts, cell: Cell, entrants: [Entrant]) -> Bool {
 
 // Its verdict rests directly on the other's.
 spec fn depends_on(facts: Facts, number: BatchNumber, other: BatchNumber) -> Bool {
-  is_base(facts, other, number) or threatens(facts, other, number)
+  is_base(facts, other, number) or threatens(facts, other, number) or awaits(facts, number, other)
+}
+
+// The verdict on an accepted or backed batch rests only on others like it.
+proof fn upheld_rests_on_upheld(facts: Facts, number: BatchNumber, other: BatchNumber) {
+  require backing.is_in_step(facts), is_upheld(facts, number), depends_on(facts, number, other)
+  claim is_upheld(facts, other)
+
+  prove backing.is_in_step_at(facts, other)
 }
 
 // Each is described truly, and whatever depends on one is affected too.
@@ -69,11 +77,36 @@ spec fn is_weighed_but_for(state: State, changed: Set<BatchNumber>) -> Bool {
   }
 }
 
+// None of these batches is accepted or backed.
+spec fn has_none_upheld(facts: Facts, numbers: Set<BatchNumber>) -> Bool {
+  backing.is_in_step(facts) and every number in numbers { not is_upheld(facts, number) }
+}
+
+pub spec fn keeps_upheld_verdicts(before: State, after: State) -> Bool {
+  every number: BatchNumber {
+    if is_upheld(before.facts(), number) {
+      after.saved_verdict(number) == before.saved_verdict(number)
+    }
+  }
+}
+
 proof fn assessment_has_targets(facts: Facts, number: BatchNumber, assessment: Assessment) {
   require assessment.describes(facts, number)
   claim every other: BatchNumber {
-    if threatens(facts, number, other) {
-      any it in assessment.disputes { it.other == other and it.clash.threatens }
+    if threatens(facts, number, other) or awaits(facts, other, number) {
+      any it in assessment.disputes { it.other == other and it.clash.bears_on_other() }
+    }
+  }
+
+  claim every it in assessment.disputes {
+    if it.clash.bears_on_other() { depends_on(facts, it.other, number) }
+  }
+
+  prove every cell: Cell {
+    every other: BatchNumber {
+      (clash_at(facts, cell, other, number) is some(theirs)
+          and (theirs.is_threatened or theirs is :upsets_accepted))
+        == (clash_at(facts, cell, number, other) is some(mine) and mine.bears_on_other())
     }
   }
 }
@@ -105,7 +138,10 @@ spec fn are_positions(positions: Map<BatchNumber, Size>, numbers: [BatchNumber])
 
 spec fn has_stand_ins(cases: [Case]) -> Bool {
   cases.size >= stand_ins and every at in 0..stand_ins {
-    Int(cases[at].at_best) == at and cases[at].bases.size == 0 and cases[at].threats.size == 0
+    Int(cases[at].at_best) == at
+      and cases[at].bases.size == 0
+      and cases[at].threats.size == 0
+      and cases[at].awaits.size == 0
   }
 }
 
@@ -146,6 +182,16 @@ spec fn is_case_of(
         threatens(facts, rival, number) and at == position_in(state, positions, rival)
       }
     })
+    and (every rival: BatchNumber {
+      if awaits(facts, number, rival) {
+        any at in case.awaits { at == position_in(state, positions, rival) }
+      }
+    })
+    and (every at in case.awaits {
+      any rival: BatchNumber {
+        awaits(facts, number, rival) and at == position_in(state, positions, rival)
+      }
+    })
 }
 
 spec fn Assessment.is_boiled_down_to(
@@ -160,6 +206,16 @@ spec fn Assessment.is_boiled_down_to(
     and (every it in @disputes {
       if it.clash.is_threatened {
         any threat in case.threats { threat == position_in(state, positions, it.other) }
+      }
+    })
+    and (every it in @disputes {
+      if it.clash is :upsets_accepted {
+        any rival in case.awaits { rival == position_in(state, positions, it.other) }
+      }
+    })
+    and (every rival in case.awaits {
+      any it in @disputes {
+        it.clash is :upsets_accepted and rival == position_in(state, positions, it.other)
       }
     })
     and every threat in case.threats {
