@@ -52,10 +52,6 @@ pub fn update(edit state: State, ruled: [BatchNumber]) -> List<BatchNumber> {
       every it: BatchNumber { due.has(it) or is_in_step_at(state.facts(), it) }
     }
 
-    invariant every it: BatchNumber {
-      changed.has(it) or state.facts().is_backed(it) == was.is_backed(it)
-    }
-
     number = entry.key
     is_backed = has_backing(state, number)
     if is_backed == state.is_backed(number) { continue }
@@ -124,7 +120,6 @@ pub proof fn arrival_keeps_step(was: Facts, now: Facts, arrival: BatchNumber) {
   claim is_in_step(now) and not is_upheld(now, arrival)
 
   prove is_in_step_at(was, arrival) and not is_upheld(now, arrival)
-  prove every number: BatchNumber { is_in_step_at(was, number) and is_in_step_at(now, number) }
 }
 
 proof fn reaches_the_whole_chain(facts: Facts, later: BatchNumber, earlier: BatchNumber) {
@@ -133,7 +128,6 @@ proof fn reaches_the_whole_chain(facts: Facts, later: BatchNumber, earlier: Batc
   claim is_upheld(facts, earlier)
 
   if facts.archive.batch(later) is some(batch) {
-    prove every base in batch.bases { is_in_step_at(facts, base) and is_upheld(facts, base) }
     prove every base in batch.bases {
       if 0 < Int(base) < Int(later) and builds_on(facts.archive, base, earlier) {
         is_upheld(facts, earlier)
@@ -152,11 +146,6 @@ proof fn comes_from_an_accept(facts: Facts, number: BatchNumber) {
 
   claim any later: BatchNumber {
     facts.decision(later) == some(:accepted) and builds_on(archive, later, number)
-  }
-
-  prove is_in_step_at(facts, number)
-  prove every next: BatchNumber {
-    if is_base(facts, number, next) { builds_on(archive, next, number) }
   }
 
   prove every next: BatchNumber {

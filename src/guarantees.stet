@@ -155,7 +155,6 @@ pub proof fn backing_holds_off_a_rival(
   backing.is_as_defined(state.facts(), backed)
   backing.is_as_defined(state.facts(), rival)
   prove clash_at(state.facts(), cell, rival, backed) is some(:outranked) | some(:upsets_accepted)
-  prove threatens(state.facts(), backed, rival) or awaits(state.facts(), rival, backed)
   prove is_weighed(state, rival)
 }
 
@@ -175,7 +174,6 @@ pub proof fn rivals_are_never_both_adopted(
     if is_backed_against(state, one, other) { backing_holds_off_a_rival(state, cell, one, other) }
     if is_backed_against(state, other, one) { backing_holds_off_a_rival(state, cell, other, one) }
     prove is_weighed(state, one) and is_weighed(state, other)
-    prove not threatens_at(state, cell, one, other) and not threatens_at(state, cell, other, one)
   }
 }
 

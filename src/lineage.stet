@@ -195,7 +195,7 @@ pub proof fn closed_set_has_chain(
 }
 
 // A new batch doesn't change what the older ones build on.
-pub proof fn old_chains_stay(
+proof fn old_chains_stay(
   before: Archive,
   after: Archive,
   later: BatchNumber,

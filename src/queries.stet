@@ -128,12 +128,6 @@ pub fn current_value(state: State, cell: Cell) -> SourcedValue? {
 
   specimen = state.specimen(cell.specimen)
   standing = standing_at(state, cell)
-  prove if is_valid(state) {
-    every it in standing {
-      state.rank_of(it.source, specimen.family) == guarantees.rank(state, it.batch, cell)
-    }
-  }
-
   if standing.min_by(it => (-state.rank_of(it.source, specimen.family), it.batch)) is some(best) {
     prove if is_valid(state) {
       every it in standing { is_preferred(state, cell, best.batch, it.batch) }

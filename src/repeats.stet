@@ -55,12 +55,6 @@ pub fn update(edit state: State, ruled: [BatchNumber]) {
 
   for at, number in ruled {
     invariant if is_sound { are_found_but_for(state.facts(), ruled[at..]) }
-    invariant every cell: Cell {
-      every other: BatchNumber {
-        ruled.has(other)
-          or identical(state.facts().spared_by(cell, other), was.spared_by(cell, other))
-      }
-    }
 
     if state.decision_on(number) == :rejected { find_spared(edit state, number) }
   }
@@ -137,10 +131,6 @@ pub proof fn rulings_are_local(was: Facts, now: Facts, ruled: [BatchNumber]) {
   }
 
   claim are_found_but_for(now, ruled)
-
-  prove every number: BatchNumber {
-    if has_true_spares(was, number) { has_true_spares(now, number) }
-  }
 }
 
 // A new batch isn't in any older one's chain.
@@ -166,10 +156,5 @@ pub proof fn arrival_keeps_spares(
 
   prove every other: BatchNumber {
     builds_on(now.archive, number, other) == builds_on(was.archive, number, other)
-  } by {
-    lineage.old_chains_stay(was.archive, now.archive, number, other)
   }
-
-  prove every cell: Cell { has_true_spares_at(was, cell, number) }
-  prove every cell: Cell { has_true_spares_at(now, cell, number) }
 }

@@ -53,8 +53,6 @@ spec fn depends_on(facts: Facts, number: BatchNumber, other: BatchNumber) -> Boo
 proof fn upheld_rests_on_upheld(facts: Facts, number: BatchNumber, other: BatchNumber) {
   require backing.is_in_step(facts), is_upheld(facts, number), depends_on(facts, number, other)
   claim is_upheld(facts, other)
-
-  prove backing.is_in_step_at(facts, other)
 }
 
 // Each is described truly, and whatever depends on one is affected too.
@@ -100,14 +98,6 @@ proof fn assessment_has_targets(facts: Facts, number: BatchNumber, assessment: A
 
   claim every it in assessment.disputes {
     if it.clash.bears_on_other() { depends_on(facts, it.other, number) }
-  }
-
-  prove every cell: Cell {
-    every other: BatchNumber {
-      (clash_at(facts, cell, other, number) is some(theirs)
-          and (theirs.is_threatened or theirs is :upsets_accepted))
-        == (clash_at(facts, cell, number, other) is some(mine) and mine.bears_on_other())
-    }
   }
 }
 
