@@ -16,13 +16,14 @@ pub spec fn rank_at(facts: Facts, source: Source, cell: Cell) -> Rank {
 
 pub spec fn entrant_at(facts: Facts, cell: Cell, number: BatchNumber) -> Entrant? {
   proposal = facts.archive.proposal(cell, number) else return none
+  is_ruled_out = facts.decision(number) == some(:rejected)
   Entrant {
     proposal,
     rank: rank_at(facts, proposal.source, cell),
     is_accepted: facts.decision(number) == some(:accepted),
     is_backed: facts.is_backed(number),
-    is_ruled_out: facts.decision(number) == some(:rejected),
-    spares: facts.spared_by(cell, number),
+    is_ruled_out,
+    spares: if is_ruled_out { facts.spared_by(cell, number) } else { [] },
   }
 }
 

@@ -391,12 +391,15 @@ fn entrants_for(state: State, cell: Cell) -> List<Entrant> {
   claim if is_complete(state.archive()) { are_entrants(state.facts(), cell, result) }
 
   family = state.family_of(cell)
-  state.proposals_for(cell).map(proposal => Entrant {
-    proposal,
-    rank: state.rank_of(proposal.source, family),
-    is_accepted: state.decision_on(proposal.batch) == :accepted,
-    is_backed: state.is_backed(proposal.batch),
-    is_ruled_out: state.decision_on(proposal.batch) == :rejected,
-    spares: state.spared_by(cell, proposal.batch),
+  state.proposals_for(cell).map(proposal => {
+    decision = state.decision_on(proposal.batch)
+    Entrant {
+      proposal,
+      rank: state.rank_of(proposal.source, family),
+      is_accepted: decision == :accepted,
+      is_backed: state.is_backed(proposal.batch),
+      is_ruled_out: decision == :rejected,
+      spares: if decision == :rejected { state.spared_by(cell, proposal.batch) } else { [] },
+    }
   })
 }
