@@ -16,9 +16,11 @@ place of `NO_TLS`. The data is kept in `./data`, or the folder in `DATA`. To mak
 own, list your herbarium as a peer too.
 
 After you restore a backup, tell each peer that it must read the news from 0 and send its batches
-again. The first start on data from before there was backing weighs every batch again before it
-listens, and each verdict that changes is in the news. The earlier program can't open the data after
-that.
+again.
+
+The first start on data from before there was backing weighs every batch again before it listens,
+which took up to 11 s for a million corrections. Each verdict that changes is in the news. The
+earlier program can't open the data after that.
 
 To try it, in another bash:
 
@@ -128,9 +130,9 @@ later (src/guarantees.stet, and the last rule in `State.rules`):
   unless it's accepted or backed, or the rejected batch builds on it.
 - Revising another source's value takes a higher rank, or the curator. Unless the curator accepted
   one of the two, revising an equal is at best held, and revising a better source is rejected.
-- A batch with no ruling is adopted if its bases are, its source is trusted, and it outranks every
-  correction that it differs from, none of which is accepted, unless the rules above on backed
-  rivals and repeats hold it. Corrections that agree never clash, except as such a repeat.
+- A batch with no ruling is adopted if its bases are, its source is trusted, it repeats nothing that's
+  ruled out, and it outranks every correction that it differs from, none of which is accepted or a
+  backed rival. Corrections that agree never clash, except as such a repeat.
 - What a correction is recorded as following and revising is just what the bases imply
   (src/lineage.stet). So is which batches are backed (src/backing.stet), and which a rejection spares
   (src/repeats.stet).
