@@ -4,7 +4,7 @@
 None.
 
 ## Rules that must always hold
-1. A batch is applied whole, or left out whole.
+1. A batch is applied whole, or left out whole, apart from any corrections that its source withdrew.
 2. A batch is never applied without the batches that it builds on.
 3. Two rival batches are never both applied, and a less trusted one never wins unless the curator
    says so or the other is out for some other reason. Backing counts as the curator's say: a batch
@@ -13,15 +13,21 @@ None.
    A backed batch doesn't wait for a rival that's neither accepted nor backed.
 5. Every adopted value can be traced to its source, and nobody can speak for another source.
 6. What a peer is told is what the herbarium did, and a crash doesn't undo it.
-7. Which batch arrived first makes no difference to any verdict.
-8. No batch that a peer sends changes the verdict on a batch that the curator accepted.
+7. Which batch arrived first makes no difference to any verdict. The one place where timing matters
+   is whether a batch arrived, or was confirmed, before a withdrawal from one that it builds on.
+8. No request from a peer changes the verdict on a batch that the curator accepted, or lifts a
+   curator's rejection.
 9. Only the curator can let in a ruled-out correction that its source sends again.
 10. Every value shown comes from the adopted batch that's credited, and no adopted batch has replaced
     that correction.
+11. Only its own source can withdraw a correction, and once withdrawn it never gives a field its value
+    or disputes one, whatever anyone sends.
+12. A batch whose base another source has since changed is never adopted without its own source's
+    confirmation or the curator's say.
 
 ## Other rules
-- An adoption isn't final. A later rival, a ranking or a ruling can withdraw a batch, along with all
-  that builds on it.
+- An adoption isn't final. A later rival, a ranking, a ruling or a withdrawal can bring down a batch,
+  along with all that builds on it.
 - A batch that names a specimen outside the catalog, or builds on one that hasn't arrived, is refused
   and not kept. Its source can send it again later under the same id.
 - A source that contradicts its own batch without building on it ties with itself.
@@ -32,7 +38,8 @@ None.
   the source that ranks highest for the specimen today, and among equals the first to arrive. That
   credit is the one thing that depends on the order of arrival.
 - `accept` is refused as `blocked` if the batch still wouldn't be adopted: its chain contradicts
-  itself, builds on a batch that a curator rejected, or has an accepted rival.
+  itself, builds on a batch that a curator rejected, has a batch with nothing left, or has an accepted
+  rival.
 - A rival that's neither accepted nor backed never threatens a backed batch. Where it ranks at least
   as high, it's at best held, as `upsets_accepted`, unless the backed batch is rejected anyway.
 - Backing isn't a ruling. It lasts until the accept is reopened or replaced by a rejection, even if
@@ -43,10 +50,25 @@ None.
   its own source on which a curator's rejection stands, whichever arrived first. That doesn't apply
   if it's accepted or backed, or if the rejected batch builds on it, however far back.
 - Only the latest ruling on a batch is kept.
+- After a withdrawal, verdicts, reasons, values and credit are as if the batch had been sent without
+  those corrections, apart from the holds below. A batch with nothing left is rejected as `withdrawn`.
+- A withdrawal is `blocked` while a ruling stands on its batch or the batch is backed, unless there's
+  nothing new to withdraw. One with nothing new changes nothing.
+- A withdrawal may name a correction twice, which counts once. `"corrections":null` is a
+  `bad_request`, since some clients write an empty list that way, and withdrawing all is final.
+- A withdrawn correction still counts toward both quotas, and is still part of its batch when that's
+  sent again. So the same id without it is `id_in_use`.
+- A withdrawal holds, as `base_changed`, each batch from another source that already builds on its
+  batch, however far back, until that source confirms it. Accepting or backing one only suspends that.
+- A confirmation counts even while its batches are accepted, backed or rejected, and it reaches the
+  source's own batches through other sources' too.
+- A batch that's held for several changed bases has a reason for each, oldest first, and those come
+  before its other reasons.
 - Data that was saved under the earlier rules is weighed again before any request is answered, and
   each verdict that changes is in the news.
 - Every peer can read every batch, verdict and ruling. Only curators can list the rankings.
 - The news has only each batch's latest verdict. It adds up to a consistent whole once `more` is false.
+  Its positions may skip numbers.
 - A batch is given at most 20 reasons, and each names the first field where it applies. Each would
   be enough for the verdict by itself, so a rival that the batch threatens in turn is never given as
   why it was rejected.
