@@ -75,8 +75,14 @@ fn has_backing(state: State, number: BatchNumber) -> Bool {
   claim (result == state.facts().is_backed(number)) == is_in_step_at(state.facts(), number)
 
   state.decision_on(number) != :accepted
-    and state.dependents_of(number)
-      .any(later => state.decision_on(later) == :accepted or state.is_backed(later))
+    and state.dependents_of(number).any(later => upholds(state, later))
+}
+
+// Whether the batch is accepted or backed.
+pub fn upholds(state: State, number: BatchNumber) -> Bool {
+  claim result == is_upheld(state.facts(), number)
+
+  state.decision_on(number) == :accepted or state.is_backed(number)
 }
 
 // ## Lemmas

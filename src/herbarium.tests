@@ -2,11 +2,12 @@
 import ./access
 import ./commands
 import ./intake
-import ./protocol { CatalogEntry, Correction, Submission }
+import ./protocol { CatalogEntry, Correction, Submission, Withdrawal }
 import ./queries
 import ./reasons
 import ./state { State }
 import ./vocabulary { BatchNumber, BatchId, Cell, Family, Field, Rank, Source, SpecimenId, Value }
+import ./withdrawals
 
 pub fn value(text: Str) -> Value { Value.read(text) else panic("not a value") }
 
@@ -70,4 +71,16 @@ pub fn submit(edit state: State, id: Str, changes: Str, builds_on: [Str] = [], q
 
   sent = Submission { id: local, builds_on: builds_on.map(base => BatchId(base)), corrections }
   _ = intake.record(edit state, access.peer(source), sent, Moment.epoch(), quota)
+}
+
+// Withdraws the corrections that are written as in "orchid.name coffee.date", or else all of them.
+pub fn withdraw(edit state: State, id: Str, fields: Str = "", now: Moment = Moment.epoch()) {
+  [source, local] = id.split('/').list() else panic("not a batch id")
+  cells = fields.words().map(word => {
+    [specimen, field] = word.split('.').list() else panic("not a field")
+    Cell { specimen, field: Field.from_name(field) else panic("not a field") }
+  })
+
+  sent = Withdrawal { id: local, corrections: if cells.is_empty() { none } else { cells } }
+  _ = withdrawals.withdraw(edit state, access.peer(source), sent, now)
 }

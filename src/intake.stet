@@ -146,12 +146,12 @@ fn add(edit state: State, take batch: Batch, proposals: [Proposal]) {
   weighing.weigh_arrival(edit state, number)
 }
 
-// A batch's corrections, in order of specimen and then field.
+// A batch's corrections as they were sent, in order of specimen and then field.
 pub fn corrections_of(state: State, number: BatchNumber) -> List<Correction> {
-  state.batch(number).cells.map(cell => Correction {
+  state.batch(number).cells_as_sent().map(cell => Correction {
     specimen: cell.specimen,
     field: cell.field,
-    value: state.proposal(cell, number).value,
+    value: state.withdrawn_from(cell, number)?.value else state.proposal(cell, number).value,
   })
 }
 
@@ -252,7 +252,8 @@ fn proposals_with_room(state: State, peer: Peer, cell: Cell) -> List<Proposal> {
 
   _ = state.specimen(cell.specimen)
   earlier = state.proposals_for(cell)
-  if earlier.count(it => it.source == peer.source) >= max_corrections_per_cell {
+  withdrawn = state.withdrawn_for(cell).count(it => it.source == peer.source)
+  if earlier.count(it => it.source == peer.source) + withdrawn >= max_corrections_per_cell {
     fail Refusal(
       :over_quota,
       "{peer.source} has corrected the {cell.field.name} of {cell.specimen} too often",

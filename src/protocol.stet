@@ -55,6 +55,9 @@ fn has_distinct_cells(corrections: [Correction]) -> Bool {
   Set.of(corrections.map(it => (it.specimen, it.field))).size == corrections.size
 }
 
+// Without `corrections`, it's all of them.
+pub data Withdrawal { id: LocalId, corrections: List<Cell>? }
+
 pub data AboutSpecimen { specimen: SpecimenId }
 pub data AboutBatch { batch: BatchId }
 pub data NewsPage { after: Size = 0 }

@@ -10,8 +10,8 @@ const max_reasons = 20
 
 pub data Outcome is Json { batch: BatchId, verdict: Verdict, reasons: List<Reason> }
 
-// `why` is "ruled_out", "untrusted", "builds_on" or the name of a contests.Clash, and `other` is
-// the batch that stands in the way.
+// `why` is "withdrawn", "ruled_out", "untrusted", "builds_on" or the name of a contests.Clash, and
+// `other` is the batch that stands in the way.
 pub data Reason {
   why: Text,
   other: BatchId? = none,
@@ -32,6 +32,7 @@ pub fn outcome(state: State, number: BatchNumber) -> Outcome {
 fn reasons_for(state: State, number: BatchNumber, verdict: Verdict) -> List<Reason> {
   assessment = weighing.assess(state, number)
   var reasons = List<Reason>()
+  if assessment.has_nothing_left { reasons.push(Reason { why: "withdrawn" }) }
   if assessment.is_ruled_out { reasons.push(Reason { why: "ruled_out" }) }
   if assessment.untrusted is some(cell) {
     reasons.push(Reason { why: "untrusted", specimen: cell.specimen, field: cell.field })

@@ -142,7 +142,12 @@ fn chain_to_accept(state: State, number: BatchNumber) -> List<BatchNumber> {
     due.extend(state.bases_of(base))
   }
 
-  chain.keys().sorted()
+  numbers = chain.keys().sorted()
+  if numbers.first_where(link => state.has_nothing_left(link)) is some(empty) {
+    fail Refusal(:blocked, "{state.id_of(empty)} was withdrawn by its source")
+  }
+
+  numbers
 }
 
 fn blocked(state: State, stuck: BatchNumber) -> Refusal {

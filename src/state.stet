@@ -21,13 +21,23 @@ pub fn Specimen.label(self, field: Field) -> Value? {
   }
 }
 
-// A batch as it arrived. Its values are in `State.proposals`, one for each of its cells.
+// A batch as it arrived, less what its source has withdrawn. Its values are in `State.proposals`,
+// one for each of its cells.
 pub data Batch {
   id: BatchId,
   source: Source,
   bases: List<BatchNumber>,
   cells: List<Cell>,
   received: Moment,
+  withdrawn: List<Cell> = [],  // The cells that it has lost, whose values are in `State.withdrawn`.
+}
+
+// The record of a correction that its source withdrew. Weighing never reads these.
+pub data Withdrawn { batch: BatchNumber, source: Source, value: Value, at: Moment }
+
+// In order of specimen and then field.
+pub fn Batch.cells_as_sent(self) -> List<Cell> {
+  (@cells + @withdrawn).sorted_by(it => (it.specimen[..], it.field.name))
 }
 
 data BatchIndexes {
@@ -95,6 +105,7 @@ pub type State {
   pub specimens: store.Table<SpecimenId, Specimen> = store.Table(),
   batches: store.Table<BatchNumber, Batch, store.InMemory, BatchIndexes> = store.Table(),
   proposals: store.Table<ProposalKey, Proposal> = store.Table(),
+  withdrawn: store.Table<ProposalKey, Withdrawn> = store.Table(),
   usage: store.Table<Source, Usage> = store.Table(),
   standings: store.Table<BatchNumber, Standing, store.InMemory, StandingIndexes> = store.Table(),
   rankings: store.Table<(Source, Text), Ranking> = store.Table(),
@@ -114,9 +125,15 @@ pub fn State.new() -> State { State {} }
 pub State is saved_state.Stored {
   // This runs after every change, and nothing is saved if a rule is broken.
   fn rules(before: State, after: State, edit tx: saved_state.Tx) {
-    history_is_fixed = after.batches.all_old_rows(before.batches, _ => false)
-      and after.proposals.all_old_rows(before.proposals, _ => false)
-    tx.guard_rule("a batch is never changed or removed", history_is_fixed)
+    history_is_fixed = after.keeps_batches(before) and after.keeps_corrections(before)
+    tx.guard_rule("what a peer sent is never changed or removed", history_is_fixed)
+
+    withdrawals_are_final = after.withdrawn.all_old_rows(before.withdrawn, _ => false)
+      and after.proposals.all_changes(before.proposals, (key, _, now) => {
+        now is none or not after.withdrawn.has(key)
+      })
+
+    tx.guard_rule("a withdrawal is final", withdrawals_are_final)
 
     all_are_weighed =
       after.batches.all_changes(before.batches, (number, _, _) => after.standings.has(number))
@@ -145,6 +162,28 @@ pub State is saved_state.Stored {
       proved require if policy.is_valid(before) { policy.is_valid(after) }
     }
   }
+}
+
+// A batch may only have some of its cells marked as withdrawn.
+fn State.keeps_batches(self, before: State) -> Bool {
+  @batches.all_changes(before.batches, (_, old_batch, new_batch) => {
+    was = old_batch else return true
+    now = new_batch else return false
+    now == Batch { ..was, cells: now.cells, withdrawn: now.withdrawn }
+      and now.cells_as_sent() == was.cells_as_sent()
+  })
+}
+
+// A correction keeps its source and its value, even once it's withdrawn.
+fn State.keeps_corrections(self, before: State) -> Bool {
+  @proposals.all_changes(before.proposals, (key, old_proposal, new_proposal) => {
+    was = old_proposal else return true
+    if new_proposal is some(now) {
+      now.batch == was.batch and now.source == was.source and now.value == was.value
+    } else {
+      @withdrawn.get(key) is some(it) and it.source == was.source and it.value == was.value
+    }
+  })
 }
 
 fn State.keeps_chain_whole(self, number: BatchNumber) -> Bool {
@@ -349,6 +388,55 @@ pub fn State.add_batch(edit self, take batch: Batch, proposals: [Proposal]) {
   entries = @usage_of(batch.source) + batch.cells.size + batch.bases.size
   @usage.put(batch.source, Usage { entries })
   @batches.insert(number, batch)
+}
+
+// ## Withdrawals
+
+pub fn State.has_nothing_left(self, number: BatchNumber) -> Bool {
+  @batches.read(number, batch => batch.cells.is_empty()) else panic("a batch is never removed")
+}
+
+pub fn State.withdrawn_from(self, cell: Cell, number: BatchNumber) -> Withdrawn? {
+  @withdrawn.get((cell.specimen, cell.field.name, number))
+}
+
+// Oldest batch first.
+pub fn State.withdrawn_for(self, cell: Cell) -> List<Withdrawn> {
+  @withdrawn.all().under((cell.specimen, cell.field.name)).values()
+}
+
+// Moves the batch's corrections to these cells into the record of withdrawals. `left` has each
+// cell's other proposals, as they are without that one.
+pub fn State.withdraw(
+  edit self,
+  number: BatchNumber,
+  cells: [Cell],
+  left: [List<Proposal>],
+  now: Moment,
+) {
+  require left.size == cells.size
+
+  for at, cell in cells {
+    gone = @proposal(cell, number)
+    key: ProposalKey = (cell.specimen, cell.field.name, number)
+    @withdrawn.insert(key, Withdrawn {
+      batch: number,
+      source: gone.source,
+      value: gone.value,
+      at: now,
+    })
+
+    @proposals.remove(key)
+    for it in left[at] {
+      if it != @proposal(cell, it.batch) {
+        @proposals.put((cell.specimen, cell.field.name, it.batch), it)
+      }
+    }
+  }
+
+  was = @batch(number)
+  kept = was.cells.filter(cell => not cells.has(cell))
+  @batches.put(number, Batch { ..was, cells: kept, withdrawn: was.withdrawn + cells })
 }
 
 // ## Rulings

@@ -1,5 +1,5 @@
 // These tests break each rule in `State.rules` on purpose, which the requests never do.
-import ./herbarium { ranked_herbarium, submit }
+import ./herbarium { ranked_herbarium, submit, value, withdraw }
 
 // Returns the rule that this edit breaks. Before it, batches 1 and 2 are an adopted chain, and 3
 // and 4 are a chain that lost to it.
@@ -19,6 +19,7 @@ fn broken_by(make_edit: fn(edit State) fails Refusal) -> Text {
 
 test "an ordinary change breaks no rule" {
   expect broken_by(state => submit(edit state, "kew/3", "orchid.name=e")) == "none"
+  expect broken_by(state => withdraw(edit state, "kew/1")) == "none"
 }
 
 test "a chain can't be broken from either end" {
@@ -49,6 +50,29 @@ test "a batch can't be credited to another source" {
 
   expect broken_by(state => state.proposals.remove(("orchid", "name", BatchNumber(1))))
     .contains("never changed")
+}
+
+test "nor can it lose a cell, or have a value changed" {
+  expect broken_by(state => {
+    _ = state.batches.update(BatchNumber(1), it => { it.cells = [] })
+  }).contains("never changed")
+
+  expect broken_by(state => {
+    _ = state.proposals.update(("orchid", "name", BatchNumber(1)), it => { it.value = value("z") })
+  }).contains("never changed")
+}
+
+test "a withdrawn correction can't come back, or lose its record" {
+  var before = ranked_herbarium()
+  submit(edit before, "kew/1", "orchid.name=a")
+  key: ProposalKey = ("orchid", "name", BatchNumber(1))
+  proposal = before.proposals.get(key) else panic("it was just sent")
+  withdraw(edit before, "kew/1")
+
+  var after = copy before, tx = saved_state.fake_tx("", Moment.epoch())
+  if each(true, false) { after.proposals.put(key, proposal) } else { after.withdrawn.remove(key) }
+  saved_state.run_rules(before, after, edit tx)
+  expect tx.broken_rule is some(broken) and "{broken.text()}".contains("final")
 }
 
 test "a batch can't go without a verdict" {

@@ -20,6 +20,7 @@ pub data Dispute { other: BatchNumber, clash: Clash, cell: Cell }
 pub data Assessment {
   bases: List<BatchNumber>,
   is_ruled_out: Bool,       // Whether the curator has rejected it.
+  has_nothing_left: Bool,   // Whether its source has withdrawn all of it.
   untrusted: Cell? = none,  // The first cell for whose family its source isn't trusted at all.
   disputes: List<Dispute> = [],
 }
@@ -70,6 +71,12 @@ pub fn reweigh_cells(edit state: State, cells: [Cell]) {
   }
 
   reweigh(edit state, batches)
+}
+
+// Revisits these batches after a peer has changed one of its own. That can't upset any that's
+// accepted or backed, so those are passed over.
+pub fn reweigh_for_peer(edit state: State, numbers: [BatchNumber]) {
+  reweigh(edit state, Set.of(numbers.filter(number => not backing.upholds(state, number))))
 }
 
 // Revisits every batch, whatever its verdict was.
@@ -272,7 +279,7 @@ fn Assessment.case(self, state: State, positions: Map<BatchNumber, Size>) -> Cas
     case.bases.push(position_of(state, positions, base))
   }
 
-  if @is_ruled_out or @untrusted is not none { case.at_best = :rejected }
+  if @is_ruled_out or @has_nothing_left or @untrusted is not none { case.at_best = :rejected }
   for dispute in @disputes {
     if Int(dispute.clash.at_best) < Int(case.at_best) { case.at_best = dispute.clash.at_best }
     if dispute.clash.is_threatened {
@@ -311,6 +318,7 @@ fn Assessor.assess(edit self, state: State, number: BatchNumber) -> Assessment {
   var assessment = Assessment {
     bases: batch.bases,
     is_ruled_out: state.decision_on(number) == :rejected,
+    has_nothing_left: batch.cells.is_empty(),
   }
 
   var seen = Set<(BatchNumber, Clash)>()
