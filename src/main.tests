@@ -346,7 +346,7 @@ fn receive(connection: Str) -> Text {
   write_bytes(connection, "", 1s).bytes().utf8_lossy().trim_end()
 }
 
-test "a follower is told when its batch is withdrawn, until its next request" {
+test "a follower is told when its batch is beaten, until its next request" {
   with_server(() => {
     prepare(kew: 9, paris: 5)
     _ = send("paris", submit)
@@ -356,11 +356,11 @@ test "a follower is told when its batch is withdrawn, until its next request" {
     expect receive("paris") == ""
 
     _ = send("kew", submit.replace("Cinchona", "Remijia"))
-    withdrawal = `{"news":[{"batch":"paris/1","verdict":"rejected"},`
+    beaten = `{"news":[{"batch":"paris/1","verdict":"rejected"},`
       + `{"batch":"kew/1","verdict":"adopted"}],"next":3,"more":false}`
-    expect receive("paris") == withdrawal
+    expect receive("paris") == beaten
 
-    expect send("paris", `{"op":"news","after":1}`) == withdrawal
+    expect send("paris", `{"op":"news","after":1}`) == beaten
     expect send("ana", rule("reject", "kew/1")) == ok
     expect receive("paris") == ""
   })

@@ -386,8 +386,7 @@ fn expect_same_traces(state: State, model: Model, fates: [Fate]) {
     })
 
     reply = queries.provenance(state, cell)
-    expect reply.history.map(it => "{it.batch} {it.value} {it.verdict.name} {it.revises}")
-      == expected
+    expect reply.history.map(it => "{it.batch} {it.value} {it.verdict} {it.revises}") == expected
     expect reply.label?.written == model.labels.get(cell)
     expect reply.current == queries.current_value(state, cell)
   }

@@ -10,7 +10,6 @@ import ./policy { is_valid }
 import ./protocol { Correction, Ranking }
 import ./reasons { Outcome }
 import ./state { Ruling, State }
-import ./verdicts { Verdict }
 import ./vocabulary { BatchId, BatchNumber, Cell, Family, SpecimenId, Value }
 
 const held_per_page = 50
@@ -204,9 +203,10 @@ pub data TraceReply is Json { current: SourcedValue?, label: Value?, history: Li
 pub data TraceEntry {
   batch: BatchId,
   value: Value,
-  verdict: Verdict,
+  verdict: Text,  // Its batch's, or "withdrawn".
   received: Moment,
   revises: List<BatchId>,
+  withdrawn: Moment? = none,
 }
 
 // Everything that has been said about one field, oldest first.
@@ -218,14 +218,34 @@ pub fn provenance(state: State, cell: Cell) -> TraceReply {
   TraceReply {
     current: current_value(state, cell),
     label: state.specimen(cell.specimen).label(cell.field),
-    history: state.proposals_for(cell).map(proposal => TraceEntry {
-      batch: state.id_of(proposal.batch),
-      value: proposal.value,
-      verdict: state.verdict_of(proposal.batch),
-      received: state.batch(proposal.batch).received,
-      revises: proposal.revises.map(earlier => state.id_of(earlier)),
-    }),
+    history: history_of(state, cell),
   }
+}
+
+fn history_of(state: State, cell: Cell) -> List<TraceEntry> {
+  var entries = Map<BatchNumber, TraceEntry>()
+  for it in state.proposals_for(cell) {
+    entries[it.batch] = TraceEntry {
+      batch: state.id_of(it.batch),
+      value: it.value,
+      verdict: state.verdict_of(it.batch).name,
+      received: state.batch(it.batch).received,
+      revises: it.revises.map(earlier => state.id_of(earlier)),
+    }
+  }
+
+  for it in state.withdrawn_for(cell) {
+    entries[it.batch] = TraceEntry {
+      batch: state.id_of(it.batch),
+      value: it.value,
+      verdict: "withdrawn",
+      received: state.batch(it.batch).received,
+      revises: [],
+      withdrawn: it.at,
+    }
+  }
+
+  entries.entry_list().sorted_by(it => it.key).map(it => it.value)
 }
 
 // ## Batches
@@ -235,8 +255,10 @@ pub data BatchReply is Json {
   ruling: Ruling?,
   received: Moment,
   builds_on: List<BatchId>,
-  corrections: List<Correction>,
+  corrections: List<ListedCorrection>,
 }
+
+pub data ListedCorrection { sent: format.Flat<Correction>, withdrawn: Moment? }
 
 pub fn batch(state: State, id: BatchId) -> BatchReply {
   number = state.number_of(id)
@@ -245,7 +267,10 @@ pub fn batch(state: State, id: BatchId) -> BatchReply {
     ruling: state.ruling_on(number),
     received: state.batch(number).received,
     builds_on: state.bases_of(number).map(base => state.id_of(base)),
-    corrections: intake.corrections_of(state, number),
+    corrections: intake.corrections_of(state, number).map(it => ListedCorrection {
+      sent: format.Flat(it),
+      withdrawn: state.withdrawn_from(Cell { specimen: it.specimen, field: it.field }, number)?.at,
+    }),
   }
 }
 

@@ -1,8 +1,8 @@
 import ./access { curator }
-import ./herbarium { file_under, rank, ranked_herbarium, shown, submit }
+import ./herbarium { file_under, rank, ranked_herbarium, shown, submit, withdraw }
 import ./rulings
 
-test "all of a withdrawn batch's values go, even those that nobody disputed" {
+test "all of a beaten batch's values go, even those that nobody disputed" {
   var state = ranked_herbarium()
   submit(edit state, "paris/1", "orchid.name=a coffee.name=b coffee.place=c")
   expect shown(state, "coffee", :name) == "b from paris/1"
@@ -59,8 +59,28 @@ test "a trace has every correction to a field, with its source and its fate" {
   submit(edit state, "kew/1", "orchid.name=c", ["paris/1"])
   reply = provenance(state, Cell { specimen: "orchid", field: :name })
   expect reply.label?.written == "unnamed" and reply.current?.from == "kew/1"
-  expect reply.history.map(it => "{it.batch} {it.value} {it.verdict.name} {it.revises.join(",")}")
+  expect reply.history.map(it => "{it.batch} {it.value} {it.verdict} {it.revises.join(",")}")
     == ["paris/1 a adopted ", "lima/1 b rejected ", "kew/1 c adopted paris/1"]
+}
+
+test "a withdrawn correction keeps its place in its batch and its trace, and its first time" {
+  var state = ranked_herbarium()
+  submit(edit state, "paris/1", "orchid.name=a")
+  submit(edit state, "kew/1", "coffee.name=b orchid.name=k vanilla.name=c", ["paris/1"])
+  submit(edit state, "lima/1", "orchid.name=z", ["kew/1"])
+  withdraw(edit state, "kew/1", "orchid.name", Moment.from_seconds(1))
+  withdraw(edit state, "kew/1", "orchid.name coffee.name", Moment.from_seconds(2))
+  reply = json.parse(json.encode(batch(state, "kew/1")))
+  expect reply.at("corrections").items().map(it => it.json()) == [
+    `{"specimen":"coffee","field":"name","value":"b","withdrawn":"1970-01-01T00:00:02.000Z"}`,
+    `{"specimen":"orchid","field":"name","value":"k","withdrawn":"1970-01-01T00:00:01.000Z"}`,
+    `{"specimen":"vanilla","field":"name","value":"c"}`,
+  ]
+
+  history = provenance(state, Cell { specimen: "orchid", field: :name }).history
+  expect history.map(it => "{it.batch} {it.value} {it.verdict} {it.revises.join(",")}")
+    == ["paris/1 a adopted ", "kew/1 k withdrawn ", "lima/1 z rejected paris/1"]
+  expect history.map(it => it.withdrawn) == [none, Moment.from_seconds(1), none]
 }
 
 test "held batches are listed oldest first, 50 at a time" {

@@ -396,6 +396,11 @@ pub fn State.has_nothing_left(self, number: BatchNumber) -> Bool {
   @batches.read(number, batch => batch.cells.is_empty()) else panic("a batch is never removed")
 }
 
+// How many corrections the batch has lost.
+pub fn State.withdrawn_count(self, number: BatchNumber) -> Size {
+  @batches.read(number, batch => batch.withdrawn.size) else panic("a batch is never removed")
+}
+
 pub fn State.withdrawn_from(self, cell: Cell, number: BatchNumber) -> Withdrawn? {
   @withdrawn.get((cell.specimen, cell.field.name, number))
 }
@@ -405,8 +410,8 @@ pub fn State.withdrawn_for(self, cell: Cell) -> List<Withdrawn> {
   @withdrawn.all().under((cell.specimen, cell.field.name)).values()
 }
 
-// Moves the batch's corrections to these cells into the record of withdrawals. `left` has each
-// cell's other proposals, as they are without that one.
+// Moves the batch's corrections to these cells into the record of withdrawals, and puts it in the
+// news. `left` has each cell's other proposals, as they are without that one.
 pub fn State.withdraw(
   edit self,
   number: BatchNumber,
@@ -437,6 +442,7 @@ pub fn State.withdraw(
   was = @batch(number)
   kept = was.cells.filter(cell => not cells.has(cell))
   @batches.put(number, Batch { ..was, cells: kept, withdrawn: was.withdrawn + cells })
+  @announce(number, @verdict_of(number))
 }
 
 // ## Rulings
@@ -505,7 +511,10 @@ pub fn State.set_verdict(edit self, number: BatchNumber, verdict: Verdict) {
     other == number or @saved_verdict(other) == (old self).saved_verdict(other)
   }
 
-  if @standings.get(number)?.verdict == verdict { return }
+  if @standings.get(number)?.verdict != verdict { @announce(number, verdict) }
+}
+
+fn State.announce(edit self, number: BatchNumber, verdict: Verdict) {
   @latest_news += 1
   @standings.put(number, Standing { verdict, position: @latest_news })
 }
