@@ -5,7 +5,7 @@ import server/auth
 import server/auth_throttle
 import server/config
 import ./refusal { Refusal }
-import ./vocabulary { Source }
+import ./vocabulary { BatchId, LocalId, Source }
 
 pub type Tokens { curators: config.Tokens, peers: config.Tokens }
 
@@ -61,4 +61,10 @@ pub fn Caller.as_peer(self) -> Peer {
 
   if @role is not :peer { fail Refusal(:forbidden, "only a peer may do that") }
   Peer { source: Source.of(@name) else panic("the peers' names are checked at startup") }
+}
+
+// A peer names a batch only by its own id for it, so it can't name another source's.
+pub fn Peer.batch_id(self, local: LocalId) -> BatchId {
+  // allow(slow-guard): an id is under 100 bytes.
+  "{@source}/{local}"
 }

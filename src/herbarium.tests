@@ -1,6 +1,7 @@
 // Helpers for tests that work on a State, with no server around it.
 import ./access
 import ./commands
+import ./confirmations
 import ./intake
 import ./protocol { CatalogEntry, Correction, Submission, Withdrawal }
 import ./queries
@@ -36,6 +37,13 @@ pub fn ranked_herbarium() -> State {
   rank(edit state, "paris", 5)
   rank(edit state, "madrid", 5)
   rank(edit state, "lima", 1)
+  state
+}
+
+// The same, with five grasses that are called s1 to s5.
+pub fn five_specimens() -> State {
+  var state = ranked_herbarium()
+  for at in 1..=5 { file_under(edit state, "s{at}", "Poaceae") }
   state
 }
 
@@ -83,4 +91,9 @@ pub fn withdraw(edit state: State, id: Str, fields: Str = "", now: Moment = Mome
 
   sent = Withdrawal { id: local, corrections: if cells.is_empty() { none } else { cells } }
   _ = withdrawals.withdraw(edit state, access.peer(source), sent, now)
+}
+
+pub fn confirm(edit state: State, id: Str) {
+  [source, local] = id.split('/').list() else panic("not a batch id")
+  _ = confirmations.confirm(edit state, access.peer(source), local)
 }

@@ -71,8 +71,7 @@ pub fn record(
     again.id == "{peer.source}/{sent.id}" and identical(state, old state)
   }
 
-  // allow(slow-guard): an id is under 100 bytes.
-  id: BatchId = "{peer.source}/{sent.id}"
+  id = peer.batch_id(sent.id)
   bases = find_bases(state, sent.builds_on)
   corrections = sent.corrections.sorted_by(it => (it.specimen[..], it.field.name))
   if state.find_batch(id) is some(number) {

@@ -90,6 +90,10 @@ data Backing {}
 // That never changes, so the row may outlast the rejection.
 data Spared { batches: List<BatchNumber> }
 
+// A batch has one of these from when another source withdraws from one that it builds on, until
+// it's confirmed (src/confirmations.stet). These are the oldest that were withdrawn from.
+data ChangedBases { batches: List<BatchNumber> }
+
 data Ranking { rank: Rank }
 
 // In a ranking's key, this stands for every family that the source has no other ranking for.
@@ -112,6 +116,7 @@ pub type State {
   rulings: store.Table<BatchNumber, Ruling> = store.Table(),
   backings: store.Table<BatchNumber, Backing> = store.Table(),
   spared: store.Table<ProposalKey, Spared> = store.Table(),
+  changed_bases: store.Table<BatchNumber, ChangedBases> = store.Table(),
   pub readonly latest_news: Size = 0,
   pub is_upgraded: Bool = false,  // Whether src/upgrade.stet has been run on this data.
 }
@@ -295,9 +300,13 @@ pub fn State.batch(self, number: BatchNumber) -> Batch {
   @batches.get(number) else panic("a batch is never removed")
 }
 
-// This and `bases_of` don't copy the batch's cells, as `batch` does.
+// This and the next two don't copy the batch's cells, as `batch` does.
 pub fn State.id_of(self, number: BatchNumber) -> BatchId {
   @batches.read(number, batch => batch.id) else panic("a batch is never removed")
+}
+
+pub fn State.source_of(self, number: BatchNumber) -> Source {
+  @batches.read(number, batch => batch.source) else panic("a batch is never removed")
 }
 
 pub fn State.bases_of(self, number: BatchNumber) -> List<BatchNumber> {
@@ -443,6 +452,18 @@ pub fn State.withdraw(
   kept = was.cells.filter(cell => not cells.has(cell))
   @batches.put(number, Batch { ..was, cells: kept, withdrawn: was.withdrawn + cells })
   @announce(number, @verdict_of(number))
+}
+
+pub fn State.changed_bases_of(self, number: BatchNumber) -> List<BatchNumber> {
+  @changed_bases.read(number, it => it.batches) else []
+}
+
+pub fn State.set_changed_bases(edit self, number: BatchNumber, take batches: List<BatchNumber>) {
+  if batches.is_empty() {
+    @changed_bases.remove(number)
+  } else {
+    @changed_bases.put(number, ChangedBases { batches })
+  }
 }
 
 // ## Rulings

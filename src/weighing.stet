@@ -19,8 +19,9 @@ pub data Dispute { other: BatchNumber, clash: Clash, cell: Cell }
 // What there is to say about a batch before any verdict is known.
 pub data Assessment {
   bases: List<BatchNumber>,
-  is_ruled_out: Bool,       // Whether the curator has rejected it.
-  has_nothing_left: Bool,   // Whether its source has withdrawn all of it.
+  is_ruled_out: Bool,  // Whether the curator has rejected it.
+  has_nothing_left: Bool,  // Whether its source has withdrawn all of it.
+  changed_bases: List<BatchNumber>,  // Those that it's held for, until its source confirms it.
   untrusted: Cell? = none,  // The first cell for whose family its source isn't trusted at all.
   disputes: List<Dispute> = [],
 }
@@ -279,6 +280,7 @@ fn Assessment.case(self, state: State, positions: Map<BatchNumber, Size>) -> Cas
     case.bases.push(position_of(state, positions, base))
   }
 
+  if not @changed_bases.is_empty() { case.at_best = :held }
   if @is_ruled_out or @has_nothing_left or @untrusted is not none { case.at_best = :rejected }
   for dispute in @disputes {
     if Int(dispute.clash.at_best) < Int(case.at_best) { case.at_best = dispute.clash.at_best }
@@ -319,6 +321,7 @@ fn Assessor.assess(edit self, state: State, number: BatchNumber) -> Assessment {
     bases: batch.bases,
     is_ruled_out: state.decision_on(number) == :rejected,
     has_nothing_left: batch.cells.is_empty(),
+    changed_bases: holding_bases(state, number),
   }
 
   var seen = Set<(BatchNumber, Clash)>()
@@ -345,6 +348,12 @@ fn Assessor.assess(edit self, state: State, number: BatchNumber) -> Assessment {
   }
 
   assessment
+}
+
+// A change to its bases doesn't hold a batch while it's accepted or backed.
+fn holding_bases(state: State, number: BatchNumber) -> List<BatchNumber> {
+  changed = state.changed_bases_of(number)
+  if changed.is_empty() or backing.upholds(state, number) { [] } else { changed }
 }
 
 // Adds what one cell has to say. `seen` has each kind of dispute that's noted already.

@@ -1,17 +1,18 @@
 // Lets a peer take corrections out of its own batch, which is then weighed as if it had been sent
 // without them.
 import ./access { Peer }
+import ./confirmations
 import ./contests { Proposal }
 import ./protocol { Withdrawal }
 import ./refusal { Refusal }
 import ./revisions
 import ./state { State }
-import ./vocabulary { BatchId, BatchNumber, Cell, LocalId }
+import ./vocabulary { BatchNumber, Cell }
 import ./weighing
 
 // Returns the batch's number. Corrections that are already withdrawn are passed over.
 pub fn withdraw(edit state: State, peer: Peer, sent: Withdrawal, now: Moment) -> BatchNumber {
-  number = own_batch(state, peer, sent.id)
+  number = state.number_of(peer.batch_id(sent.id))
   cells = cells_to_withdraw(state, number, sent)
   if cells.is_empty() { return number }
   if state.decision_on(number) is not none or state.is_backed(number) {
@@ -20,14 +21,10 @@ pub fn withdraw(edit state: State, peer: Peer, sent: Withdrawal, now: Moment) ->
 
   left = proposals_left(state, number, cells)
   state.withdraw(number, cells, left, now)
-  weighing.reweigh_for_peer(edit state, [number] + left.flat_map(list => list.map(it => it.batch)))
+  held = confirmations.hold_dependents(edit state, number)
+  neighbors = left.flat_map(proposals => proposals.map(it => it.batch))
+  weighing.reweigh_for_peer(edit state, [number] + held + neighbors)
   number
-}
-
-fn own_batch(state: State, peer: Peer, local: LocalId) -> BatchNumber {
-  // allow(slow-guard): an id is under 100 bytes.
-  id: BatchId = "{peer.source}/{local}"
-  state.number_of(id)
 }
 
 // Those that are named and that the batch still has, once each.

@@ -1,13 +1,7 @@
 import ./access { curator }
-import ./herbarium { file_under, ranked_herbarium, shown, submit, verdicts_in, why }
+import ./herbarium { confirm, five_specimens, shown, submit, verdicts_in, why }
 import ./rulings
-
-// The ticket's herbarium, whose labels all say "unnamed".
-fn five_specimens() -> State {
-  var state = ranked_herbarium()
-  for at in 1..=5 { file_under(edit state, "s{at}", "Poaceae") }
-  state
-}
+import ./vocabulary { BatchId }
 
 // As in the server, a refusal changes nothing.
 fn accept(edit state: State, id: BatchId) -> List<BatchId> {
@@ -70,6 +64,9 @@ test "what a withdrawn correction revised is then revised by the next in its cha
   expect verdicts_in(state) == "adopted adopted rejected"
   expect names(state, "s1") == ["a from paris/1"]
   expect why(state, "lima/1") == ["revises_more_trusted paris/1 s1"]
+
+  confirm(edit state, "lima/1")
+  expect verdicts_in(state) == "adopted adopted rejected"
 }
 
 test "nothing new can be withdrawn from a batch that's accepted or backed" {
