@@ -331,6 +331,162 @@ test "a peer can't overturn a reject by sending the same value under a new id" {
   })
 }
 
+fn withdrawing(specimens: Str) -> Text {
+  cells = specimens.words().map(it => `{"specimen":"` + it + `","field":"name"}`)
+  `{"op":"withdraw","id":"1","corrections":[` + cells.join(",") + "]}"
+}
+
+const confirm = `{"op":"confirm","id":"1"}`
+
+const two_names =
+  `{"op":"submit","id":"1","corrections":[{"specimen":"s1","field":"name","value":"a"},`
+    + `{"specimen":"s2","field":"name","value":"b"}]}`
+
+const paris_adopted = `{"batch":"paris/1","verdict":"adopted","reasons":[]}`
+
+// Catalogs s1 to s3, ranks Madrid with Paris, and has Paris name the first two.
+fn send_two_names() {
+  prepare(kew: 9, paris: 5)
+  for id in ["s2", "s3"] { expect send("ana", catalog.replace("s1", id)) == ok }
+  expect send("ana", `{"op":"rank","source":"madrid","rank":5}`) == ok
+  expect send("paris", two_names) == paris_adopted
+}
+
+fn end_of_news() -> Int { json.parse(send("ana", `{"op":"news"}`)).at("next").int() }
+
+fn news_after(position: Int) -> Text {
+  json.parse(send("ana", `{"op":"news","after":` + "{position}}")).at("news").json()
+}
+
+fn name_of(specimen: Str) -> Text {
+  reply = json.parse(send("kew", show_specimen.replace("s1", specimen)))
+  reply.at("name").at("value").opt_text() else "none"
+}
+
+test "a peer gives way on one field, which it can safely say again, even after a restart" {
+  with_server(() => {
+    send_two_names()
+    _ = send("paris", naming("2", "s3", "c", `["paris/1"]`))
+    expect verdict_in(send("madrid", naming("1", "s1", "m"))) == "held"
+    since = end_of_news()
+    expect send("paris", withdrawing("s1")) == paris_adopted
+    end = end_of_news()
+    for _ in 0..2 {
+      expect news_after(since)
+        == `[{"batch":"paris/1","verdict":"adopted","withdrawn":1},`
+          + `{"batch":"paris/2","verdict":"adopted"},{"batch":"madrid/1","verdict":"adopted"}]`
+      expect ["s1", "s2", "s3"].map(it => name_of(it)) == ["m", "b", "c"]
+      expect send("kew", `{"op":"trace","specimen":"s1","field":"name"}`)
+        .contains(`{"batch":"paris/1","value":"a","verdict":"withdrawn"`)
+      for again in [withdrawing("s1"), two_names, confirm] {
+        expect send("paris", again) == paris_adopted
+      }
+
+      expect end_of_news() == end
+
+      power_loss()
+      start([])
+      reconnect_everyone()
+    }
+
+    expect send("paris", `{"op":"withdraw","id":"1"}`)
+      == `{"batch":"paris/1","verdict":"rejected","reasons":[{"why":"withdrawn"}]}`
+  })
+}
+
+test "a hold for a changed base outlasts a restart, and so does its confirmation" {
+  with_server(() => {
+    send_two_names()
+    _ = send("madrid", naming("1", "s3", "c", `["paris/1"]`))
+    expect send("paris", withdrawing("s1")) == paris_adopted
+    power_loss()
+    start([])
+    reconnect_everyone()
+    expect send("ana", `{"op":"held"}`)
+      == `{"held":[{"batch":"madrid/1","verdict":"held",`
+        + `"reasons":[{"why":"base_changed","other":"paris/1"}]}]}`
+    expect send("madrid", confirm) == `{"batch":"madrid/1","verdict":"adopted","reasons":[]}`
+
+    power_loss()
+    start([])
+    reconnect_everyone()
+    expect send("ana", `{"op":"rank","source":"madrid","rank":6}`) == ok
+    expect verdict_of("madrid/1") == "adopted"
+  })
+}
+
+fn error_in(reply: Str) -> Text { json.parse(reply).at("error").text() }
+
+test "only a batch's own source can withdraw or confirm, and a refusal withdraws nothing" {
+  with_server(() => {
+    send_two_names()
+    since = end_of_news()
+    for request in [withdrawing("s1"), confirm] {
+      expect error_in(send("ana", request)) == "forbidden"
+      expect error_in(send("madrid", request)) == "unknown_batch"
+      expect error_in(send("madrid", request.replace(`"1"`, `"paris/1"`))) == "bad_request"
+    }
+
+    expect error_in(send("paris", withdrawing(each("s1 s3", "s1 s9")))) == "unknown_correction"
+    for name in ["ana", "paris"] {
+      expect error_in(send(name, withdrawing(""))) == "bad_request"
+    }
+
+    expect name_of("s1") == "a" and end_of_news() == since
+  })
+}
+
+test "when a withdrawal and an accept come at once, the accepted batch never changes" {
+  with_server(() => {
+    send_two_names()
+    _ = send("madrid", naming("1", "s3", "c", `["paris/1"]`))
+    (_, reply) = simulate(
+      only: [],
+      () => tasks.all(
+        () => send("ana", rule("accept", "madrid/1")),
+        () => send("paris", withdrawing("s1")),
+      ),
+    )
+    expect verdict_of("madrid/1") == "adopted"
+    expect name_of("s1") == if reply == paris_adopted { "none" } else { "a" }
+    expect reply == paris_adopted or error_in(reply) == "blocked"
+  })
+}
+
+test "a batch that's sent during a withdrawal from its base is held just if it came first" {
+  with_server(() => {
+    send_two_names()
+    since = end_of_news()
+    _ = simulate(
+      only: [],
+      () => tasks.all(
+        () => send("madrid", naming("1", "s3", "c", `["paris/1"]`)),
+        () => send("paris", withdrawing("s1")),
+      ),
+    )
+
+    // If it came first, it took a place in the news before the withdrawal, and another after.
+    came_first = end_of_news() == since + 3
+    expect verdict_of("madrid/1") == if came_first { "held" } else { "adopted" }
+  })
+}
+
+test "whatever fails, a withdrawal and its holds take effect together or not at all" {
+  with_server(() => {
+    send_two_names()
+    _ = send("madrid", naming("1", "s3", "c", `["paris/1"]`))
+    reply = simulate(() => send("paris", withdrawing("s1")))
+
+    wait(1m)
+    reconnect_everyone()
+    was_saved = name_of("s1") == "none" and verdict_of("madrid/1") == "held"
+    was_dropped = name_of("s1") == "a" and verdict_of("madrid/1") == "adopted"
+    expect (was_saved and not reply.contains("unavailable"))
+      or (was_dropped and not reply.contains("adopted"))
+    expect send("paris", withdrawing("s1")) == paris_adopted and verdict_of("madrid/1") == "held"
+  })
+}
+
 test "the curator can list the rankings and what's held" {
   with_server(() => {
     make_tie()

@@ -22,6 +22,8 @@ pub type Request =
   | rankings
   | held(HeldPage)
   | submit(Submission)
+  | withdraw(Withdrawal)
+  | confirm(Confirmation)
   | specimen(AboutSpecimen)
   | trace(Cell)
   | batch(AboutBatch)
@@ -57,6 +59,12 @@ fn has_distinct_cells(corrections: [Correction]) -> Bool {
 
 // Without `corrections`, it's all of them.
 pub data Withdrawal { id: LocalId, corrections: List<Cell>? }
+  where 1 <= (corrections?.size else 1) <= max_items, "must have 1 to 1000 corrections"
+
+// Some clients write an empty list as null, which mustn't withdraw a whole batch for good.
+Withdrawal is Json { null_is_none = false }
+
+pub data Confirmation { id: LocalId }
 
 pub data AboutSpecimen { specimen: SpecimenId }
 pub data AboutBatch { batch: BatchId }

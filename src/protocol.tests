@@ -29,6 +29,19 @@ test "a batch can't contradict itself, or give a date that never was" {
   }
 }
 
+fn withdrawal(count: Int) -> Text {
+  cells = List.filled(count, Text(`{"specimen":"s1","field":"name"}`))
+  `{"op":"withdraw","id":"1","corrections":[` + cells.join(",") + "]}"
+}
+
+test "a withdrawal names 1 to 1,000 corrections, or has no list at all" {
+  expect parse(withdrawal(each(1, 1_000))) succeeds
+  expect parse(`{"op":"withdraw","id":"1"}`) is :withdraw(it) and it.corrections is none
+  for request in [withdrawal(0), withdrawal(1_001), withdrawal(0).replace("[]", "null")] {
+    expect parse(request) fails Refusal { error: :bad_request, .. }
+  }
+}
+
 fn catalog(field: Str, value: Str) -> Text {
   entry = json.object().put("id", "s1").put("family", "Poaceae").put(field, value).finish()
   `{"op":"catalog","specimens":[` + entry + "]}"

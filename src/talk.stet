@@ -7,8 +7,9 @@ import tasks
 import server/listener
 import server/rules
 import server/slots
-import ./access { Caller, Curator }
+import ./access { Caller, Curator, Peer }
 import ./commands
+import ./confirmations
 import ./intake
 import ./news
 import ./protocol { Request }
@@ -17,6 +18,8 @@ import ./reasons
 import ./refusal { Refusal }
 import ./rulings
 import ./state { database, State }
+import ./vocabulary { BatchNumber }
+import ./withdrawals
 
 const max_hello_bytes = 1_024
 
@@ -99,13 +102,12 @@ fn respond(caller: Caller, request: Request, quota: Int, edit following: Size?) 
     }
     :rankings => json.encode(queries.rankings(database.state(), caller.as_curator()))
     :held(page) => json.encode(queries.held(database.state(), caller.as_curator(), page.after))
-    :submit(sent) => {
-      peer = caller.as_peer()
-      json.encode(change(caller, (state, now) => {
-        number = intake.record(edit state, peer, sent, now, quota)
-        reasons.outcome(state, number)
-      }))
-    }
+    :submit(it) =>
+      contribute(caller, (state, by, now) => intake.record(edit state, by, it, now, quota))
+    :withdraw(it) =>
+      contribute(caller, (state, by, now) => withdrawals.withdraw(edit state, by, it, now))
+    :confirm(it) =>
+      contribute(caller, (state, by, _) => confirmations.confirm(edit state, by, it.id))
     :news(it) => json.encode(news.page(database.state(), it.after))
     :follow(it) => {
       page = news.page(database.state(), it.after)
@@ -126,6 +128,18 @@ fn curate(
   curator = caller.as_curator()
   change(caller, (state, now) => apply(edit state, curator, now))
   `{"ok":true}`
+}
+
+// Makes a change that only a peer may make, and reports on the batch that it's about.
+fn contribute(
+  caller: Caller,
+  apply: pure fn(edit State, Peer, Moment) -> BatchNumber fails Refusal uses nothing,
+) -> Text {
+  peer = caller.as_peer()
+  json.encode(change(caller, (state, now) => {
+    number = apply(edit state, peer, now)
+    reasons.outcome(state, number)
+  }))
 }
 
 // Runs `apply` on a draft of the State, and waits until its edits are on disk. Changes are made one
