@@ -4,7 +4,7 @@ import random
 import server/saved_state
 import ./access { curator }
 import ./commands
-import ./herbarium { rank, small_herbarium, submit, value }
+import ./herbarium { confirm, rank, small_herbarium, submit, value, withdraw }
 import ./news
 import ./protocol { CatalogEntry }
 import ./queries
@@ -31,6 +31,9 @@ data Sent {
   source: Source,
   bases: List<Int>,  // Positions in Model.batches.
   values: Map<Cell, Text>,
+  withdrawn: Map<Cell, Text> = Map(),
+  changed_at: Int = 0,  // The Model's clock just after it last lost a correction.
+  vouched_at: Int = 0,  // The clock when it was sent, or last confirmed.
 }
 
 type Model {
@@ -42,6 +45,7 @@ type Model {
     Map.of_pairs([("orchid", "Orchidaceae"), ("vanilla", "Orchidaceae"), ("coffee", "Rubiaceae")]),
   ranks: Map<(Source, Family?), Rank> = Map(),
   rulings: Map<Int, Fate> = Map(),
+  clock: Int = 0,  // Counts the withdrawals that took something.
 }
 
 fn Model.all(self) -> List<Int> { List.filled_by(@batches.size, at => at) }
@@ -101,10 +105,19 @@ fn Model.repeats(self, at: Int, rejected: Int, cell: Cell) -> Bool {
     and not (@is_accepted(at) or @is_backed(at) or @builds_on(rejected, at))
 }
 
+fn Model.waits_on_change(self, at: Int, base: Int) -> Bool {
+  @batches[base].changed_at > @batches[at].vouched_at
+    and @batches[base].source != @batches[at].source
+    and @builds_on(at, base)
+    and not (@is_accepted(at) or @is_backed(at))
+}
+
 // The best that a batch can hope for, whatever becomes of the others.
 fn Model.ceiling(self, at: Int) -> Fate {
+  if @batches[at].values.is_empty() { return :rejected }
   if @rulings.get(at) is some(ruled) { return ruled }
   var fate = Fate.adopted
+  if @all().any(base => @waits_on_change(at, base)) { fate = :held }
   for cell, _ in @batches[at].values {
     if @rank(at, cell) == 0 { return :rejected }
     if @all().any(rejected => @repeats(at, rejected, cell)) { fate = :held }
@@ -164,6 +177,25 @@ fn Model.accept(edit self, at: Int) -> Bool {
   true
 }
 
+// Returns false, and changes nothing, if the curator would have to reopen first.
+fn Model.withdraw(edit self, at: Int, cells: [Cell]) -> Bool {
+  if not cells.any(cell => @batches[at].values.has(cell)) { return true }
+  if @rulings.has(at) or @is_backed(at) { return false }
+  @clock += 1
+  @batches[at].changed_at = @clock
+  for cell in cells {
+    if @batches[at].values.swap_remove(cell) is some(text) { @batches[at].withdrawn[cell] = text }
+  }
+
+  true
+}
+
+fn Model.confirm(edit self, at: Int) {
+  for link in @all().filter(base => @builds_on(at, base)) + [at] {
+    if @batches[link].source == @batches[at].source { @batches[link].vouched_at = @clock }
+  }
+}
+
 // ## Reasons
 
 // Everything that's enough by itself to give a batch its fate, each at the first field where it
@@ -172,6 +204,7 @@ fn Model.reasons(self, at: Int, fates: [Fate]) -> List<Text> {
   fate = fates[at]
   var found = List<Text>()
   if fate is :adopted { return found }
+  if @batches[at].values.is_empty() { found.push("withdrawn - - -") }
   if @rulings.get(at) == some(:rejected) { found.push("ruled_out - - -") }
 
   cells = @batches[at].values.keys().sorted_by(cell => (cell.specimen[..], cell.field.name))
@@ -183,6 +216,8 @@ fn Model.reasons(self, at: Int, fates: [Fate]) -> List<Text> {
     if @batches[at].bases.has(other) and fates[other] == fate {
       found.push("builds_on {sent.id} - -")
     }
+
+    if fate is :held and @waits_on_change(at, other) { found.push("base_changed {sent.id} - -") }
 
     var given = Set<Text>()
     for cell in cells {
@@ -230,8 +265,11 @@ fn pick<T: Copy + Owned>(edit rng: random.Rng, choices: [T]) -> T {
 
 fn send(edit state: State, model: Model, at: Int) {
   sent = model.batches[at]
-  changes = sent.values.map((cell, text) => "{cell.specimen}.{cell.field.name}={text}").join(" ")
-  submit(edit state, sent.id, changes, sent.bases.map(base => model.batches[base].id[..]))
+  changes = [sent.values, sent.withdrawn].flat_map(values => {
+    values.map((cell, text) => "{cell.specimen}.{cell.field.name}={text}")
+  })
+
+  submit(edit state, sent.id, changes.join(" "), sent.bases.map(base => model.batches[base].id[..]))
 }
 
 // Each of these can be a name, a place or a date.
@@ -251,7 +289,14 @@ fn random_cells(edit rng: random.Rng) -> List<Cell> {
 fn random_batch(edit rng: random.Rng, model: Model) -> Sent {
   earlier = model.batches.size
   source = pick(edit rng, sources)
-  var sent = Sent { id: "{source}/{earlier}", source, bases: [], values: Map() }
+  var sent = Sent {
+    id: "{source}/{earlier}",
+    source,
+    bases: [],
+    values: Map(),
+    vouched_at: model.clock,
+  }
+
   for _ in 0..pick(edit rng, [1, 1, 2, 2, 3]) {
     sent.values[pick(edit rng, model.cells)] = random_value(edit rng)
   }
@@ -285,8 +330,30 @@ fn refile(edit state: State, edit model: Model, edit rng: random.Rng) {
   commands.catalog(edit state, curator(), entries)
 }
 
+// The source of any batch sends it again, confirms it, or withdraws one, two or all of its
+// corrections, which may be gone already.
+fn amend(edit state: State, edit model: Model, edit rng: random.Rng) {
+  at = rng.below(model.batches.size)
+  sent = model.batches[at]
+  kind = rng.below(8)
+  if kind == 0 { return send(edit state, model, at) }
+  if kind < 3 {
+    model.confirm(at)
+    return confirm(edit state, sent.id)
+  }
+
+  all = sent.values.keys() + sent.withdrawn.keys()
+  named = List.filled_by(pick(edit rng, [0, 1, 1, 1, 1, 2]), _ => pick(edit rng, all))
+  fields = named.map(cell => "{cell.specimen}.{cell.field.name}").join(" ")
+  if model.withdraw(at, if named.is_empty() { all } else { named }) {
+    withdraw(edit state, sent.id, fields)
+  } else {
+    expect withdraw(edit state, sent.id, fields) fails Refusal { error: :blocked, .. }
+  }
+}
+
 fn take_step(edit state: State, edit model: Model, edit rng: random.Rng) {
-  kind = rng.below(12)
+  kind = rng.below(16)
   if kind < 6 or model.batches.is_empty() {
     model.batches.push(random_batch(edit rng, model))
     return send(edit state, model, model.batches.size - 1)
@@ -322,10 +389,11 @@ fn take_step(edit state: State, edit model: Model, edit rng: random.Rng) {
       rulings.reject(edit state, curator(), id, Moment.epoch())
       model.rulings[at] = :rejected
     }
-    else => {
+    11 => {
       rulings.reopen(edit state, curator(), id)
       _ = model.rulings.swap_remove(at)
     }
+    else => amend(edit state, edit model, edit rng)
   }
 }
 
@@ -379,6 +447,7 @@ fn expect_same_traces(state: State, model: Model, fates: [Fate]) {
   for cell in model.cells {
     expected = model.all().filter_map(at => {
       sent = model.batches[at]
+      if sent.withdrawn.get(cell) is some(gone) { return some("{sent.id} {gone} withdrawn []") }
       text = try sent.values.get(cell)
       revised =
         model.all().filter(it => model.revises(at, it, cell)).map(it => model.batches[it].id)
@@ -415,13 +484,15 @@ test "verdicts, reasons, values and news agree with the model after every step" 
   var model = Model { cells: random_cells(edit rng) }
   var heard = Map<BatchId, Text>(), position: Size = 0
   random_rankings(edit state, edit model, edit rng)
-  for _ in 0..20 {
+  for _ in 0..26 {
     before = copy state
     take_step(edit state, edit model, edit rng)
     expect_can_be_saved(before, state)
     page = news.page(state, position)
     position = page.next
-    for item in page.news { heard[item.batch] = item.verdict.name }
+    for item in page.news {
+      heard[item.batch] = "{item.verdict.name} {item.withdrawn else 0}"
+    }
 
     fates = model.fates()
     expect_same_values(state, model, fates, model.all())
@@ -431,7 +502,7 @@ test "verdicts, reasons, values and news agree with the model after every step" 
       expect outcome.verdict.name == fates[at].name
       expect outcome.reasons.is_empty() == (fates[at] is :adopted)
       expect_same_reasons(outcome, model.reasons(at, fates))
-      expect heard.get(sent.id) == Text(fates[at].name)
+      expect heard.get(sent.id) == Text("{fates[at].name} {sent.withdrawn.size}")
       expect state.decision_on(state.number_of(sent.id))?.name
         == model.rulings.get(at).map(it => if it is :adopted { "accepted" } else { "rejected" })
     }
@@ -471,7 +542,7 @@ test "an upgrade gives the model's verdicts, whatever the old ones were" (seed: 
   var state = small_herbarium()
   var model = Model { cells: random_cells(edit rng) }
   random_rankings(edit state, edit model, edit rng)
-  for _ in 0..20 { take_step(edit state, edit model, edit rng) }
+  for _ in 0..26 { take_step(edit state, edit model, edit rng) }
   for number in state.all_batches() {
     state.set_verdict(number, pick(edit rng, Verdict.all))
     state.set_backed(number, false)
@@ -492,14 +563,16 @@ test "an upgrade gives the model's verdicts, whatever the old ones were" (seed: 
 
 // ## The curator's last word
 
-// Whether something other than a ranking opposes the batch or its chain: the chain itself, or an
-// earlier ruling. This doesn't look at any verdict, or at how `accept` picks its bases.
+// Whether something other than a ranking opposes the batch or its chain: the chain itself, a
+// withdrawal or an earlier ruling. This doesn't look at any verdict, or at how `accept` picks its
+// bases.
 fn Model.is_opposed(self, at: Int) -> Bool {
   bases = @all().filter(base => @builds_on(at, base))
   chain = bases + [at]
   firm = chain + @all().filter(other => @is_accepted(other))
   bases.any(base => @rulings.get(base) == some(:rejected)) or chain.any(link => {
-    firm.any(other => @cells.any(cell => @dispute(link, other, cell)))
+    @batches[link].values.is_empty()
+      or firm.any(other => @cells.any(cell => @dispute(link, other, cell)))
   })
 }
 
@@ -514,7 +587,7 @@ test "no ranking can stop an accept, which rules on its own chain and nothing el
     model.ranks[(source, none)] = at + 1
   }
 
-  for _ in 0..24 {
+  for _ in 0..32 {
     take_step(edit state, edit model, edit rng)
     for at, sent in model.batches {
       if model.is_opposed(at) { continue }
@@ -534,12 +607,12 @@ test "no ranking can stop an accept, which rules on its own chain and nothing el
   }
 }
 
-test "no batch that a peer sends changes the verdict on an accepted one" (seed: u64) {
+test "no request from a peer changes the verdict on an accepted one" (seed: u64) {
   var rng = random.new(seed)
   var state = small_herbarium()
   var model = Model { cells: all_cells() }
   random_rankings(edit state, edit model, edit rng)
-  for _ in 0..16 {
+  for _ in 0..21 {
     take_step(edit state, edit model, edit rng)
     at = rng.below(model.batches.size)
     if rng.below(3) == 0 and model.accept(at) {
@@ -553,6 +626,8 @@ test "no batch that a peer sends changes the verdict on an accepted one" (seed: 
       more.batches.push(random_batch(edit rng, more))
       send(edit draft, more, more.batches.size - 1)
       expect numbers.all(it => draft.verdict_of(it) == state.verdict_of(it))
+      amend(edit draft, edit more, edit rng)
+      expect numbers.all(it => draft.verdict_of(it) == state.verdict_of(it))
     }
   }
 }
@@ -562,9 +637,12 @@ test "nothing that a source sends lets in a correction of its own that was ruled
   var state = small_herbarium()
   var model = Model { cells: random_cells(edit rng) }
   random_rankings(edit state, edit model, edit rng)
-  for _ in 0..8 { take_step(edit state, edit model, edit rng) }
-  ruled_out = pick(edit rng, model.batches)
+  for _ in 0..10 { take_step(edit state, edit model, edit rng) }
+  target = rng.below(model.batches.size)
+  ruled_out = model.batches[target]
+  if ruled_out.values.is_empty() { return }  // It has no correction to repeat.
   rulings.reject(edit state, curator(), ruled_out.id, Moment.epoch())
+  model.rulings[target] = :rejected
 
   var again = List<BatchId>()
   for at in 0..10 {
@@ -579,5 +657,16 @@ test "nothing that a source sends lets in a correction of its own that was ruled
     model.batches.push(sent)
     send(edit state, model, model.batches.size - 1)
     expect again.all(id => not state.is_adopted(state.number_of(id)))
+  }
+
+  // A repeat gets in only by withdrawing what it repeats.
+  for _ in 0..10 {
+    amend(edit state, edit model, edit rng)
+    expect state.verdict_of(state.number_of(ruled_out.id)) is :rejected
+    for sent in model.batches {
+      if again.has(sent.id) and state.is_adopted(state.number_of(sent.id)) {
+        expect not sent.values.any((cell, text) => ruled_out.values.get(cell) == text)
+      }
+    }
   }
 }
