@@ -108,6 +108,34 @@ def all_agree():
             peer.submit(at, specimens[first : first + 1000], "a")
 
 
+def withdrawals_under_a_long_chain():
+    """One batch revises 95 others at each of 1,000 fields, and all five peers then extend its chain
+    to their quotas. Its last batch repeats it, and so takes over those revisions."""
+    fields, bases = specimens[:1000], []
+    fresh = ((it, field) for it in specimens[1000:] for field in ["name", "place", "date"])
+    Client("ana").ask("rank", source="peer-0", rank=6)
+    for name in PEERS:
+        peer = Client(name)
+        for at in range(19):
+            peer.submit(at, fields, "a")
+            bases.append(f"{name}/{at}")
+    Client("peer-0").submit("root", fields, "b", bases)
+    end = "peer-0/root"
+    for name in PEERS:
+        peer = Client(name)
+        for at in range(89_000):
+            specimen, field = next(fresh)
+            peer.submit(f"link-{at}", [specimen], "1940", [end], field)
+            end = f"{name}/link-{at}"
+    assert peer.submit("end", fields, "b", [end]) == "adopted"
+
+    root = Client("peer-0")
+    assert timed("withdraw 999", lambda: root.withdraw("root", fields[1:])) == "adopted"
+    assert len(peer.ask("trace", specimen=fields[1], field="name")["history"][-1]["revises"]) == 95
+    outcome = timed("confirm", lambda: peer.ask("confirm", id="end"))
+    assert outcome["reasons"][0]["why"] == "revises_more_trusted"
+
+
 shapes = [
     one_long_chain,
     rulings_on_a_long_chain,
@@ -116,6 +144,7 @@ shapes = [
     crowded_fields,
     revised_fields,
     all_agree,
+    withdrawals_under_a_long_chain,
 ]
 for shape in shapes:
     if sys.argv[1:] and shape.__name__ not in sys.argv[1:]:
@@ -131,8 +160,12 @@ for shape in shapes:
         timed("list the held", lambda: ana.ask("held"))
 
         # These two weigh the same batches, but the second has more adoptions to check on save.
-        withdrawing = timed_rank("distrust a peer", ana, 0)
+        rejecting = timed_rank("distrust a peer", ana, 0)
         adopting = timed_rank("trust it again", ana, 5)
-        assert adopting < 1.75 * withdrawing + 1, "the checks on save cost too much"
+        assert adopting < 1.75 * rejecting + 1, "the checks on save cost too much"
         timed_rank("promote it", ana, 9)
+
+        # The curator has accepted the long chain, so nothing can be withdrawn from that.
+        if shape is not one_long_chain:
+            timed("withdraw its first batch", lambda: Client("peer-0").ask("withdraw", id="0"))
     shutil.rmtree("data")

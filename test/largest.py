@@ -30,6 +30,14 @@ with server([peer, "rival"]):
     assert ana.ask("accept", batch=f"{peer}/big")["accepted"] == bases + [f"{peer}/big"]
     assert rival.ask("specimen", specimen=specimens[-1])["name"]["value"] == "í" * 250
 
+    # A batch revises all of those names and then withdraws them, so its repeat takes that over.
+    assert client.submit("wide", specimens, "ó" * 250, [f"{peer}/big"]) == "held"
+    assert rival.submit("wide", specimens, "ó" * 250, [f"{peer}/wide"]) == "held"
+    assert client.withdraw("wide", specimens) == "rejected"
+    assert all("withdrawn" in it for it in ana.ask("batch", batch=f"{peer}/wide")["corrections"])
+    last = ana.ask("trace", specimen=specimens[-1], field="name")["history"][-1]
+    assert (last["batch"], last["revises"]) == ("rival/wide", [f"{peer}/big"])
+
     # A line of 8 MiB is read, and a longer one isn't.
     request = b'{"op":"news"}'
     rival.stream.write(request.ljust(8 << 20) + b"\n" + request.ljust((8 << 20) + 1) + b"\n")

@@ -36,3 +36,10 @@ for _ in range(2):  # The second start, which comes after a kill, adds nothing t
         assert ana.ask("specimen", specimen="s1")["name"] == {"value": "a", "from": "paris/1"}
         assert ana.ask("specimen", specimen="s2")["name"] == {"value": "b", "from": "paris/2"}
         assert "ruling" not in ana.ask("batch", batch="paris/1")
+
+# Its batches can be withdrawn from like any others.
+with server(["kew"]):
+    kew = Client("kew")
+    assert kew.withdraw(1, ["s1"]) == "rejected"
+    news = kew.ask("news", after=OLD_NEXT + 4)["news"]
+    assert news == [{"batch": "kew/1", "verdict": "rejected", "withdrawn": 1}]

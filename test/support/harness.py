@@ -58,6 +58,11 @@ class Client:
         reply = self.ask("submit", id=str(id), builds_on=builds_on, corrections=corrections)
         return reply["verdict"]
 
+    def withdraw(self, id, specimens, field="name"):
+        """Withdraws one field of each of the specimens, and returns the batch's verdict."""
+        corrections = [{"specimen": it, "field": field} for it in specimens]
+        return self.ask("withdraw", id=str(id), corrections=corrections)["verdict"]
+
     def catalog(self, specimens, **label):
         for start in range(0, len(specimens), 1000):
             page = specimens[start : start + 1000]
