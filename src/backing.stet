@@ -128,7 +128,7 @@ pub proof fn arrival_keeps_step(was: Facts, now: Facts, arrival: BatchNumber) {
   prove is_in_step_at(was, arrival) and not is_upheld(now, arrival)
 }
 
-proof fn reaches_the_whole_chain(facts: Facts, later: BatchNumber, earlier: BatchNumber) {
+pub proof fn reaches_the_whole_chain(facts: Facts, later: BatchNumber, earlier: BatchNumber) {
   require is_in_step(facts), is_upheld(facts, later), builds_on(facts.archive, later, earlier)
   decreases max(Int(later), 0)
   claim is_upheld(facts, earlier)

@@ -23,6 +23,7 @@ spec fn has_entries(state: State, entries: [protocol.CatalogEntry]) -> Bool {
 pub fn catalog(edit state: State, _by: Curator, entries: [protocol.CatalogEntry]) {
   spec was = old state
   claim if is_valid(was) { is_valid(state) }
+  claim state.facts().has_same_withdrawals(was.facts())
   claim has_entries(state, entries)
 
   var refiled = List<Cell>()
@@ -59,6 +60,7 @@ fn cells_of(specimen: SpecimenId) -> List<Cell> {
 pub fn rank(edit state: State, _by: Curator, source: Source, family: Family?, rank: Rank?) {
   spec was = old state
   claim if is_valid(was) { is_valid(state) }
+  claim state.facts().has_same_withdrawals(was.facts())
   claim rank
     == if family is some(named) {
       state.facts().family_ranking(source, named)

@@ -1,6 +1,6 @@
-// NOTES.md's rules 2 to 4 and 9, as the harm that must never happen. They're proved of every valid
-// State, and so of every one that's saved. They're worded in bases, values, ranks and rulings, so a
-// mistake in `follows`, `clash` or policy.stet can't hide in them too.
+// NOTES.md's rules 2 to 4, 9, 11 and 12, as the harm that must never happen. They're proved of
+// every valid State, and so of every one that's saved. They're worded in bases, values, ranks and
+// rulings, so a mistake in `follows`, `clash` or policy.stet can't hide in them too.
 import ./backing
 import ./lineage { builds_on, differ }
 import ./policy { awaits, clash_at, is_valid, is_weighed, threatens }
@@ -108,6 +108,40 @@ pub proof fn a_repeat_needs_the_curator(
   prove is_weighed(state, number) and repeats.has_true_spares_at(state.facts(), cell, ruled_out)
   prove not policy.is_capped(state.facts(), number, :held)
   prove clash_at(state.facts(), cell, number, ruled_out) != some(:repeats_ruled_out)
+}
+
+// **A withdrawn correction disputes nothing,** and nothing revises it, nor it anything. That it's
+// never shown is in queries.stet.
+pub proof fn a_withdrawn_correction_is_gone(
+  state: State,
+  cell: Cell,
+  number: BatchNumber,
+  other: BatchNumber,
+) {
+  require is_valid(state), state.archive().is_withdrawn(cell, number)
+  claim not differ(state.archive(), cell, number, other)
+  claim clash_at(state.facts(), cell, number, other) is none
+    and clash_at(state.facts(), cell, other, number) is none
+  claim if state.archive().proposal(cell, other) is some(it) { not it.revises.has(number) }
+}
+
+// **A batch with nothing left is rejected,** whatever the curator says of it.
+pub proof fn an_empty_batch_is_rejected(state: State, number: BatchNumber) {
+  require is_valid(state), state.archive().batch(number) is some(batch) and batch.cells.size == 0
+  claim has_verdict(state, number, :rejected)
+
+  prove is_weighed(state, number)
+}
+
+// **Only the curator lets in a batch that its source has yet to confirm.** withdrawals.withdraw and
+// confirmations.confirm claim just when a batch is unconfirmed.
+pub proof fn a_changed_base_needs_a_say(state: State, number: BatchNumber) {
+  require is_valid(state), state.archive().batch(number) is not none
+  require state.facts().is_unconfirmed(number), has_verdict(state, number, :adopted)
+  claim is_accepted(state, number) or is_backed(state, number)
+
+  backing.is_as_defined(state.facts(), number)
+  prove is_weighed(state, number)
 }
 
 // **A rank of 0 is obeyed too,** on any one correction, unless the curator has accepted the batch.
@@ -253,10 +287,12 @@ pub proof fn revising_a_better_source_is_rejected(
 
 // **A clear winner is adopted,** so a server that held or rejected everything wouldn't pass. This
 // is a batch on adopted bases that outranks every correction that it differs from, and that no
-// ruling stands against.
+// ruling stands against. It has something left, and isn't waiting to be confirmed.
 pub proof fn a_clear_winner_is_adopted(state: State, number: BatchNumber) {
   require is_valid(state), state.facts().decision(number) is none
+  require not policy.is_held_for_base(state.facts(), number)
   require state.archive().batch(number) is some(batch)
+    and batch.cells.size > 0
     and (every base in batch.bases { has_verdict(state, base, :adopted) })
     and every cell in batch.cells { rank(state, number, cell) > 0 }
   require every cell: Cell {

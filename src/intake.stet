@@ -51,6 +51,7 @@ pub fn record(
 
   // **A peer can't do the curator's work.**
   claim state.facts().is_curated_like((old state).facts())
+  claim state.facts().has_same_withdrawals((old state).facts())
 
   // **Nor can it overturn an accept.**
   claim if is_valid(old state) {
@@ -112,6 +113,7 @@ fn add(edit state: State, take batch: Batch, proposals: [Proposal]) {
   }
 
   claim state.facts().is_curated_like(was.facts())
+    and state.facts().has_same_withdrawals(was.facts())
 
   number = state.next_batch_number()
   state.add_batch(batch, proposals)

@@ -1,6 +1,7 @@
 // What it means for the stored batches to be in order, which is proved of every change. None of
-// this runs. A proposal's `follows` and `revises` are worked out once, as it arrives, and all of
-// the weighing believes them. So here they're defined afresh, from the bases that the peers named.
+// this runs. A proposal's `follows` and `revises` are worked out as it arrives, and after a
+// withdrawal at its field, and all of the weighing believes them. So here they're defined afresh,
+// from the bases that the peers named.
 import ./contests { Proposal }
 import ./state { Archive, Batch }
 import ./vocabulary { BatchNumber, Cell }
@@ -54,7 +55,6 @@ pub spec fn is_complete(archive: Archive) -> Bool {
     and (every number: BatchNumber {
       if archive.batch(number) is some(batch) {
         0 < Int(number) <= archive.size()
-          and batch.cells.size > 0
           and (every base in batch.bases { base < number and archive.batch(base) is not none })
           and every cell in batch.cells { archive.proposal(cell, number) is not none }
       }
@@ -79,6 +79,17 @@ pub spec fn has_true_lineage(archive: Archive) -> Bool {
           it.follows.has(other) == follows(archive, cell, number, other)
             and it.revises.has(other) == revises(archive, cell, number, other)
         }
+      }
+    }
+  }
+}
+
+// A withdrawn correction is from a batch that has arrived, and is no longer among the proposals.
+pub spec fn has_none_withdrawn(archive: Archive) -> Bool {
+  every cell: Cell {
+    every number: BatchNumber {
+      if archive.is_withdrawn(cell, number) {
+        archive.batch(number) is not none and archive.proposal(cell, number) is none
       }
     }
   }
@@ -136,8 +147,7 @@ pub spec fn fits(
   batch: Batch,
   proposals: [Proposal],
 ) -> Bool {
-  0 < batch.cells.size
-    and proposals.size == batch.cells.size
+  proposals.size == batch.cells.size
     and (every base in batch.bases { archive.batch(base) is not none })
     and every at, it in proposals {
       it.batch == number
@@ -194,15 +204,43 @@ pub proof fn closed_set_has_chain(
   }
 }
 
-// A new batch doesn't change what the older ones build on.
-proof fn old_chains_stay(
+// A set that has whatever names `earlier` or one of its own as a base has all that builds on that.
+pub proof fn closed_set_has_dependents(
+  archive: Archive,
+  found: Set<BatchNumber>,
+  later: BatchNumber,
+  earlier: BatchNumber,
+) {
+  require every number: BatchNumber {
+    if archive.batch(number) is some(batch) {
+      every base in batch.bases {
+        if base == earlier or found.has(base) { found.has(number) }
+      }
+    }
+  }
+
+  require builds_on(archive, later, earlier)
+  decreases max(Int(later), 0)
+  claim found.has(later)
+
+  if archive.batch(later) is some(batch) {
+    prove every base in batch.bases {
+      if 0 < Int(base) < Int(later) and builds_on(archive, base, earlier) { found.has(base) }
+    } by {
+      closed_set_has_dependents(archive, found, base, earlier)
+    }
+  }
+}
+
+// Neither a new batch nor a withdrawal changes what the older ones build on.
+pub proof fn old_chains_stay(
   before: Archive,
   after: Archive,
   later: BatchNumber,
   earlier: BatchNumber,
 ) {
   require every number: BatchNumber {
-    number > later or identical(after.batch(number), before.batch(number))
+    number > later or identical(after.batch(number)?.bases, before.batch(number)?.bases)
   }
 
   decreases max(Int(later), 0)

@@ -65,14 +65,25 @@ pub spec fn is_capped(facts: Facts, number: BatchNumber, verdict: Verdict) -> Bo
   }
 }
 
+pub spec fn has_nothing_left(facts: Facts, number: BatchNumber) -> Bool {
+  facts.archive.batch(number) is some(batch) and batch.cells.size == 0
+}
+
+// Another source has changed one of its bases, and neither its own source nor the curator has had
+// a say since.
+pub spec fn is_held_for_base(facts: Facts, number: BatchNumber) -> Bool {
+  facts.is_unconfirmed(number) and not backing.is_upheld(facts, number)
+}
+
 // Its verdict if no other batch stands in its way.
 pub spec fn at_best(facts: Facts, number: BatchNumber) -> Verdict {
   opaque
   if facts.decision(number) == some(:rejected)
+      or has_nothing_left(facts, number)
       or (any cell: Cell { is_untrusted_at(facts, cell, number) })
       or is_capped(facts, number, :rejected) {
     :rejected
-  } else if is_capped(facts, number, :held) {
+  } else if is_capped(facts, number, :held) or is_held_for_base(facts, number) {
     :held
   } else {
     :adopted
@@ -144,6 +155,15 @@ pub spec fn is_weighed_outside(state: State, cells: [Cell]) -> Bool {
   }
 }
 
+// Every batch is rightly weighed, apart from any of these that's neither accepted nor backed.
+pub spec fn is_weighed_but_for_peer(state: State, numbers: [BatchNumber]) -> Bool {
+  every number: BatchNumber {
+    state.archive().batch(number) is none
+      or is_weighed(state, number)
+      or (numbers.has(number) and not backing.is_upheld(state.facts(), number))
+  }
+}
+
 pub spec fn is_catalogued(facts: Facts) -> Bool {
   every cell: Cell {
     every number: BatchNumber {
@@ -161,7 +181,10 @@ pub spec fn has_no_stray_rulings(facts: Facts) -> Bool {
 
 // What the peers and the curator have said is in order.
 pub spec fn is_well_formed(facts: Facts) -> Bool {
-  lineage.is_in_order(facts.archive) and is_catalogued(facts) and has_no_stray_rulings(facts)
+  lineage.is_in_order(facts.archive)
+    and lineage.has_none_withdrawn(facts.archive)
+    and is_catalogued(facts)
+    and has_no_stray_rulings(facts)
 }
 
 // A new server is like this, and `State.rules` has every change prove that it stays so.
@@ -210,7 +233,9 @@ pub proof fn change_is_local(before: State, after: State, cells: [Cell]) {
   spec was = before.facts()
   spec now = after.facts()
 
-  require is_valid(before), identical(after.archive(), before.archive())
+  require is_valid(before),
+    identical(after.archive(), before.archive()),
+    now.has_same_withdrawals(was)
   require every number: BatchNumber { after.saved_verdict(number) == before.saved_verdict(number) }
   require every cell: Cell {
     every number: BatchNumber {
@@ -230,8 +255,10 @@ pub proof fn change_is_local(before: State, after: State, cells: [Cell]) {
     }
   } by {
     prove was.archive.batch(number) is some(batch)
-      and was.archive.proposal(batch.cells[0], number) is not none
-    prove now.decision(number) == was.decision(number)
+      and (batch.cells.size == 0 or was.archive.proposal(batch.cells[0], number) is not none)
+    prove has_nothing_left(was, number)
+      or (now.decision(number) == was.decision(number)
+        and now.is_backed(number) == was.is_backed(number))
     prove every cell: Cell {
       every other: BatchNumber {
         clash_at(now, cell, number, other) == clash_at(was, cell, number, other)
@@ -251,6 +278,43 @@ pub proof fn change_is_local(before: State, after: State, cells: [Cell]) {
   }
 }
 
+// A peer's change leaves a batch rightly weighed, if it shows neither there nor at any of its
+// cells.
+pub proof fn untouched_stays_weighed(before: State, after: State, number: BatchNumber) {
+  spec was = before.facts()
+  spec now = after.facts()
+
+  require is_weighed(before, number), now.is_curated_like(was)
+  require every other: BatchNumber { after.saved_verdict(other) == before.saved_verdict(other) }
+  require identical(now.archive.batch(number), was.archive.batch(number))
+  require is_held_for_base(now, number) == is_held_for_base(was, number)
+  require every cell: Cell {
+    every other: BatchNumber {
+      (was.archive.proposal(cell, number) is none and now.archive.proposal(cell, number) is none)
+        or identical(now.archive.proposal(cell, other), was.archive.proposal(cell, other))
+    }
+  }
+
+  claim is_weighed(after, number)
+
+  prove every cell: Cell {
+    every other: BatchNumber {
+      clash_at(now, cell, number, other) == clash_at(was, cell, number, other)
+        and clash_at(now, cell, other, number) == clash_at(was, cell, other, number)
+    }
+  }
+
+  prove every cell: Cell {
+    is_untrusted_at(now, cell, number) == is_untrusted_at(was, cell, number)
+  }
+
+  prove every verdict: Verdict {
+    is_capped(now, number, verdict) == is_capped(was, number, verdict)
+  }
+
+  stays_weighed(before, after, number)
+}
+
 // A new batch leaves the older ones rightly weighed, apart from those that it threatens.
 pub proof fn arrival_is_local(
   before: State,
@@ -266,7 +330,7 @@ pub proof fn arrival_is_local(
     identical(now.archive.batch(number), was.archive.batch(number))
   require lineage.is_complete(now.archive)
   require every other: BatchNumber { after.saved_verdict(other) == before.saved_verdict(other) }
-  require now.decision(number) == was.decision(number)
+  require now.is_curated_like(was), now.has_same_withdrawals(was)
   require every cell: Cell {
     every other: BatchNumber {
       other == arrival or identical(entrant_at(now, cell, other), entrant_at(was, cell, other))

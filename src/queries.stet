@@ -100,6 +100,17 @@ pub proof fn an_adopted_batch_is_applied_whole(
   }
 }
 
+// **A withdrawn correction never gives a field its value.**
+pub proof fn a_withdrawn_correction_is_never_shown(
+  state: State,
+  cell: Cell,
+  number: BatchNumber,
+  shown: SourcedValue,
+) {
+  require is_valid(state), state.archive().is_withdrawn(cell, number)
+  claim not is_applied(state, cell, number) and not is_credited(state, cell, shown, number)
+}
+
 pub fn specimen(state: State, id: SpecimenId) -> SpecimenReply {
   claim succeeds == (state.specimens.row(id) is not none)
   claim if succeeds and is_valid(state) {

@@ -19,9 +19,11 @@ pub spec fn say_the_same(
     and mine.value == theirs.value
 }
 
+// The list may also have a batch that has since withdrawn its correction.
 pub spec fn has_true_spares_at(facts: Facts, cell: Cell, number: BatchNumber) -> Bool {
   every other: BatchNumber {
     facts.archive.proposal(cell, number) is none
+      or facts.archive.is_withdrawn(cell, other)
       or facts.spared_by(cell, number).has(other)
         == (say_the_same(facts.archive, cell, number, other)
           and builds_on(facts.archive, number, other))
@@ -140,7 +142,10 @@ pub proof fn arrival_keeps_spares(
   arrival: BatchNumber,
   number: BatchNumber,
 ) {
-  require has_true_spares(was, number), now.is_curated_like(was), number < arrival
+  require has_true_spares(was, number),
+    now.is_curated_like(was),
+    now.has_same_withdrawals(was),
+    number < arrival
   require every other: BatchNumber {
     other == arrival or identical(now.archive.batch(other), was.archive.batch(other))
   }

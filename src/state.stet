@@ -429,23 +429,26 @@ pub fn State.withdraw(
   now: Moment,
 ) {
   require left.size == cells.size
+  spec before = (old self).archive()
+  claim @archive().withdraws(before, number, cells)
+  claim every at, cell in cells { @archive().leaves(before, cell, number, left[at]) }
+  claim if before.is_filed() { @archive().is_filed() }
+  claim every other: BatchNumber { @saved_verdict(other) == (old self).saved_verdict(other) }
 
   for at, cell in cells {
-    gone = @proposal(cell, number)
-    key: ProposalKey = (cell.specimen, cell.field.name, number)
-    @withdrawn.insert(key, Withdrawn {
-      batch: number,
-      source: gone.source,
-      value: gone.value,
-      at: now,
-    })
-
-    @proposals.remove(key)
-    for it in left[at] {
-      if it != @proposal(cell, it.batch) {
-        @proposals.put((cell.specimen, cell.field.name, it.batch), it)
+    invariant every i in 0..at { @archive().leaves(before, cells[i], number, left[i]) }
+    invariant if before.is_filed() { @archive().is_filed() }
+    invariant every any_cell: Cell {
+      every other: BatchNumber {
+        (cells[..at].has(any_cell)
+            or identical(@archive().proposal(any_cell, other), before.proposal(any_cell, other)))
+          and @archive().is_withdrawn(any_cell, other)
+            == (before.is_withdrawn(any_cell, other)
+              or (other == number and cells[..at].has(any_cell)))
       }
     }
+
+    @withdraw_at(cell, number, left[at], now)
   }
 
   was = @batch(number)
@@ -454,11 +457,66 @@ pub fn State.withdraw(
   @announce(number, @verdict_of(number))
 }
 
+fn State.withdraw_at(edit self, cell: Cell, number: BatchNumber, left: [Proposal], now: Moment) {
+  spec before = (old self).archive()
+  claim @archive().leaves(before, cell, number, left)
+  claim if before.is_filed() { @archive().is_filed() }
+  claim every any_cell: Cell {
+    every other: BatchNumber {
+      (any_cell == cell
+          or identical(@archive().proposal(any_cell, other), before.proposal(any_cell, other)))
+        and @archive().is_withdrawn(any_cell, other)
+          == (before.is_withdrawn(any_cell, other) or (other == number and any_cell == cell))
+    }
+  }
+
+  gone = @proposal(cell, number)
+  for at, it in left {
+    invariant if before.is_filed() { @archive().is_filed() }
+    invariant every i in 0..at {
+      @archive().proposal(cell, left[i].batch) is some(put)
+        and put.batch == left[i].batch
+        and left.has(put)
+    }
+
+    invariant every any_cell: Cell {
+      every other: BatchNumber {
+        (any_cell == cell and any put in left { put.batch == other })
+          or identical(@archive().proposal(any_cell, other), before.proposal(any_cell, other))
+      }
+    }
+
+    if it != @proposal(cell, it.batch) {
+      @proposals.put((cell.specimen, cell.field.name, it.batch), it)
+    }
+  }
+
+  key: ProposalKey = (cell.specimen, cell.field.name, number)
+  @proposals.remove(key)
+  @withdrawn.insert(key, Withdrawn {
+    batch: number,
+    source: gone.source,
+    value: gone.value,
+    at: now,
+  })
+}
+
 pub fn State.changed_bases_of(self, number: BatchNumber) -> List<BatchNumber> {
+  claim result.is_empty() != @facts().is_unconfirmed(number)
+
   @changed_bases.read(number, it => it.batches) else []
 }
 
 pub fn State.set_changed_bases(edit self, number: BatchNumber, take batches: List<BatchNumber>) {
+  claim every other: BatchNumber {
+    @facts().is_unconfirmed(other)
+      == if other == number {
+        (old batches).size > 0
+      } else {
+        (old self).facts().is_unconfirmed(other)
+      }
+  }
+
   if batches.is_empty() {
     @changed_bases.remove(number)
   } else {

@@ -5,9 +5,12 @@ part of state
 pub spec type Archive {
   batches: store.Table<BatchNumber, Batch, store.InMemory, BatchIndexes>,
   proposals: store.Table<ProposalKey, Proposal>,
+  withdrawn: store.Table<ProposalKey, Withdrawn>,
 }
 
-pub spec fn State.archive(self) -> Archive { Archive { batches: @batches, proposals: @proposals } }
+pub spec fn State.archive(self) -> Archive {
+  Archive { batches: @batches, proposals: @proposals, withdrawn: @withdrawn }
+}
 
 pub spec fn Archive.size(self) -> Int { @batches.count_in(:all) }
 
@@ -15,6 +18,10 @@ pub spec fn Archive.batch(self, number: BatchNumber) -> Batch? { @batches.row(nu
 
 pub spec fn Archive.proposal(self, cell: Cell, number: BatchNumber) -> Proposal? {
   @proposals.row((cell.specimen, cell.field.name, number))
+}
+
+pub spec fn Archive.is_withdrawn(self, cell: Cell, number: BatchNumber) -> Bool {
+  @withdrawn.row((cell.specimen, cell.field.name, number)) is not none
 }
 
 // Each proposal is kept under its own batch's number.
@@ -42,6 +49,7 @@ pub spec fn Archive.adds(
   Int(number) == @size()
     and @size() == before.size() + 1
     and before.size() >= 0
+    and identical(@withdrawn, before.withdrawn)
     and identical(@batch(number), some(batch))
     and proposals.size == batch.cells.size
     and (every at, cell in batch.cells { identical(@proposal(cell, number), some(proposals[at])) })
@@ -56,7 +64,52 @@ pub spec fn Archive.adds(
     }
 }
 
-// All that the verdicts may depend on: the batches, and what the curator says today.
+// This cell's proposals are those of `before`, but for the batch's, and as `left` has them.
+pub spec fn Archive.leaves(
+  self,
+  before: Archive,
+  cell: Cell,
+  number: BatchNumber,
+  left: [Proposal],
+) -> Bool {
+  before.proposal(cell, number) is not none
+    and @proposal(cell, number) is none
+    and every other: BatchNumber {
+      if other != number {
+        if any it in left { it.batch == other } {
+          @proposal(cell, other) is some(it) and it.batch == other and left.has(it)
+        } else {
+          identical(@proposal(cell, other), before.proposal(cell, other))
+        }
+      }
+    }
+}
+
+// This is `before` once the batch has lost these cells. It doesn't say what's left at those.
+pub spec fn Archive.withdraws(self, before: Archive, number: BatchNumber, cells: [Cell]) -> Bool {
+  @size() == before.size()
+    and before.batch(number) is some(was)
+    and @batch(number) is some(now)
+    and now.id == was.id
+    and now.source == was.source
+    and identical(now.bases, was.bases)
+    and (every cell: Cell {
+      now.cells.has(cell) == (was.cells.has(cell) and not cells.has(cell))
+    })
+    and (every other: BatchNumber {
+      other == number or identical(@batch(other), before.batch(other))
+    })
+    and every cell: Cell {
+      every other: BatchNumber {
+        (cells.has(cell) or identical(@proposal(cell, other), before.proposal(cell, other)))
+          and @is_withdrawn(cell, other)
+            == (before.is_withdrawn(cell, other) or (other == number and cells.has(cell)))
+      }
+    }
+}
+
+// All that the verdicts may depend on: the batches, which of them await confirmation, and what the
+// curator says today.
 pub spec type Facts {
   pub archive: Archive,
   specimens: store.Table<SpecimenId, Specimen>,
@@ -64,6 +117,7 @@ pub spec type Facts {
   rulings: store.Table<BatchNumber, Ruling>,
   backings: store.Table<BatchNumber, Backing>,
   spared: store.Table<ProposalKey, Spared>,
+  changed_bases: store.Table<BatchNumber, ChangedBases>,
 }
 
 pub spec fn State.facts(self) -> Facts {
@@ -74,6 +128,7 @@ pub spec fn State.facts(self) -> Facts {
     rulings: @rulings,
     backings: @backings,
     spared: @spared,
+    changed_bases: @changed_bases,
   }
 }
 
@@ -104,6 +159,16 @@ pub spec fn Facts.is_backed(self, number: BatchNumber) -> Bool { @backings.row(n
 
 pub spec fn Facts.spared_by(self, cell: Cell, number: BatchNumber) -> List<BatchNumber> {
   @spared.row((cell.specimen, cell.field.name, number))?.batches else []
+}
+
+pub spec fn Facts.is_unconfirmed(self, number: BatchNumber) -> Bool {
+  @changed_bases.row(number) is some(it) and it.batches.size > 0
+}
+
+// The same corrections are withdrawn, and the same batches await confirmation.
+pub spec fn Facts.has_same_withdrawals(self, before: Facts) -> Bool {
+  identical(@archive.withdrawn, before.archive.withdrawn)
+    and identical(@changed_bases, before.changed_bases)
 }
 
 pub spec fn State.saved_verdict(self, number: BatchNumber) -> Verdict? {

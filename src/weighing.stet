@@ -77,6 +77,12 @@ pub fn reweigh_cells(edit state: State, cells: [Cell]) {
 // Revisits these batches after a peer has changed one of its own. That can't upset any that's
 // accepted or backed, so those are passed over.
 pub fn reweigh_for_peer(edit state: State, numbers: [BatchNumber]) {
+  spec before = old state
+  spec is_sound = is_complete(before.archive()) and backing.is_in_step(before.facts())
+  claim identical(state.facts(), before.facts())
+  claim if is_sound { keeps_upheld_verdicts(before, state) }
+  claim if is_sound and policy.is_weighed_but_for_peer(before, numbers) { is_all_weighed(state) }
+
   reweigh(edit state, Set.of(numbers.filter(number => not backing.upholds(state, number))))
 }
 

@@ -7,6 +7,8 @@ part of weighing
 pub spec fn Assessment.describes(self, facts: Facts, number: BatchNumber) -> Bool {
   facts.archive.batch(number)?.bases == some(@bases)
     and @is_ruled_out == (facts.decision(number) == some(:rejected))
+    and @has_nothing_left == policy.has_nothing_left(facts, number)
+    and (@changed_bases.size > 0) == policy.is_held_for_base(facts, number)
     and @is_true(facts, number)
     and every cell: Cell { @covers(facts, number, cell) }
 }
@@ -103,10 +105,11 @@ proof fn assessment_has_targets(facts: Facts, number: BatchNumber, assessment: A
 
 spec fn Assessment.at_best(self) -> Verdict {
   if @is_ruled_out
+      or @has_nothing_left
       or @untrusted is not none
       or any it in @disputes { it.clash.at_best is :rejected } {
     :rejected
-  } else if any it in @disputes { it.clash.at_best is :held } {
+  } else if @changed_bases.size > 0 or any it in @disputes { it.clash.at_best is :held } {
     :held
   } else {
     :adopted
