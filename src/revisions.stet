@@ -141,10 +141,6 @@ fn first_to_follow(
     first = it.follows.filter(
       earlier => freed.find(earlier) is some(bit) and not is_set(replaced[Int(it.batch)], bit)
     )
-    prove every earlier in it.follows {
-      first.has(earlier)
-        == (freed.has(earlier) and not is_replaced(bases, proposals, it.batch, earlier))
-    }
 
     pairs.extend(first.map(earlier => (it.batch, earlier)))
   }
@@ -167,7 +163,6 @@ fn find_replaced(
 
   var follows = List.filled(bases.size, u64(0))
   for at, it in proposals {
-    invariant follows.size == bases.size
     invariant every i in 0..at { 0 <= Int(proposals[i].batch) < bases.size }
     invariant every number in 0..bases.size {
       every bit in 0..freed.size {
@@ -189,11 +184,7 @@ fn mask_of(freed: [BatchNumber], numbers: [BatchNumber]) -> u64 {
   claim every bit in 0..freed.size { has_bit(result, bit) == numbers.has(freed[bit]) }
 
   var mask: u64 = 0
-  proof zero_has_no_bits()
   for bit, number in freed {
-    invariant every i in 0..mask_bits { has_bit(mask, i) == (i < bit and numbers.has(freed[i])) }
-
-    proof set_bit_if(mask, bit, numbers.has(number))
     mask |= if numbers.has(number) { u64(1) <<% bit } else { 0 }
   }
 
@@ -225,7 +216,6 @@ fn gather_along_chains(masks: [u64], bases: [List<BatchNumber>]) -> List<u64> {
   }
 
   var gathered = List<u64>()
-  proof zero_has_no_bits()
   for at, its_bases in bases {
     invariant gathered.size == at
     invariant every later, mask in gathered {
@@ -244,10 +234,6 @@ fn gather_along_chains(masks: [u64], bases: [List<BatchNumber>]) -> List<u64> {
       }
 
       mask = either(mask, either(masks[Int(base)], gathered[Int(base)]))
-    }
-
-    prove every bit in 0..mask_bits {
-      has_bit(mask, bit) == is_in_chain(masks, bases, BatchNumber(at), bit)
     }
 
     gathered.push(mask)

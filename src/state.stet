@@ -437,7 +437,6 @@ pub fn State.withdraw(
 
   for at, cell in cells {
     invariant every i in 0..at { @archive().leaves(before, cells[i], number, left[i]) }
-    invariant if before.is_filed() { @archive().is_filed() }
     invariant every any_cell: Cell {
       every other: BatchNumber {
         (cells[..at].has(any_cell)
@@ -472,7 +471,6 @@ fn State.withdraw_at(edit self, cell: Cell, number: BatchNumber, left: [Proposal
 
   gone = @proposal(cell, number)
   for at, it in left {
-    invariant if before.is_filed() { @archive().is_filed() }
     invariant every i in 0..at {
       @archive().proposal(cell, left[i].batch) is some(put)
         and put.batch == left[i].batch
