@@ -2,7 +2,8 @@
 import ./verdicts { Verdict }
 import ./vocabulary { BatchNumber, Rank, Source, Value }
 
-// One batch's correction to a field, which doesn't change once it has arrived.
+// One batch's correction to a field. Once it has arrived, only its lists can change, and only when
+// another correction to the field is withdrawn.
 pub data Proposal {
   batch: BatchNumber,
   source: Source,

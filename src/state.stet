@@ -87,7 +87,7 @@ pub Ruling is Json  // Peers are shown all of it, as part of where a value came 
 data Backing {}
 
 // The batches that a rejected correction repeats and builds on, if it has any (src/repeats.stet).
-// That never changes, so the row may outlast the rejection.
+// Chains never change, so the row may outlast the rejection, or a withdrawal by one of those.
 data Spared { batches: List<BatchNumber> }
 
 // A batch has one of these from when another source withdraws from one that it builds on, until

@@ -1,5 +1,6 @@
 import ./access { curator }
 import ./herbarium { confirm, five_specimens, shown, submit, verdicts_in, why }
+import ./queries
 import ./rulings
 import ./vocabulary { BatchId }
 
@@ -64,6 +65,8 @@ test "what a withdrawn correction revised is then revised by the next in its cha
   expect verdicts_in(state) == "adopted adopted rejected"
   expect names(state, "s1") == ["a from paris/1"]
   expect why(state, "lima/1") == ["revises_more_trusted paris/1 s1"]
+  history = queries.provenance(state, Cell { specimen: "s1", field: :name }).history
+  expect history.map(it => it.revises.join(",")) == ["", "", "paris/1"]
 
   confirm(edit state, "lima/1")
   expect verdicts_in(state) == "adopted adopted rejected"
