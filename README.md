@@ -15,12 +15,14 @@ For real use, make each token from 16 random bytes, and set `TLS_CERT` and `TLS_
 place of `NO_TLS`. The data is kept in `./data`, or the folder in `DATA`. To make corrections of your
 own, list your herbarium as a peer too.
 
-After you restore a backup, tell each peer that it must read the news from 0 and send its batches
-again.
+After you restore a backup, tell each peer that it must read the news from 0, send its batches again,
+and repeat its withdrawals and confirmations too. Until it does, what it had withdrawn since the
+backup is back in force. A repeated withdrawal holds whatever others have built on its batch by then,
+so confirmations should come last.
 
 The first start on data from before there was backing weighs every batch again before it listens,
-which took up to 11 s for a million corrections. Each verdict that changes is in the news. The
-earlier program can't open the data after that.
+which took up to 11 s for a million corrections. Each verdict that changes is in the news. Once
+this program has written to the data, no earlier one can open it, so take a backup first.
 
 To try it, in another bash:
 
@@ -42,6 +44,17 @@ To try it, in another bash:
     # {"news":[{"batch":"kew/1","verdict":"rejected"},{"batch":"paris/1","verdict":"adopted"}],"next":5,"more":false}
     as kew '{"op":"specimen","specimen":"Mutis-512"}'
     # {"specimen":"Mutis-512","family":"Rubiaceae","name":{"value":"Cinchona lancifolia","from":"paris/1"}}
+
+A peer can also give way on one field, so that the rest of its batch gets in:
+
+    as ana '{"op":"catalog","specimens":[{"id":"Mutis-7","family":"Rubiaceae"}]}'
+    as kew '{"op":"submit","id":"2","corrections":[{"specimen":"Mutis-7","field":"date","value":"1783"}]}'
+    as paris '{"op":"submit","id":"2","corrections":[{"specimen":"Mutis-7","field":"date","value":"1784"},{"specimen":"Mutis-7","field":"place","value":"Mariquita"}]}'
+    # {"batch":"paris/2","verdict":"held","reasons":[{"why":"tied","other":"kew/2","specimen":"Mutis-7","field":"date"}]}
+    as paris '{"op":"withdraw","id":"2","corrections":[{"specimen":"Mutis-7","field":"date"}]}'
+    # {"batch":"paris/2","verdict":"adopted","reasons":[]}
+    as kew '{"op":"specimen","specimen":"Mutis-7"}'
+    # {"specimen":"Mutis-7","family":"Rubiaceae","place":{"value":"Mariquita","from":"paris/2"},"date":{"value":"1783","from":"kew/2"}}
 
 ## How batches are weighed
 
@@ -67,8 +80,16 @@ if it changes a value of that batch's which its chain hadn't changed already.
 - A batch is at best held if it gives any field the same value as a batch from its own source on
   which a curator's rejection stands, whichever arrived first. That doesn't apply if it's accepted or
   backed, or if the rejected batch builds on it, however far back.
+- A source can **withdraw** corrections from its own batch, unless that has a ruling or is backed.
+  Everything is then as if the batch had been sent without them. A batch with nothing left is
+  rejected, and can't be accepted. A withdrawal is final and frees no quota, but the source may make
+  the same correction in a new batch.
+- Each batch from another source that already builds on that one, however far back, is then at best
+  held until its own source **confirms** it, unless it's accepted or backed. A later withdrawal holds
+  it again.
 
-Verdicts are revisited whenever a batch arrives, or a ranking, a ruling or a family changes.
+Verdicts are revisited whenever a batch arrives, is withdrawn from or is confirmed, or a ranking, a
+ruling or a family changes.
 
 A value is credited to one of the field's adopted corrections, leaving out any that an adopted batch
 builds on and gives another value. `from` names the one whose source ranks highest for the specimen
@@ -82,6 +103,8 @@ Each request is one line of JSON over TCP, and gets one line back. The first mus
 | Who | `op` | Fields | What it does |
 |-|-|-|-|
 | peer | `submit` | `id`, `builds_on?`, `corrections` of `specimen`, `field`, `value` | Records the batch as `source/id`, and gives its verdict and reasons. It's safe to send again |
+| peer | `withdraw` | `id`, `corrections?` of `specimen`, `field` | Withdraws those corrections from its own batch, or all of them if there's no list, and replies as `submit` does. It's safe to send again |
+| peer | `confirm` | `id` | Lifts the `base_changed` hold on its own batch, and on its own batches that this builds on, and replies as `submit` does |
 | all | `batch` | `batch` | Gives its verdict, reasons, ruling and contents |
 | all | `specimen` | `specimen` | Gives its values, each `from` a batch or the `label` |
 | all | `trace` | `specimen`, `field` | Gives every correction to the field, with its batch and verdict |
@@ -98,8 +121,12 @@ Each request is one line of JSON over TCP, and gets one line back. The first mus
 
 A `field` is `name`, `place` or `date`, and a date is like `1940`, `1940-02` or `1940-02-29`. A
 reason's `why` is `tied`, `outranked`, `builds_on`, `untrusted`, `ruled_out`, `revises_more_trusted`,
-`revises_equally_trusted`, `revises_accepted`, `upsets_accepted` or `repeats_ruled_out`, and `other`
-is the batch in the way.
+`revises_equally_trusted`, `revises_accepted`, `upsets_accepted`, `repeats_ruled_out`, `base_changed`
+or `withdrawn`, and `other` is the batch in the way.
+
+`batch` and `trace` still list a withdrawn correction, with `withdrawn` giving the time, and in a
+trace its `verdict` is `withdrawn`. A batch that loses a correction takes a new place in the news,
+where from then on `withdrawn` says how many it has lost in all.
 
 A refusal is `{"error":…,"message":…}`, with a code from src/refusal.stet, and changes nothing. After
 `unsure`, or no reply, a write may have been saved, so send it again.
@@ -111,6 +138,9 @@ connection that sends nothing for five minutes is closed, so a follower should r
 With five peers at full quota, a write took up to 5 s if each field had few corrections, and 20 s if
 10,000 fields had about 100 each. That grows with the square of a field's corrections, and even a
 small batch takes as long as all the batches that it could upset. Other writes wait for it.
+
+The heaviest withdrawal that was tried took 14 s. It took 999 corrections, each of which revised 95
+others, from under a chain of 445,000 batches. Confirming one peer's fifth of that chain took 1 s.
 
 ## What's proved, and what isn't
 
@@ -130,16 +160,27 @@ later (src/guarantees.stet, and the last rule in `State.rules`):
   unless it's accepted or backed, or the rejected batch builds on it.
 - Revising another source's value takes a higher rank, or the curator. Unless the curator accepted
   one of the two, revising an equal is at best held, and revising a better source is rejected.
-- A batch with no ruling is adopted if its bases are, its source is trusted, it repeats nothing that's
-  ruled out, and it outranks every correction that it differs from, none of which is accepted or a
-  backed rival. Corrections that agree never clash, except as such a repeat.
-- What a correction is recorded as following and revising is just what the bases imply
-  (src/lineage.stet). So is which batches are backed (src/backing.stet), and which a rejection spares
-  (src/repeats.stet).
+- A withdrawn correction never gives a field its value or disputes one, and revises nothing, nor does
+  anything revise it. A batch with nothing left is rejected.
+- A batch that awaits its source's confirmation is never adopted, unless it's accepted or backed.
+- A batch with no ruling is adopted if its bases are, it has something left and awaits no
+  confirmation, its source is trusted, it repeats nothing that's ruled out, and it outranks every
+  correction that it differs from, none of which is accepted or a backed rival. Corrections that agree
+  never clash, except as such a repeat.
+- What a correction is recorded as following and revising is just what the bases imply, leaving out
+  all that's withdrawn (src/lineage.stet). So is which batches are backed (src/backing.stet), and
+  which a rejection spares (src/repeats.stet).
 
 **Proved of single requests:**
 - A new batch is stored under its sender's name, with just the corrections and bases that were sent.
   Sending one never changes the catalog, a ranking or a ruling, nor the verdict on an accepted batch.
+- A withdrawal takes just the corrections that it covers, from the batch that's stored under its
+  sender's name, and every other keeps its value. It takes none from a batch that has a ruling or is
+  backed. If it takes any, it makes just the batches that other sources have built on that one await
+  confirmation. Otherwise it changes nothing.
+- A confirmation ends that wait for just the sender's own batches in the chain that it names.
+- Neither changes the catalog, a ranking or a ruling, nor the verdict on an accepted batch. No other
+  request changes what's withdrawn or what awaits confirmation, and a confirmation withdraws nothing.
 - A value that's shown is the one that the credited batch gave that field. That batch is adopted,
   and no adopted batch has replaced its correction. No other such batch ranks higher, or ranks the
   same and arrived earlier. If no adopted batch corrects the field, the value is the label's.
@@ -158,13 +199,15 @@ they don't cover sign-in, JSON, or src/talk.stet passing on the right arguments.
 a request is ever answered, or that a fair one isn't refused.
 
 **Checked on every change,** which isn't saved if one is broken: no batch is adopted without its
-bases, no two rivals are both adopted, no batch is ever altered or removed or left without a verdict,
-and every change of verdict takes a new place in the news.
+bases, no two rivals are both adopted, no batch is removed or left without a verdict, nothing that a
+peer sent is altered except by being marked as withdrawn, no withdrawal is undone, and every change
+of verdict takes a new place in the news.
 
 **Only tested,** against a plain model on random histories of names, places, dates, labels, families,
-ranks and rulings: the reasons, the history in a trace, reading the news, which bases an `accept`
-covers and when it's blocked, and that fair batches are taken. So is that no verdict is its own
-grounds across several changes, and with it that arrival order doesn't change a verdict. Other tests
-cover sign-in and roles, batches that are sent again, quotas, paging, callers that act at once or
-crowd others out, crashes and bad disks, and that old data is weighed again before the server
-listens. slow/full_quota.py times the heaviest loads.
+ranks, rulings, withdrawals and confirmations: the reasons, the history in a trace, reading the news,
+which bases an `accept` covers and when it's blocked, that fair batches and withdrawals are taken, and
+that a batch isn't held for a withdrawal that came before it. So is that no verdict is its own grounds
+across several changes, and with it that arrival order doesn't otherwise change a verdict. Other tests
+cover sign-in and roles, batches that are sent again, quotas, the times of withdrawals, paging, callers
+that act at once or crowd others out, crashes and bad disks, and that old data is weighed again before
+the server listens. slow/full_quota.py times the heaviest loads.
