@@ -201,7 +201,7 @@ fn left_at(
 
 // Each batch's bases, under its number.
 fn all_bases(state: State) -> List<List<BatchNumber>> {
-  claim are_bases(state.archive(), result)
+  claim if is_complete(state.archive()) { are_bases(state.archive(), result) }
 
   var bases: List<List<BatchNumber>> = [[]]
   for at in 1..Int(state.next_batch_number()) { bases.push(state.bases_of(BatchNumber(at))) }

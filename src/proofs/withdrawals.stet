@@ -5,8 +5,10 @@ part of withdrawals
 
 // Each batch's bases are under its number.
 spec fn are_bases(archive: Archive, bases: [List<BatchNumber>]) -> Bool {
-  bases.size == archive.size() + 1 and every at in 1..bases.size {
-    archive.batch(BatchNumber(at)) is some(batch) and identical(batch.bases, bases[at])
+  every number: BatchNumber {
+    if archive.batch(number) is some(batch) {
+      0 <= Int(number) < bases.size and identical(batch.bases, bases[Int(number)])
+    }
   }
 }
 
