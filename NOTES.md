@@ -1,7 +1,10 @@
 # Notes
 
 ## Open questions about the spec
-None.
+- Should an unlock revisit an `accept` that was made during the lock? Today it doesn't: "as if the
+  field had never been locked" is taken to mean with the same rulings. An `accept` goes by the
+  verdicts of the moment, so during a lock it may rule on other bases than it would have, or let in a
+  rival of an accepted batch that's locked out. After the unlock those two are held as `tied`.
 
 ## Rules that must always hold
 1. A batch is applied whole, or left out whole, apart from any corrections that its source withdrew.
@@ -24,10 +27,12 @@ None.
     or disputes one, whatever anyone sends.
 12. A batch whose base another source has since changed is never adopted without its own source's
     confirmation or the curator's say.
+13. A locked field never shows anything but its label's value, whatever any peer has sent or sends.
+14. Only a curator can lock or unlock a field.
 
 ## Other rules
-- An adoption isn't final. A later rival, a ranking, a ruling or a withdrawal can bring down a batch,
-  along with all that builds on it.
+- An adoption isn't final. A later rival, a ranking, a ruling, a lock or a withdrawal can bring down a
+  batch, along with all that builds on it.
 - A batch that names a specimen outside the catalog, or builds on one that hasn't arrived, is refused
   and not kept. Its source can send it again later under the same id.
 - A source that contradicts its own batch without building on it ties with itself.
@@ -38,12 +43,12 @@ None.
   the source that ranks highest for the specimen today, and among equals the first to arrive. That
   credit is the one thing that depends on the order of arrival.
 - `accept` is refused as `blocked` if the batch still wouldn't be adopted: its chain contradicts
-  itself, builds on a batch that a curator rejected, has a batch with nothing left, or has an accepted
-  rival.
+  itself, builds on a batch that a curator rejected, has a batch with nothing left or one that's locked
+  out, or has an accepted rival that isn't rejected.
 - A rival that's neither accepted nor backed never threatens a backed batch. Where it ranks at least
   as high, it's at best held, as `upsets_accepted`, unless the backed batch is rejected anyway.
 - Backing isn't a ruling. It lasts until the accept is reopened or replaced by a rejection, even if
-  the accepted batch is out in the meantime because of one of its bases.
+  the accepted batch is out in the meantime because of a lock or one of its bases.
 - `accept` rules on the bases that weren't adopted, and on others only if they'd fall even when
   backed. That includes a base that would only fall with one of its own bases.
 - A batch is at best held, as `repeats_ruled_out`, if it gives a field the same value as a batch from
@@ -64,6 +69,15 @@ None.
   source's own batches through other sources' too.
 - A batch that's held for several changed bases has a reason for each, oldest first, and those come
   before its other reasons.
+- A batch is *locked out* if it gives a locked field anything but its label's value. By rules 1 and 2,
+  it's rejected whole, even if it's accepted or backed, and so is all that builds on it, even a batch
+  that puts the label's value back. Its source can let the rest in by withdrawing that correction.
+- A batch that's locked out has one `locked` reason, however many locked fields it contradicts. That
+  comes after `ruled_out` and `untrusted`, and before any reason that names another batch.
+- A lock isn't a ruling, so it makes nothing a repeat and bars no withdrawal. Nor does it lift one: a
+  batch that's accepted or backed still can't be withdrawn from while it's locked out.
+- A lock outlasts cataloguing its specimen again, and then guards the new label. Once it's lifted,
+  verdicts, reasons and values are as if the field had never been locked.
 - Data that was saved under the earlier rules is weighed again before any request is answered, and
   each verdict that changes is in the news.
 - Every peer can read every batch, verdict and ruling. Only curators can list the rankings.
