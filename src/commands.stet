@@ -56,6 +56,15 @@ fn cells_of(specimen: SpecimenId) -> List<Cell> {
   Field.all.map(field => Cell { specimen, field })
 }
 
+// Locks a field to its label or unlocks it, which applies to the batches that have already arrived
+// too.
+pub fn set_lock(edit state: State, _by: Curator, cell: Cell, is_locked: Bool) {
+  _ = state.specimen(cell.specimen)
+  if state.is_locked(cell) == is_locked { return }
+  state.set_locked(cell, is_locked)
+  weighing.reweigh_cells(edit state, [cell])
+}
+
 // Sets or removes a ranking, which applies to the batches that have already arrived too.
 pub fn rank(edit state: State, _by: Curator, source: Source, family: Family?, rank: Rank?) {
   spec was = old state

@@ -51,6 +51,7 @@ pub data Entrant {
   is_backed: Bool,            // Whether the curator has instead accepted a batch that builds on it.
   is_ruled_out: Bool,         // Whether the curator has rejected its batch.
   spares: List<BatchNumber>,  // If so, the batches that it repeats and builds on.
+  is_locked_out: Bool,        // Whether the field is locked, and its label doesn't have this value.
 }
 
 // What one correction is, from its own side, to another, and what that means for their batches.

@@ -3,7 +3,15 @@ fn propose(batch: Int, source: Source, text: Str, chain: [Proposal] = []) -> Pro
 }
 
 fn ranked(proposal: Proposal, rank: Rank) -> Entrant {
-  Entrant { proposal, rank, is_accepted: false, is_backed: false, is_ruled_out: false, spares: [] }
+  Entrant {
+    proposal,
+    rank,
+    is_accepted: false,
+    is_backed: false,
+    is_ruled_out: false,
+    spares: [],
+    is_locked_out: false,
+  }
 }
 
 fn accepted(proposal: Proposal) -> Entrant { Entrant { ..ranked(proposal, 0), is_accepted: true } }

@@ -30,7 +30,15 @@ pub fn rank(edit state: State, source: Source, rank: Rank?, family: Family? = no
   commands.rank(edit state, access.curator(), source, family, rank)
 }
 
-// The same, where Kew is trusted most, Paris and Madrid equally, and Lima least.
+pub fn lock(edit state: State, specimen: SpecimenId, field: Field) {
+  commands.set_lock(edit state, access.curator(), Cell { specimen, field }, true)
+}
+
+pub fn unlock(edit state: State, specimen: SpecimenId, field: Field) {
+  commands.set_lock(edit state, access.curator(), Cell { specimen, field }, false)
+}
+
+// A small herbarium where Kew is trusted most, Paris and Madrid equally, and Lima least.
 pub fn ranked_herbarium() -> State {
   var state = small_herbarium()
   rank(edit state, "kew", 9)

@@ -1,4 +1,4 @@
-// What the verdicts have to be, given today's ranks and rulings. None of this runs. It's
+// What the verdicts have to be, given today's ranks, rulings and locks. None of this runs. It's
 // README.md's "How batches are weighed", with no caches and no choice of which batches to look at.
 import ./backing
 import ./contests { Clash, Entrant }
@@ -24,6 +24,7 @@ pub spec fn entrant_at(facts: Facts, cell: Cell, number: BatchNumber) -> Entrant
     is_backed: facts.is_backed(number),
     is_ruled_out,
     spares: if is_ruled_out { facts.spared_by(cell, number) } else { [] },
+    is_locked_out: facts.is_locked(cell) and facts.label(cell) != some(proposal.value),
   }
 }
 
@@ -36,6 +37,10 @@ pub spec fn clash_at(facts: Facts, cell: Cell, number: BatchNumber, other: Batch
 
 pub spec fn is_untrusted_at(facts: Facts, cell: Cell, number: BatchNumber) -> Bool {
   entrant_at(facts, cell, number) is some(mine) and mine.rank == 0 and not mine.is_accepted
+}
+
+pub spec fn is_locked_out_at(facts: Facts, cell: Cell, number: BatchNumber) -> Bool {
+  entrant_at(facts, cell, number) is some(mine) and mine.is_locked_out
 }
 
 // ## Whole batches
@@ -81,6 +86,7 @@ pub spec fn at_best(facts: Facts, number: BatchNumber) -> Verdict {
   if facts.decision(number) == some(:rejected)
       or has_nothing_left(facts, number)
       or (any cell: Cell { is_untrusted_at(facts, cell, number) })
+      or (any cell: Cell { is_locked_out_at(facts, cell, number) })
       or is_capped(facts, number, :rejected) {
     :rejected
   } else if is_capped(facts, number, :held) or is_held_for_base(facts, number) {

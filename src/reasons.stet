@@ -10,8 +10,8 @@ pub const max_reasons = 20
 
 pub data Outcome is Json { batch: BatchId, verdict: Verdict, reasons: List<Reason> }
 
-// `why` is "withdrawn", "ruled_out", "untrusted", "base_changed", "builds_on" or the name of a
-// contests.Clash, and `other` is the batch that stands in the way.
+// `why` is "withdrawn", "ruled_out", "untrusted", "locked", "base_changed", "builds_on" or the name
+// of a contests.Clash, and `other` is the batch that stands in the way.
 pub data Reason {
   why: Text,
   other: BatchId? = none,
@@ -36,6 +36,10 @@ fn reasons_for(state: State, number: BatchNumber, verdict: Verdict) -> List<Reas
   if assessment.is_ruled_out { reasons.push(Reason { why: "ruled_out" }) }
   if assessment.untrusted is some(cell) {
     reasons.push(Reason { why: "untrusted", specimen: cell.specimen, field: cell.field })
+  }
+
+  if assessment.locked is some(cell) {
+    reasons.push(Reason { why: "locked", specimen: cell.specimen, field: cell.field })
   }
 
   if verdict is :held {

@@ -156,6 +156,13 @@ fn chain_to_accept(state: State, number: BatchNumber) -> List<BatchNumber> {
 
 fn blocked(state: State, stuck: BatchNumber) -> Refusal {
   outcome = reasons.outcome(state, stuck)
-  other = outcome.reasons.first()?.other else panic("only another batch can stop an accepted one")
+  if weighing.assess(state, stuck).locked is some(cell) {
+    return Refusal(
+      :blocked,
+      "{outcome.batch} changes the {cell.field.name} of {cell.specimen}, which is locked",
+    )
+  }
+
+  other = outcome.reasons.first()?.other else panic("only a lock or a batch stops an accepted one")
   Refusal(:blocked, "{outcome.batch} still couldn't be adopted, because of {other}")
 }

@@ -94,6 +94,10 @@ data Spared { batches: List<BatchNumber> }
 // it's confirmed (src/confirmations.stet). These are the oldest that were withdrawn from.
 data ChangedBases { batches: List<BatchNumber> }
 
+// A field has one of these while it's locked. It's apart from the Specimen, which cataloguing
+// replaces.
+data Lock {}
+
 data Ranking { rank: Rank }
 
 // In a ranking's key, this stands for every family that the source has no other ranking for.
@@ -117,6 +121,7 @@ pub type State {
   backings: store.Table<BatchNumber, Backing> = store.Table(),
   spared: store.Table<ProposalKey, Spared> = store.Table(),
   changed_bases: store.Table<BatchNumber, ChangedBases> = store.Table(),
+  locks: store.Table<(SpecimenId, Text), Lock> = store.Table(),
   pub readonly latest_news: Size = 0,
   pub is_upgraded: Bool = false,  // Whether src/upgrade.stet has been run on this data.
 }
@@ -235,6 +240,19 @@ pub fn State.specimen(self, id: SpecimenId) -> Specimen {
 
 pub fn State.family_of(self, cell: Cell) -> Family {
   @specimens.read(cell.specimen, it => it.family) else panic("a specimen is never removed")
+}
+
+pub fn State.label_of(self, cell: Cell) -> Value? {
+  (@specimens.get(cell.specimen) else panic("a specimen is never removed")).label(cell.field)
+}
+
+// ## Locks
+
+pub fn State.is_locked(self, cell: Cell) -> Bool { @locks.has((cell.specimen, cell.field.name)) }
+
+pub fn State.set_locked(edit self, cell: Cell, is_locked: Bool) {
+  key: (SpecimenId, Text) = (cell.specimen, cell.field.name)
+  if is_locked { @locks.put(key, Lock {}) } else { @locks.remove(key) }
 }
 
 // ## Trust

@@ -118,6 +118,7 @@ pub spec type Facts {
   backings: store.Table<BatchNumber, Backing>,
   spared: store.Table<ProposalKey, Spared>,
   changed_bases: store.Table<BatchNumber, ChangedBases>,
+  locks: store.Table<(SpecimenId, Text), Lock>,
 }
 
 pub spec fn State.facts(self) -> Facts {
@@ -129,19 +130,34 @@ pub spec fn State.facts(self) -> Facts {
     backings: @backings,
     spared: @spared,
     changed_bases: @changed_bases,
+    locks: @locks,
   }
 }
 
-// The catalog, the rankings and the rulings are all as they were.
+// The catalog, the rankings, the rulings and the locks are all as they were.
 pub spec fn Facts.is_curated_like(self, before: Facts) -> Bool {
   identical(@specimens, before.specimens)
     and identical(@rankings, before.rankings)
     and identical(@rulings, before.rulings)
     and identical(@backings, before.backings)
     and identical(@spared, before.spared)
+    and identical(@locks, before.locks)
 }
 
 pub spec fn Facts.family(self, id: SpecimenId) -> Family? { @specimens.row(id)?.family }
+
+pub spec fn Facts.label(self, cell: Cell) -> Value? {
+  catalogued = @specimens.row(cell.specimen) else return none
+  match cell.field {
+    :name => catalogued.name
+    :place => catalogued.place
+    :date => catalogued.date
+  }
+}
+
+pub spec fn Facts.is_locked(self, cell: Cell) -> Bool {
+  @locks.row((cell.specimen, cell.field.name)) is not none
+}
 
 pub spec fn Facts.family_ranking(self, source: Source, family: Family) -> Rank? {
   @rankings.row((source, family))?.rank

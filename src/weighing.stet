@@ -23,6 +23,7 @@ pub data Assessment {
   has_nothing_left: Bool,  // Whether its source has withdrawn all of it.
   changed_bases: List<BatchNumber>,  // Those that it's held for, until its source confirms it.
   untrusted: Cell? = none,  // The first cell for whose family its source isn't trusted at all.
+  locked: Cell? = none,  // The first locked cell to which it gives anything but the label's value.
   disputes: List<Dispute> = [],
 }
 
@@ -48,8 +49,8 @@ pub fn weigh_arrival(edit state: State, number: BatchNumber) {
   reweigh(edit state, Set.of([number]))
 }
 
-// Revisits every batch that corrects one of these cells, after the ranks or rulings there have
-// changed.
+// Revisits every batch that corrects one of these cells, after the ranks, rulings or locks there
+// have changed.
 pub fn reweigh_cells(edit state: State, cells: [Cell]) {
   spec before = old state
   claim identical(state.facts(), before.facts())
@@ -287,7 +288,10 @@ fn Assessment.case(self, state: State, positions: Map<BatchNumber, Size>) -> Cas
   }
 
   if not @changed_bases.is_empty() { case.at_best = :held }
-  if @is_ruled_out or @has_nothing_left or @untrusted is not none { case.at_best = :rejected }
+  if @is_ruled_out or @has_nothing_left or @untrusted is not none or @locked is not none {
+    case.at_best = :rejected
+  }
+
   for dispute in @disputes {
     if Int(dispute.clash.at_best) < Int(case.at_best) { case.at_best = dispute.clash.at_best }
     if dispute.clash.is_threatened {
@@ -381,6 +385,7 @@ fn Assessment.add_cell(
   mine = entrants.first_where(it => it.proposal.batch == number)
     else panic("a batch has a proposal for each of its cells")
   if mine.rank == 0 and not mine.is_accepted and @untrusted is none { @untrusted = cell }
+  if mine.is_locked_out and @locked is none { @locked = cell }
   prove if is_sound {
     every it in entrants {
       clash_at(facts, cell, number, it.proposal.batch) == contests.clash(mine, it)
@@ -414,6 +419,7 @@ fn entrants_for(state: State, cell: Cell) -> List<Entrant> {
   claim if is_complete(state.archive()) { are_entrants(state.facts(), cell, result) }
 
   family = state.family_of(cell)
+  is_locked = state.is_locked(cell)
   state.proposals_for(cell).map(proposal => {
     decision = state.decision_on(proposal.batch)
     Entrant {
@@ -423,6 +429,7 @@ fn entrants_for(state: State, cell: Cell) -> List<Entrant> {
       is_backed: state.is_backed(proposal.batch),
       is_ruled_out: decision == :rejected,
       spares: if decision == :rejected { state.spared_by(cell, proposal.batch) } else { [] },
+      is_locked_out: is_locked and state.label_of(cell) != proposal.value,
     }
   })
 }
