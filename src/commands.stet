@@ -19,7 +19,7 @@ spec fn has_entries(state: State, entries: [protocol.CatalogEntry]) -> Bool {
   }
 }
 
-// Adds specimens, or replaces their families and labels.
+// Adds specimens, or replaces their families and labels. A lock then guards the new label.
 pub fn catalog(edit state: State, _by: Curator, entries: [protocol.CatalogEntry]) {
   spec was = old state
   claim if is_valid(was) { is_valid(state) }
@@ -34,20 +34,26 @@ pub fn catalog(edit state: State, _by: Curator, entries: [protocol.CatalogEntry]
         or refiled.has(cell)
     }
 
-    if state.specimens.get(entry.id) is some(before) and before.family != entry.family {
-      refiled.extend(cells_of(entry.id))
-    }
-
-    state.specimens.put(entry.id, Specimen {
+    specimen = Specimen {
       family: entry.family,
       name: entry.name,
       place: entry.place,
       date: entry.date,
-    })
+    }
+
+    refiled.extend(cells_upset_by(state, entry.id, specimen))
+    state.specimens.put(entry.id, specimen)
   }
 
   proof if is_valid(was) { policy.change_is_local(was, state, refiled) }
   weighing.reweigh_cells(edit state, refiled)
+}
+
+// The cells whose batches have to be weighed again if the specimen is catalogued like this.
+fn cells_upset_by(state: State, id: SpecimenId, after: Specimen) -> List<Cell> {
+  before = state.specimens.get(id) else return []
+  if before.family != after.family { return cells_of(id) }
+  cells_of(id).filter(it => before.label(it.field) != after.label(it.field) and state.is_locked(it))
 }
 
 fn cells_of(specimen: SpecimenId) -> List<Cell> {

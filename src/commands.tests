@@ -6,7 +6,7 @@ import ./queries
 import ./reasons { Reason }
 import ./refusal { Refusal }
 import ./rulings
-import ./vocabulary { BatchId }
+import ./vocabulary { BatchId, Value }
 
 // As in the server, a refusal changes nothing.
 fn accept(edit state: State, id: BatchId) {
@@ -29,6 +29,35 @@ test "a lock rejects both sides of a tie, which are held again once it's lifted"
   expect verdicts_in(state) == "held held"
   expect why(state, "paris/1") == ["tied madrid/1 s1"]
   expect why(state, "madrid/1") == ["tied paris/1 s1"]
+}
+
+// Catalogs s1 again in the same family, once for each name.
+fn relabel(edit state: State, names: [Str]) {
+  entries = names.map(name => protocol.CatalogEntry {
+    id: "s1",
+    family: "Poaceae",
+    name: Value.read(name),
+    place: none,
+    date: none,
+  })
+
+  catalog(edit state, curator(), entries)
+}
+
+test "the label's own value is credited as usual, and a lock guards whatever the label now says" {
+  var state = five_specimens()
+  lock(edit state, "s1", :name)
+  submit(edit state, "kew/1", "s1.name=k")
+  submit(edit state, "paris/1", "s1.name=unnamed")
+  expect verdicts_in(state) == "rejected adopted"
+  expect shown(state, "s1", :name) == "unnamed from paris/1"
+
+  relabel(edit state, if each(true, false) { ["k"] } else { ["z", "k", "k"] })
+  expect state.is_locked(Cell { specimen: "s1", field: :name })
+  expect verdicts_in(state) == "adopted rejected" and shown(state, "s1", :name) == "k from kew/1"
+
+  relabel(edit state, [""])
+  expect verdicts_in(state) == "rejected rejected" and shown(state, "s1", :name) == "nothing"
 }
 
 test "a lock overrides an accept, which stays on record and comes back" {
