@@ -487,6 +487,119 @@ test "whatever fails, a withdrawal and its holds take effect together or not at 
   })
 }
 
+fn about_field(op: Str, specimen: Str, field: Str = "name") -> Text {
+  json.object().put("op", op).put("specimen", specimen).put("field", field).finish()
+}
+
+// Catalogs s1 and s2 with the name "label", and ranks Kew over Paris.
+fn prepare_labels() {
+  prepare(kew: 9, paris: 5)
+  labeled = catalog.replace(`"place":"Bogotá"`, `"name":"label"`)
+  for id in ["s1", "s2"] { expect send("ana", labeled.replace("s1", id)) == ok }
+}
+
+const unlocked_s1 = `{"specimen":"s1","family":"Rubiaceae","name":{"value":"label","from":"label"}}`
+
+fn locked_s1(fields: Str) -> Text { unlocked_s1.replace("}}", `},"locked":` + fields + "}") }
+
+test "everyone sees which fields are locked, even after a restart, and it's no news" {
+  with_server(() => {
+    prepare_labels()
+    for field in ["date", "name", "name"] {
+      expect send("ana", about_field("lock", "s1", field)) == ok
+    }
+
+    for _ in 0..2 {
+      expect send("kew", show_specimen) == locked_s1(`["name","date"]`)
+      expect send("kew", show_specimen.replace("s1", "s2")) == unlocked_s1.replace("s1", "s2")
+
+      power_loss()
+      start([])
+      reconnect_everyone()
+    }
+
+    expect send("ana", about_field("lock", "s1", "place")) == ok
+    expect send("ana", show_specimen) == locked_s1(`["name","place","date"]`)
+    for field in ["date", "name", "name", "place"] {
+      expect send("ana", about_field("unlock", "s1", field)) == ok
+    }
+
+    expect send("kew", show_specimen) == unlocked_s1
+    expect end_of_news() == 0
+  })
+}
+
+test "a peer is told of a lock, may correct the other fields, and gets in once it's lifted" {
+  with_server(() => {
+    prepare_labels()
+    expect send("ana", about_field("lock", "s1")) == ok
+    expect send("kew", naming("1", "s1", "k"))
+      == `{"batch":"kew/1","verdict":"rejected","reasons":[{"why":"locked","specimen":"s1","field":"name"}]}`
+    expect send("kew", show_specimen) == locked_s1(`["name"]`)
+    expect send("kew", about_field("trace", "s1"))
+      .contains(`{"batch":"kew/1","value":"k","verdict":"rejected"`)
+    expect error_in(send("ana", rule("accept", "kew/1"))) == "blocked"
+    expect not send("ana", rule("batch", "kew/1")).contains("ruling")
+    expect send("paris", naming("1", "s1", "Mariquita").replace("name", "place")) == paris_adopted
+
+    since = end_of_news()
+    expect send("ana", about_field("unlock", "s1")) == ok
+    expect news_after(since) == `[{"batch":"kew/1","verdict":"adopted"}]`
+    expect name_of("s1") == "k"
+  })
+}
+
+test "only a curator can lock or unlock, and only a field of a specimen in the catalog" {
+  with_server(() => {
+    prepare_labels()
+    expect send("ana", about_field("lock", "s1")) == ok
+    for op in ["lock", "unlock"] {
+      for id in ["s1", "s2", "s9"] {
+        expect error_in(send("kew", about_field(op, id))) == "forbidden"
+        for name in ["ana", "kew"] {
+          expect error_in(send(name, about_field(op, id, "family"))) == "bad_request"
+        }
+      }
+
+      expect error_in(send("ana", about_field(op, "s9"))) == "unknown_specimen"
+    }
+
+    expect send("kew", show_specimen) == locked_s1(`["name"]`)
+    expect not send("kew", show_specimen.replace("s1", "s2")).contains("locked")
+  })
+}
+
+test "a lock holds whether it comes just before or just after a batch and its accept" {
+  with_server(() => {
+    prepare_labels()
+    _ = send("luis", hello("luis"))
+    _ = simulate(
+      only: [],
+      () => tasks.all(
+        () => send("ana", about_field("lock", "s1")),
+        () => send("kew", naming("1", "s1", "k")),
+        () => send("luis", rule("accept", "kew/1")),
+      ),
+    )
+    expect verdict_of("kew/1") == "rejected" and send("kew", show_specimen) == locked_s1(`["name"]`)
+  })
+}
+
+test "whatever fails, a lock and its rejections take effect together or not at all" {
+  with_server(() => {
+    prepare_labels()
+    _ = send("kew", naming("1", "s1", "k"))
+    reply = simulate(() => send("ana", about_field("lock", "s1")))
+
+    wait(1m)
+    reconnect_everyone()
+    shown = send("kew", show_specimen)
+    was_saved = shown == locked_s1(`["name"]`) and verdict_of("kew/1") == "rejected"
+    was_dropped = not shown.contains("locked") and verdict_of("kew/1") == "adopted"
+    expect (was_saved and not reply.contains("unavailable")) or (was_dropped and reply != ok)
+  })
+}
+
 test "the curator can list the rankings and what's held" {
   with_server(() => {
     make_tie()

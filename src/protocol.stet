@@ -19,6 +19,8 @@ pub type Request =
   | accept(AboutBatch)
   | reject(AboutBatch)
   | reopen(AboutBatch)
+  | lock(Cell)
+  | unlock(Cell)
   | rankings
   | held(HeldPage)
   | submit(Submission)

@@ -10,7 +10,7 @@ import ./policy { is_valid }
 import ./protocol { Correction, Ranking }
 import ./reasons { Outcome }
 import ./state { Ruling, State }
-import ./vocabulary { BatchId, BatchNumber, Cell, Family, SpecimenId, Value }
+import ./vocabulary { BatchId, BatchNumber, Cell, Family, Field, SpecimenId, Value }
 
 const held_per_page = 50
 
@@ -22,6 +22,7 @@ pub data SpecimenReply is Json {
   name: SourcedValue?,
   place: SourcedValue?,
   date: SourcedValue?,
+  locked: List<Field>?,  // It's left out if no field is locked.
 }
 
 // `from` is the id of a batch, or "label" for what the curator catalogued.
@@ -121,12 +122,14 @@ pub fn specimen(state: State, id: SpecimenId) -> SpecimenReply {
       and is_shown(state, Cell { specimen: id, field: :date }, result.date)
   }
 
+  locked = Field.all.filter(field => state.is_locked(Cell { specimen: id, field }))
   SpecimenReply {
     specimen: id,
     family: state.specimen(id).family,
     name: current_value(state, Cell { specimen: id, field: :name }),
     place: current_value(state, Cell { specimen: id, field: :place }),
     date: current_value(state, Cell { specimen: id, field: :date }),
+    locked: if locked.is_empty() { none } else { locked },
   }
 }
 

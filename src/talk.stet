@@ -96,6 +96,9 @@ fn respond(caller: Caller, request: Request, quota: Int, edit following: Size?) 
       curate(caller, (state, by, _) => commands.rank(edit state, by, it.source, it.family, none))
     :reject(it) => curate(caller, (state, by, now) => rulings.reject(edit state, by, it.batch, now))
     :reopen(it) => curate(caller, (state, by, _) => rulings.reopen(edit state, by, it.batch))
+    :lock(cell) => curate(caller, (state, by, _) => commands.set_lock(edit state, by, cell, true))
+    :unlock(cell) =>
+      curate(caller, (state, by, _) => commands.set_lock(edit state, by, cell, false))
     :accept(it) => {
       by = caller.as_curator()
       json.encode(change(caller, (state, now) => rulings.accept(edit state, by, it.batch, now)))
