@@ -4,7 +4,7 @@ import random
 import server/saved_state
 import ./access { curator }
 import ./commands
-import ./herbarium { confirm, rank, small_herbarium, submit, value, withdraw }
+import ./herbarium { confirm, lock, rank, small_herbarium, submit, unlock, value, withdraw }
 import ./news
 import ./protocol { CatalogEntry }
 import ./queries
@@ -45,6 +45,7 @@ type Model {
     Map.of_pairs([("orchid", "Orchidaceae"), ("vanilla", "Orchidaceae"), ("coffee", "Rubiaceae")]),
   ranks: Map<(Source, Family?), Rank> = Map(),
   rulings: Map<Int, Fate> = Map(),
+  locks: Set<Cell> = Set(),
   clock: Int = 0,  // Counts the withdrawals that took something.
 }
 
@@ -112,9 +113,15 @@ fn Model.waits_on_change(self, at: Int, base: Int) -> Bool {
     and not (@is_accepted(at) or @is_backed(at))
 }
 
+// It gives a locked field anything but the label's value.
+fn Model.breaks_lock(self, at: Int, cell: Cell) -> Bool {
+  @locks.has(cell) and @batches[at].values.get(cell) is some(text) and @labels.get(cell) != text
+}
+
 // The best that a batch can hope for, whatever becomes of the others.
 fn Model.ceiling(self, at: Int) -> Fate {
   if @batches[at].values.is_empty() { return :rejected }
+  if @cells.any(cell => @breaks_lock(at, cell)) { return :rejected }
   if @rulings.get(at) is some(ruled) { return ruled }
   var fate = Fate.adopted
   if @all().any(base => @waits_on_change(at, base)) { fate = :held }
@@ -210,6 +217,10 @@ fn Model.reasons(self, at: Int, fates: [Fate]) -> List<Text> {
   cells = @batches[at].values.keys().sorted_by(cell => (cell.specimen[..], cell.field.name))
   if not @is_accepted(at) and cells.first_where(cell => @rank(at, cell) == 0) is some(cell) {
     found.push("untrusted - {cell.specimen} {cell.field.name}")
+  }
+
+  if cells.first_where(cell => @breaks_lock(at, cell)) is some(cell) {
+    found.push("locked - {cell.specimen} {cell.field.name}")
   }
 
   for other, sent in @batches {
@@ -352,8 +363,23 @@ fn amend(edit state: State, edit model: Model, edit rng: random.Rng) {
   }
 }
 
+// Lifts a lock, or else locks a field, which may be locked already. Half of the time that comes
+// with new labels, since no correction agrees with the first ones.
+fn change_lock(edit state: State, edit model: Model, edit rng: random.Rng) {
+  if not model.locks.is_empty() and rng.below(3) > 0 {
+    cell = pick(edit rng, model.locks.keys())
+    model.locks.swap_remove(cell)
+    return unlock(edit state, cell.specimen, cell.field)
+  }
+
+  cell = pick(edit rng, model.cells)
+  model.locks.add(cell)
+  lock(edit state, cell.specimen, cell.field)
+  if rng.below(2) == 0 { refile(edit state, edit model, edit rng) }
+}
+
 fn take_step(edit state: State, edit model: Model, edit rng: random.Rng) {
-  kind = rng.below(16)
+  kind = rng.below(18)
   if kind < 6 or model.batches.is_empty() {
     model.batches.push(random_batch(edit rng, model))
     return send(edit state, model, model.batches.size - 1)
@@ -393,6 +419,7 @@ fn take_step(edit state: State, edit model: Model, edit rng: random.Rng) {
       rulings.reopen(edit state, curator(), id)
       _ = model.rulings.swap_remove(at)
     }
+    12 | 13 => change_lock(edit state, edit model, edit rng)
     else => amend(edit state, edit model, edit rng)
   }
 }
@@ -423,6 +450,10 @@ fn expect_same_values(state: State, model: Model, fates: [Fate], arrivals: [Int]
       :place => reply.place
       :date => reply.date
     }
+
+    locked = Field.all.filter(field => model.locks.has(Cell { ..cell, field }))
+    expect reply.locked == if locked.is_empty() { none } else { some(locked) }
+    if model.locks.has(cell) { expect shown?.value.written == model.labels.get(cell) }
 
     giving = arrivals.filter(at => fates[at] is :adopted and model.batches[at].values.has(cell))
     ends = giving.filter(at => not giving.any(later => model.builds_on(later, at)))
@@ -484,7 +515,7 @@ test "verdicts, reasons, values and news agree with the model after every step" 
   var model = Model { cells: random_cells(edit rng) }
   var heard = Map<BatchId, Text>(), position: Size = 0
   random_rankings(edit state, edit model, edit rng)
-  for _ in 0..26 {
+  for _ in 0..29 {
     before = copy state
     take_step(edit state, edit model, edit rng)
     expect_can_be_saved(before, state)
@@ -542,7 +573,7 @@ test "an upgrade gives the model's verdicts, whatever the old ones were" (seed: 
   var state = small_herbarium()
   var model = Model { cells: random_cells(edit rng) }
   random_rankings(edit state, edit model, edit rng)
-  for _ in 0..26 { take_step(edit state, edit model, edit rng) }
+  for _ in 0..29 { take_step(edit state, edit model, edit rng) }
   for number in state.all_batches() {
     state.set_verdict(number, pick(edit rng, Verdict.all))
     state.set_backed(number, false)
@@ -564,14 +595,15 @@ test "an upgrade gives the model's verdicts, whatever the old ones were" (seed: 
 // ## The curator's last word
 
 // Whether something other than a ranking opposes the batch or its chain: the chain itself, a
-// withdrawal or an earlier ruling. This doesn't look at any verdict, or at how `accept` picks its
-// bases.
+// withdrawal, a lock or an earlier ruling. This doesn't look at any verdict, or at how `accept`
+// picks its bases.
 fn Model.is_opposed(self, at: Int) -> Bool {
   bases = @all().filter(base => @builds_on(at, base))
   chain = bases + [at]
   firm = chain + @all().filter(other => @is_accepted(other))
   bases.any(base => @rulings.get(base) == some(:rejected)) or chain.any(link => {
     @batches[link].values.is_empty()
+      or @cells.any(cell => @breaks_lock(link, cell))
       or firm.any(other => @cells.any(cell => @dispute(link, other, cell)))
   })
 }
@@ -587,7 +619,7 @@ test "no ranking can stop an accept, which rules on its own chain and nothing el
     model.ranks[(source, none)] = at + 1
   }
 
-  for _ in 0..32 {
+  for _ in 0..36 {
     take_step(edit state, edit model, edit rng)
     for at, sent in model.batches {
       if model.is_opposed(at) { continue }
@@ -612,7 +644,7 @@ test "no request from a peer changes the verdict on an accepted one" (seed: u64)
   var state = small_herbarium()
   var model = Model { cells: all_cells() }
   random_rankings(edit state, edit model, edit rng)
-  for _ in 0..21 {
+  for _ in 0..24 {
     take_step(edit state, edit model, edit rng)
     at = rng.below(model.batches.size)
     if rng.below(3) == 0 and model.accept(at) {
@@ -637,7 +669,7 @@ test "nothing that a source sends lets in a correction of its own that was ruled
   var state = small_herbarium()
   var model = Model { cells: random_cells(edit rng) }
   random_rankings(edit state, edit model, edit rng)
-  for _ in 0..10 { take_step(edit state, edit model, edit rng) }
+  for _ in 0..12 { take_step(edit state, edit model, edit rng) }
   target = rng.below(model.batches.size)
   ruled_out = model.batches[target]
   if ruled_out.values.is_empty() { return }  // It has no correction to repeat.
