@@ -165,6 +165,10 @@ for shape in shapes:
         assert adopting < 1.75 * rejecting + 1, "the checks on save cost too much"
         timed_rank("promote it", ana, 9)
 
+        timed("lock the first field", lambda: ana.ask("lock", specimen="s0", field="name"))
+        timed("relabel it", lambda: ana.catalog(["s0"], name="a"))
+        timed("unlock it", lambda: ana.ask("unlock", specimen="s0", field="name"))
+
         # The curator has accepted the long chain, so nothing can be withdrawn from that.
         if shape is not one_long_chain:
             timed("withdraw its first batch", lambda: Client("peer-0").ask("withdraw", id="0"))

@@ -38,6 +38,24 @@ with server([peer, "rival"]):
     last = ana.ask("trace", specimen=specimens[-1], field="name")["history"][-1]
     assert (last["batch"], last["revises"]) == ("rival/wide", [f"{peer}/big"])
 
+    # A lock on one base brings down the whole of the accepted batch, until it's lifted.
+    before = client.verdicts()
+    ana.ask("lock", specimen=specimens[0], field="date")
+    assert rival.ask("specimen", specimen=specimens[-1])["name"]["from"] == "label"
+    ana.ask("unlock", specimen=specimens[0], field="date")
+    assert client.verdicts() == before
+
+    # One request changes the labels of 3,000 locked fields, to what three batches say.
+    sheets = [f"{number:x>64}" for number in range(1000)]
+    label = {"name": "á" * 250, "place": "é" * 250, "date": "1940-02-29"}
+    ana.catalog(sheets)
+    for field, value in label.items():
+        for sheet in sheets:
+            ana.ask("lock", specimen=sheet, field=field)
+        assert client.submit(field, sheets, value, field=field) == "rejected"
+    ana.catalog(sheets, **label)
+    assert [client.verdicts()[f"{peer}/{field}"] for field in label] == ["adopted"] * 3
+
     # A line of 8 MiB is read, and a longer one isn't.
     request = b'{"op":"news"}'
     rival.stream.write(request.ljust(8 << 20) + b"\n" + request.ljust((8 << 20) + 1) + b"\n")

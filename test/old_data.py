@@ -43,3 +43,13 @@ with server(["kew"]):
     assert kew.withdraw(1, ["s1"]) == "rejected"
     news = kew.ask("news", after=OLD_NEXT + 4)["news"]
     assert news == [{"batch": "kew/1", "verdict": "rejected", "withdrawn": 1}]
+
+# Its fields can be locked too.
+with server(["kew"]):
+    ana = Client("ana")
+    before = ana.verdicts()
+    assert "locked" not in ana.ask("specimen", specimen="s1")
+    ana.ask("lock", specimen="s1", field="name")
+    assert ana.verdicts()["paris/2"] == "rejected"
+    ana.ask("unlock", specimen="s1", field="name")
+    assert ana.verdicts() == before
