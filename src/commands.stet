@@ -24,13 +24,16 @@ pub fn catalog(edit state: State, _by: Curator, entries: [protocol.CatalogEntry]
   spec was = old state
   claim if is_valid(was) { is_valid(state) }
   claim state.facts().has_same_withdrawals(was.facts())
+  claim state.facts().has_same_locks(was.facts())
   claim has_entries(state, entries)
 
   var refiled = List<Cell>()
   for entry in entries {
     invariant every cell: Cell {
       was.facts().family(cell.specimen) is none
-        or state.facts().family(cell.specimen) == was.facts().family(cell.specimen)
+        or (state.facts().family(cell.specimen) == was.facts().family(cell.specimen)
+          and (not was.facts().is_locked(cell)
+            or state.facts().label(cell) == was.facts().label(cell)))
         or refiled.has(cell)
     }
 
@@ -51,6 +54,15 @@ pub fn catalog(edit state: State, _by: Curator, entries: [protocol.CatalogEntry]
 
 // The cells whose batches have to be weighed again if the specimen is catalogued like this.
 fn cells_upset_by(state: State, id: SpecimenId, after: Specimen) -> List<Cell> {
+  spec facts = state.facts()
+  claim every cell: Cell {
+    if cell.specimen == id and facts.family(id) is some(family) {
+      result.has(cell)
+        == (family != after.family
+          or (facts.is_locked(cell) and facts.label(cell) != after.label(cell.field)))
+    }
+  }
+
   before = state.specimens.get(id) else return []
   if before.family != after.family { return cells_of(id) }
   cells_of(id).filter(it => before.label(it.field) != after.label(it.field) and state.is_locked(it))
@@ -65,9 +77,25 @@ fn cells_of(specimen: SpecimenId) -> List<Cell> {
 // Locks a field to its label or unlocks it, which applies to the batches that have already arrived
 // too.
 pub fn set_lock(edit state: State, _by: Curator, cell: Cell, is_locked: Bool) {
+  spec was = old state
+  claim if is_valid(was) { is_valid(state) }
+  claim if fails { identical(state, was) }
+
+  // **A lock leaves no mark** on the catalog, a ranking, a ruling or anything that a peer sent.
+  claim state.facts().is_same_but_for_locks(was.facts())
+
+  // It covers just that one field.
+  claim if succeeds {
+    every other: Cell {
+      state.facts().is_locked(other)
+        == if other == cell { is_locked } else { was.facts().is_locked(other) }
+    }
+  }
+
   _ = state.specimen(cell.specimen)
   if state.is_locked(cell) == is_locked { return }
   state.set_locked(cell, is_locked)
+  proof if is_valid(was) { policy.change_is_local(was, state, [cell]) }
   weighing.reweigh_cells(edit state, [cell])
 }
 
@@ -76,6 +104,7 @@ pub fn rank(edit state: State, _by: Curator, source: Source, family: Family?, ra
   spec was = old state
   claim if is_valid(was) { is_valid(state) }
   claim state.facts().has_same_withdrawals(was.facts())
+  claim state.facts().has_same_locks(was.facts())
   claim rank
     == if family is some(named) {
       state.facts().family_ranking(source, named)

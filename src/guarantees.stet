@@ -1,4 +1,4 @@
-// NOTES.md's rules 2 to 4, 9, 11 and 12, as the harm that must never happen. They're proved of
+// NOTES.md's rules 2 to 4, 9 and 11 to 13, as the harm that must never happen. They're proved of
 // every valid State, and so of every one that's saved. They're worded in bases, values, ranks and
 // rulings, so a mistake in `follows`, `clash` or policy.stet can't hide in them too.
 import ./backing
@@ -39,6 +39,13 @@ spec fn repeats_ruled_out(
   state.facts().decision(other) == some(:rejected)
     and repeats.say_the_same(state.archive(), cell, other, number)
     and not builds_on(state.archive(), other, number)
+}
+
+// It gives a locked field anything but the label's value.
+spec fn contradicts_lock(state: State, cell: Cell, number: BatchNumber) -> Bool {
+  state.facts().is_locked(cell)
+    and state.archive().proposal(cell, number) is some(it)
+    and state.facts().label(cell) != some(it.value)
 }
 
 // Its source's rank for this cell's family.
@@ -151,6 +158,15 @@ pub proof fn an_untrusted_batch_is_rejected(state: State, number: BatchNumber, c
   claim has_verdict(state, number, :rejected)
 
   prove is_weighed(state, number) and policy.is_untrusted_at(state.facts(), cell, number)
+}
+
+// **A lock is obeyed,** whatever the curator has said of the batch. That the field then shows its
+// label is in queries.stet.
+pub proof fn a_locked_out_batch_is_rejected(state: State, number: BatchNumber, cell: Cell) {
+  require is_valid(state), contradicts_lock(state, cell, number)
+  claim has_verdict(state, number, :rejected)
+
+  prove is_weighed(state, number) and policy.is_locked_out_at(state.facts(), cell, number)
 }
 
 // A threat is just what README.md says that it is.
@@ -287,14 +303,17 @@ pub proof fn revising_a_better_source_is_rejected(
 
 // **A clear winner is adopted,** so a server that held or rejected everything wouldn't pass. This
 // is a batch on adopted bases that outranks every correction that it differs from, and that no
-// ruling stands against. It has something left, and isn't waiting to be confirmed.
+// ruling or lock stands against. It has something left, and isn't waiting to be confirmed.
 pub proof fn a_clear_winner_is_adopted(state: State, number: BatchNumber) {
   require is_valid(state), state.facts().decision(number) is none
   require not policy.is_held_for_base(state.facts(), number)
   require state.archive().batch(number) is some(batch)
     and batch.cells.size > 0
     and (every base in batch.bases { has_verdict(state, base, :adopted) })
-    and every cell in batch.cells { rank(state, number, cell) > 0 }
+    and every cell in batch.cells {
+      rank(state, number, cell) > 0 and not contradicts_lock(state, cell, number)
+    }
+
   require every cell: Cell {
     every other: BatchNumber {
       if differ(state.archive(), cell, number, other) {
@@ -332,5 +351,6 @@ pub proof fn a_clear_winner_is_adopted(state: State, number: BatchNumber) {
   }
 
   prove every cell: Cell { not policy.is_untrusted_at(state.facts(), cell, number) }
+  prove every cell: Cell { not policy.is_locked_out_at(state.facts(), cell, number) }
   prove policy.at_best(state.facts(), number) is :adopted
 }

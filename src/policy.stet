@@ -274,6 +274,7 @@ pub proof fn change_is_local(before: State, after: State, cells: [Cell]) {
 
     prove every cell: Cell {
       is_untrusted_at(now, cell, number) == is_untrusted_at(was, cell, number)
+        and is_locked_out_at(now, cell, number) == is_locked_out_at(was, cell, number)
     }
 
     prove every verdict: Verdict {
@@ -312,6 +313,7 @@ pub proof fn untouched_stays_weighed(before: State, after: State, number: BatchN
 
   prove every cell: Cell {
     is_untrusted_at(now, cell, number) == is_untrusted_at(was, cell, number)
+      and is_locked_out_at(now, cell, number) == is_locked_out_at(was, cell, number)
   }
 
   prove every verdict: Verdict {

@@ -112,6 +112,22 @@ pub proof fn a_withdrawn_correction_is_never_shown(
   claim not is_applied(state, cell, number) and not is_credited(state, cell, shown, number)
 }
 
+// **A locked field shows its label's value,** or nothing if the label has none.
+pub proof fn a_locked_field_shows_its_label(state: State, cell: Cell, shown: SourcedValue?) {
+  require is_valid(state), state.facts().is_locked(cell), is_shown(state, cell, shown)
+  claim shown?.value == label_at(state, cell)
+
+  prove every number: BatchNumber {
+    if is_applied(state, cell, number) {
+      state.archive().proposal(cell, number)?.value == label_at(state, cell)
+    }
+  } by {
+    if state.archive().proposal(cell, number)?.value != label_at(state, cell) {
+      guarantees.a_locked_out_batch_is_rejected(state, number, cell)
+    }
+  }
+}
+
 pub fn specimen(state: State, id: SpecimenId) -> SpecimenReply {
   claim succeeds == (state.specimens.row(id) is not none)
   claim if succeeds and is_valid(state) {
@@ -120,6 +136,13 @@ pub fn specimen(state: State, id: SpecimenId) -> SpecimenReply {
       and is_shown(state, Cell { specimen: id, field: :name }, result.name)
       and is_shown(state, Cell { specimen: id, field: :place }, result.place)
       and is_shown(state, Cell { specimen: id, field: :date }, result.date)
+  }
+
+  claim if succeeds {
+    every field: Field {
+      (result.locked is some(fields) and fields.has(field))
+        == state.facts().is_locked(Cell { specimen: id, field })
+    }
   }
 
   locked = Field.all.filter(field => state.is_locked(Cell { specimen: id, field }))

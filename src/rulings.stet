@@ -17,6 +17,7 @@ pub data Acceptance is Json { accepted: List<BatchId> }
 pub fn accept(edit state: State, by: Curator, id: BatchId, now: Moment) -> Acceptance {
   claim if is_valid(old state) { is_valid(state) }
   claim state.facts().has_same_withdrawals((old state).facts())
+  claim state.facts().has_same_locks((old state).facts())
 
   // If it isn't refused, the batch is accepted and adopted.
   claim if succeeds {
@@ -61,6 +62,7 @@ spec fn rules_only_on(before: State, after: State, id: BatchId) -> Bool {
 pub fn reject(edit state: State, by: Curator, id: BatchId, now: Moment) {
   claim if is_valid(old state) { is_valid(state) }
   claim state.facts().has_same_withdrawals((old state).facts())
+  claim state.facts().has_same_locks((old state).facts())
   claim rules_only_on(old state, state, id)
   claim if succeeds {
     any number: BatchNumber {
@@ -80,6 +82,7 @@ pub fn reject(edit state: State, by: Curator, id: BatchId, now: Moment) {
 pub fn reopen(edit state: State, _by: Curator, id: BatchId) {
   claim if is_valid(old state) { is_valid(state) }
   claim state.facts().has_same_withdrawals((old state).facts())
+  claim state.facts().has_same_locks((old state).facts())
   claim rules_only_on(old state, state, id)
   claim if succeeds {
     any number: BatchNumber {
@@ -95,6 +98,7 @@ fn rule_on(edit state: State, batches: [BatchNumber], ruling: Ruling?) {
   claim if is_valid(was) { is_valid(state) }
   claim identical(state.archive(), was.archive())
     and state.facts().has_same_withdrawals(was.facts())
+    and state.facts().has_same_locks(was.facts())
   claim every number: BatchNumber {
     state.facts().decision(number)
       == if batches.has(number) { ruling?.decision } else { was.facts().decision(number) }

@@ -251,6 +251,11 @@ pub fn State.label_of(self, cell: Cell) -> Value? {
 pub fn State.is_locked(self, cell: Cell) -> Bool { @locks.has((cell.specimen, cell.field.name)) }
 
 pub fn State.set_locked(edit self, cell: Cell, is_locked: Bool) {
+  claim every other: Cell {
+    @facts().is_locked(other)
+      == if other == cell { is_locked } else { (old self).facts().is_locked(other) }
+  }
+
   key: (SpecimenId, Text) = (cell.specimen, cell.field.name)
   if is_locked { @locks.put(key, Lock {}) } else { @locks.remove(key) }
 }

@@ -181,6 +181,13 @@ pub spec fn Facts.is_unconfirmed(self, number: BatchNumber) -> Bool {
   @changed_bases.row(number) is some(it) and it.batches.size > 0
 }
 
+pub spec fn Facts.has_same_locks(self, before: Facts) -> Bool { identical(@locks, before.locks) }
+
+// Nothing is different but which fields are locked.
+pub spec fn Facts.is_same_but_for_locks(self, before: Facts) -> Bool {
+  identical(self, Facts { ..before, locks: @locks })
+}
+
 // The same corrections are withdrawn, and the same batches await confirmation.
 pub spec fn Facts.has_same_withdrawals(self, before: Facts) -> Bool {
   identical(@archive.withdrawn, before.archive.withdrawn)

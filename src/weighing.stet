@@ -7,7 +7,8 @@ import ./backing { is_upheld }
 import ./contests { Clash, Entrant }
 import ./lineage { is_complete }
 import ./policy {
-  awaits, clash_at, entrant_at, is_all_weighed, is_base, is_untrusted_at, is_weighed, threatens,
+  awaits, clash_at, entrant_at, is_all_weighed, is_base, is_locked_out_at, is_untrusted_at,
+  is_weighed, threatens,
 }
 import ./state { Facts, State }
 import ./verdicts { Case, Verdict }
@@ -380,6 +381,7 @@ fn Assessment.add_cell(
   claim every (other, clash) in seen { @has(other, clash) }
   claim (old @disputes).is_prefix_of(@disputes)
     and (old @untrusted is none or @untrusted is not none)
+    and (old @locked is none or @locked is not none)
   claim if is_sound { @is_true(facts, number) and @covers(facts, number, cell) }
 
   mine = entrants.first_where(it => it.proposal.batch == number)

@@ -15,11 +15,13 @@ pub spec fn Assessment.describes(self, facts: Facts, number: BatchNumber) -> Boo
 
 spec fn Assessment.is_true(self, facts: Facts, number: BatchNumber) -> Bool {
   (if @untrusted is some(cell) { is_untrusted_at(facts, cell, number) })
+    and (if @locked is some(cell) { is_locked_out_at(facts, cell, number) })
     and every it in @disputes { clash_at(facts, it.cell, number, it.other) == some(it.clash) }
 }
 
 spec fn Assessment.covers(self, facts: Facts, number: BatchNumber, cell: Cell) -> Bool {
   (if is_untrusted_at(facts, cell, number) { @untrusted is not none })
+    and (if is_locked_out_at(facts, cell, number) { @locked is not none })
     and every other: BatchNumber {
       if clash_at(facts, cell, number, other) is some(clash) { @has(other, clash) }
     }
@@ -107,6 +109,7 @@ spec fn Assessment.at_best(self) -> Verdict {
   if @is_ruled_out
       or @has_nothing_left
       or @untrusted is not none
+      or @locked is not none
       or any it in @disputes { it.clash.at_best is :rejected } {
     :rejected
   } else if @changed_bases.size > 0 or any it in @disputes { it.clash.at_best is :held } {

@@ -297,6 +297,7 @@ proof fn upheld_stays_weighed(
 
   prove every cell: Cell {
     policy.is_untrusted_at(now, cell, upheld) == policy.is_untrusted_at(was, cell, upheld)
+      and policy.is_locked_out_at(now, cell, upheld) == policy.is_locked_out_at(was, cell, upheld)
   }
 
   prove policy.is_capped(now, upheld, :rejected) == policy.is_capped(was, upheld, :rejected)
