@@ -494,6 +494,7 @@ fn State.withdraw_at(edit self, cell: Cell, number: BatchNumber, left: [Proposal
 
   gone = @proposal(cell, number)
   for at, it in left {
+    // Each batch that's done has its proposal from `left`.
     invariant every i in 0..at {
       @archive().proposal(cell, left[i].batch) is some(put)
         and put.batch == left[i].batch
