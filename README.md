@@ -18,7 +18,7 @@ own, list your herbarium as a peer too.
 After you restore a backup, tell each peer that it must read the news from 0, send its batches again,
 and repeat its withdrawals and confirmations too. Until it does, what it had withdrawn since the
 backup is back in force. A repeated withdrawal holds whatever others have built on its batch by then,
-so confirmations should come last.
+so confirmations should come last. Any lock or unlock since the backup has to be made again too.
 
 The first start on data from before there was backing weighs every batch again before it listens,
 which took up to 11 s for a million corrections. Each verdict that changes is in the news. Once
@@ -56,6 +56,15 @@ A peer can also give way on one field, so that the rest of its batch gets in:
     as kew '{"op":"specimen","specimen":"Mutis-7"}'
     # {"specimen":"Mutis-7","family":"Rubiaceae","place":{"value":"Mariquita","from":"paris/2"},"date":{"value":"1783","from":"kew/2"}}
 
+The curator can lock a field that isn't open to opinion, and it then shows just what its label says:
+
+    as ana '{"op":"lock","specimen":"Mutis-512","field":"name"}'
+    # {"ok":true}
+    as kew '{"op":"submit","id":"3","corrections":[{"specimen":"Mutis-512","field":"name","value":"Remijia"}]}'
+    # {"batch":"kew/3","verdict":"rejected","reasons":[{"why":"locked","specimen":"Mutis-512","field":"name"}]}
+    as kew '{"op":"specimen","specimen":"Mutis-512"}'
+    # {"specimen":"Mutis-512","family":"Rubiaceae","name":{"value":"Cinchona sp.","from":"label"},"locked":["name"]}
+
 ## How batches are weighed
 
 A source's **rank** runs from 0 to 100, and is the one for the specimen's family in this herbarium's
@@ -87,9 +96,17 @@ if it changes a value of that batch's which its chain hadn't changed already.
 - Each batch from another source that already builds on that one, however far back, is then at best
   held until its own source **confirms** it, unless it's accepted or backed. A later withdrawal holds
   it again.
+- The curator can **lock** a field, which then shows its label's value, or nothing if the label has
+  none. A batch that gives it any other value is rejected, whole and with all that builds on it,
+  whenever it arrived and even if it's accepted or backed. It can't be accepted, but its source can
+  let the rest in by withdrawing that correction, as usual. A correction that gives just the label's
+  value is weighed and credited like any other.
+- A lock isn't a ruling, so it makes nothing a repeat and bars no withdrawal. It outlasts cataloguing
+  the specimen again, and then guards the new label. Once it's lifted, everything is as if the field
+  had never been locked, though rulings that were made in the meantime still stand.
 
 Verdicts are revisited whenever a batch arrives, is withdrawn from or is confirmed, or a ranking, a
-ruling or a family changes.
+ruling, a family, a lock or a locked field's label changes.
 
 A value is credited to one of the field's adopted corrections, leaving out any that an adopted batch
 builds on and gives another value. `from` names the one whose source ranks highest for the specimen
@@ -106,7 +123,7 @@ Each request is one line of JSON over TCP, and gets one line back. The first mus
 | peer | `withdraw` | `id`, `corrections?` of `specimen`, `field` | Withdraws those corrections from its own batch, or all of them if there's no list, and replies as `submit` does. It's safe to send again |
 | peer | `confirm` | `id` | Lifts the `base_changed` hold on its own batch, and on its own batches that this builds on, and replies as `submit` does |
 | all | `batch` | `batch` | Gives its verdict, reasons, ruling and contents |
-| all | `specimen` | `specimen` | Gives its values, each `from` a batch or the `label` |
+| all | `specimen` | `specimen` | Gives its values, each `from` a batch or the `label`. If any fields are locked, `locked` lists them in the order name, place, date |
 | all | `trace` | `specimen`, `field` | Gives every correction to the field, with its batch and verdict |
 | all | `news` | `after?` | Gives the verdicts that are new or changed. Pass `next` as `after` next time, at once if `more` is true |
 | all | `follow` | `after?` | The same, and then sends more lines of news as it happens, until your next request |
@@ -118,11 +135,13 @@ Each request is one line of JSON over TCP, and gets one line back. The first mus
 | curator | `accept` | `batch` | Accepts it, and whatever it builds on that isn't adopted or would fall even when backed |
 | curator | `reject` | `batch` | Rejects it, and so all that builds on it |
 | curator | `reopen` | `batch` | Takes back the ruling on it |
+| curator | `lock` | `specimen`, `field` | Locks the field to its label. It's safe to send again |
+| curator | `unlock` | `specimen`, `field` | Lifts the lock, if there is one |
 
 A `field` is `name`, `place` or `date`, and a date is like `1940`, `1940-02` or `1940-02-29`. A
 reason's `why` is `tied`, `outranked`, `builds_on`, `untrusted`, `ruled_out`, `revises_more_trusted`,
-`revises_equally_trusted`, `revises_accepted`, `upsets_accepted`, `repeats_ruled_out`, `base_changed`
-or `withdrawn`, and `other` is the batch in the way.
+`revises_equally_trusted`, `revises_accepted`, `upsets_accepted`, `repeats_ruled_out`, `base_changed`,
+`withdrawn` or `locked`, and `other` is the batch in the way.
 
 `batch` and `trace` still list a withdrawn correction, with `withdrawn` giving the time, and in a
 trace its `verdict` is `withdrawn`. A batch that loses a correction takes a new place in the news,
@@ -141,6 +160,7 @@ small batch takes as long as all the batches that it could upset. Other writes w
 
 The heaviest withdrawal that was tried took 14 s. It took 999 corrections, each of which revised 95
 others, from under a chain of 445,000 batches. Confirming one peer's fifth of that chain took 1 s.
+Locking or unlocking one field took up to 16 s, where a chain that revised 10,000 fields rested on it.
 
 ## What's proved, and what isn't
 
@@ -148,9 +168,10 @@ others, from under a chain of 445,000 batches. Confirming one peer's fifth of th
 later (src/guarantees.stet, and the last rule in `State.rules`):
 - A batch is never adopted without all that it builds on, however far back.
 - If two adopted batches give a field different values, one builds on the other.
-- No verdict is stale. Each follows from today's ranks, families and rulings, and the verdicts on
-  its bases and rivals (src/policy.stet). So a batch is rejected for as long as the curator's
-  rejection stands, or it's unaccepted and has rank 0 for any correction.
+- No verdict is stale. Each follows from today's ranks, families, rulings, locks and labels, and the
+  verdicts on its bases and rivals (src/policy.stet). So a batch is rejected for as long as the
+  curator's rejection stands, or it's unaccepted and has rank 0 for any correction.
+- A batch that gives a locked field anything but its label's value is rejected, even if it's accepted.
 - A batch never wins against an equal or a better, unless it's accepted, or it's backed and the other
   is neither, or the other is out for some other reason. Two equal rivals are both held, unless one
   is accepted or is out, or just one is backed.
@@ -164,9 +185,9 @@ later (src/guarantees.stet, and the last rule in `State.rules`):
   anything revise it. A batch with nothing left is rejected.
 - A batch that awaits its source's confirmation is never adopted, unless it's accepted or backed.
 - A batch with no ruling is adopted if its bases are, it has something left and awaits no
-  confirmation, its source is trusted, it repeats nothing that's ruled out, and it outranks every
-  correction that it differs from, none of which is accepted or a backed rival. Corrections that agree
-  never clash, except as such a repeat.
+  confirmation, its source is trusted, it contradicts no locked label, it repeats nothing that's ruled
+  out, and it outranks every correction that it differs from, none of which is accepted or a backed
+  rival. Corrections that agree never clash, except as such a repeat.
 - What a correction is recorded as following and revising is just what the bases imply, leaving out
   all that's withdrawn (src/lineage.stet). So is which batches are backed (src/backing.stet), and
   which a rejection spares (src/repeats.stet).
@@ -184,6 +205,10 @@ later (src/guarantees.stet, and the last rule in `State.rules`):
 - A value that's shown is the one that the credited batch gave that field. That batch is adopted,
   and no adopted batch has replaced its correction. No other such batch ranks higher, or ranks the
   same and arrived earlier. If no adopted batch corrects the field, the value is the label's.
+- A locked field shows its label's value, or nothing if the label has none, and `locked` lists just
+  the fields that are locked.
+- A `lock` or an `unlock` sets just that field's lock, and changes no catalog entry, ranking or ruling,
+  nor anything that a peer sent. No other request changes a lock.
 - Each field of an adopted batch shows its value, unless an adopted batch that builds on it has
   replaced that.
 - The verdict that's given with a batch's reasons is the one that's stored for it.
@@ -204,10 +229,11 @@ peer sent is altered except by being marked as withdrawn, no withdrawal is undon
 of verdict takes a new place in the news.
 
 **Only tested,** against a plain model on random histories of names, places, dates, labels, families,
-ranks, rulings, withdrawals and confirmations: the reasons, the history in a trace, reading the news,
-which bases an `accept` covers and when it's blocked, that fair batches and withdrawals are taken, and
-that a batch isn't held for a withdrawal that came before it. So is that no verdict is its own grounds
-across several changes, and with it that arrival order doesn't otherwise change a verdict. Other tests
-cover sign-in and roles, batches that are sent again, quotas, the times of withdrawals, paging, callers
-that act at once or crowd others out, crashes and bad disks, and that old data is weighed again before
-the server listens. slow/full_quota.py times the heaviest loads.
+ranks, rulings, locks, withdrawals and confirmations: the reasons, the history in a trace, reading the
+news, which bases an `accept` covers and when it's blocked, that fair batches and withdrawals are
+taken, and that a batch isn't held for a withdrawal that came before it. So is that no verdict is its
+own grounds across several changes, and with it that arrival order doesn't otherwise change a verdict,
+and that a lock leaves no mark on one once it's lifted. Other tests cover sign-in and roles, including
+that a peer can't lock or unlock, batches that are sent again, quotas, the times of withdrawals,
+paging, callers that act at once or crowd others out, crashes and bad disks, and that old data is
+weighed again before the server listens. slow/full_quota.py times the heaviest loads.
