@@ -164,17 +164,22 @@ Locking or unlocking one field took up to 16 s, where a chain that revised 10,00
 
 ## What's proved, and what isn't
 
+Throughout, two values are the same only if they match exactly, once they're trimmed and their accents
+are composed. So one with an invisible character added is a different value, and isn't a repeat.
+
 **Proved of everything that's saved,** whatever requests led to it, including any kind that's added
 later (src/guarantees.stet, and the last rule in `State.rules`):
 - A batch is never adopted without all that it builds on, however far back.
 - If two adopted batches give a field different values, one builds on the other.
 - No verdict is stale. Each follows from today's ranks, families, rulings, locks and labels, and the
-  verdicts on its bases and rivals (src/policy.stet). So a batch is rejected for as long as the
-  curator's rejection stands, or it's unaccepted and has rank 0 for any correction.
+  verdicts on its bases and rivals (src/policy.stet).
+- A batch is rejected for as long as the curator's rejection stands. So is one whose source has rank 0
+  for any of its corrections, unless it's accepted.
 - A batch that gives a locked field anything but its label's value is rejected, even if it's accepted.
-- A batch never wins against an equal or a better, unless it's accepted, or it's backed and the other
-  is neither, or the other is out for some other reason. Two equal rivals are both held, unless one
-  is accepted or is out, or just one is backed.
+- A batch never wins against a rival of equal or higher rank, unless it's accepted, or it's backed and
+  the rival is neither accepted nor backed, or the rival is rejected for some other reason.
+- Two rivals of equal rank are both held, unless one is accepted or is rejected for some other reason,
+  or just one is backed.
 - A rival of a backed batch is never adopted, unless it's accepted or backed too, or the backed
   batch is rejected.
 - A batch that repeats a correction of its source's that the curator rejected is never adopted,
@@ -184,44 +189,50 @@ later (src/guarantees.stet, and the last rule in `State.rules`):
 - A withdrawn correction never gives a field its value or disputes one, and revises nothing, nor does
   anything revise it. A batch with nothing left is rejected.
 - A batch that awaits its source's confirmation is never adopted, unless it's accepted or backed.
-- A batch with no ruling is adopted if its bases are, it has something left and awaits no
-  confirmation, its source is trusted, it contradicts no locked label, it repeats nothing that's ruled
-  out, and it outranks every correction that it differs from, none of which is accepted or a backed
-  rival. Corrections that agree never clash, except as such a repeat.
-- What a correction is recorded as following and revising is just what the bases imply, leaving out
-  all that's withdrawn (src/lineage.stet). So is which batches are backed (src/backing.stet), and
-  which a rejection spares (src/repeats.stet).
+- A clear winner is adopted. That's a batch with no ruling, whose bases are adopted, and which:
+  - has something left, and awaits no confirmation
+  - has no correction that ranks 0, contradicts a lock or repeats what the curator rejected
+  - outranks every correction that it differs from, none of which is accepted or a backed rival.
+- Corrections that agree never stand in each other's way, except as a repeat of a rejected one.
+- The server's own records of what revises what, which batches are backed, and which repeats a
+  rejected batch builds on, always match the batches and rulings (src/lineage.stet, src/backing.stet
+  and src/repeats.stet).
 
 **Proved of single requests:**
 - A new batch is stored under its sender's name, with just the corrections and bases that were sent.
-  Sending one never changes the catalog, a ranking or a ruling, nor the verdict on an accepted batch.
-- A withdrawal takes just the corrections that it covers, from the batch that's stored under its
-  sender's name, and every other keeps its value. It takes none from a batch that has a ruling or is
-  backed. If it takes any, it makes just the batches that other sources have built on that one await
-  confirmation. Otherwise it changes nothing.
+- A withdrawal takes just the corrections that it covers, from its sender's own batch, and every other
+  keeps its value. It takes none from a batch that has a ruling or is backed. If it takes any, the
+  batches that other sources have built on that one must be confirmed, and it adds no others to that
+  wait. If it takes none, it changes nothing.
 - A confirmation ends that wait for just the sender's own batches in the chain that it names.
-- Neither changes the catalog, a ranking or a ruling, nor the verdict on an accepted batch. No other
-  request changes what's withdrawn or what awaits confirmation, and a confirmation withdraws nothing.
+- Only a withdrawal changes what's withdrawn, and only those two change what awaits confirmation.
+- No `submit`, `withdraw` or `confirm` changes the catalog, a ranking, a ruling or the verdict on an
+  accepted batch.
 - A value that's shown is the one that the credited batch gave that field. That batch is adopted,
   and no adopted batch has replaced its correction. No other such batch ranks higher, or ranks the
   same and arrived earlier. If no adopted batch corrects the field, the value is the label's.
+- Each correction that's left in an adopted batch is shown, unless an adopted batch that builds on it
+  has replaced that.
 - A locked field shows its label's value, or nothing if the label has none, and `locked` lists just
   the fields that are locked.
 - A `lock` or an `unlock` sets just that field's lock, and changes no catalog entry, ranking or ruling,
   nor anything that a peer sent. No other request changes a lock.
-- Each field of an adopted batch shows its value, unless an adopted batch that builds on it has
-  replaced that.
 - The verdict that's given with a batch's reasons is the one that's stored for it.
-- A catalog entry, a ranking or a ruling's decision is stored as given, and an `accept` that isn't
-  refused leaves its batch adopted. A `reject` or a `reopen` changes no other batch's decision.
-- Among the batches that one change revisits, no verdict is its own grounds (src/verdicts.stet).
+- A catalog entry or a ranking is stored as given, and so is whether a batch is accepted or rejected.
+  A `reject` or a `reopen` doesn't change that for any other batch. That these requests leave the
+  rest of the catalog, rankings and rulings alone is only tested.
+- An `accept` that isn't refused leaves its batch adopted. A curator's later request can still bring
+  it down: a lock, say, or a ranking or a ruling that stops one of its bases.
+- Among the batches that one change revisits, no verdict rests on circular grounds, as it would if one
+  side of a tie were adopted just because the other was rejected for losing to it (src/verdicts.stet).
 
 **Where the proofs stop.** They start from an empty store, or from the earlier program's data once
-it's weighed again (src/upgrade.stet). That takes its batches, catalog and rulings to be in order,
-and nothing checks those, or hand-edited data, at startup. They take the store's word for its tables
-and indexes. They begin at a parsed request from a signed-in caller and end at the reply's record, so
-they don't cover sign-in, JSON, or src/talk.stet passing on the right arguments. They don't say that
-a request is ever answered, or that a fair one isn't refused.
+it's weighed again (src/upgrade.stet). That assumes that its batches, catalog and rulings are sound,
+and nothing checks those, or hand-edited data, at startup. They assume that the store's tables and
+indexes work. They begin at a parsed request from a signed-in caller and end before the reply is
+written, so they don't cover sign-in, JSON, tidying and checking values, or src/talk.stet passing on
+the right arguments. They don't say that a request is ever answered, how much time or memory it takes,
+or that a fair one isn't refused.
 
 **Checked on every change,** which isn't saved if one is broken: no batch is adopted without its
 bases, no two rivals are both adopted, no batch is removed or left without a verdict, nothing that a
@@ -229,11 +240,15 @@ peer sent is altered except by being marked as withdrawn, no withdrawal is undon
 of verdict takes a new place in the news.
 
 **Only tested,** against a plain model on random histories of names, places, dates, labels, families,
-ranks, rulings, locks, withdrawals and confirmations: the reasons, the history in a trace, reading the
-news, which bases an `accept` covers and when it's blocked, that fair batches and withdrawals are
-taken, and that a batch isn't held for a withdrawal that came before it. So is that no verdict is its
-own grounds across several changes, and with it that arrival order doesn't otherwise change a verdict,
-and that a lock leaves no mark on one once it's lifted. Other tests cover sign-in and roles, including
-that a peer can't lock or unlock, batches that are sent again, quotas, the times of withdrawals,
+ranks, rulings, locks, withdrawals and confirmations:
+- the reasons, the history in a trace, and what a peer reads in the news
+- which bases an `accept` covers, and when it's blocked
+- that fair batches and withdrawals are taken, and a batch isn't held for a withdrawal that came
+  before it
+- that no verdict comes to rest on circular grounds over several changes, that arrival order doesn't
+  otherwise change a verdict, and that a lock leaves no mark on one once it's lifted.
+
+Other tests cover sign-in and roles, including that a peer can't lock or unlock. They also cover what
+`batch`, `held` and `rankings` list, batches that are sent again, quotas, the times of withdrawals,
 paging, callers that act at once or crowd others out, crashes and bad disks, and that old data is
-weighed again before the server listens. slow/full_quota.py times the heaviest loads.
+weighed again before the server listens. slow/full_quota.py times the heavy loads described above.
