@@ -34,12 +34,18 @@ def server(peers, **settings):
         process.wait()
 
 
+def peak_megabytes(process):
+    """The most memory that the server has held since it started."""
+    with open(f"/proc/{process.pid}/status") as status:
+        return next(int(line.split()[1]) for line in status if line.startswith("VmHWM")) // 1024
+
+
 class Client:
     def __init__(self, name, tls=None):
         connection = socket.create_connection(("127.0.0.1", PORT), timeout=120)
         if tls:
             connection = tls.wrap_socket(connection, server_hostname="localhost")
-        self.stream = connection.makefile("rwb")
+        self.socket, self.stream = connection, connection.makefile("rwb")
         self.ask("hello", token=token(name))
 
     def attempt(self, op, **fields):
