@@ -29,6 +29,7 @@
     confirmation or the curator's say.
 13. A locked field never shows anything but its label's value, whatever any peer has sent or sends.
 14. Only a curator can lock or unlock a field.
+15. However much one caller reads, it can't keep the others waiting for long.
 
 ## Other rules
 - An adoption isn't final. A later rival, a ranking, a ruling, a lock or a withdrawal can bring down a
@@ -92,4 +93,6 @@
 - Nothing removes a specimen or a batch. Rejected batches count toward their source's quota.
 - Each caller's writes are made one after another, whichever connections they come on. So a write
   waits for at most one from each other caller.
+- Each caller's reads are answered one after another too, and so is the news that it follows. They
+  don't hold up its writes, and a connection that stops reading its replies holds up no other.
 - Tokens are read at startup. Removing a peer's token leaves its batches as they are.

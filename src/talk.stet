@@ -1,18 +1,20 @@
 // Handles one connection. A write gets its reply only once it's on disk, and a read sees only
 // what's on disk.
+import cores
 import error
 import json { Json }
 import net
 import tasks
 import server/listener
 import server/rules
+import server/saved_state
 import server/slots
 import ./access { Caller, Curator, Peer }
 import ./commands
 import ./confirmations
 import ./intake
 import ./news
-import ./protocol { Request }
+import ./protocol
 import ./queries
 import ./reasons
 import ./refusal { Refusal }
@@ -39,6 +41,10 @@ pub const options: listener.Options = listener.Options {
 data Welcome is Json { name: Text, role: access.Role }
 
 pub fn handle_connection(edit connection: listener.Connection, tokens: access.Tokens, quota: Int) {
+  // No request reads or writes without waiting for its caller's turn.
+  claim never uses saved_state.Database.state except [look_up, saved_state.Database.watch]
+  claim never uses saved_state.Database.change except [change]
+
   connection.mark_idle()
   hello = connection.read_line(max_hello_bytes)
   caller = tokens.sign_in(connection.socket, protocol.parse_token(hello)) catch refusal {
@@ -50,13 +56,13 @@ pub fn handle_connection(edit connection: listener.Connection, tokens: access.To
   loop {
     connection.mark_idle()  // A shutdown doesn't wait for a connection that is between requests.
     line = if following is some(sent) {
-      push_news(edit connection, sent)
+      push_news(edit connection, caller, sent)
     } else {
       connection.read_line(max_line_bytes)
     }
 
     following = none
-    reply = respond(caller, protocol.parse(line), quota, edit following) catch e {
+    reply = respond(caller, line, quota, edit following) catch e {
       match e {
         Refusal(refusal) => json.encode(refusal)
         error.Error(failure) => json.encode(report_failed_save(failure))
@@ -69,7 +75,7 @@ pub fn handle_connection(edit connection: listener.Connection, tokens: access.To
 
 // Sends the news as it happens, and returns the caller's next request. A slow reader skips to the
 // latest verdicts, so nothing piles up for it.
-fn push_news(edit connection: listener.Connection, after: Size) -> List<u8> {
+fn push_news(edit connection: listener.Connection, caller: Caller, after: Size) -> List<u8> {
   var sent = after
   loop {
     watch = database.watch(state => state.latest_news > sent) catch _ {
@@ -80,15 +86,20 @@ fn push_news(edit connection: listener.Connection, after: Size) -> List<u8> {
       return line
     }
 
-    page = news.page(database.state(), sent) catch _ { panic("the news only grows") }
+    page = look_up(caller, state => {
+      news.page(state, sent) catch _ { panic("the news only grows") }
+    }) catch _ {
+      fail listener.EndReason.aborted
+    }
+
     if not page.news.is_empty() { connection.send("{json.encode(page)}\n") }
     connection.mark_idle()
     sent = page.next
   }
 }
 
-fn respond(caller: Caller, request: Request, quota: Int, edit following: Size?) -> Text {
-  match request {
+fn respond(caller: Caller, line: [u8], quota: Int, edit following: Size?) -> Text {
+  match in_turn(caller, :parsing, () => protocol.parse(line)) {
     :catalog(it) => curate(caller, (state, by, _) => commands.catalog(edit state, by, it.specimens))
     :rank(it) =>
       curate(caller, (state, by, _) => commands.rank(edit state, by, it.source, it.family, it.rank))
@@ -103,23 +114,25 @@ fn respond(caller: Caller, request: Request, quota: Int, edit following: Size?) 
       by = caller.as_curator()
       json.encode(change(caller, (state, now) => rulings.accept(edit state, by, it.batch, now)))
     }
-    :rankings => json.encode(queries.rankings(database.state(), caller.as_curator()))
-    :held(page) => json.encode(queries.held(database.state(), caller.as_curator(), page.after))
+    :rankings => look_up(caller, state => json.encode(queries.rankings(state, caller.as_curator())))
+    :held(page) =>
+      look_up(caller, state => json.encode(queries.held(state, caller.as_curator(), page.after)))
     :submit(it) =>
       contribute(caller, (state, by, now) => intake.record(edit state, by, it, now, quota))
     :withdraw(it) =>
       contribute(caller, (state, by, now) => withdrawals.withdraw(edit state, by, it, now))
     :confirm(it) =>
       contribute(caller, (state, by, _) => confirmations.confirm(edit state, by, it.id))
-    :news(it) => json.encode(news.page(database.state(), it.after))
+    :news(it) => look_up(caller, state => json.encode(news.page(state, it.after)))
     :follow(it) => {
-      page = news.page(database.state(), it.after)
+      page = look_up(caller, state => news.page(state, it.after))
       following = page.next
       json.encode(page)
     }
-    :trace(cell) => json.encode(queries.provenance(database.state(), cell))
-    :batch(about) => json.encode(queries.batch(database.state(), about.batch))
-    :specimen(about) => json.encode(queries.specimen(database.state(), about.specimen))
+    :trace(cell) => look_up(caller, state => json.encode(queries.provenance(state, cell)))
+    :batch(about) => look_up(caller, state => json.encode(queries.batch(state, about.batch)))
+    :specimen(about) =>
+      look_up(caller, state => json.encode(queries.specimen(state, about.specimen)))
   }
 }
 
@@ -145,21 +158,48 @@ fn contribute(
   }))
 }
 
-// Runs `apply` on a draft of the State, and waits until its edits are on disk. Changes are made one
-// at a time, so each caller gets just one place in that line, however many connections it has.
+// Runs `apply` on a draft of the State, and waits until its edits are on disk.
 fn change<T: Copy + Owned>(
   caller: Caller,
   apply: pure fn(edit State, Moment) -> T fails Refusal uses nothing,
 ) -> T {
-  slots.run_when_free("{caller.role.name} {caller.name}", () => 1, forever, () => {
+  in_turn(caller, :writing, () => {
     database.change(rules.no_caller(), (state, tx) => apply(edit state, tx.now))
-  }) else fail Refusal(:unavailable, "nothing was saved, so try again later")
+  })
+}
+
+// Runs `query` on what's on disk. A long one is paused now and then for the other callers.
+fn look_up<T: Copy + Owned>(
+  caller: Caller,
+  query: pure fn(State) -> T fails Refusal uses nothing,
+) -> T {
+  in_turn(caller, :reading, () => {
+    state = database.state()
+    cores.compute(() => query(state)) else fail try_later()
+  })
+}
+
+// Each has a queue of its own, so that a caller's reads and writes don't wait for each other.
+type Work = parsing | reading | writing
+
+// Each caller gets one turn at a time, however many connections it has. Replies are sent outside
+// of it, or a connection that stopped reading them would hold up the caller's others.
+fn in_turn<T, E>(caller: Caller, kind: Work, work: fn() -> T fails E) -> T {
+  slots.run_when_free("{caller.role.name} {caller.name} {kind.name}", () => 1, forever, () => {
+    // Without a wait in the slot, each connection would find it free, and none would ever queue.
+    _ = tasks.sleep(0s)
+    work()
+  }) else fail try_later()
+}
+
+fn try_later() -> Refusal {
+  Refusal(:unavailable, "nothing was saved, so try again later")
 }
 
 fn report_failed_save(failure: error.Error) -> Refusal {
   Log.line("can't save a change: {failure}")
   if failure.had_no_effect() {
-    Refusal(:unavailable, "nothing was saved, so try again later")
+    try_later()
   } else {
     Refusal(:unsure, "it may have been saved, and is safe to send again")
   }
