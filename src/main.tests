@@ -600,6 +600,59 @@ test "whatever fails, a lock and its rejections take effect together or not at a
   })
 }
 
+// Catalogs each of these entries, whose fields are written as in "id=t date=1783".
+fn cataloguing(entries: [Str], family: Str = "Rubiaceae") -> Text {
+  objects = entries.map(entry => {
+    members = entry.words().map(word => `"` + word.replace("=", `":"`) + `"`)
+    `{"family":"` + family + `",` + members.join(",") + "}"
+  })
+
+  `{"op":"catalog","specimens":[` + objects.join(",") + "]}"
+}
+
+const show_t = `{"op":"specimen","specimen":"t"}`
+
+test "a catalog that would erase a locked value is refused whole" {
+  with_server(() => {
+    prepare_labels()
+    expect send("ana", cataloguing(["id=t date=1783"])) == ok
+    expect send("ana", about_field("lock", "t", "date")) == ok
+    agreeing =
+      `{"op":"submit","id":"1","corrections":[{"specimen":"s2","field":"name","value":"k"},`
+        + `{"specimen":"t","field":"date","value":"1783"}]}`
+    expect verdict_in(send("kew", agreeing)) == "adopted"
+    since = end_of_news()
+
+    refiling = cataloguing(["id=u", "id=t"], "Poaceae")
+    for request in [refiling, refiling.replace(`"t"`, `"t","date":null`)] {
+      expect send("ana", request)
+        == `{"error":"blocked","message":"the date of t is locked, so give it a value or unlock it"}`
+    }
+
+    expect error_in(send("kew", refiling)) == "forbidden"
+    expect error_in(send("ana", cataloguing(["id=t", "id=u date=spring"]))) == "bad_request"
+
+    expect error_in(send("ana", show_specimen.replace("s1", "u"))) == "unknown_specimen"
+    expect send("ana", show_t)
+      == `{"specimen":"t","family":"Rubiaceae","date":{"value":"1783","from":"kew/1"},"locked":["date"]}`
+    expect name_of("s2") == "k" and end_of_news() == since
+  })
+}
+
+test "a locked value can be replaced by a specimen's last entry, or emptied once it's unlocked" {
+  with_server(() => {
+    expect send("ana", cataloguing(["id=t date=1783"])) == ok
+    for field in ["date", "place"] { expect send("ana", about_field("lock", "t", field)) == ok }
+    expect error_in(send("ana", cataloguing(["id=t date=1784", "id=t"]))) == "blocked"
+    expect send("ana", cataloguing(["id=t", "id=t date=1784"])) == ok
+    expect send("ana", show_t).contains(`"date":{"value":"1784","from":"label"}`)
+
+    expect send("ana", about_field("unlock", "t", "date")) == ok
+    expect send("ana", cataloguing(["id=t"])) == ok
+    expect send("ana", show_t) == `{"specimen":"t","family":"Rubiaceae","locked":["place"]}`
+  })
+}
+
 test "the curator can list the rankings and what's held" {
   with_server(() => {
     make_tie()
