@@ -167,9 +167,10 @@ pub State is saved_state.Stored {
 
     tx.guard_rule("every change of verdict is in the news", all_are_told)
 
-    // This one never runs. It's proved of every request, including any that's added later.
+    // These never run. They're proved of every request, including any that's added later.
     if not tx.skips_proof {
       proved require if policy.is_valid(before) { policy.is_valid(after) }
+      proved require after.facts().keeps_locked_values(before.facts())
     }
   }
 }

@@ -183,6 +183,13 @@ pub spec fn Facts.is_unconfirmed(self, number: BatchNumber) -> Bool {
 
 pub spec fn Facts.has_same_locks(self, before: Facts) -> Bool { identical(@locks, before.locks) }
 
+// **A locked field never loses its value,** which is its label's.
+pub spec fn Facts.keeps_locked_values(self, before: Facts) -> Bool {
+  every cell: Cell {
+    if before.is_locked(cell) and before.label(cell) is not none { @label(cell) is not none }
+  }
+}
+
 // Nothing is different but which fields are locked.
 pub spec fn Facts.is_same_but_for_locks(self, before: Facts) -> Bool {
   identical(self, Facts { ..before, locks: @locks })
