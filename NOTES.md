@@ -30,6 +30,7 @@
 13. A locked field never shows anything but its label's value, whatever any peer has sent or sends.
 14. Only a curator can lock or unlock a field.
 15. However much one caller reads, it can't keep the others waiting for long.
+16. A locked field that has a value never loses it, except to another value from the curator.
 
 ## Other rules
 - An adoption isn't final. A later rival, a ranking, a ruling, a lock or a withdrawal can bring down a
@@ -79,6 +80,9 @@
   batch that's accepted or backed still can't be withdrawn from while it's locked out.
 - A lock outlasts cataloguing its specimen again, and then guards the new label. Once it's lifted,
   verdicts, reasons and values are as if the field had never been locked.
+- A `catalog` that would take a locked field's value away is refused whole as `blocked`. The message
+  names the first such specimen, going by each one's last entry, and then the first such field in the
+  order name, place, date.
 - Data that was saved under the earlier rules is weighed again before any request is answered, and
   each verdict that changes is in the news.
 - Every peer can read every batch, verdict and ruling. Only curators can list the rankings.

@@ -3,6 +3,7 @@
 import ./access { Curator }
 import ./policy { is_valid }
 import ./protocol
+import ./refusal { Refusal }
 import ./state { Specimen, State }
 import ./vocabulary { BatchNumber, Cell, Family, Field, Rank, Source, SpecimenId }
 import ./weighing
@@ -19,16 +20,48 @@ spec fn has_entries(state: State, entries: [protocol.CatalogEntry]) -> Bool {
   }
 }
 
+// The field is locked and has a value, and its specimen's last entry gives it none.
+spec fn would_empty(state: State, entries: [protocol.CatalogEntry], cell: Cell) -> Bool {
+  state.facts().is_locked(cell)
+    and state.facts().label(cell) is not none
+    and any at, entry in entries {
+      entry.id == cell.specimen
+        and (every later in at + 1..entries.size { entries[later].id != entry.id })
+        and match cell.field {
+          :name => entry.name is none
+          :place => entry.place is none
+          :date => entry.date is none
+        }
+    }
+}
+
 // Adds specimens, or replaces their families and labels. A lock then guards the new label.
 pub fn catalog(edit state: State, _by: Curator, entries: [protocol.CatalogEntry]) {
   spec was = old state
   claim if is_valid(was) { is_valid(state) }
   claim state.facts().has_same_withdrawals(was.facts())
   claim state.facts().has_same_locks(was.facts())
-  claim has_entries(state, entries)
+  claim if succeeds { has_entries(state, entries) } else { identical(state, was) }
+  claim fails == any cell: Cell { would_empty(was, entries, cell) }
+  claim state.facts().keeps_locked_values(was.facts())
+
+  if first_emptied(state, entries) is some(cell) {
+    fail Refusal(
+      :blocked,
+      "the {cell.field.name} of {cell.specimen} is locked, so give it a value or unlock it",
+    )
+  }
 
   var refiled = List<Cell>()
-  for entry in entries {
+  for at, entry in entries {
+    // A locked value that's gone for now is put back by a later entry.
+    invariant every cell: Cell {
+      if was.facts().is_locked(cell) and was.facts().label(cell) is not none {
+        state.facts().label(cell) is not none
+          or any later in at..entries.size { entries[later].id == cell.specimen }
+      }
+    }
+
     invariant every cell: Cell {
       was.facts().family(cell.specimen) is none
         or (state.facts().family(cell.specimen) == was.facts().family(cell.specimen)
@@ -37,19 +70,40 @@ pub fn catalog(edit state: State, _by: Curator, entries: [protocol.CatalogEntry]
         or refiled.has(cell)
     }
 
-    specimen = Specimen {
-      family: entry.family,
-      name: entry.name,
-      place: entry.place,
-      date: entry.date,
-    }
-
+    specimen = specimen_in(entry)
     refiled.extend(cells_upset_by(state, entry.id, specimen))
     state.specimens.put(entry.id, specimen)
   }
 
   proof if is_valid(was) { policy.change_is_local(was, state, refiled) }
   weighing.reweigh_cells(edit state, refiled)
+}
+
+fn specimen_in(entry: protocol.CatalogEntry) -> Specimen {
+  Specimen { family: entry.family, name: entry.name, place: entry.place, date: entry.date }
+}
+
+// The first locked field whose value these entries would take away. Only a specimen's last entry
+// counts.
+fn first_emptied(state: State, entries: [protocol.CatalogEntry]) -> Cell? {
+  claim if result is some(cell) { would_empty(state, entries, cell) }
+  claim if result is none {
+    every cell: Cell { not would_empty(state, entries, cell) }
+  }
+
+  for at, entry in entries {
+    emptied = cells_of(entry.id).first_where(it => {
+      state.is_locked(it)
+        and state.label_of(it) is not none
+        and specimen_in(entry).label(it.field) is none
+    })
+
+    if emptied is some(cell) and entries[at + 1..].all(later => later.id != entry.id) {
+      return cell
+    }
+  }
+
+  none
 }
 
 // The cells whose batches have to be weighed again if the specimen is catalogued like this.

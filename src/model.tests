@@ -316,29 +316,41 @@ fn random_batch(edit rng: random.Rng, model: Model) -> Sent {
   sent
 }
 
-// Catalogs one or two specimens again, or one twice, each with any family and label.
+// Catalogs one or two specimens again, or one twice, each with any family and label. That's
+// refused if a locked field would lose its value.
 fn refile(edit state: State, edit model: Model, edit rng: random.Rng) {
-  var entries = List<CatalogEntry>()
+  var entries = List<CatalogEntry>(), draft = copy model
   for _ in 0..=rng.below(2) {
     (id, family) = (pick(edit rng, model.cells).specimen, pick(edit rng, families))
-    model.families[id] = family
-    model.labels.retain((cell, _) => cell.specimen != id)
+    draft.families[id] = family
+    draft.labels.retain((cell, _) => cell.specimen != id)
     for field in Field.all {
       if rng.below(2) == 0 {
-        model.labels[Cell { specimen: id, field }] = random_value(edit rng)
+        draft.labels[Cell { specimen: id, field }] = random_value(edit rng)
       }
     }
 
     entries.push(CatalogEntry {
       id,
       family,
-      name: model.labels.get(Cell { specimen: id, field: :name }).map(it => value(it)),
-      place: model.labels.get(Cell { specimen: id, field: :place }).map(it => value(it)),
-      date: model.labels.get(Cell { specimen: id, field: :date }).map(it => value(it)),
+      name: draft.labels.get(Cell { specimen: id, field: :name }).map(it => value(it)),
+      place: draft.labels.get(Cell { specimen: id, field: :place }).map(it => value(it)),
+      date: draft.labels.get(Cell { specimen: id, field: :date }).map(it => value(it)),
     })
   }
 
-  commands.catalog(edit state, curator(), entries)
+  emptied = entries
+    .flat_map(entry => Field.all.map(field => Cell { specimen: entry.id, field }))
+    .filter(cell => model.locks.has(cell) and model.labels.has(cell) and not draft.labels.has(cell))
+  if emptied.first() is some(cell) {
+    expect commands.catalog(edit state, curator(), entries) fails Refusal {
+      error: :blocked,
+      message: "the {cell.field.name} of {cell.specimen} is locked, so give it a value or unlock it",
+    }
+  } else {
+    commands.catalog(edit state, curator(), entries)
+    model = draft
+  }
 }
 
 // The source of any batch sends it again, confirms it, or withdraws one, two or all of its

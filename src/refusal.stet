@@ -10,7 +10,7 @@ pub type Code =
   | unknown_correction  // The batch never had that correction.
   | id_in_use           // The source has already sent a different batch with that id.
   | over_quota          // The source has sent too much.
-  | blocked             // An accept wouldn't get the batch adopted, or a ruling bars a withdrawal.
+  | blocked             // A ruling, a lock or another batch bars an accept, withdrawal or catalog.
   | too_long            // The line is over the size limit.
   | unavailable         // The server can't do it now, and nothing was saved.
   | unsure              // It may have been saved, so this one isn't a refusal. Send it again.
