@@ -58,6 +58,19 @@ class Client:
         assert "error" not in reply, reply
         return reply
 
+    def submit_all(self, batches):
+        """Sends each (id, specimens, value, builds_on), 200 at a time, and returns the verdicts."""
+        verdicts = []
+        for start in range(0, len(batches), 200):
+            page = batches[start : start + 200]
+            for id, specimens, value, builds_on in page:
+                corrections = [{"specimen": it, "field": "name", "value": value} for it in specimens]
+                request = {"id": str(id), "builds_on": builds_on, "corrections": corrections}
+                self.stream.write(json.dumps({"op": "submit", **request}).encode() + b"\n")
+            self.stream.flush()
+            verdicts += [json.loads(self.stream.readline())["verdict"] for _ in page]
+        return verdicts
+
     def submit(self, id, specimens, value, builds_on=(), field="name"):
         """Gives each of the specimens one value, and returns the batch's verdict."""
         corrections = [{"specimen": it, "field": field, "value": value} for it in specimens]
