@@ -28,6 +28,15 @@ pub data Assessment {
   disputes: List<Dispute> = [],
 }
 
+// What a batch's verdict rests on. One change may revisit every batch, each with scores of rivals,
+// so this is all that's kept of its Assessment meanwhile.
+data Grounds {
+  at_best: Verdict,
+  bases: List<BatchNumber>,
+  threats: List<BatchNumber>,
+  awaits: List<BatchNumber>,
+}
+
 // Gives a batch that has just arrived its verdict, and revisits those that it upsets.
 pub fn weigh_arrival(edit state: State, number: BatchNumber) {
   spec before = old state
@@ -142,7 +151,7 @@ fn reweigh(edit state: State, changed: Set<BatchNumber>) {
 
   // The others rest on nothing that has changed.
   prove every number: BatchNumber {
-    if is_sound and not affected.has(number) and is_weighed(before, number) {
+    if is_sound and not positions.has(number) and is_weighed(before, number) {
       is_weighed(state, number)
     }
   } by {
@@ -170,12 +179,10 @@ fn cases_for(
   state: State,
   numbers: [BatchNumber],
   positions: Map<BatchNumber, Size>,
-  affected: Map<BatchNumber, Assessment>,
+  take affected: Map<BatchNumber, Grounds>,
 ) -> List<Case> {
   proved require are_positions(positions, numbers)
-  spec is_sound = every number, assessment in affected {
-    assessment.describes(state.facts(), number)
-  }
+  spec is_sound = every number, grounds in old affected { grounds.are_true(state.facts(), number) }
 
   claim result.size == stand_ins + numbers.size and has_stand_ins(result)
   claim if is_sound {
@@ -190,10 +197,10 @@ fn cases_for(
       }
     }
 
-    assessment = affected.get(number) else panic("the numbers are its keys")
-    case = assessment.case(state, positions)
+    grounds = affected.get(number) else panic("the numbers are its keys")
+    case = grounds.case(state, positions)
     prove if is_sound { is_case_of(state, positions, number, case) } by {
-      assessment_makes_case(state, positions, number, assessment, case)
+      grounds_make_case(state, positions, number, grounds, case)
     }
 
     cases.push(case)
@@ -203,7 +210,7 @@ fn cases_for(
 }
 
 // Assesses these batches, and all whose verdicts depend on theirs.
-fn assess_affected(state: State, changed: Set<BatchNumber>) -> Map<BatchNumber, Assessment> {
+fn assess_affected(state: State, changed: Set<BatchNumber>) -> Map<BatchNumber, Grounds> {
   spec facts = state.facts()
   spec is_sound = is_complete(state.archive())
   claim every number in changed { result.has(number) }
@@ -213,12 +220,12 @@ fn assess_affected(state: State, changed: Set<BatchNumber>) -> Map<BatchNumber, 
     every number, _ in result { not is_upheld(facts, number) }
   }
 
-  var affected = Map<BatchNumber, Assessment>(), assessor = Assessor {}, due = changed.keys()
+  var affected = Map<BatchNumber, Grounds>(), assessor = Assessor {}, due = changed.keys()
   while due.pop() is some(number) {
     invariant every it in changed { affected.has(it) or due.has(it) }
     invariant if is_sound { assessor.is_fresh(facts) }
     invariant if is_sound {
-      every it, assessment in affected { assessment.describes(facts, it) }
+      every it, grounds in affected { grounds.are_true(facts, it) }
     }
 
     invariant if is_sound {
@@ -246,7 +253,12 @@ fn assess_affected(state: State, changed: Set<BatchNumber>) -> Map<BatchNumber, 
 
     assessment = assessor.assess(state, number)
     due.extend(upset_by(state, number, assessment))
-    affected[number] = assessment
+    grounds = assessment.grounds()
+    prove if is_sound { grounds.are_true(facts, number) } by {
+      assessment_has_grounds(facts, number, assessment, grounds)
+    }
+
+    affected[number] = grounds
   }
 
   affected
@@ -277,32 +289,36 @@ fn upset_by(state: State, number: BatchNumber, assessment: Assessment) -> List<B
   upset
 }
 
-fn Assessment.case(self, state: State, positions: Map<BatchNumber, Size>) -> Case {
-  claim @is_boiled_down_to(state, positions, result)
+fn Assessment.grounds(self) -> Grounds {
+  claim @is_boiled_down_to(result)
 
-  var case = Case {}
-  for at, base in @bases {
-    invariant case.bases.size == at
-      and every i in 0..at { case.bases[i] == position_in(state, positions, @bases[i]) }
-
-    case.bases.push(position_of(state, positions, base))
-  }
-
-  if not @changed_bases.is_empty() { case.at_best = :held }
+  var grounds = Grounds { at_best: :adopted, bases: @bases, threats: [], awaits: [] }
+  if not @changed_bases.is_empty() { grounds.at_best = :held }
   if @is_ruled_out or @has_nothing_left or @untrusted is not none or @locked is not none {
-    case.at_best = :rejected
+    grounds.at_best = :rejected
   }
 
   for dispute in @disputes {
-    if Int(dispute.clash.at_best) < Int(case.at_best) { case.at_best = dispute.clash.at_best }
+    if Int(dispute.clash.at_best) < Int(grounds.at_best) { grounds.at_best = dispute.clash.at_best }
     if dispute.clash.is_threatened {
-      case.threats.push(position_of(state, positions, dispute.other))
+      grounds.threats.push(dispute.other)
     } else if dispute.clash is :upsets_accepted {
-      case.awaits.push(position_of(state, positions, dispute.other))
+      grounds.awaits.push(dispute.other)
     }
   }
 
-  case
+  grounds
+}
+
+fn Grounds.case(self, state: State, positions: Map<BatchNumber, Size>) -> Case {
+  claim @are_placed_in(state, positions, result)
+
+  Case {
+    at_best: @at_best,
+    bases: @bases.map(it => position_of(state, positions, it)),
+    threats: @threats.map(it => position_of(state, positions, it)),
+    awaits: @awaits.map(it => position_of(state, positions, it)),
+  }
 }
 
 fn position_of(state: State, positions: Map<BatchNumber, Size>, number: BatchNumber) -> Size {
@@ -318,8 +334,11 @@ pub fn assess(state: State, number: BatchNumber) -> Assessment {
   assessor.assess(state, number)
 }
 
-// Remembers each cell's entrants, since all of the batches that meet there need them.
-type Assessor { entrants: Map<Cell, List<Entrant>> = Map() }
+// Remembers each cell's entrants until all of the batches that meet there have been assessed.
+// Keeping them any longer could take as much memory again as the stored values do.
+type Assessor { contests: Map<Cell, Contest> = Map() }
+
+data Contest { entrants: List<Entrant>, assessed: Size = 0 }
 
 fn Assessor.assess(edit self, state: State, number: BatchNumber) -> Assessment {
   spec facts = state.facts()
@@ -342,8 +361,11 @@ fn Assessor.assess(edit self, state: State, number: BatchNumber) -> Assessment {
       every i in 0..at { assessment.covers(facts, number, cells[i]) }
     }
 
-    entrants = @entrants.get_or_insert_by(cell, () => entrants_for(state, cell))
-    assessment.add_cell(proof_only(facts), number, cell, entrants, edit seen)
+    edit contest =
+      @contests.get_or_insert_by(cell, () => Contest { entrants: entrants_for(state, cell) })
+    assessment.add_cell(proof_only(facts), number, cell, contest.entrants, edit seen)
+    contest.assessed += 1
+    if contest.assessed == contest.entrants.size { _ = @contests.swap_remove(cell) }
   }
 
   prove if is_sound {

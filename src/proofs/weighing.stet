@@ -31,9 +31,18 @@ spec fn Assessment.has(self, other: BatchNumber, clash: Clash) -> Bool {
   any it in @disputes { it.other == other and it.clash == clash }
 }
 
+// They're all that the batch's verdict rests on, and nothing else.
+spec fn Grounds.are_true(self, facts: Facts, number: BatchNumber) -> Bool {
+  @at_best == policy.at_best(facts, number) and every other: BatchNumber {
+    @bases.has(other) == is_base(facts, other, number)
+      and @threats.has(other) == threatens(facts, other, number)
+      and @awaits.has(other) == awaits(facts, number, other)
+  }
+}
+
 // What it remembers is what it would work out again.
 spec fn Assessor.is_fresh(self, facts: Facts) -> Bool {
-  every cell, list in @entrants { are_entrants(facts, cell, list) }
+  every cell, contest in @contests { are_entrants(facts, cell, contest.entrants) }
 }
 
 // These are all of the cell's entrants and no others.
@@ -60,8 +69,8 @@ proof fn upheld_rests_on_upheld(facts: Facts, number: BatchNumber, other: BatchN
 }
 
 // Each is described truly, and whatever depends on one is affected too.
-spec fn is_whole(facts: Facts, affected: Map<BatchNumber, Assessment>) -> Bool {
-  (every number, assessment in affected { assessment.describes(facts, number) })
+spec fn is_whole(facts: Facts, affected: Map<BatchNumber, Grounds>) -> Bool {
+  (every number, grounds in affected { grounds.are_true(facts, number) })
     and every number, _ in affected {
       every other: BatchNumber {
         if depends_on(facts, other, number) { affected.has(other) }
@@ -122,6 +131,33 @@ spec fn Assessment.at_best(self) -> Verdict {
 proof fn assessment_has_ceiling(facts: Facts, number: BatchNumber, assessment: Assessment) {
   require assessment.describes(facts, number)
   claim assessment.at_best() == policy.at_best(facts, number)
+}
+
+spec fn Assessment.is_boiled_down_to(self, grounds: Grounds) -> Bool {
+  grounds.at_best == @at_best()
+    and grounds.bases == @bases
+    and (every it in @disputes {
+      (if it.clash.is_threatened { grounds.threats.has(it.other) })
+        and if it.clash is :upsets_accepted { grounds.awaits.has(it.other) }
+    })
+    and (every rival in grounds.threats {
+      any it in @disputes { it.clash.is_threatened and it.other == rival }
+    })
+    and every rival in grounds.awaits {
+      any it in @disputes { it.clash is :upsets_accepted and it.other == rival }
+    }
+}
+
+proof fn assessment_has_grounds(
+  facts: Facts,
+  number: BatchNumber,
+  assessment: Assessment,
+  grounds: Grounds,
+) {
+  require assessment.describes(facts, number), assessment.is_boiled_down_to(grounds)
+  claim grounds.are_true(facts, number)
+
+  assessment_has_ceiling(facts, number, assessment)
 }
 
 // ## From batches to cases, and back
@@ -190,49 +226,37 @@ spec fn is_case_of(
     })
 }
 
-spec fn Assessment.is_boiled_down_to(
+spec fn Grounds.are_placed_in(
   self,
   state: State,
   positions: Map<BatchNumber, Size>,
   case: Case,
 ) -> Bool {
-  case.at_best == @at_best()
-    and case.bases.size == @bases.size
-    and (every at, base in @bases { case.bases[at] == position_in(state, positions, base) })
-    and (every it in @disputes {
-      if it.clash.is_threatened {
-        any threat in case.threats { threat == position_in(state, positions, it.other) }
-      }
-    })
-    and (every it in @disputes {
-      if it.clash is :upsets_accepted {
-        any rival in case.awaits { rival == position_in(state, positions, it.other) }
-      }
-    })
-    and (every rival in case.awaits {
-      any it in @disputes {
-        it.clash is :upsets_accepted and rival == position_in(state, positions, it.other)
-      }
-    })
-    and every threat in case.threats {
-      any it in @disputes {
-        it.clash.is_threatened and threat == position_in(state, positions, it.other)
-      }
-    }
+  case.at_best == @at_best
+    and are_placed(state, positions, @bases, case.bases)
+    and are_placed(state, positions, @threats, case.threats)
+    and are_placed(state, positions, @awaits, case.awaits)
 }
 
-proof fn assessment_makes_case(
+spec fn are_placed(
+  state: State,
+  positions: Map<BatchNumber, Size>,
+  numbers: [BatchNumber],
+  places: [Size],
+) -> Bool {
+  places.size == numbers.size
+    and every at, number in numbers { places[at] == position_in(state, positions, number) }
+}
+
+proof fn grounds_make_case(
   state: State,
   positions: Map<BatchNumber, Size>,
   number: BatchNumber,
-  assessment: Assessment,
+  grounds: Grounds,
   case: Case,
 ) {
-  require assessment.describes(state.facts(), number),
-    assessment.is_boiled_down_to(state, positions, case)
+  require grounds.are_true(state.facts(), number), grounds.are_placed_in(state, positions, case)
   claim is_case_of(state, positions, number, case)
-
-  assessment_has_ceiling(state.facts(), number, assessment)
 }
 
 // An affected batch is rightly weighed, once the verdicts on the cases are stored.
