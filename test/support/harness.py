@@ -40,6 +40,13 @@ def peak_megabytes(process):
         return next(int(line.split()[1]) for line in status if line.startswith("VmHWM")) // 1024
 
 
+def cpu_seconds(process):
+    """The processor time that the server has used since it started."""
+    with open(f"/proc/{process.pid}/stat") as stat:
+        user, system = stat.read().rpartition(")")[2].split()[11:13]
+    return (int(user) + int(system)) / os.sysconf("SC_CLK_TCK")
+
+
 class Client:
     def __init__(self, name, tls=None):
         connection = socket.create_connection(("127.0.0.1", PORT), timeout=120)
