@@ -1,4 +1,6 @@
-import ./herbarium { small_herbarium, submit }
+import random
+import sim
+import ./herbarium { file_under, ranked_herbarium, small_herbarium, submit, withdraw }
 
 test "a batch can be sent again, in any order, but not with other contents" {
   var state = small_herbarium()
@@ -63,4 +65,44 @@ test "a source can correct one field 20 times" {
   expect submit(edit state, "kew/20", "orchid.name=b") fails Refusal { error: :over_quota, .. }
   submit(edit state, "kew/20", "orchid.place=b")
   submit(edit state, "lima/1", "orchid.name=b")
+}
+
+// Before Kew's chain starts, its names are given by any source, in batches of any size, which may
+// be a chain too. Kew's may build on those, and they may have withdrawn another value.
+test "a link that nothing differs from costs no more at the end of a long chain" (seed: u64) {
+  var rng = random.new(seed)
+  var state = ranked_herbarium()
+  length = 200
+  for at in 0..length { file_under(edit state, "s{at}", "Poaceae") }
+
+  source = ["kew", "paris", "quito"][rng.below(3)]
+  (size, is_linked, had_another) = (1 + rng.below(20), rng.below(2) == 0, rng.below(2) == 0)
+  var last = List<Text>()
+  for first in 0..length by size {
+    names = List.filled_by(min(size, length - first), at => "s{first + at}.name=a").join(" ")
+    if had_another {
+      submit(edit state, "{source}/typo-{first}", names.replace("=a", "=b"))
+      withdraw(edit state, "{source}/typo-{first}")
+    }
+
+    submit(
+      edit state,
+      "{source}/early-{first}",
+      names,
+      if is_linked { last.map(it => it[..]) } else { [] },
+    )
+    last = ["{source}/early-{first}"]
+  }
+
+  if rng.below(2) == 0 { last = [] }
+  var costs = List<Int>()
+  for at in 0..length {
+    costs.push(sim.bytes_allocated(() => {
+      submit(edit state, "kew/{at}", "s{at}.name=a", last.map(it => it[..]), quota: 2_000)
+    }))
+
+    last = ["kew/{at}"]
+  }
+
+  expect costs.last_items(20).sum() <= 3 * costs.first_items(20).sum() / 2
 }
