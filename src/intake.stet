@@ -210,7 +210,7 @@ fn propose(
   }
 
   earlier = cells.map(cell => proposals_with_room(state, peer, cell))
-  chain = find_chain(state, bases, oldest_of(earlier))
+  chain = find_chain(state, bases, oldest_differing(earlier, corrections))
   number = state.next_batch_number()
   var proposals = List<Proposal>()
   for at, cell in cells {
@@ -226,10 +226,9 @@ fn propose(
     ancestors = earlier[at].filter(it => chain.has(it.batch))
     prove if is_in_order(archive) { archive.lists(cell, earlier[at]) }
     prove if is_in_order(archive) {
-      every it in earlier[at] { chain.has(it.batch) == is_in_chain(archive, bases, it.batch) }
+      lineage.are_in_chain(archive, bases, cell, corrections[at].value, ancestors)
     }
 
-    prove if is_in_order(archive) { lineage.are_in_chain(archive, bases, cell, ancestors) }
     proposal = Proposal(number, peer.source, corrections[at].value, ancestors)
     prove if is_in_order(archive) { lineage.is_placed(archive, bases, cell, proposal) }
     proposals.push(proposal)
@@ -238,12 +237,27 @@ fn propose(
   proposals
 }
 
-pub fn oldest_of(groups: [List<Proposal>]) -> BatchNumber? {
-  claim every group in groups {
-    every it in group { result is some(oldest) and oldest <= it.batch }
+// The oldest batch that gave any of these fields another value. Nothing before it can be followed,
+// or can have replaced what is, so the chain needn't be searched any further back.
+fn oldest_differing(earlier: [List<Proposal>], corrections: [Correction]) -> BatchNumber? {
+  require earlier.size == corrections.size
+  claim every at, group in earlier {
+    every it in group {
+      it.value == corrections[at].value or (result is some(oldest) and oldest <= it.batch)
+    }
   }
 
-  groups.filter_map(group => group.min_by(it => it.batch)?.batch).min()
+  var differing = List<BatchNumber>()
+  for at, group in earlier {
+    invariant every i in 0..at {
+      every it in earlier[i] { it.value == corrections[i].value or differing.has(it.batch) }
+    }
+
+    value = corrections[at].value
+    differing.extend(group.filter_map(it => if it.value != value { it.batch } else { none }))
+  }
+
+  differing.min()
 }
 
 // Returns a field's earlier corrections, if this peer may add another.
@@ -265,7 +279,7 @@ fn proposals_with_room(state: State, peer: Peer, cell: Cell) -> List<Proposal> {
 }
 
 // Returns these bases and all that they build on, but only as far back as `oldest`, so that a long
-// chain costs nothing when its new batch corrects fresh fields.
+// chain costs nothing when its new batch differs from no earlier one.
 pub fn find_chain(state: State, bases: [BatchNumber], oldest: BatchNumber?) -> Set<BatchNumber> {
   spec archive = state.archive()
   claim if lineage.is_complete(archive) {

@@ -4,7 +4,7 @@
 // from the bases that the peers named.
 import ./contests { Proposal }
 import ./state { Archive, Batch }
-import ./vocabulary { BatchNumber, Cell }
+import ./vocabulary { BatchNumber, Cell, Value }
 
 // However far back.
 pub spec fn builds_on(archive: Archive, later: BatchNumber, earlier: BatchNumber) -> Bool {
@@ -102,11 +102,13 @@ pub spec fn is_in_chain(archive: Archive, bases: [BatchNumber], number: BatchNum
   any base in bases { base == number or builds_on(archive, base, number) }
 }
 
-// These are the cell's proposals from that chain, and no others.
+// These are the cell's proposals from that chain, and no others. They may leave out any that's
+// older than all that differ from `value`.
 pub spec fn are_in_chain(
   archive: Archive,
   bases: [BatchNumber],
   cell: Cell,
+  value: Value,
   proposals: [Proposal],
 ) -> Bool {
   (every it in proposals {
@@ -114,7 +116,11 @@ pub spec fn are_in_chain(
   })
     and every number: BatchNumber {
       if archive.proposal(cell, number) is some(it) and is_in_chain(archive, bases, number) {
-        proposals.has(it)
+        proposals.has(it) or every other: BatchNumber {
+          if other <= number and archive.proposal(cell, other) is some(older) {
+            older.value == value
+          }
+        }
       }
     }
 }

@@ -75,7 +75,7 @@ fn find_spared(edit state: State, number: BatchNumber) {
 
   batch = state.batch(number)
   alike = batch.cells.map(cell => saying_the_same(state, cell, number))
-  chain = intake.find_chain(state, batch.bases, intake.oldest_of(alike))
+  chain = intake.find_chain(state, batch.bases, oldest_of(alike))
   for at, cell in batch.cells {
     invariant if is_sound {
       every i in 0..at { has_true_spares_at(state.facts(), batch.cells[i], number) }
@@ -105,6 +105,14 @@ fn find_spared(edit state: State, number: BatchNumber) {
 
     state.set_spared(cell, number, spared)
   }
+}
+
+fn oldest_of(groups: [List<Proposal>]) -> BatchNumber? {
+  claim every group in groups {
+    every it in group { result is some(oldest) and oldest <= it.batch }
+  }
+
+  groups.filter_map(group => group.min_by(it => it.batch)?.batch).min()
 }
 
 fn saying_the_same(state: State, cell: Cell, number: BatchNumber) -> List<Proposal> {
