@@ -72,3 +72,27 @@ test "a correction or a label needs something that shows, and may have joiners b
     }
   }
 }
+
+test "a value that prints as nothing is refused, whatever it's made of" {
+  value: Text = each(
+    "\u{2800}",
+    "\u{fff9}",
+    "\u{fffc}",
+    "\u{600}",
+    "\u{13430}",
+    "\u{1d159}",
+    "\u{2800} \u{200b}\u{fff9}",
+  )
+
+  for request in [submission([correction(1, "name", value)]), catalog("name", value)] {
+    expect parse(request) fails Refusal { error: :bad_request, .. }
+  }
+}
+
+test "any other value is taken as it was sent" {
+  value: Text = each("?", "×", "東京", "\u{2801}", "a\u{2800}")
+  expect parse(submission([correction(1, "name", value)])) is :submit(sent)
+    and sent.corrections[0].value.written == value
+  expect parse(catalog("name", value)) is :catalog(given)
+    and given.specimens[0].name?.written == value
+}
