@@ -47,12 +47,33 @@ fn catalog(field: Str, value: Str) -> Text {
   `{"op":"catalog","specimens":[` + entry + "]}"
 }
 
+// The characters that README.md calls blank.
+fn blank_characters() -> Set<Char> {
+  var blanks = Set.of(['\u{2800}', '\u{fffc}', '\u{1d159}'])
+  for name in ["White_Space", "Default_Ignorable_Code_Point", "Cf"] {
+    ranges = unicode.property_ranges(name) else panic("not a property")
+    for range in ranges.chunks(2) {
+      for code in range[0]..=range[1] {
+        blanks.add(Char.of(u32(code)) else panic("not a character"))
+      }
+    }
+  }
+
+  blanks
+}
+
+test "a character is blank just if README.md says so" {
+  blanks = blank_characters()
+  for code in 0..=0x10_FFFF {
+    c = Char.of(u32(code)) else continue
+    if Value.read("{c}") is some(value) { expect value.is_visible() != blanks.has(c) }
+  }
+}
+
 test "a correction or a label needs something that shows, and may have joiners beside it" {
   field: Text = each("name", "place")
   is_label = each(false, true)
-  for code in 0..0xF_0000 {
-    c = Char.of(u32(code)) else continue
-    if not (c.is_space() or unicode.is_default_ignorable(c)) { continue }
+  for c in blank_characters() {
     for (value, is_taken) in [
       ("{c}", false),
       ("{c} {c}", false),
