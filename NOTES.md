@@ -31,6 +31,7 @@
 14. Only a curator can lock or unlock a field.
 15. However much one caller reads, it can't keep the others waiting for long.
 16. A locked field that has a value never loses it, except to another value from the curator.
+17. No new correction or label makes a field blank.
 
 ## Other rules
 - An adoption isn't final. A later rival, a ranking, a ruling, a lock or a withdrawal can bring down a
@@ -93,7 +94,8 @@
   why it was rejected.
 - Values are trimmed and put in Unicode's composed form, and then compared exactly, so `1940`
   contradicts `1940-02`. Ids are case-sensitive, and a family is written as in `Orchidaceae`.
-- A correction can't empty a field, so a value of only spaces or invisible characters is refused.
+- A correction can't empty a field, so a blank value is refused, as README.md defines that. One that
+  was saved earlier is still weighed and shown, and can be withdrawn, but can't be sent again.
 - Nothing removes a specimen or a batch. Rejected batches count toward their source's quota.
 - Each caller's writes are made one after another, whichever connections they come on. So a write
   waits for at most one from each other caller.

@@ -53,8 +53,14 @@ pub Value is FromText {
 }
 
 // Requests test this, and `read` doesn't, since it also reads values that were saved without it.
-pub fn Value.is_visible(self) -> Bool {
-  @written.chars.any(c => not c.is_space() and not unicode.is_default_ignorable(c))
+pub fn Value.is_visible(self) -> Bool { @written.chars.any(c => not is_blank(c)) }
+
+// The last three are the blank Braille pattern, the stand-in for an object and the null notehead.
+fn is_blank(c: Char) -> Bool {
+  c.is_space()
+    or unicode.is_default_ignorable(c)
+    or unicode.category(c) is :format
+    or c is '\u{2800}' | '\u{fffc}' | '\u{1d159}'
 }
 
 // Old labels often give only a year or a month.
