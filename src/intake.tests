@@ -104,5 +104,6 @@ test "a link that nothing differs from costs no more at the end of a long chain"
     last = ["kew/{at}"]
   }
 
-  expect costs.last_items(20).sum() <= 3 * costs.first_items(20).sum() / 2
+  // These are medians, since a link now and then pays for the growth of one of the store's tables.
+  expect costs.last_items(21).sorted()[10] <= 5 * costs.first_items(21).sorted()[10] / 4
 }
