@@ -1,10 +1,10 @@
 # Notes
 
 ## Open questions about the spec
-- Should an unlock revisit an `accept` that was made during the lock? Today it doesn't: "as if the
-  field had never been locked" is taken to mean with the same rulings. An `accept` goes by the
-  verdicts of the moment, so during a lock it may rule on other bases than it would have, or let in a
-  rival of an accepted batch that's locked out. After the unlock those two are held as `tied`.
+- Should one caller's connections be limited? Today they aren't, since each of its reads has to be
+  answered. So a caller on a private network, or at several addresses, can take all that the server
+  has room for, which is about 250 at 512 MB. Those who are signed in are still answered, but
+  newcomers are told that the server is full.
 
 ## Rules that must always hold
 1. A batch is applied whole, or left out whole, apart from any corrections that its source withdrew.
@@ -80,7 +80,10 @@
 - A lock isn't a ruling, so it makes nothing a repeat and bars no withdrawal. Nor does it lift one: a
   batch that's accepted or backed still can't be withdrawn from while it's locked out.
 - A lock outlasts cataloguing its specimen again, and then guards the new label. Once it's lifted,
-  verdicts, reasons and values are as if the field had never been locked.
+  verdicts, reasons and values are as if the field had never been locked, with the same rulings.
+- An unlock revisits no ruling. An `accept` goes by the verdicts of the moment, so during a lock it may
+  rule on other bases than it would have, or let in a rival of an accepted batch that's locked out.
+  After the unlock those two are held as `tied`.
 - A `catalog` that would take a locked field's value away is refused whole as `blocked`. The message
   names the first such specimen, going by each one's last entry, and then the first such field in the
   order name, place, date.

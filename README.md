@@ -22,7 +22,8 @@ so confirmations should come last. Any lock or unlock since the backup has to be
 
 The first start on data from before there was backing weighs every batch again before it listens,
 which took up to 11 s for a million corrections. Each verdict that changes is in the news. Once
-this program has written to the data, no earlier one can open it, so take a backup first.
+this program has written to the data, you can't count on an earlier one opening it, so take a backup
+first. Some earlier builds do open it if it has no lock.
 
 To try it, in another bash:
 
@@ -102,8 +103,9 @@ if it changes a value of that batch's which its chain hadn't changed already.
   let the rest in by withdrawing that correction, as usual. A correction that gives just the label's
   value is weighed and credited like any other.
 - A lock isn't a ruling, so it makes nothing a repeat and bars no withdrawal. It outlasts cataloguing
-  the specimen again, and then guards the new label. Once it's lifted, everything is as if the field
-  had never been locked, though rulings that were made in the meantime still stand.
+  the specimen again, and then guards the new label. That can replace a locked value, but to empty
+  one the curator unlocks it first. Once a lock is lifted, everything is as if the field had never been
+  locked, with the same rulings.
 
 Verdicts are revisited whenever a batch arrives, is withdrawn from or is confirmed, or a ranking, a
 ruling, a family, a lock or a locked field's label changes.
@@ -127,7 +129,7 @@ Each request is one line of JSON over TCP, and gets one line back. The first mus
 | all | `trace` | `specimen`, `field` | Gives every correction to the field, with its batch and verdict |
 | all | `news` | `after?` | Gives the verdicts that are new or changed. Pass `next` as `after` next time, at once if `more` is true |
 | all | `follow` | `after?` | The same, and then sends more lines of news as it happens, until your next request |
-| curator | `catalog` | `specimens` of `id`, `family`, `name?`, `place?`, `date?` | Adds specimens, or replaces their families and labels |
+| curator | `catalog` | `specimens` of `id`, `family`, `name?`, `place?`, `date?` | Adds specimens, or replaces their families and labels. It's `blocked` if a locked field would lose its value. If a specimen is listed twice, its last entry counts |
 | curator | `rank` | `source`, `family?`, `rank` | Sets a ranking |
 | curator | `unrank` | `source`, `family?` | Removes one |
 | curator | `rankings` | | Lists them |
@@ -154,9 +156,35 @@ A line may have 8 MiB, a list 1,000 items and a value 500 bytes. Each peer may c
 specimen 20 times, and send 200,000 corrections and `builds_on` links in all (`--quota N`). A
 connection that sends nothing for five minutes is closed, so a follower should repeat its `follow`.
 
+A value or a label can't be blank. It's blank if it has only spaces, default-ignorable characters,
+format characters (category Cf), U+2800, U+FFFC and U+1D159. That's the limit: any other value is
+taken, however it prints. A blank that an earlier build saved is still shown.
+
+## Time and memory
+
+Each caller's reads are answered one at a time, however many connections it has, and so are its
+writes. While one peer read a large batch on 1,000 connections, the others waited under 0.1 s. The
+server takes one connection for each 2 MB of its memory limit, which is `STET_MEMORY` or else the
+machine's. One address on the Internet may hold half of those, and a private one all of them.
+
+**Five peers at full quota need 4 GB,** with one correction to a batch. That was measured with short
+values, and 100 tied ones on each of 10,000 fields. The data took 190 MB, but ranking a peer took the
+server to 3.2 GB, for up to 10 s. One peer at full quota could be ranked within 512 MB, even with the
+longest ids and values. A write that runs out of memory gets no reply, and changes nothing.
+
 With five peers at full quota, a write took up to 5 s if each field had few corrections, and 20 s if
-10,000 fields had about 100 each. That grows with the square of a field's corrections, and even a
-small batch takes as long as all the batches that it could upset. Other writes wait for it.
+10,000 fields had about 100 each. That grows with the square of a field's corrections, and nearer the
+cube when they form one chain: a ranking over 20 such fields took 0.02 s at 200 corrections each, and
+2 s at 800. Even a small batch takes as long as all the batches that it could upset. Other callers
+wait for a write.
+
+Sending a chain takes time in step with its length, so long as it differs from no earlier correction
+to its fields: 3 s for 50,000 one-correction batches. These grow with about the square of the length:
+- Sending a chain that outranks another peer's values took 17 s for 10,000 batches and 50 s for 20,000.
+  If that peer's were a chain too, it took 104 s and 419 s. A chain that revises values from far back
+  in its own past is searched in the same way, and so is slow too.
+- Withdrawing a chain batch by batch took 18 s for 5,000 and 69 s for 10,000, newest first. Oldest
+  first, it took 29 s and 119 s.
 
 The heaviest withdrawal that was tried took 14 s. It took 999 corrections, each of which revised 95
 others, from under a chain of 445,000 batches. Confirming one peer's fifth of that chain took 1 s.
@@ -168,7 +196,7 @@ Throughout, two values are the same only if they match exactly, once they're tri
 are composed. So one with an invisible character added is a different value, and isn't a repeat.
 
 **Proved of everything that's saved,** whatever requests led to it, including any kind that's added
-later (src/guarantees.stet, and the last rule in `State.rules`):
+later (src/guarantees.stet, and the last two rules in `State.rules`):
 - A batch is never adopted without all that it builds on, however far back.
 - If two adopted batches give a field different values, one builds on the other.
 - No verdict is stale. Each follows from today's ranks, families, rulings, locks and labels, and the
@@ -176,6 +204,7 @@ later (src/guarantees.stet, and the last rule in `State.rules`):
 - A batch is rejected for as long as the curator's rejection stands. So is one whose source has rank 0
   for any of its corrections, unless it's accepted.
 - A batch that gives a locked field anything but its label's value is rejected, even if it's accepted.
+- A locked field whose label has a value is never left without one.
 - A batch never wins against a rival of equal or higher rank, unless it's accepted, or it's backed and
   the rival is neither accepted nor backed, or the rival is rejected for some other reason.
 - Two rivals of equal rank are both held, unless one is accepted or is rejected for some other reason,
@@ -217,6 +246,8 @@ later (src/guarantees.stet, and the last rule in `State.rules`):
   the fields that are locked.
 - A `lock` or an `unlock` sets just that field's lock, and changes no catalog entry, ranking or ruling,
   nor anything that a peer sent. No other request changes a lock.
+- A `catalog` is refused as `blocked` just if a specimen's last entry would take a locked field's value
+  away, and then changes nothing. Which field its message names is only tested.
 - The verdict that's given with a batch's reasons is the one that's stored for it.
 - A catalog entry or a ranking is stored as given, and so is whether a batch is accepted or rejected.
   A `reject` or a `reopen` doesn't change that for any other batch. That these requests leave the
@@ -251,4 +282,6 @@ ranks, rulings, locks, withdrawals and confirmations:
 Other tests cover sign-in and roles, including that a peer can't lock or unlock. They also cover what
 `batch`, `held` and `rankings` list, batches that are sent again, quotas, the times of withdrawals,
 paging, callers that act at once or crowd others out, crashes and bad disks, and that old data is
-weighed again before the server listens. slow/full_quota.py times the heavy loads described above.
+weighed again before the server listens. Which values are blank is tested on every character. Scripts
+test that one caller's reads don't hold up the others, that a peer can be distrusted in 512 MB, and that
+an agreeing chain is quick to send. Those in slow/ measure the heavy loads described above.
