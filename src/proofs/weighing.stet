@@ -128,11 +128,6 @@ spec fn Assessment.at_best(self) -> Verdict {
   }
 }
 
-proof fn assessment_has_ceiling(facts: Facts, number: BatchNumber, assessment: Assessment) {
-  require assessment.describes(facts, number)
-  claim assessment.at_best() == policy.at_best(facts, number)
-}
-
 spec fn Assessment.is_boiled_down_to(self, grounds: Grounds) -> Bool {
   grounds.at_best == @at_best()
     and grounds.bases == @bases
@@ -156,8 +151,6 @@ proof fn assessment_has_grounds(
 ) {
   require assessment.describes(facts, number), assessment.is_boiled_down_to(grounds)
   claim grounds.are_true(facts, number)
-
-  assessment_has_ceiling(facts, number, assessment)
 }
 
 // ## From batches to cases, and back
