@@ -170,7 +170,7 @@ machine's. One address on the Internet may hold half of those, and a private one
 **Five peers at full quota need 4 GB,** with one correction to a batch. That was measured with short
 values, and 100 tied ones on each of 10,000 fields. The data took 190 MB, but ranking a peer took the
 server to 3.2 GB, for up to 10 s. One peer at full quota could be ranked within 512 MB, even with the
-longest ids and values. A write that runs out of memory gets no reply, and changes nothing.
+longest ids and values. A write that runs out of memory gets no reply.
 
 With five peers at full quota, a write took up to 5 s if each field had few corrections, and 20 s if
 10,000 fields had about 100 each. That grows with the square of a field's corrections, and nearer the
@@ -246,8 +246,8 @@ later (src/guarantees.stet, and the last two rules in `State.rules`):
   the fields that are locked.
 - A `lock` or an `unlock` sets just that field's lock, and changes no catalog entry, ranking or ruling,
   nor anything that a peer sent. No other request changes a lock.
-- A `catalog` is refused as `blocked` just if a specimen's last entry would take a locked field's value
-  away, and then changes nothing. Which field its message names is only tested.
+- A curator's `catalog` is refused just if a specimen's last entry would take a locked field's value
+  away, and then changes nothing. The refusal's code and message are only tested.
 - The verdict that's given with a batch's reasons is the one that's stored for it.
 - A catalog entry or a ranking is stored as given, and so is whether a batch is accepted or rejected.
   A `reject` or a `reopen` doesn't change that for any other batch. That these requests leave the
