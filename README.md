@@ -181,8 +181,8 @@ wait for a write.
 Sending a chain takes time in step with its length, so long as it differs from no earlier correction
 to its fields: 3 s for 50,000 one-correction batches. These grow with about the square of the length:
 - Sending a chain that outranks another peer's values took 17 s for 10,000 batches and 50 s for 20,000.
-  If that peer's were a chain too, it took 104 s and 419 s. A chain that revises values from far back
-  in its own past is searched in the same way, and so is slow too.
+  If that peer's were a chain too, it took 104 s and 419 s.
+- Sending a chain whose second half revises its first took 5 s for 10,000 and 23 s for 20,000.
 - Withdrawing a chain batch by batch took 18 s for 5,000 and 69 s for 10,000, newest first. Oldest
   first, it took 29 s and 119 s.
 

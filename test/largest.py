@@ -56,6 +56,13 @@ with server([peer, "rival"]):
     ana.catalog(sheets, **label)
     assert [client.verdicts()[f"{peer}/{field}"] for field in label] == ["adopted"] * 3
 
+    # Only the last of those 3,000 is left out, which is enough to refuse them all.
+    entries = [{"id": sheet, "family": "Rubiaceae", **label} for sheet in sheets]
+    del entries[-1]["date"]
+    refusal = ana.attempt("catalog", specimens=entries)
+    assert refusal["error"] == "blocked" and f"date of {sheets[-1]}" in refusal["message"]
+    assert ana.ask("specimen", specimen=sheets[0])["family"] == "Poaceae"
+
     # A line of 8 MiB is read, and a longer one isn't.
     request = b'{"op":"news"}'
     rival.stream.write(request.ljust(8 << 20) + b"\n" + request.ljust((8 << 20) + 1) + b"\n")
