@@ -166,6 +166,8 @@ Each caller's reads are answered one at a time, however many connections it has,
 writes. While one peer read a large batch on 1,000 connections, the others waited under 0.1 s. The
 server takes one connection for each 2 MB of its memory limit, which is `STET_MEMORY` or else the
 machine's. One address on the Internet may hold half of those, and a private one all of them.
+A caller's connections aren't limited, so one peer can fill the server, and newcomers are then told
+that it's full. The remedy is to take away that peer's token.
 
 **Five peers at full quota need 4 GB,** with one correction to a batch. That was measured with short
 values, and 100 tied ones on each of 10,000 fields. The data took 190 MB, but ranking a peer took the

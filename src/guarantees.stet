@@ -1,4 +1,4 @@
-// NOTES.md's rules 2 to 4, 9 and 11 to 13, as the harm that must never happen. They're proved of
+// NOTES.md's rules 2, 3 and 7 to 10, as the harm that must never happen. They're proved of
 // every valid State, and so of every one that's saved. They're worded in bases, values, ranks and
 // rulings, so a mistake in `follows`, `clash` or policy.stet can't hide in them too.
 import ./backing
