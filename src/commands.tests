@@ -1,19 +1,13 @@
 // In these tests, every label has the name "unnamed", and no place or date.
 import ./access { curator }
-import ./herbarium { five_specimens, lock, shown, submit, unlock, verdicts_in, why, withdraw }
+import ./herbarium {
+  accept, five_specimens, lock, shown, submit, unlock, verdicts_in, why, withdraw,
+}
 import ./news
 import ./queries
 import ./reasons { Reason }
 import ./refusal { Refusal }
-import ./rulings
-import ./vocabulary { BatchId, Value }
-
-// As in the server, a refusal changes nothing.
-fn accept(edit state: State, id: BatchId) {
-  var draft = copy state
-  _ = rulings.accept(edit draft, curator(), id, Moment.epoch())
-  state = draft
-}
+import ./vocabulary { Value }
 
 test "a lock rejects both sides of a tie, which are held again once it's lifted" {
   var state = five_specimens()
@@ -91,7 +85,7 @@ test "a refused catalog names the first field that it would empty, going by the 
 test "a lock overrides an accept, which stays on record and comes back" {
   var state = five_specimens()
   submit(edit state, "paris/1", "s1.name=a")
-  accept(edit state, "paris/1")
+  _ = accept(edit state, "paris/1")
   lock(edit state, "s1", :name)
   expect verdicts_in(state) == "rejected" and why(state, "paris/1") == ["locked - s1"]
   expect queries.batch(state, "paris/1").ruling?.decision == :accepted
@@ -139,7 +133,7 @@ test "backing doesn't get a batch past a lock, and outlasts one on the accepted 
   var state = five_specimens()
   submit(edit state, "paris/1", "s1.name=a")
   submit(edit state, "paris/2", "s2.name=b", ["paris/1"])
-  accept(edit state, "paris/2")
+  _ = accept(edit state, "paris/2")
   submit(edit state, "kew/1", "s1.name=unnamed")
   lock(edit state, "s2", :name)
   expect verdicts_in(state) == "adopted rejected held"
@@ -168,10 +162,10 @@ test "a lock makes nothing a repeat" {
 test "an accept that was made during a lock stands, and may then tie with an earlier one" {
   var state = five_specimens()
   submit(edit state, "paris/1", "s1.name=a")
-  accept(edit state, "paris/1")
+  _ = accept(edit state, "paris/1")
   lock(edit state, "s1", :name)
   submit(edit state, "madrid/1", "s1.name=unnamed")
-  accept(edit state, "madrid/1")
+  _ = accept(edit state, "madrid/1")
   unlock(edit state, "s1", :name)
   expect verdicts_in(state) == "held held" and why(state, "paris/1") == ["tied madrid/1 s1"]
 }

@@ -1,6 +1,6 @@
-import ./access { curator }
-import ./herbarium { file_under, five_specimens, submit, verdicts_in, why, withdraw }
-import ./rulings
+import ./herbarium {
+  accept, file_under, five_specimens, reopen, submit, verdicts_in, why, withdraw,
+}
 
 // Madrid has built two batches on Paris's, and Paris has then withdrawn from that.
 fn changed_base() -> State {
@@ -32,14 +32,13 @@ test "each new withdrawal holds what others had built by then, until they confir
 
 test "an accept or backing suspends the hold, and only a confirmation ends it" {
   var state = changed_base()
-  expect rulings.accept(edit state, curator(), "madrid/2", Moment.epoch()).accepted
-    == ["madrid/1", "madrid/2"]
-  rulings.reopen(edit state, curator(), "madrid/1")
+  expect accept(edit state, "madrid/2") == ["madrid/1", "madrid/2"]
+  reopen(edit state, "madrid/1")
   expect verdicts_in(state) == "adopted adopted adopted"
 
   is_confirmed = each(false, true)
   if is_confirmed { herbarium.confirm(edit state, "madrid/2") }
-  rulings.reopen(edit state, curator(), "madrid/2")
+  reopen(edit state, "madrid/2")
   expect verdicts_in(state)
     == if is_confirmed { "adopted adopted adopted" } else { "adopted held held" }
 }

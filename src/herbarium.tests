@@ -6,6 +6,7 @@ import ./intake
 import ./protocol { CatalogEntry, Correction, Submission, Withdrawal }
 import ./queries
 import ./reasons
+import ./rulings
 import ./state { State }
 import ./vocabulary { BatchNumber, BatchId, Cell, Family, Field, Rank, Source, SpecimenId, Value }
 import ./withdrawals
@@ -105,3 +106,18 @@ pub fn confirm(edit state: State, id: Str) {
   [source, local] = id.split('/').list() else panic("not a batch id")
   _ = confirmations.confirm(edit state, access.peer(source), local)
 }
+
+// Returns the batches that were accepted. It works on a draft, as the server does, since a refused
+// accept would otherwise leave its rulings behind.
+pub fn accept(edit state: State, id: BatchId) -> List<BatchId> {
+  var draft = copy state
+  acceptance = rulings.accept(edit draft, access.curator(), id, Moment.epoch())
+  state = draft
+  acceptance.accepted
+}
+
+pub fn reject(edit state: State, id: BatchId) {
+  rulings.reject(edit state, access.curator(), id, Moment.epoch())
+}
+
+pub fn reopen(edit state: State, id: BatchId) { rulings.reopen(edit state, access.curator(), id) }

@@ -4,13 +4,14 @@ import random
 import server/saved_state
 import ./access { curator }
 import ./commands
-import ./herbarium { confirm, lock, rank, small_herbarium, submit, unlock, value, withdraw }
+import ./herbarium {
+  accept, confirm, lock, rank, reject, reopen, small_herbarium, submit, unlock, value, withdraw,
+}
 import ./news
 import ./protocol { CatalogEntry }
 import ./queries
 import ./reasons
 import ./refusal { Refusal }
-import ./rulings
 import ./state { State }
 import ./upgrade
 import ./verdicts { Verdict }
@@ -413,22 +414,18 @@ fn take_step(edit state: State, edit model: Model, edit rng: random.Rng) {
     }
     8 => refile(edit state, edit model, edit rng)
     9 => {
-      var draft = copy state
       if model.accept(at) {
-        _ = rulings.accept(edit state, curator(), id, Moment.epoch())
+        _ = accept(edit state, id)
       } else {
-        expect rulings.accept(edit draft, curator(), id, Moment.epoch()) fails Refusal {
-          error: :blocked,
-          ..,
-        }
+        expect accept(edit state, id) fails Refusal { error: :blocked, .. }
       }
     }
     10 => {
-      rulings.reject(edit state, curator(), id, Moment.epoch())
+      reject(edit state, id)
       model.rulings[at] = :rejected
     }
     11 => {
-      rulings.reopen(edit state, curator(), id)
+      reopen(edit state, id)
       _ = model.rulings.swap_remove(at)
     }
     12 | 13 => change_lock(edit state, edit model, edit rng)
@@ -636,11 +633,11 @@ test "no ranking can stop an accept, which rules on its own chain and nothing el
     for at, sent in model.batches {
       if model.is_opposed(at) { continue }
       var draft = copy state
-      reply = rulings.accept(edit draft, curator(), sent.id, Moment.epoch())
+      accepted = accept(edit draft, sent.id)
       expect draft.is_adopted(draft.number_of(sent.id))
       for other, it in model.batches {
         number = state.number_of(it.id)
-        if reply.accepted.has(it.id) {
+        if accepted.has(it.id) {
           expect other == at or model.builds_on(at, other)
           expect draft.decision_on(number) == :accepted
         } else {
@@ -659,9 +656,7 @@ test "no request from a peer changes the verdict on an accepted one" (seed: u64)
   for _ in 0..24 {
     take_step(edit state, edit model, edit rng)
     at = rng.below(model.batches.size)
-    if rng.below(3) == 0 and model.accept(at) {
-      _ = rulings.accept(edit state, curator(), model.batches[at].id, Moment.epoch())
-    }
+    if rng.below(3) == 0 and model.accept(at) { _ = accept(edit state, model.batches[at].id) }
 
     accepted = model.all().filter(it => model.is_accepted(it))
     numbers = accepted.map(it => state.number_of(model.batches[it].id))
@@ -685,7 +680,7 @@ test "nothing that a source sends lets in a correction of its own that was ruled
   target = rng.below(model.batches.size)
   ruled_out = model.batches[target]
   if ruled_out.values.is_empty() { return }  // It has no correction to repeat.
-  rulings.reject(edit state, curator(), ruled_out.id, Moment.epoch())
+  reject(edit state, ruled_out.id)
   model.rulings[target] = :rejected
 
   var again = List<BatchId>()

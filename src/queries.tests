@@ -1,6 +1,5 @@
 import ./access { curator }
-import ./herbarium { file_under, rank, ranked_herbarium, shown, submit, withdraw }
-import ./rulings
+import ./herbarium { accept, file_under, rank, ranked_herbarium, shown, submit, withdraw }
 
 test "all of a beaten batch's values go, even those that nobody disputed" {
   var state = ranked_herbarium()
@@ -38,7 +37,7 @@ test "credit goes to the most trusted source whose correction stands, and then t
 
   // Kew's first correction was replaced, so it gets no credit when its value comes back.
   submit(edit state, "lima/2", "orchid.name=a", ["kew/2"])
-  _ = rulings.accept(edit state, curator(), "lima/2", Moment.epoch())
+  _ = accept(edit state, "lima/2")
   expect shown(state, "orchid", :name) == "a from lima/2"
 }
 

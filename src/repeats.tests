@@ -1,15 +1,4 @@
-import ./access { curator }
-import ./herbarium { ranked_herbarium, shown, submit, verdicts_in, why }
-import ./rulings
-import ./vocabulary { BatchId }
-
-fn accept(edit state: State, id: BatchId) -> List<BatchId> {
-  rulings.accept(edit state, curator(), id, Moment.epoch()).accepted
-}
-
-fn reject(edit state: State, id: BatchId) {
-  rulings.reject(edit state, curator(), id, Moment.epoch())
-}
+import ./herbarium { accept, ranked_herbarium, reject, reopen, shown, submit, verdicts_in, why }
 
 test "a rejection holds its source's repeats, and no other value or source" {
   var state = ranked_herbarium()
@@ -36,7 +25,7 @@ test "a rejection spares what its batch builds on, and holds nothing once it's r
   expect why(state, "paris/3") == ["repeats_ruled_out paris/2 vanilla"]
   expect shown(state, "vanilla", :name) == "unnamed from label"
 
-  rulings.reopen(edit state, curator(), "paris/2")
+  reopen(edit state, "paris/2")
   expect verdicts_in(state) == "adopted adopted adopted"
 }
 
@@ -59,7 +48,7 @@ test "a backed repeat isn't held, for as long as it's backed" {
   reject(edit state, "paris/1")
   expect verdicts_in(state) == "rejected adopted adopted"
 
-  rulings.reopen(edit state, curator(), "kew/1")
+  reopen(edit state, "kew/1")
   expect verdicts_in(state) == "rejected held held"
 }
 

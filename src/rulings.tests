@@ -1,14 +1,5 @@
-import ./access { curator }
 import ./herbarium { rank, ranked_herbarium, shown, submit, verdicts_in, why }
 import ./news
-
-// As in the server, a refusal changes nothing.
-fn accepts(edit state: State, id: BatchId) -> List<BatchId> {
-  var draft = copy state
-  acceptance = accept(edit draft, curator(), id, Moment.epoch())
-  state = draft
-  acceptance.accepted
-}
 
 // Paris and Madrid tie, and each has built on its own batch.
 fn tied_chains() -> State {
@@ -23,9 +14,9 @@ fn tied_chains() -> State {
 test "accepting either end of a chain adopts it, and rejects its rival's" {
   var state = tied_chains()
   if each(true, false) {
-    expect accepts(edit state, "paris/1") == ["paris/1"]
+    expect herbarium.accept(edit state, "paris/1") == ["paris/1"]
   } else {
-    expect accepts(edit state, "paris/2") == ["paris/1", "paris/2"]
+    expect herbarium.accept(edit state, "paris/2") == ["paris/1", "paris/2"]
   }
 
   expect verdicts_in(state) == "adopted adopted rejected rejected"
@@ -33,33 +24,33 @@ test "accepting either end of a chain adopts it, and rejects its rival's" {
 
 test "rejecting a batch rejects its chain, which accepting a later batch doesn't undo" {
   var state = tied_chains()
-  reject(edit state, curator(), "paris/1", Moment.epoch())
+  herbarium.reject(edit state, "paris/1")
   expect verdicts_in(state) == "rejected rejected adopted adopted"
-  expect accepts(edit state, "paris/2") fails Refusal { error: :blocked, .. }
-  expect accepts(edit state, "paris/1") == ["paris/1"]
+  expect herbarium.accept(edit state, "paris/2") fails Refusal { error: :blocked, .. }
+  expect herbarium.accept(edit state, "paris/1") == ["paris/1"]
   expect verdicts_in(state) == "adopted adopted rejected rejected"
 }
 
 test "no rank overturns an accepted batch, and revising it waits for the curator" {
   var state = ranked_herbarium()
   submit(edit state, "quito/1", "orchid.name=a")
-  _ = accepts(edit state, "quito/1")
+  _ = herbarium.accept(edit state, "quito/1")
   submit(edit state, "kew/1", "orchid.name=b")
   submit(edit state, "kew/2", "orchid.name=b", ["quito/1"])
   rank(edit state, "kew", 100)
   expect verdicts_in(state) == "adopted rejected held"
 
-  _ = accepts(edit state, "kew/2")
+  _ = herbarium.accept(edit state, "kew/2")
   expect verdicts_in(state) == "adopted rejected adopted"
 }
 
 test "not even the curator can adopt both sides of a contradiction" {
   var state = tied_chains()
   submit(edit state, "kew/1", "vanilla.name=c", ["paris/2", "madrid/2"])
-  expect accepts(edit state, "kew/1") fails Refusal { error: :blocked, .. }
+  expect herbarium.accept(edit state, "kew/1") fails Refusal { error: :blocked, .. }
 
-  _ = accepts(edit state, "paris/1")
-  expect accepts(edit state, "madrid/2") fails Refusal {
+  _ = herbarium.accept(edit state, "paris/1")
+  expect herbarium.accept(edit state, "madrid/2") fails Refusal {
     error: :blocked,
     message: "madrid/1 still couldn't be adopted, because of paris/1",
   }
@@ -74,7 +65,7 @@ test "an accept doesn't rule on a base that backing keeps up" {
   expect verdicts_in(state) == "adopted rejected adopted rejected"
 
   // Paris is adopted only while Kew keeps Madrid out, and Lima is about to beat Kew.
-  expect accepts(edit state, "lima/1") == ["lima/1"]
+  expect herbarium.accept(edit state, "lima/1") == ["lima/1"]
   expect verdicts_in(state) == "adopted held rejected adopted"
 }
 
@@ -82,19 +73,19 @@ test "an accept covers a base that it would otherwise bring down, even when back
   var state = ranked_herbarium()
   submit(edit state, "madrid/1", "orchid.name=b coffee.name=b")
   submit(edit state, "madrid/2", "vanilla.name=b", ["madrid/1"])
-  _ = accepts(edit state, "madrid/2")
+  _ = herbarium.accept(edit state, "madrid/2")
 
   // Kew's first batch is left backed, and so beats Madrid's by rank.
   submit(edit state, "kew/1", "coffee.name=c")
   submit(edit state, "kew/2", "vanilla.place=c", ["kew/1"])
-  _ = accepts(edit state, "kew/2")
-  reopen(edit state, curator(), "kew/1")
+  _ = herbarium.accept(edit state, "kew/2")
+  herbarium.reopen(edit state, "kew/1")
   submit(edit state, "paris/1", "orchid.name=a")
   submit(edit state, "lima/1", "coffee.name=b", ["paris/1"])
   expect verdicts_in(state) == "rejected rejected adopted adopted adopted rejected"
 
   // Beating Kew lets Madrid's first batch back in, and that's backed too.
-  expect accepts(edit state, "lima/1") == ["paris/1", "lima/1"]
+  expect herbarium.accept(edit state, "lima/1") == ["paris/1", "lima/1"]
   expect verdicts_in(state) == "rejected rejected rejected rejected adopted adopted"
 }
 
@@ -106,7 +97,7 @@ fn disputed_base() -> State {
   submit(edit state, "paris/1", "orchid.name=a")
   submit(edit state, "paris/2", "vanilla.name=b", ["paris/1"])
   submit(edit state, "madrid/1", "vanilla.name=c")
-  expect accepts(edit state, "paris/2") == ["paris/2"]
+  expect herbarium.accept(edit state, "paris/2") == ["paris/2"]
   submit(edit state, "kew/1", "orchid.name=k")
   state
 }
@@ -116,9 +107,9 @@ test "a better source that disputes a backed batch is held, until the curator gi
   expect verdicts_in(state) == "adopted adopted rejected held"
   seen = state.latest_news
   match each(0..3) {
-    0 => _ = accepts(edit state, "kew/1")
-    1 => reopen(edit state, curator(), "paris/2")
-    else => reject(edit state, curator(), "paris/1", Moment.epoch())
+    0 => _ = herbarium.accept(edit state, "kew/1")
+    1 => herbarium.reopen(edit state, "paris/2")
+    else => herbarium.reject(edit state, "paris/1")
   }
 
   expect verdicts_in(state) == "rejected rejected adopted adopted"
@@ -132,7 +123,7 @@ test "a source can't bring down an accepted revision by contradicting itself" {
   var state = ranked_herbarium()
   submit(edit state, "lima/1", "orchid.name=a")
   submit(edit state, "kew/1", "orchid.name=k", ["lima/1"])
-  _ = accepts(edit state, "kew/1")
+  _ = herbarium.accept(edit state, "kew/1")
   submit(edit state, "lima/2", "orchid.name=z")
   expect verdicts_in(state) == "adopted adopted rejected"
   expect why(state, "lima/2") == ["outranked kew/1 orchid"]
@@ -143,7 +134,7 @@ test "a backed batch beats a lesser rival, and holds off an equal" {
   var state = ranked_herbarium()
   submit(edit state, "paris/1", "orchid.name=a")
   submit(edit state, "madrid/1", "vanilla.name=b", ["paris/1"])
-  _ = accepts(edit state, "madrid/1")
+  _ = herbarium.accept(edit state, "madrid/1")
   submit(edit state, "lima/1", "orchid.name=z")
   submit(edit state, "madrid/2", "orchid.name=m")
   expect verdicts_in(state) == "adopted adopted rejected held"
@@ -158,13 +149,13 @@ test "backing reaches however far back, and lasts while any accept that gives it
   submit(edit state, "paris/2", "orchid.place=a", ["paris/1"])
   for id in ["quito/1", "quito/2"] {
     submit(edit state, id, "coffee.name=a", ["paris/2"])
-    expect accepts(edit state, id) == [id]
+    expect herbarium.accept(edit state, id) == [id]
   }
 
   submit(edit state, "kew/1", "orchid.name=b")
-  reopen(edit state, curator(), "quito/1")
+  herbarium.reopen(edit state, "quito/1")
   expect verdicts_in(state) == "adopted adopted rejected adopted held"
-  reject(edit state, curator(), "quito/2", Moment.epoch())
+  herbarium.reject(edit state, "quito/2")
   expect verdicts_in(state) == "rejected rejected rejected rejected adopted"
 }
 
@@ -173,7 +164,7 @@ test "a rival goes ahead once the backed batch falls with a base of its own" {
   submit(edit state, "lima/1", "coffee.name=a")
   submit(edit state, "paris/1", "orchid.name=a", ["lima/1"])
   submit(edit state, "paris/2", "vanilla.name=a", ["paris/1"])
-  _ = accepts(edit state, "paris/2")
+  _ = herbarium.accept(edit state, "paris/2")
   submit(edit state, "kew/1", "orchid.name=b")
   rank(edit state, "lima", 0)
   expect verdicts_in(state) == "rejected rejected rejected adopted"
@@ -183,7 +174,7 @@ test "a rival goes ahead once the backed batch falls with a base of its own" {
 
 test "a better source may still revise a backed batch" {
   var state = disputed_base()
-  reject(edit state, curator(), "kew/1", Moment.epoch())
+  herbarium.reject(edit state, "kew/1")
   submit(edit state, "kew/2", "orchid.name=r", ["paris/1"])
   expect verdicts_in(state) == "adopted adopted rejected rejected adopted"
 }

@@ -1,16 +1,7 @@
-import ./access { curator }
-import ./herbarium { confirm, five_specimens, shown, submit, verdicts_in, why }
-import ./queries
-import ./rulings
-import ./vocabulary { BatchId }
-
-// As in the server, a refusal changes nothing.
-fn accept(edit state: State, id: BatchId) -> List<BatchId> {
-  var draft = copy state
-  acceptance = rulings.accept(edit draft, curator(), id, Moment.epoch())
-  state = draft
-  acceptance.accepted
+import ./herbarium {
+  accept, confirm, five_specimens, reject, reopen, shown, submit, verdicts_in, why,
 }
+import ./queries
 
 fn names(state: State, specimens: Str) -> List<Text> {
   specimens.words().map(specimen => shown(state, specimen, :name))
@@ -48,8 +39,8 @@ test "a batch with nothing left is rejected with its chain, and no accept brings
   expect names(state, "s1") == ["z from lima/1"]
   expect accept(edit state, each("paris/1", "paris/2")) fails Refusal { error: :blocked, .. }
 
-  rulings.reject(edit state, curator(), "paris/1", Moment.epoch())
-  rulings.reopen(edit state, curator(), "paris/1")
+  reject(edit state, "paris/1")
+  reopen(edit state, "paris/1")
   herbarium.withdraw(edit state, "paris/1")
   expect verdicts_in(state) == "rejected rejected adopted"
 }
@@ -84,7 +75,7 @@ test "nothing new can be withdrawn from a batch that's accepted or backed" {
     ..,
   }
 
-  rulings.reopen(edit state, curator(), "paris/2")
+  reopen(edit state, "paris/2")
   herbarium.withdraw(edit state, "paris/1", "s1.name")
   _ = accept(edit state, "paris/1")
   herbarium.withdraw(edit state, "paris/1", "s1.name")
@@ -94,7 +85,7 @@ test "nothing new can be withdrawn from a batch that's accepted or backed" {
 test "a repeat can be withdrawn, but not the correction that was ruled out" {
   var state = five_specimens()
   submit(edit state, "paris/1", "s1.name=a s2.name=b")
-  rulings.reject(edit state, curator(), "paris/1", Moment.epoch())
+  reject(edit state, "paris/1")
   submit(edit state, "paris/2", "s1.name=a s3.name=c")
   expect herbarium.withdraw(edit state, "paris/1", "s1.name") fails Refusal { error: :blocked, .. }
   expect why(state, "paris/2") == ["repeats_ruled_out paris/1 s1"]
