@@ -5,30 +5,22 @@ Run it in an empty folder, with the built server's path in PROGRAM and a free po
 Each caller connects when its turn comes, since one that's idle for five minutes is cut off.
 """
 import os
-import shutil
 import sys
 import time
 
 sys.path.insert(0, os.path.join(os.path.dirname(__file__), "..", "test", "support"))
-from harness import Client, server
+from harness import Client, herbarium, timed
 
 QUOTA = 200_000
 PEERS = [f"peer-{number}" for number in range(5)]
 specimens = [f"s{number}" for number in range(QUOTA)]
 
 
-def timed(what, work):
-    start = time.monotonic()
-    result = work()
-    print(f"  {what}: {time.monotonic() - start:.2f} s", flush=True)
-    return result
-
-
 def timed_rank(what, ana, rank):
     """Ranks the first peer, and returns the seconds that it took."""
-    start = time.monotonic()
-    timed(what, lambda: ana.ask("rank", source="peer-0", rank=rank))
-    return time.monotonic() - start
+    with timed(what) as timing:
+        ana.ask("rank", source="peer-0", rank=rank)
+    return timing.seconds
 
 
 def one_long_chain():
@@ -36,8 +28,10 @@ def one_long_chain():
     for at in range(QUOTA // 2):
         peer.submit(at, [specimens[at]], "a", [f"peer-0/{at - 1}"] if at else [])
     ana, rival = Client("ana"), Client("peer-1")
-    assert timed("tie with its root", lambda: rival.submit(0, ["s0"], "b")) == "held"
-    timed("accept its end", lambda: ana.ask("accept", batch=f"peer-0/{QUOTA // 2 - 1}"))
+    with timed("tie with its root"):
+        assert rival.submit(0, ["s0"], "b") == "held"
+    with timed("accept its end"):
+        ana.ask("accept", batch=f"peer-0/{QUOTA // 2 - 1}")
 
 
 def rulings_on_a_long_chain():
@@ -46,16 +40,20 @@ def rulings_on_a_long_chain():
     for at in range(length):
         peer.submit(at, [specimens[at]], "a", [f"peer-0/{at - 1}"] if at else [])
     ana, rival, end = Client("ana"), Client("peer-1"), f"peer-0/{length - 1}"
-    assert timed("accept its end", lambda: ana.ask("accept", batch=end))["accepted"] == [end]
-    assert timed("dispute its root", lambda: rival.submit(0, ["s0"], "b")) == "held"
-    timed("reopen its end", lambda: ana.ask("reopen", batch=end))
+    with timed("accept its end"):
+        assert ana.ask("accept", batch=end)["accepted"] == [end]
+    with timed("dispute its root"):
+        assert rival.submit(0, ["s0"], "b") == "held"
+    with timed("reopen its end"):
+        ana.ask("reopen", batch=end)
     ana.ask("reject", batch="peer-1/0")
 
     for at in range(200):
         peer.submit(f"repeat-{at}", [specimens[at]], "a", [end])
     for at in range(199):
         ana.ask("reject", batch=f"peer-0/repeat-{at}")
-    timed("reject the 200th repeat", lambda: ana.ask("reject", batch="peer-0/repeat-199"))
+    with timed("reject the 200th repeat"):
+        ana.ask("reject", batch="peer-0/repeat-199")
     assert ana.ask("batch", batch=end)["verdict"] == "adopted"
 
 
@@ -130,9 +128,11 @@ def withdrawals_under_a_long_chain():
     assert peer.submit("end", fields, "b", [end]) == "adopted"
 
     root = Client("peer-0")
-    assert timed("withdraw 999", lambda: root.withdraw("root", fields[1:])) == "adopted"
+    with timed("withdraw 999"):
+        assert root.withdraw("root", fields[1:]) == "adopted"
     assert len(peer.ask("trace", specimen=fields[1], field="name")["history"][-1]["revises"]) == 95
-    outcome = timed("confirm", lambda: peer.ask("confirm", id="end"))
+    with timed("confirm"):
+        outcome = peer.ask("confirm", id="end")
     assert outcome["reasons"][0]["why"] == "revises_more_trusted"
 
 
@@ -150,14 +150,12 @@ for shape in shapes:
     if sys.argv[1:] and shape.__name__ not in sys.argv[1:]:
         continue
     print(shape.__name__, flush=True)
-    with server(PEERS):
+    with herbarium(dict.fromkeys(PEERS, 5), specimens, label=None):
+        with timed("all of that"):
+            shape()
         ana = Client("ana")
-        ana.catalog(specimens)
-        for name in PEERS:
-            ana.ask("rank", source=name, rank=5)
-        timed("all of that", shape)
-        ana = Client("ana")
-        timed("list the held", lambda: ana.ask("held"))
+        with timed("list the held"):
+            ana.ask("held")
 
         # These two weigh the same batches, but the second has more adoptions to check on save.
         rejecting = timed_rank("distrust a peer", ana, 0)
@@ -165,11 +163,14 @@ for shape in shapes:
         assert adopting < 1.75 * rejecting + 1, "the checks on save cost too much"
         timed_rank("promote it", ana, 9)
 
-        timed("lock the first field", lambda: ana.ask("lock", specimen="s0", field="name"))
-        timed("relabel it", lambda: ana.catalog(["s0"], name="a"))
-        timed("unlock it", lambda: ana.ask("unlock", specimen="s0", field="name"))
+        with timed("lock the first field"):
+            ana.ask("lock", specimen="s0", field="name")
+        with timed("relabel it"):
+            ana.catalog(["s0"], name="a")
+        with timed("unlock it"):
+            ana.ask("unlock", specimen="s0", field="name")
 
         # The curator has accepted the long chain, so nothing can be withdrawn from that.
         if shape is not one_long_chain:
-            timed("withdraw its first batch", lambda: Client("peer-0").ask("withdraw", id="0"))
-    shutil.rmtree("data")
+            with timed("withdraw its first batch"):
+                Client("peer-0").ask("withdraw", id="0")

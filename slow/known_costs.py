@@ -4,52 +4,26 @@
 Run it in an empty folder, with the built server's path in PROGRAM and a free port in PORT. It runs
 the measurements that are named, or else all of them.
 """
-import contextlib
 import os
-import shutil
 import sys
-import time
 
 sys.path.insert(0, os.path.join(os.path.dirname(__file__), "..", "test", "support"))
-from harness import Client, peak_megabytes, server
+from harness import Client, herbarium, peak_megabytes, send_chain, server, timed
 
 specimens = [f"s{number}" for number in range(20_000)]
-
-
-@contextlib.contextmanager
-def timed(what):
-    start = time.monotonic()
-    yield
-    print(f"  {what}: {time.monotonic() - start:.2f} s", flush=True)
-
-
-@contextlib.contextmanager
-def herbarium(ranks):
-    shutil.rmtree("data", ignore_errors=True)
-    with server(list(ranks)) as process:
-        ana = Client("ana")
-        ana.catalog(specimens, name="label")
-        for name, rank in ranks.items():
-            ana.ask("rank", source=name, rank=rank)
-        yield process
-
-
-def send_chain(name, length):
-    links = [(at, [specimens[at]], name, [f"{name}/{at - 1}"] if at else []) for at in range(length)]
-    assert Client(name).submit_all(links) == ["adopted"] * length
 
 
 def five_full_quotas():
     """Each peer gives each of 10,000 names 20 values of its own, one to a batch, and all tie."""
     peers = [f"peer-{number}" for number in range(5)]
-    with herbarium(dict.fromkeys(peers, 5)) as process:
+    with herbarium(dict.fromkeys(peers, 5), specimens) as process:
         for name in peers:
             Client(name).submit_all(
                 [(f"{it}-{at}", [it], f"{name} {at}", []) for it in specimens[:10_000] for at in range(20)]
             )
         print(f"  stored in {peak_megabytes(process)} MB", flush=True)
 
-    with server(peers, NO_TLS="1", STET_MEMORY="4G") as process:
+    with server(peers, STET_MEMORY="4G") as process:
         ana = Client("ana")
         for rank in [0, 5, 9]:
             with timed(f"rank a peer {rank}"):
@@ -61,7 +35,7 @@ def one_chain_on_each_field():
     """Each peer revises the same 20 fields 20 times, all in one chain."""
     for count in [10, 20, 40]:
         ranks, bases = {f"peer-{number}": 1 + number for number in range(count)}, []
-        with herbarium(ranks):
+        with herbarium(ranks, specimens):
             for name in ranks:
                 peer = Client(name)
                 for at in range(20):
@@ -74,8 +48,8 @@ def one_chain_on_each_field():
 def withdrawing_a_chain():
     for length in [5_000, 10_000]:
         for order, ids in [("newest", reversed(range(length))), ("oldest", range(length))]:
-            with herbarium({"kew": 9}):
-                send_chain("kew", length)
+            with herbarium({"kew": 9}, specimens):
+                send_chain("kew", specimens[:length], "kew")
                 kew = Client("kew")
                 with timed(f"{length} batches, {order} first"):
                     for id in ids:
@@ -85,13 +59,13 @@ def withdrawing_a_chain():
 def outranking_with_a_chain():
     for length in [10_000, 20_000]:
         for is_linked in [False, True]:
-            with herbarium({"kew": 9, "paris": 5}):
+            with herbarium({"kew": 9, "paris": 5}, specimens):
                 if is_linked:
-                    send_chain("paris", length)
+                    send_chain("paris", specimens[:length], "paris")
                 else:
                     Client("paris").submit_all([(at, [specimens[at]], "p", []) for at in range(length)])
                 with timed(f"{length} batches, over {'a chain' if is_linked else 'separate ones'}"):
-                    send_chain("kew", length)
+                    send_chain("kew", specimens[:length], "kew")
 
 
 for measure in [five_full_quotas, one_chain_on_each_field, withdrawing_a_chain, outranking_with_a_chain]:

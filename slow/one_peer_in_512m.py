@@ -37,7 +37,7 @@ def fill_quota(per_batch, id_bytes, value_bytes):
 for per_batch in [1, 2, 10, 1000]:
     for id_bytes, value_bytes in [(5, 2), (64, 500)]:
         print(f"{per_batch} to a batch, ids of {id_bytes} bytes, values of {value_bytes}", flush=True)
-        with server(["paris"], NO_TLS="1", STET_MEMORY="512M") as process:
+        with server(["paris"], STET_MEMORY="512M") as process:
             fill_quota(per_batch, id_bytes, value_bytes)
             print(f"  stored in {peak_megabytes(process)} MB", flush=True)
 

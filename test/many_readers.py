@@ -5,7 +5,7 @@ import sys
 import time
 
 sys.path.insert(0, os.path.join(os.path.dirname(__file__), "support"))
-from crowd import crowded_by, herbarium, post, reading, specimens
+from crowd import crowded_by, post, reading, rejected_chain, specimens
 from harness import Client
 
 big_read = {"op": "batch", "batch": "x/19"}
@@ -25,7 +25,7 @@ def a_large_batch_on_every_connection():
 
 def one_long_read():
     """The others are answered in the middle of it."""
-    with herbarium():
+    with rejected_chain():
         ana = Client("ana")
         for name in ["kew", "paris", "x"]:
             ana.ask("rank", source=name, rank=5)
@@ -45,7 +45,7 @@ def one_long_read():
 
 
 def some_replies_are_never_read():
-    with herbarium():
+    with rejected_chain():
         stalled, others = ([Client("x") for _ in range(10)] for _ in range(2))
         post(stalled, big_read, 50)
         with reading(others) as replies:

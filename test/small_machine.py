@@ -4,18 +4,15 @@ import os
 import sys
 
 sys.path.insert(0, os.path.join(os.path.dirname(__file__), "support"))
-from harness import Client, server
+from harness import Client, herbarium
 
 specimens = [f"s{number}" for number in range(1, 10_001)]
 
-with server(["paris"], NO_TLS="1", STET_MEMORY="512M"):
-    ana = Client("ana")
-    ana.catalog(specimens, name="label")
-    ana.ask("rank", source="paris", rank=5)
+with herbarium({"paris": 5}, specimens, STET_MEMORY="512M"):
     batches = [(f"{it}-{at}", [it], f"name {at}", []) for it in specimens for at in range(20)]
     Client("paris").submit_all(batches)
 
-    ana = Client("ana")  # The first may have been idle for too long.
+    ana = Client("ana")
     assert list(ana.verdicts().values()) == ["held"] * 200_000
     ana.ask("rank", source="paris", rank=0)
     assert list(ana.verdicts().values()) == ["rejected"] * 200_000

@@ -3,11 +3,10 @@ import contextlib
 import json
 import resource
 import selectors
-import shutil
 import threading
 import time
 
-from harness import Client, peak_megabytes, server
+from harness import Client, herbarium, peak_megabytes
 
 specimens = [f"s{number}" for number in range(1, 1001)]
 
@@ -16,18 +15,14 @@ resource.setrlimit(resource.RLIMIT_NOFILE, (most_files, most_files))
 
 
 @contextlib.contextmanager
-def herbarium():
+def rejected_chain():
     """Peer x, who has no rank, has sent a chain of 20 batches that each change 1,000 names."""
     # The memory limit decides how many connections the server takes.
-    with server(["kew", "paris", "x"], NO_TLS="1", STET_MEMORY="8G") as process:
-        ana, x = Client("ana"), Client("x")
-        ana.catalog(specimens, name="label")
-        ana.ask("rank", source="kew", rank=9)
-        ana.ask("rank", source="paris", rank=5)
+    with herbarium({"kew": 9, "paris": 5, "x": None}, specimens, STET_MEMORY="8G") as process:
+        x = Client("x")
         for at in range(20):
             assert x.submit(at, specimens, f"{at:0200}", [f"x/{at - 1}"] if at else []) == "rejected"
         yield process
-    shutil.rmtree("data")
 
 
 def post(clients, request, times):
@@ -68,7 +63,7 @@ def promptly(work):
 @contextlib.contextmanager
 def crowded_by(name, request, connections, times):
     """Checks that the others are answered while one caller repeats a request on each connection."""
-    with herbarium() as process:
+    with rejected_chain() as process:
         ana, kew, paris = Client("ana"), Client("kew"), Client("paris")
         clients = [Client(name) for _ in range(connections)]
         with reading(clients) as replies:

@@ -2,8 +2,11 @@
 import contextlib
 import json
 import os
+import shutil
 import socket
 import subprocess
+import time
+import types
 
 PORT = int(os.environ["PORT"])
 
@@ -14,8 +17,12 @@ def token(name):
 
 @contextlib.contextmanager
 def server(peers, **settings):
-    """Runs the server on ./data, with ana as its curator. It's killed if it's still running."""
-    settings = settings or {"NO_TLS": "1"}
+    """Runs the server on ./data, with ana as its curator. It's killed if it's still running.
+
+    It talks in the clear, unless the settings have a certificate.
+    """
+    if "TLS_CERT" not in settings:
+        settings["NO_TLS"] = "1"
     process = subprocess.Popen(
         [os.environ["PROGRAM"], "--listen", f"127.0.0.1:{PORT}"],
         env={
@@ -32,6 +39,38 @@ def server(peers, **settings):
     finally:
         process.kill()
         process.wait()
+
+
+@contextlib.contextmanager
+def herbarium(ranks, specimens, label="label", **settings):
+    """Runs the server on new data, with these specimens, whose labels all have that name.
+
+    `ranks` gives each peer's rank, or None for one that has no ranking.
+    """
+    shutil.rmtree("data", ignore_errors=True)
+    with server(list(ranks), **settings) as process:
+        ana = Client("ana")
+        ana.catalog(specimens, name=label)
+        for name, rank in ranks.items():
+            if rank is not None:
+                ana.ask("rank", source=name, rank=rank)
+        yield process
+
+
+def send_chain(name, specimens, value):
+    """Has a peer name each specimen in a batch that builds on the one before. Their ids count from
+    0, and all must be adopted."""
+    links = [(at, [it], value, [f"{name}/{at - 1}"] if at else []) for at, it in enumerate(specimens)]
+    assert Client(name).submit_all(links) == ["adopted"] * len(links)
+
+
+@contextlib.contextmanager
+def timed(what):
+    """Prints how long the block took. Afterward, that's also the `seconds` of what it yields."""
+    timing, start = types.SimpleNamespace(), time.monotonic()
+    yield timing
+    timing.seconds = time.monotonic() - start
+    print(f"  {what}: {timing.seconds:.2f} s", flush=True)
 
 
 def peak_megabytes(process):
