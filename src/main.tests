@@ -5,6 +5,10 @@ import server/scenarios {
   checkpoint, close, power_loss, run_command, send_sigterm, set_disk_fault, start, wait,
   write_bytes,
 }
+import ./requests {
+  accept, catalog, confirm, get_batch, get_news, get_specimen, get_trace, hello, lock, rank, reject,
+  reopen, submit, unlock, unrank, withdraw,
+}
 
 with scenarios
 
@@ -22,11 +26,9 @@ fn with_server(scenario: fn()) {
   })
 }
 
-fn hello(name: Str) -> Text { `{"op":"hello","token":"` + token(name) + `"}` }
-
 fn sign_everyone_in() {
   for name in everyone {
-    expect send(name, hello(name)).starts_with(`{"name":"` + name)
+    expect send(name, hello(token(name))).starts_with(`{"name":"` + name)
   }
 }
 
@@ -42,19 +44,17 @@ fn send(connection: Str, request: Str) -> Text {
 }
 
 const ok = `{"ok":true}`
-const catalog = `{"op":"catalog","specimens":[{"id":"s1","family":"Rubiaceae","place":"Bogotá"}]}`
-const show_specimen = `{"op":"specimen","specimen":"s1"}`
 
 test "the catalog survives a power failure" {
   with_server(() => {
-    expect send("ana", show_specimen)
+    expect send("ana", get_specimen("s1"))
       == `{"error":"unknown_specimen","message":"s1 isn't in the catalog"}`
-    expect send("ana", catalog) == ok
+    expect send("ana", catalog(["id=s1 place=Bogotá"])) == ok
 
     power_loss()
     start([])
     reconnect_everyone()
-    expect send("kew", show_specimen)
+    expect send("kew", get_specimen("s1"))
       == `{"specimen":"s1","family":"Rubiaceae","place":{"value":"Bogotá","from":"label"}}`
   })
 }
@@ -64,42 +64,43 @@ test "a malformed request is refused, and the connection stays open" {
     for request in [
       "hello",
       `{"op":"burn"}`,
-      catalog.replace("Rubiaceae", "rubiaceae"),
-      catalog.replace("place", "plaec"),
-      catalog.replace("place", "date"),
+      catalog(["id=s1 place=Bogotá"], family: "rubiaceae"),
+      catalog(["id=s1 plaec=Bogotá"]),
+      catalog(["id=s1 date=Bogotá"]),
     ] {
       expect send("ana", request).starts_with(`{"error":"bad_request"`)
     }
 
-    expect send("ana", catalog) == ok
+    expect send("ana", catalog(["id=s1 place=Bogotá"])) == ok
   })
 }
 
 test "a caller is told their name and role" {
   with_server(() => {
-    expect send("a", hello("ana")) == `{"name":"ana","role":"curator"}`
-    expect send("b", hello("kew")) == `{"name":"kew","role":"peer"}`
+    expect send("a", hello(token("ana"))) == `{"name":"ana","role":"curator"}`
+    expect send("b", hello(token("kew"))) == `{"name":"kew","role":"peer"}`
   })
 }
 
 test "a stranger is turned away, and the lines after their first aren't run" {
   with_server(() => {
-    first_line: Text = each(hello("eve"), catalog, "")
-    reply = write_bytes("stranger", "{first_line}\n{hello("ana")}\n{catalog}\n", 1s)
+    cataloguing = catalog(["id=s1"])
+    first_line: Text = each(hello(token("eve")), cataloguing, "")
+    reply = write_bytes("stranger", "{first_line}\n{hello(token("ana"))}\n{cataloguing}\n", 1s)
     expect reply.bytes().starts_with(`{"error":"bad_token"`) and reply.is_closed()
-    expect send("ana", show_specimen).starts_with(`{"error":"unknown_specimen"`)
+    expect send("ana", get_specimen("s1")).starts_with(`{"error":"unknown_specimen"`)
   })
 }
 
 test "a peer can't do the curator's work" {
   with_server(() => {
     for request in [
-      catalog,
-      `{"op":"rank","source":"kew","rank":100}`,
-      `{"op":"unrank","source":"paris"}`,
-      `{"op":"accept","batch":"kew/1"}`,
-      `{"op":"reject","batch":"paris/1"}`,
-      `{"op":"reopen","batch":"kew/1"}`,
+      catalog(["id=s1"]),
+      rank("kew", 100),
+      unrank("paris"),
+      accept("kew/1"),
+      reject("paris/1"),
+      reopen("kew/1"),
       `{"op":"rankings"}`,
       `{"op":"held"}`,
     ] {
@@ -123,47 +124,43 @@ test "the server won't start with a shared token or a malformed source" {
   )
 }
 
-const submit =
-  `{"op":"submit","id":"1","corrections":[{"specimen":"s1","field":"name","value":"Cinchona"}]}`
-
 test "a batch belongs to the peer that sent it, and a curator can't send one" {
   with_server(() => {
-    expect send("ana", catalog) == ok
-    expect send("ana", submit).starts_with(`{"error":"forbidden"`)
-    expect send("paris", submit.replace(`"1"`, `"kew/1"`)).starts_with(`{"error":"bad_request"`)
-    expect send("paris", submit)
+    expect send("ana", catalog(["id=s1 place=Bogotá"])) == ok
+    expect send("ana", submit("1", "s1.name=Cinchona")).starts_with(`{"error":"forbidden"`)
+    expect send("paris", submit("kew/1", "s1.name=Cinchona")).starts_with(`{"error":"bad_request"`)
+    expect send("paris", submit("1", "s1.name=Cinchona"))
       == `{"batch":"paris/1","verdict":"rejected","reasons":[{"why":"untrusted","specimen":"s1","field":"name"}]}`
-    expect send("kew", `{"op":"batch","batch":"kew/1"}`).starts_with(`{"error":"unknown_batch"`)
-    expect send("kew", `{"op":"batch","batch":"paris/1"}`).contains(`"value":"Cinchona"`)
+    expect send("kew", get_batch("kew/1")).starts_with(`{"error":"unknown_batch"`)
+    expect send("kew", get_batch("paris/1")).contains(`"value":"Cinchona"`)
   })
 }
 
 // Catalogs a specimen, and ranks Kew and Paris.
 fn prepare(kew: Int, paris: Int) {
-  expect send("ana", catalog) == ok
-  expect send("ana", `{"op":"rank","source":"kew","rank":` + "{kew}}") == ok
-  expect send("ana", `{"op":"rank","source":"paris","family":"Rubiaceae","rank":` + "{paris}}")
-    == ok
+  expect send("ana", catalog(["id=s1 place=Bogotá"])) == ok
+  expect send("ana", rank("kew", kew)) == ok
+  expect send("ana", rank("paris", paris, family: "Rubiaceae")) == ok
 }
 
 fn verdict_in(reply: Str) -> Text { json.parse(reply).at("verdict").text() }
 
-fn verdict_of(batch: Str) -> Text {
-  verdict_in(send("ana", `{"op":"batch","batch":"` + batch + `"}`))
-}
+fn verdict_of(batch: Str) -> Text { verdict_in(send("ana", get_batch(batch))) }
 
 test "a peer is told what was adopted, and why not" {
   with_server(() => {
     prepare(kew: 9, paris: 5)
-    expect send("kew", submit) == `{"batch":"kew/1","verdict":"adopted","reasons":[]}`
-    expect send("paris", submit.replace("Cinchona", "Ladenbergia"))
+    expect send("kew", submit("1", "s1.name=Cinchona"))
+      == `{"batch":"kew/1","verdict":"adopted","reasons":[]}`
+    expect send("paris", submit("1", "s1.name=Ladenbergia"))
       == `{"batch":"paris/1","verdict":"rejected","reasons":`
         + `[{"why":"outranked","other":"kew/1","specimen":"s1","field":"name"}]}`
-    expect send("paris", `{"op":"trace","specimen":"s1","field":"name"}`)
+    expect send("paris", get_trace("s1.name"))
       .starts_with(`{"current":{"value":"Cinchona","from":"kew/1"},"history":[{"batch":"kew/1"`)
 
-    expect send("ana", `{"op":"unrank","source":"kew"}`) == ok
-    expect send("kew", show_specimen).contains(`"name":{"value":"Ladenbergia","from":"paris/1"}`)
+    expect send("ana", unrank("kew")) == ok
+    expect send("kew", get_specimen("s1"))
+      .contains(`"name":{"value":"Ladenbergia","from":"paris/1"}`)
   })
 }
 
@@ -172,21 +169,21 @@ test "when equals contradict each other at once, both end up held" {
     prepare(kew: 5, paris: 5)
     replies = simulate(
       only: [],
-      () => tasks.map(["kew", "paris"], name => send(name, submit.replace("Cinchona", name))),
+      () => tasks.map(["kew", "paris"], name => send(name, submit("1", "s1.name={name}"))),
     )
     expect replies.map(reply => verdict_in(reply)).sorted() == ["adopted", "held"]
     expect verdict_of("kew/1") == "held" and verdict_of("paris/1") == "held"
-    expect not send("ana", show_specimen).contains(`"name"`)
+    expect not send("ana", get_specimen("s1")).contains(`"name"`)
   })
 }
 
 test "when a peer sends two batches under one id at once, only one is taken" {
   with_server(() => {
     prepare(kew: 5, paris: 5)
-    _ = send("kew-too", hello("kew"))
+    _ = send("kew-too", hello(token("kew")))
     replies = simulate(
       only: [],
-      () => tasks.map(["kew", "kew-too"], name => send(name, submit.replace("Cinchona", name))),
+      () => tasks.map(["kew", "kew-too"], name => send(name, submit("1", "s1.name={name}"))),
     )
     expect replies.count(reply => reply.contains("adopted")) == 1
     expect replies.count(reply => reply.contains("id_in_use")) == 1
@@ -197,16 +194,14 @@ test "when a peer sends two batches under one id at once, only one is taken" {
 test "whatever fails, a batch takes effect whole or not at all, and a confirmed one is kept" {
   with_server(() => {
     prepare(kew: 9, paris: 5)
-    expect verdict_in(send("paris", submit)) == "adopted"
-    rival =
-      `{"op":"submit","id":"1","corrections":[{"specimen":"s1","field":"name","value":"Remijia"},`
-        + `{"specimen":"s1","field":"date","value":"1940"}]}`
+    expect verdict_in(send("paris", submit("1", "s1.name=Cinchona"))) == "adopted"
+    rival = submit("1", "s1.name=Remijia s1.date=1940")
     reply = simulate(() => send("kew", rival))
 
     // A save that outlives its connection could otherwise finish between the two reads below.
     wait(1m)
     reconnect_everyone()
-    shown = send("ana", show_specimen)
+    shown = send("ana", get_specimen("s1"))
     was_saved = shown.count(`"from":"kew/1"`) == 2 and verdict_of("paris/1") == "rejected"
     was_dropped = not shown.contains("kew/1") and verdict_of("paris/1") == "adopted"
     expect (was_saved and not reply.contains("unavailable"))
@@ -218,38 +213,33 @@ test "whatever fails, a batch takes effect whole or not at all, and a confirmed 
 // Leaves kew/1 and paris/1 held.
 fn make_tie() {
   prepare(kew: 5, paris: 5)
-  for name in ["kew", "paris"] { _ = send(name, submit.replace("Cinchona", name)) }
+  for name in ["kew", "paris"] { _ = send(name, submit("1", "s1.name={name}")) }
 }
-
-fn rule(op: Str, batch: Str) -> Text { json.object().put("op", op).put("batch", batch).finish() }
 
 test "a ruling ends a tie, is signed, and can be taken back" {
   with_server(() => {
     make_tie()
-    expect send("ana", rule("accept", "paris/1")) == `{"accepted":["paris/1"]}`
-    expect send("kew", show_specimen).contains(`"name":{"value":"paris","from":"paris/1"}`)
-    expect send("kew", rule("batch", "paris/1"))
+    expect send("ana", accept("paris/1")) == `{"accepted":["paris/1"]}`
+    expect send("kew", get_specimen("s1")).contains(`"name":{"value":"paris","from":"paris/1"}`)
+    expect send("kew", get_batch("paris/1"))
       .contains(`"ruling":{"decision":"accepted","curator":"ana"`)
 
-    expect send("ana", rule("reopen", "paris/1")) == ok
+    expect send("ana", reopen("paris/1")) == ok
     expect verdict_of("kew/1") == "held" and verdict_of("paris/1") == "held"
 
-    expect send("ana", rule("reject", "paris/1")) == ok
+    expect send("ana", reject("paris/1")) == ok
     expect verdict_of("kew/1") == "adopted"
-    expect send("paris", rule("batch", "paris/1")).contains(`"reasons":[{"why":"ruled_out"}]`)
+    expect send("paris", get_batch("paris/1")).contains(`"reasons":[{"why":"ruled_out"}]`)
   })
 }
 
 test "when curators accept both sides of a tie at once, one is refused and leaves no mark" {
   with_server(() => {
     make_tie()
-    _ = send("luis", hello("luis"))
+    _ = send("luis", hello(token("luis")))
     (first, second) = simulate(
       only: [],
-      () => tasks.all(
-        () => send("ana", rule("accept", "kew/1")),
-        () => send("luis", rule("accept", "paris/1")),
-      ),
+      () => tasks.all(() => send("ana", accept("kew/1")), () => send("luis", accept("paris/1"))),
     )
     expect first.contains("blocked") != second.contains("blocked")
 
@@ -260,43 +250,34 @@ test "when curators accept both sides of a tie at once, one is refused and leave
     }
 
     expect verdict_of(winner) == "adopted" and verdict_of(loser) == "rejected"
-    expect not send("ana", rule("batch", loser)).contains("ruling")
+    expect not send("ana", get_batch(loser)).contains("ruling")
   })
-}
-
-// A batch that names one specimen.
-fn naming(id: Str, specimen: Str, name: Str, builds_on: Str = "[]") -> Text {
-  submit
-    .replace(`"1"`, `"` + id + `","builds_on":` + builds_on)
-    .replace("s1", specimen)
-    .replace("Cinchona", name)
 }
 
 // Leaves paris/2, which builds on paris/1, tied with madrid/1.
 fn make_tie_on_a_base() {
   prepare(kew: 9, paris: 5)
-  expect send("ana", catalog.replace("s1", "s2")) == ok
-  expect send("ana", `{"op":"rank","source":"madrid","rank":5}`) == ok
-  _ = send("paris", naming("1", "s1", "a"))
-  _ = send("paris", naming("2", "s2", "b", `["paris/1"]`))
-  expect verdict_in(send("madrid", naming("1", "s2", "c"))) == "held"
+  expect send("ana", catalog(["id=s2"])) == ok
+  expect send("ana", rank("madrid", 5)) == ok
+  _ = send("paris", submit("1", "s1.name=a"))
+  _ = send("paris", submit("2", "s2.name=b", on: ["paris/1"]))
+  expect verdict_in(send("madrid", submit("1", "s2.name=c"))) == "held"
 }
 
 test "a peer can't overturn an accept by disputing its base, even after a restart" {
   with_server(() => {
     make_tie_on_a_base()
-    expect send("ana", rule("accept", "paris/2")) == `{"accepted":["paris/2"]}`
+    expect send("ana", accept("paris/2")) == `{"accepted":["paris/2"]}`
     held = `{"batch":"kew/1","verdict":"held","reasons":`
       + `[{"why":"upsets_accepted","other":"paris/1","specimen":"s1","field":"name"}]}`
     for _ in 0..2 {
-      expect send("kew", naming("1", "s1", "k")) == held
+      expect send("kew", submit("1", "s1.name=k")) == held
       expect send("ana", `{"op":"held"}`) == `{"held":[` + held + "]}"
       expect ["paris/1", "paris/2", "madrid/1"].map(it => verdict_of(it))
         == ["adopted", "adopted", "rejected"]
-      expect send("kew", show_specimen).contains(`"name":{"value":"a","from":"paris/1"}`)
-      expect send("kew", show_specimen.replace("s1", "s2"))
-        .contains(`"name":{"value":"b","from":"paris/2"}`)
-      expect not send("kew", rule("batch", "paris/1")).contains("ruling")
+      expect send("kew", get_specimen("s1")).contains(`"name":{"value":"a","from":"paris/1"}`)
+      expect send("kew", get_specimen("s2")).contains(`"name":{"value":"b","from":"paris/2"}`)
+      expect not send("kew", get_batch("paris/1")).contains("ruling")
 
       power_loss()
       start([])
@@ -311,8 +292,8 @@ test "an accept sticks whether it comes just before or just after a rival to its
     (accepted, _) = simulate(
       only: [],
       () => tasks.all(
-        () => send("ana", rule("accept", "paris/2")),
-        () => send("kew", naming("1", "s1", "k")),
+        () => send("ana", accept("paris/2")),
+        () => send("kew", submit("1", "s1.name=k")),
       ),
     )
     expect verdict_of("paris/2") == "adopted" and verdict_of("madrid/1") == "rejected"
@@ -323,62 +304,51 @@ test "an accept sticks whether it comes just before or just after a rival to its
 test "a peer can't overturn a reject by sending the same value under a new id" {
   with_server(() => {
     prepare(kew: 9, paris: 5)
-    _ = send("paris", naming("1", "s1", "a"))
-    expect send("ana", rule("reject", "paris/1")) == ok
-    expect send("paris", naming("2", "s1", "a"))
+    _ = send("paris", submit("1", "s1.name=a"))
+    expect send("ana", reject("paris/1")) == ok
+    expect send("paris", submit("2", "s1.name=a"))
       == `{"batch":"paris/2","verdict":"held","reasons":`
         + `[{"why":"repeats_ruled_out","other":"paris/1","specimen":"s1","field":"name"}]}`
   })
 }
-
-fn withdrawing(specimens: Str) -> Text {
-  cells = specimens.words().map(it => `{"specimen":"` + it + `","field":"name"}`)
-  `{"op":"withdraw","id":"1","corrections":[` + cells.join(",") + "]}"
-}
-
-const confirm = `{"op":"confirm","id":"1"}`
-
-const two_names =
-  `{"op":"submit","id":"1","corrections":[{"specimen":"s1","field":"name","value":"a"},`
-    + `{"specimen":"s2","field":"name","value":"b"}]}`
 
 const paris_adopted = `{"batch":"paris/1","verdict":"adopted","reasons":[]}`
 
 // Catalogs s1 to s3, ranks Madrid with Paris, and has Paris name the first two.
 fn send_two_names() {
   prepare(kew: 9, paris: 5)
-  for id in ["s2", "s3"] { expect send("ana", catalog.replace("s1", id)) == ok }
-  expect send("ana", `{"op":"rank","source":"madrid","rank":5}`) == ok
-  expect send("paris", two_names) == paris_adopted
+  for id in ["s2", "s3"] { expect send("ana", catalog(["id={id}"])) == ok }
+  expect send("ana", rank("madrid", 5)) == ok
+  expect send("paris", submit("1", "s1.name=a s2.name=b")) == paris_adopted
 }
 
 fn end_of_news() -> Int { json.parse(send("ana", `{"op":"news"}`)).at("next").int() }
 
 fn news_after(position: Int) -> Text {
-  json.parse(send("ana", `{"op":"news","after":` + "{position}}")).at("news").json()
+  json.parse(send("ana", get_news(after: position))).at("news").json()
 }
 
 fn name_of(specimen: Str) -> Text {
-  reply = json.parse(send("kew", show_specimen.replace("s1", specimen)))
+  reply = json.parse(send("kew", get_specimen(specimen)))
   reply.at("name").at("value").opt_text() else "none"
 }
 
 test "a peer gives way on one field, which it can safely say again, even after a restart" {
   with_server(() => {
     send_two_names()
-    _ = send("paris", naming("2", "s3", "c", `["paris/1"]`))
-    expect verdict_in(send("madrid", naming("1", "s1", "m"))) == "held"
+    _ = send("paris", submit("2", "s3.name=c", on: ["paris/1"]))
+    expect verdict_in(send("madrid", submit("1", "s1.name=m"))) == "held"
     since = end_of_news()
-    expect send("paris", withdrawing("s1")) == paris_adopted
+    expect send("paris", withdraw("1", "s1.name")) == paris_adopted
     end = end_of_news()
     for _ in 0..2 {
       expect news_after(since)
         == `[{"batch":"paris/1","verdict":"adopted","withdrawn":1},`
           + `{"batch":"paris/2","verdict":"adopted"},{"batch":"madrid/1","verdict":"adopted"}]`
       expect ["s1", "s2", "s3"].map(it => name_of(it)) == ["m", "b", "c"]
-      expect send("kew", `{"op":"trace","specimen":"s1","field":"name"}`)
+      expect send("kew", get_trace("s1.name"))
         .contains(`{"batch":"paris/1","value":"a","verdict":"withdrawn"`)
-      for again in [withdrawing("s1"), two_names, confirm] {
+      for again in [withdraw("1", "s1.name"), submit("1", "s1.name=a s2.name=b"), confirm("1")] {
         expect send("paris", again) == paris_adopted
       }
 
@@ -397,20 +367,20 @@ test "a peer gives way on one field, which it can safely say again, even after a
 test "a hold for a changed base outlasts a restart, and so does its confirmation" {
   with_server(() => {
     send_two_names()
-    _ = send("madrid", naming("1", "s3", "c", `["paris/1"]`))
-    expect send("paris", withdrawing("s1")) == paris_adopted
+    _ = send("madrid", submit("1", "s3.name=c", on: ["paris/1"]))
+    expect send("paris", withdraw("1", "s1.name")) == paris_adopted
     power_loss()
     start([])
     reconnect_everyone()
     expect send("ana", `{"op":"held"}`)
       == `{"held":[{"batch":"madrid/1","verdict":"held",`
         + `"reasons":[{"why":"base_changed","other":"paris/1"}]}]}`
-    expect send("madrid", confirm) == `{"batch":"madrid/1","verdict":"adopted","reasons":[]}`
+    expect send("madrid", confirm("1")) == `{"batch":"madrid/1","verdict":"adopted","reasons":[]}`
 
     power_loss()
     start([])
     reconnect_everyone()
-    expect send("ana", `{"op":"rank","source":"madrid","rank":6}`) == ok
+    expect send("ana", rank("madrid", 6)) == ok
     expect verdict_of("madrid/1") == "adopted"
   })
 }
@@ -421,15 +391,19 @@ test "only a batch's own source can withdraw or confirm, and a refusal withdraws
   with_server(() => {
     send_two_names()
     since = end_of_news()
-    for request in [withdrawing("s1"), confirm] {
+    for request in [withdraw("1", "s1.name"), confirm("1")] {
       expect error_in(send("ana", request)) == "forbidden"
       expect error_in(send("madrid", request)) == "unknown_batch"
-      expect error_in(send("madrid", request.replace(`"1"`, `"paris/1"`))) == "bad_request"
     }
 
-    expect error_in(send("paris", withdrawing(each("s1 s3", "s1 s9")))) == "unknown_correction"
+    for request in [withdraw("paris/1", "s1.name"), confirm("paris/1")] {
+      expect error_in(send("madrid", request)) == "bad_request"
+    }
+
+    fields: Text = each("s1.name s3.name", "s1.name s9.name")
+    expect error_in(send("paris", withdraw("1", fields))) == "unknown_correction"
     for name in ["ana", "paris"] {
-      expect error_in(send(name, withdrawing(""))) == "bad_request"
+      expect error_in(send(name, withdraw("1", ""))) == "bad_request"
     }
 
     expect name_of("s1") == "a" and end_of_news() == since
@@ -439,12 +413,12 @@ test "only a batch's own source can withdraw or confirm, and a refusal withdraws
 test "when a withdrawal and an accept come at once, the accepted batch never changes" {
   with_server(() => {
     send_two_names()
-    _ = send("madrid", naming("1", "s3", "c", `["paris/1"]`))
+    _ = send("madrid", submit("1", "s3.name=c", on: ["paris/1"]))
     (_, reply) = simulate(
       only: [],
       () => tasks.all(
-        () => send("ana", rule("accept", "madrid/1")),
-        () => send("paris", withdrawing("s1")),
+        () => send("ana", accept("madrid/1")),
+        () => send("paris", withdraw("1", "s1.name")),
       ),
     )
     expect verdict_of("madrid/1") == "adopted"
@@ -460,8 +434,8 @@ test "a batch that's sent during a withdrawal from its base is held just if it c
     _ = simulate(
       only: [],
       () => tasks.all(
-        () => send("madrid", naming("1", "s3", "c", `["paris/1"]`)),
-        () => send("paris", withdrawing("s1")),
+        () => send("madrid", submit("1", "s3.name=c", on: ["paris/1"])),
+        () => send("paris", withdraw("1", "s1.name")),
       ),
     )
 
@@ -474,8 +448,8 @@ test "a batch that's sent during a withdrawal from its base is held just if it c
 test "whatever fails, a withdrawal and its holds take effect together or not at all" {
   with_server(() => {
     send_two_names()
-    _ = send("madrid", naming("1", "s3", "c", `["paris/1"]`))
-    reply = simulate(() => send("paris", withdrawing("s1")))
+    _ = send("madrid", submit("1", "s3.name=c", on: ["paris/1"]))
+    reply = simulate(() => send("paris", withdraw("1", "s1.name")))
 
     wait(1m)
     reconnect_everyone()
@@ -483,48 +457,48 @@ test "whatever fails, a withdrawal and its holds take effect together or not at 
     was_dropped = name_of("s1") == "a" and verdict_of("madrid/1") == "adopted"
     expect (was_saved and not reply.contains("unavailable"))
       or (was_dropped and not reply.contains("adopted"))
-    expect send("paris", withdrawing("s1")) == paris_adopted and verdict_of("madrid/1") == "held"
+    expect send("paris", withdraw("1", "s1.name")) == paris_adopted
+      and verdict_of("madrid/1") == "held"
   })
-}
-
-fn about_field(op: Str, specimen: Str, field: Str = "name") -> Text {
-  json.object().put("op", op).put("specimen", specimen).put("field", field).finish()
 }
 
 // Catalogs s1 and s2 with the name "label", and ranks Kew over Paris.
 fn prepare_labels() {
   prepare(kew: 9, paris: 5)
-  labeled = catalog.replace(`"place":"Bogotá"`, `"name":"label"`)
-  for id in ["s1", "s2"] { expect send("ana", labeled.replace("s1", id)) == ok }
+  expect send("ana", catalog(["id=s1 name=label", "id=s2 name=label"])) == ok
 }
 
-const unlocked_s1 = `{"specimen":"s1","family":"Rubiaceae","name":{"value":"label","from":"label"}}`
-
-fn locked_s1(fields: Str) -> Text { unlocked_s1.replace("}}", `},"locked":` + fields + "}") }
+// The reply for a specimen that shows just its label's name. `locked` is a JSON list.
+fn just_the_label(id: Str, locked: Str? = none) -> Text {
+  reply = json.object()
+    .put("specimen", id)
+    .put("family", "Rubiaceae")
+    .raw("name", `{"value":"label","from":"label"}`)
+  if locked is some(fields) { reply.raw("locked", fields).finish() } else { reply.finish() }
+}
 
 test "everyone sees which fields are locked, even after a restart, and it's no news" {
   with_server(() => {
     prepare_labels()
-    for field in ["date", "name", "name"] {
-      expect send("ana", about_field("lock", "s1", field)) == ok
-    }
+    for field in ["date", "name", "name"] { expect send("ana", lock("s1.{field}")) == ok }
 
     for _ in 0..2 {
-      expect send("kew", show_specimen) == locked_s1(`["name","date"]`)
-      expect send("kew", show_specimen.replace("s1", "s2")) == unlocked_s1.replace("s1", "s2")
+      expect send("kew", get_specimen("s1")) == just_the_label("s1", locked: `["name","date"]`)
+      expect send("kew", get_specimen("s2")) == just_the_label("s2")
 
       power_loss()
       start([])
       reconnect_everyone()
     }
 
-    expect send("ana", about_field("lock", "s1", "place")) == ok
-    expect send("ana", show_specimen) == locked_s1(`["name","place","date"]`)
+    expect send("ana", lock("s1.place")) == ok
+    expect send("ana", get_specimen("s1"))
+      == just_the_label("s1", locked: `["name","place","date"]`)
     for field in ["date", "name", "name", "place"] {
-      expect send("ana", about_field("unlock", "s1", field)) == ok
+      expect send("ana", unlock("s1.{field}")) == ok
     }
 
-    expect send("kew", show_specimen) == unlocked_s1
+    expect send("kew", get_specimen("s1")) == just_the_label("s1")
     expect end_of_news() == 0
   })
 }
@@ -532,18 +506,18 @@ test "everyone sees which fields are locked, even after a restart, and it's no n
 test "a peer is told of a lock, may correct the other fields, and gets in once it's lifted" {
   with_server(() => {
     prepare_labels()
-    expect send("ana", about_field("lock", "s1")) == ok
-    expect send("kew", naming("1", "s1", "k"))
+    expect send("ana", lock("s1.name")) == ok
+    expect send("kew", submit("1", "s1.name=k"))
       == `{"batch":"kew/1","verdict":"rejected","reasons":[{"why":"locked","specimen":"s1","field":"name"}]}`
-    expect send("kew", show_specimen) == locked_s1(`["name"]`)
-    expect send("kew", about_field("trace", "s1"))
+    expect send("kew", get_specimen("s1")) == just_the_label("s1", locked: `["name"]`)
+    expect send("kew", get_trace("s1.name"))
       .contains(`{"batch":"kew/1","value":"k","verdict":"rejected"`)
-    expect error_in(send("ana", rule("accept", "kew/1"))) == "blocked"
-    expect not send("ana", rule("batch", "kew/1")).contains("ruling")
-    expect send("paris", naming("1", "s1", "Mariquita").replace("name", "place")) == paris_adopted
+    expect error_in(send("ana", accept("kew/1"))) == "blocked"
+    expect not send("ana", get_batch("kew/1")).contains("ruling")
+    expect send("paris", submit("1", "s1.place=Mariquita")) == paris_adopted
 
     since = end_of_news()
-    expect send("ana", about_field("unlock", "s1")) == ok
+    expect send("ana", unlock("s1.name")) == ok
     expect news_after(since) == `[{"batch":"kew/1","verdict":"adopted"}]`
     expect name_of("s1") == "k"
   })
@@ -552,88 +526,80 @@ test "a peer is told of a lock, may correct the other fields, and gets in once i
 test "only a curator can lock or unlock, and only a field of a specimen in the catalog" {
   with_server(() => {
     prepare_labels()
-    expect send("ana", about_field("lock", "s1")) == ok
-    for op in ["lock", "unlock"] {
-      for id in ["s1", "s2", "s9"] {
-        expect error_in(send("kew", about_field(op, id))) == "forbidden"
-        for name in ["ana", "kew"] {
-          expect error_in(send(name, about_field(op, id, "family"))) == "bad_request"
-        }
+    expect send("ana", lock("s1.name")) == ok
+    for id in ["s1", "s2", "s9"] {
+      for request in [lock("{id}.name"), unlock("{id}.name")] {
+        expect error_in(send("kew", request)) == "forbidden"
       }
 
-      expect error_in(send("ana", about_field(op, "s9"))) == "unknown_specimen"
+      for request in [lock("{id}.family"), unlock("{id}.family")] {
+        for name in ["ana", "kew"] { expect error_in(send(name, request)) == "bad_request" }
+      }
     }
 
-    expect send("kew", show_specimen) == locked_s1(`["name"]`)
-    expect not send("kew", show_specimen.replace("s1", "s2")).contains("locked")
+    for request in [lock("s9.name"), unlock("s9.name")] {
+      expect error_in(send("ana", request)) == "unknown_specimen"
+    }
+
+    expect send("kew", get_specimen("s1")) == just_the_label("s1", locked: `["name"]`)
+    expect not send("kew", get_specimen("s2")).contains("locked")
   })
 }
 
 test "a lock holds whether it comes just before or just after a batch and its accept" {
   with_server(() => {
     prepare_labels()
-    _ = send("luis", hello("luis"))
+    _ = send("luis", hello(token("luis")))
     _ = simulate(
       only: [],
       () => tasks.all(
-        () => send("ana", about_field("lock", "s1")),
-        () => send("kew", naming("1", "s1", "k")),
-        () => send("luis", rule("accept", "kew/1")),
+        () => send("ana", lock("s1.name")),
+        () => send("kew", submit("1", "s1.name=k")),
+        () => send("luis", accept("kew/1")),
       ),
     )
-    expect verdict_of("kew/1") == "rejected" and send("kew", show_specimen) == locked_s1(`["name"]`)
+    expect verdict_of("kew/1") == "rejected"
+      and send("kew", get_specimen("s1")) == just_the_label("s1", locked: `["name"]`)
   })
 }
 
 test "whatever fails, a lock and its rejections take effect together or not at all" {
   with_server(() => {
     prepare_labels()
-    _ = send("kew", naming("1", "s1", "k"))
-    reply = simulate(() => send("ana", about_field("lock", "s1")))
+    _ = send("kew", submit("1", "s1.name=k"))
+    reply = simulate(() => send("ana", lock("s1.name")))
 
     wait(1m)
     reconnect_everyone()
-    shown = send("kew", show_specimen)
-    was_saved = shown == locked_s1(`["name"]`) and verdict_of("kew/1") == "rejected"
+    shown = send("kew", get_specimen("s1"))
+    was_saved =
+      shown == just_the_label("s1", locked: `["name"]`) and verdict_of("kew/1") == "rejected"
     was_dropped = not shown.contains("locked") and verdict_of("kew/1") == "adopted"
     expect (was_saved and not reply.contains("unavailable")) or (was_dropped and reply != ok)
   })
 }
 
-// Catalogs each of these entries, whose fields are written as in "id=t date=1783".
-fn cataloguing(entries: [Str], family: Str = "Rubiaceae") -> Text {
-  objects = entries.map(entry => {
-    members = entry.words().map(word => `"` + word.replace("=", `":"`) + `"`)
-    `{"family":"` + family + `",` + members.join(",") + "}"
-  })
-
-  `{"op":"catalog","specimens":[` + objects.join(",") + "]}"
-}
-
-const show_t = `{"op":"specimen","specimen":"t"}`
-
 test "a catalog that would erase a locked value is refused whole" {
   with_server(() => {
     prepare_labels()
-    expect send("ana", cataloguing(["id=t date=1783"])) == ok
-    expect send("ana", about_field("lock", "t", "date")) == ok
-    agreeing =
-      `{"op":"submit","id":"1","corrections":[{"specimen":"s2","field":"name","value":"k"},`
-        + `{"specimen":"t","field":"date","value":"1783"}]}`
-    expect verdict_in(send("kew", agreeing)) == "adopted"
+    expect send("ana", catalog(["id=t date=1783"])) == ok
+    expect send("ana", lock("t.date")) == ok
+    expect verdict_in(send("kew", submit("1", "s2.name=k t.date=1783"))) == "adopted"
     since = end_of_news()
 
-    refiling = cataloguing(["id=u", "id=t"], "Poaceae")
-    for request in [refiling, refiling.replace(`"t"`, `"t","date":null`)] {
+    refiling = catalog(["id=u", "id=t"], family: "Poaceae")
+    with_null = `{"op":"catalog","specimens":[{"id":"u","family":"Poaceae"},`
+      + `{"id":"t","family":"Poaceae","date":null}]}`
+    for request in [refiling, with_null] {
       expect send("ana", request)
         == `{"error":"blocked","message":"the date of t is locked, so give it a value or unlock it"}`
     }
 
     expect error_in(send("kew", refiling)) == "forbidden"
-    expect error_in(send("ana", cataloguing(["id=t", "id=u date=spring"]))) == "bad_request"
+    expect error_in(send("ana", catalog(["id=t", "id=u date=spring"]))) == "bad_request"
 
-    expect error_in(send("ana", show_specimen.replace("s1", "u"))) == "unknown_specimen"
-    expect send("ana", show_t)
+    expect error_in(send("ana", get_specimen("u"))) == "unknown_specimen"
+    expect send("ana", get_specimen("t"))
       == `{"specimen":"t","family":"Rubiaceae","date":{"value":"1783","from":"kew/1"},"locked":["date"]}`
     expect name_of("s2") == "k" and end_of_news() == since
   })
@@ -641,15 +607,16 @@ test "a catalog that would erase a locked value is refused whole" {
 
 test "a locked value can be replaced by a specimen's last entry, or emptied once it's unlocked" {
   with_server(() => {
-    expect send("ana", cataloguing(["id=t date=1783"])) == ok
-    for field in ["date", "place"] { expect send("ana", about_field("lock", "t", field)) == ok }
-    expect error_in(send("ana", cataloguing(["id=t date=1784", "id=t"]))) == "blocked"
-    expect send("ana", cataloguing(["id=t", "id=t date=1784"])) == ok
-    expect send("ana", show_t).contains(`"date":{"value":"1784","from":"label"}`)
+    expect send("ana", catalog(["id=t date=1783"])) == ok
+    for field in ["date", "place"] { expect send("ana", lock("t.{field}")) == ok }
+    expect error_in(send("ana", catalog(["id=t date=1784", "id=t"]))) == "blocked"
+    expect send("ana", catalog(["id=t", "id=t date=1784"])) == ok
+    expect send("ana", get_specimen("t")).contains(`"date":{"value":"1784","from":"label"}`)
 
-    expect send("ana", about_field("unlock", "t", "date")) == ok
-    expect send("ana", cataloguing(["id=t"])) == ok
-    expect send("ana", show_t) == `{"specimen":"t","family":"Rubiaceae","locked":["place"]}`
+    expect send("ana", unlock("t.date")) == ok
+    expect send("ana", catalog(["id=t"])) == ok
+    expect send("ana", get_specimen("t"))
+      == `{"specimen":"t","family":"Rubiaceae","locked":["place"]}`
   })
 }
 
@@ -671,19 +638,19 @@ fn receive(connection: Str) -> Text {
 test "a follower is told when its batch is beaten, until its next request" {
   with_server(() => {
     prepare(kew: 9, paris: 5)
-    _ = send("paris", submit)
+    _ = send("paris", submit("1", "s1.name=Cinchona"))
     expect send("paris", `{"op":"follow"}`)
       == `{"news":[{"batch":"paris/1","verdict":"adopted"}],"next":1,"more":false}`
-    expect send("ana", catalog) == ok
+    expect send("ana", catalog(["id=s1 place=Bogotá"])) == ok
     expect receive("paris") == ""
 
-    _ = send("kew", submit.replace("Cinchona", "Remijia"))
+    _ = send("kew", submit("1", "s1.name=Remijia"))
     beaten = `{"news":[{"batch":"paris/1","verdict":"rejected"},`
       + `{"batch":"kew/1","verdict":"adopted"}],"next":3,"more":false}`
     expect receive("paris") == beaten
 
-    expect send("paris", `{"op":"news","after":1}`) == beaten
-    expect send("ana", rule("reject", "kew/1")) == ok
+    expect send("paris", get_news(after: 1)) == beaten
+    expect send("ana", reject("kew/1")) == ok
     expect receive("paris") == ""
   })
 }
@@ -691,32 +658,33 @@ test "a follower is told when its batch is beaten, until its next request" {
 // Sends a request, and doesn't wait for its reply.
 fn post(connection: Str, request: Str) { _ = write_bytes(connection, "{request}\n", 1ms) }
 
-// A write by Ana or Paris that puts one of Paris's batches in the news.
-fn write_for(name: Str) -> Text {
-  if name == "ana" { rule("reject", "paris/1") } else { submit.replace(`"1"`, `"2"`) }
-}
-
 test "a write waits for just one of a peer's, however many it sends, and all of those are taken" {
   (connections, each_sends) = (each(1, 3, 20), each(1, 2))
-  (other, batch): (Text, Text) = each(("ana", "paris/1"), ("paris", "paris/2"))
+
+  // Each of these writes puts that batch of Paris's in the news.
+  (other, request, batch): (Text, Text, Text) = each(
+    ("ana", reject("paris/1"), "paris/1"),
+    ("paris", submit("2", "s1.name=Cinchona"), "paris/2"),
+  )
+
   with_server(() => {
     prepare(kew: each(0, 9), paris: 5)
-    _ = send("paris", submit)
-    for at in 0..connections { _ = send("kew-{at}", hello("kew")) }
-    since = json.parse(send("ana", `{"op":"news"}`)).at("next").int()
+    _ = send("paris", submit("1", "s1.name=Cinchona"))
+    for at in 0..connections { _ = send("kew-{at}", hello(token("kew"))) }
+    since = end_of_news()
 
     set_disk_fault(:slow(1s))
     for at in 0..connections {
       for turn in 0..each_sends {
         field = if turn == 0 { "name" } else { "place" }
-        post("kew-{at}", submit.replace(`"1"`, `"` + "{at}-{turn}" + `"`).replace("name", field))
+        post("kew-{at}", submit("{at}-{turn}", "s1.{field}=Cinchona"))
       }
     }
 
-    post(other, write_for(other))
+    post(other, request)
     wait(2m)
     _ = receive(other)
-    news = send("ana", `{"op":"news","after":` + "{since}}")
+    news = send("ana", get_news(after: since))
     (earlier, later) = news.cut_text(batch)
     expect later is not none and earlier.count("kew/") <= 1
     expect news.count("kew/") == connections * each_sends
@@ -762,7 +730,7 @@ fn call_as(name: Str) -> Text {
     Net.peer_key.answer_next(net.PeerKey { network: 7, subnet: 7, is_public: true })
   }
 
-  reply = send("caller", `{"op":"hello","token":"short-` + name + `"}`)
+  reply = send("caller", hello("short-{name}"))
   close("caller")
   reply
 }
