@@ -37,6 +37,18 @@ fn reconnect_everyone() {
   sign_everyone_in()
 }
 
+fn restart_after_power_loss() {
+  power_loss()
+  start([])
+  reconnect_everyone()
+}
+
+// A save that outlives its connection could otherwise finish between a test's later reads.
+fn reconnect_after_faults() {
+  wait(1m)
+  reconnect_everyone()
+}
+
 // Sends a request on the named connection, which stays open. Returns the reply, which is empty if
 // there wasn't one.
 fn send(connection: Str, request: Str) -> Text {
@@ -45,15 +57,25 @@ fn send(connection: Str, request: Str) -> Text {
 
 const ok = `{"ok":true}`
 
+// Catalogs s1 to s3 with the name "label". Paris and Madrid rank 5, and Paris only in their family.
+fn set_up(kew: Int = 9) {
+  for request in [
+    catalog(["id=s1 name=label", "id=s2 name=label", "id=s3 name=label"]),
+    rank("kew", kew),
+    rank("madrid", 5),
+    rank("paris", 5, family: "Rubiaceae"),
+  ] {
+    expect send("ana", request) == ok
+  }
+}
+
 test "the catalog survives a power failure" {
   with_server(() => {
     expect send("ana", get_specimen("s1"))
       == `{"error":"unknown_specimen","message":"s1 isn't in the catalog"}`
     expect send("ana", catalog(["id=s1 place=Bogotá"])) == ok
 
-    power_loss()
-    start([])
-    reconnect_everyone()
+    restart_after_power_loss()
     expect send("kew", get_specimen("s1"))
       == `{"specimen":"s1","family":"Rubiaceae","place":{"value":"Bogotá","from":"label"}}`
   })
@@ -136,20 +158,14 @@ test "a batch belongs to the peer that sent it, and a curator can't send one" {
   })
 }
 
-// Catalogs a specimen, and ranks Kew and Paris.
-fn prepare(kew: Int, paris: Int) {
-  expect send("ana", catalog(["id=s1 place=Bogotá"])) == ok
-  expect send("ana", rank("kew", kew)) == ok
-  expect send("ana", rank("paris", paris, family: "Rubiaceae")) == ok
-}
-
 fn verdict_in(reply: Str) -> Text { json.parse(reply).at("verdict").text() }
 
 fn verdict_of(batch: Str) -> Text { verdict_in(send("ana", get_batch(batch))) }
 
 test "a peer is told what was adopted, and why not" {
   with_server(() => {
-    prepare(kew: 9, paris: 5)
+    set_up()
+    expect send("ana", catalog(["id=s1"])) == ok  // So that its trace has no label.
     expect send("kew", submit("1", "s1.name=Cinchona"))
       == `{"batch":"kew/1","verdict":"adopted","reasons":[]}`
     expect send("paris", submit("1", "s1.name=Ladenbergia"))
@@ -159,27 +175,26 @@ test "a peer is told what was adopted, and why not" {
       .starts_with(`{"current":{"value":"Cinchona","from":"kew/1"},"history":[{"batch":"kew/1"`)
 
     expect send("ana", unrank("kew")) == ok
-    expect send("kew", get_specimen("s1"))
-      .contains(`"name":{"value":"Ladenbergia","from":"paris/1"}`)
+    expect name_of("s1") == "Ladenbergia from paris/1"
   })
 }
 
 test "when equals contradict each other at once, both end up held" {
   with_server(() => {
-    prepare(kew: 5, paris: 5)
+    set_up(kew: 5)
     replies = simulate(
       only: [],
       () => tasks.map(["kew", "paris"], name => send(name, submit("1", "s1.name={name}"))),
     )
     expect replies.map(reply => verdict_in(reply)).sorted() == ["adopted", "held"]
     expect verdict_of("kew/1") == "held" and verdict_of("paris/1") == "held"
-    expect not send("ana", get_specimen("s1")).contains(`"name"`)
+    expect send("ana", get_specimen("s1")) == just_the_label("s1")
   })
 }
 
 test "when a peer sends two batches under one id at once, only one is taken" {
   with_server(() => {
-    prepare(kew: 5, paris: 5)
+    set_up(kew: 5)
     _ = send("kew-too", hello(token("kew")))
     replies = simulate(
       only: [],
@@ -193,14 +208,12 @@ test "when a peer sends two batches under one id at once, only one is taken" {
 // This runs many times, with a crash, a power loss or a bad disk at each write and sync in turn.
 test "whatever fails, a batch takes effect whole or not at all, and a confirmed one is kept" {
   with_server(() => {
-    prepare(kew: 9, paris: 5)
+    set_up()
     expect verdict_in(send("paris", submit("1", "s1.name=Cinchona"))) == "adopted"
     rival = submit("1", "s1.name=Remijia s1.date=1940")
     reply = simulate(() => send("kew", rival))
 
-    // A save that outlives its connection could otherwise finish between the two reads below.
-    wait(1m)
-    reconnect_everyone()
+    reconnect_after_faults()
     shown = send("ana", get_specimen("s1"))
     was_saved = shown.count(`"from":"kew/1"`) == 2 and verdict_of("paris/1") == "rejected"
     was_dropped = not shown.contains("kew/1") and verdict_of("paris/1") == "adopted"
@@ -210,17 +223,12 @@ test "whatever fails, a batch takes effect whole or not at all, and a confirmed 
   })
 }
 
-// Leaves kew/1 and paris/1 held.
-fn make_tie() {
-  prepare(kew: 5, paris: 5)
-  for name in ["kew", "paris"] { _ = send(name, submit("1", "s1.name={name}")) }
-}
-
 test "a ruling ends a tie, is signed, and can be taken back" {
   with_server(() => {
-    make_tie()
+    set_up(kew: 5)
+    for name in ["kew", "paris"] { _ = send(name, submit("1", "s1.name={name}")) }
     expect send("ana", accept("paris/1")) == `{"accepted":["paris/1"]}`
-    expect send("kew", get_specimen("s1")).contains(`"name":{"value":"paris","from":"paris/1"}`)
+    expect name_of("s1") == "paris from paris/1"
     expect send("kew", get_batch("paris/1"))
       .contains(`"ruling":{"decision":"accepted","curator":"ana"`)
 
@@ -235,7 +243,8 @@ test "a ruling ends a tie, is signed, and can be taken back" {
 
 test "when curators accept both sides of a tie at once, one is refused and leaves no mark" {
   with_server(() => {
-    make_tie()
+    set_up(kew: 5)
+    for name in ["kew", "paris"] { _ = send(name, submit("1", "s1.name={name}")) }
     _ = send("luis", hello(token("luis")))
     (first, second) = simulate(
       only: [],
@@ -254,19 +263,12 @@ test "when curators accept both sides of a tie at once, one is refused and leave
   })
 }
 
-// Leaves paris/2, which builds on paris/1, tied with madrid/1.
-fn make_tie_on_a_base() {
-  prepare(kew: 9, paris: 5)
-  expect send("ana", catalog(["id=s2"])) == ok
-  expect send("ana", rank("madrid", 5)) == ok
-  _ = send("paris", submit("1", "s1.name=a"))
-  _ = send("paris", submit("2", "s2.name=b", on: ["paris/1"]))
-  expect verdict_in(send("madrid", submit("1", "s2.name=c"))) == "held"
-}
-
 test "a peer can't overturn an accept by disputing its base, even after a restart" {
   with_server(() => {
-    make_tie_on_a_base()
+    set_up()
+    _ = send("paris", submit("1", "s1.name=a"))
+    _ = send("paris", submit("2", "s2.name=b", on: ["paris/1"]))
+    expect verdict_in(send("madrid", submit("1", "s2.name=c"))) == "held"
     expect send("ana", accept("paris/2")) == `{"accepted":["paris/2"]}`
     held = `{"batch":"kew/1","verdict":"held","reasons":`
       + `[{"why":"upsets_accepted","other":"paris/1","specimen":"s1","field":"name"}]}`
@@ -275,20 +277,21 @@ test "a peer can't overturn an accept by disputing its base, even after a restar
       expect send("ana", `{"op":"held"}`) == `{"held":[` + held + "]}"
       expect ["paris/1", "paris/2", "madrid/1"].map(it => verdict_of(it))
         == ["adopted", "adopted", "rejected"]
-      expect send("kew", get_specimen("s1")).contains(`"name":{"value":"a","from":"paris/1"}`)
-      expect send("kew", get_specimen("s2")).contains(`"name":{"value":"b","from":"paris/2"}`)
+      expect name_of("s1") == "a from paris/1"
+      expect name_of("s2") == "b from paris/2"
       expect not send("kew", get_batch("paris/1")).contains("ruling")
 
-      power_loss()
-      start([])
-      reconnect_everyone()
+      restart_after_power_loss()
     }
   })
 }
 
 test "an accept sticks whether it comes just before or just after a rival to its base" {
   with_server(() => {
-    make_tie_on_a_base()
+    set_up()
+    _ = send("paris", submit("1", "s1.name=a"))
+    _ = send("paris", submit("2", "s2.name=b", on: ["paris/1"]))
+    expect verdict_in(send("madrid", submit("1", "s2.name=c"))) == "held"
     (accepted, _) = simulate(
       only: [],
       () => tasks.all(
@@ -303,7 +306,7 @@ test "an accept sticks whether it comes just before or just after a rival to its
 
 test "a peer can't overturn a reject by sending the same value under a new id" {
   with_server(() => {
-    prepare(kew: 9, paris: 5)
+    set_up()
     _ = send("paris", submit("1", "s1.name=a"))
     expect send("ana", reject("paris/1")) == ok
     expect send("paris", submit("2", "s1.name=a"))
@@ -314,28 +317,22 @@ test "a peer can't overturn a reject by sending the same value under a new id" {
 
 const paris_adopted = `{"batch":"paris/1","verdict":"adopted","reasons":[]}`
 
-// Catalogs s1 to s3, ranks Madrid with Paris, and has Paris name the first two.
-fn send_two_names() {
-  prepare(kew: 9, paris: 5)
-  for id in ["s2", "s3"] { expect send("ana", catalog(["id={id}"])) == ok }
-  expect send("ana", rank("madrid", 5)) == ok
-  expect send("paris", submit("1", "s1.name=a s2.name=b")) == paris_adopted
-}
-
 fn end_of_news() -> Int { json.parse(send("ana", `{"op":"news"}`)).at("next").int() }
 
 fn news_after(position: Int) -> Text {
   json.parse(send("ana", get_news(after: position))).at("news").json()
 }
 
+// A specimen's name and its credit, as in "Cinchona from kew/1".
 fn name_of(specimen: Str) -> Text {
   reply = json.parse(send("kew", get_specimen(specimen)))
-  reply.at("name").at("value").opt_text() else "none"
+  "{reply.at("name").at("value").text()} from {reply.at("name").at("from").text()}"
 }
 
 test "a peer gives way on one field, which it can safely say again, even after a restart" {
   with_server(() => {
-    send_two_names()
+    set_up()
+    expect send("paris", submit("1", "s1.name=a s2.name=b")) == paris_adopted
     _ = send("paris", submit("2", "s3.name=c", on: ["paris/1"]))
     expect verdict_in(send("madrid", submit("1", "s1.name=m"))) == "held"
     since = end_of_news()
@@ -345,7 +342,8 @@ test "a peer gives way on one field, which it can safely say again, even after a
       expect news_after(since)
         == `[{"batch":"paris/1","verdict":"adopted","withdrawn":1},`
           + `{"batch":"paris/2","verdict":"adopted"},{"batch":"madrid/1","verdict":"adopted"}]`
-      expect ["s1", "s2", "s3"].map(it => name_of(it)) == ["m", "b", "c"]
+      expect ["s1", "s2", "s3"].map(it => name_of(it))
+        == ["m from madrid/1", "b from paris/1", "c from paris/2"]
       expect send("kew", get_trace("s1.name"))
         .contains(`{"batch":"paris/1","value":"a","verdict":"withdrawn"`)
       for again in [withdraw("1", "s1.name"), submit("1", "s1.name=a s2.name=b"), confirm("1")] {
@@ -354,9 +352,7 @@ test "a peer gives way on one field, which it can safely say again, even after a
 
       expect end_of_news() == end
 
-      power_loss()
-      start([])
-      reconnect_everyone()
+      restart_after_power_loss()
     }
 
     expect send("paris", `{"op":"withdraw","id":"1"}`)
@@ -366,20 +362,17 @@ test "a peer gives way on one field, which it can safely say again, even after a
 
 test "a hold for a changed base outlasts a restart, and so does its confirmation" {
   with_server(() => {
-    send_two_names()
+    set_up()
+    expect send("paris", submit("1", "s1.name=a s2.name=b")) == paris_adopted
     _ = send("madrid", submit("1", "s3.name=c", on: ["paris/1"]))
     expect send("paris", withdraw("1", "s1.name")) == paris_adopted
-    power_loss()
-    start([])
-    reconnect_everyone()
+    restart_after_power_loss()
     expect send("ana", `{"op":"held"}`)
       == `{"held":[{"batch":"madrid/1","verdict":"held",`
         + `"reasons":[{"why":"base_changed","other":"paris/1"}]}]}`
     expect send("madrid", confirm("1")) == `{"batch":"madrid/1","verdict":"adopted","reasons":[]}`
 
-    power_loss()
-    start([])
-    reconnect_everyone()
+    restart_after_power_loss()
     expect send("ana", rank("madrid", 6)) == ok
     expect verdict_of("madrid/1") == "adopted"
   })
@@ -389,7 +382,8 @@ fn error_in(reply: Str) -> Text { json.parse(reply).at("error").text() }
 
 test "only a batch's own source can withdraw or confirm, and a refusal withdraws nothing" {
   with_server(() => {
-    send_two_names()
+    set_up()
+    expect send("paris", submit("1", "s1.name=a s2.name=b")) == paris_adopted
     since = end_of_news()
     for request in [withdraw("1", "s1.name"), confirm("1")] {
       expect error_in(send("ana", request)) == "forbidden"
@@ -406,13 +400,14 @@ test "only a batch's own source can withdraw or confirm, and a refusal withdraws
       expect error_in(send(name, withdraw("1", ""))) == "bad_request"
     }
 
-    expect name_of("s1") == "a" and end_of_news() == since
+    expect name_of("s1") == "a from paris/1" and end_of_news() == since
   })
 }
 
 test "when a withdrawal and an accept come at once, the accepted batch never changes" {
   with_server(() => {
-    send_two_names()
+    set_up()
+    expect send("paris", submit("1", "s1.name=a s2.name=b")) == paris_adopted
     _ = send("madrid", submit("1", "s3.name=c", on: ["paris/1"]))
     (_, reply) = simulate(
       only: [],
@@ -422,14 +417,16 @@ test "when a withdrawal and an accept come at once, the accepted batch never cha
       ),
     )
     expect verdict_of("madrid/1") == "adopted"
-    expect name_of("s1") == if reply == paris_adopted { "none" } else { "a" }
+    expect name_of("s1")
+      == if reply == paris_adopted { "label from label" } else { "a from paris/1" }
     expect reply == paris_adopted or error_in(reply) == "blocked"
   })
 }
 
 test "a batch that's sent during a withdrawal from its base is held just if it came first" {
   with_server(() => {
-    send_two_names()
+    set_up()
+    expect send("paris", submit("1", "s1.name=a s2.name=b")) == paris_adopted
     since = end_of_news()
     _ = simulate(
       only: [],
@@ -447,25 +444,19 @@ test "a batch that's sent during a withdrawal from its base is held just if it c
 
 test "whatever fails, a withdrawal and its holds take effect together or not at all" {
   with_server(() => {
-    send_two_names()
+    set_up()
+    expect send("paris", submit("1", "s1.name=a s2.name=b")) == paris_adopted
     _ = send("madrid", submit("1", "s3.name=c", on: ["paris/1"]))
     reply = simulate(() => send("paris", withdraw("1", "s1.name")))
 
-    wait(1m)
-    reconnect_everyone()
-    was_saved = name_of("s1") == "none" and verdict_of("madrid/1") == "held"
-    was_dropped = name_of("s1") == "a" and verdict_of("madrid/1") == "adopted"
+    reconnect_after_faults()
+    was_saved = name_of("s1") == "label from label" and verdict_of("madrid/1") == "held"
+    was_dropped = name_of("s1") == "a from paris/1" and verdict_of("madrid/1") == "adopted"
     expect (was_saved and not reply.contains("unavailable"))
       or (was_dropped and not reply.contains("adopted"))
     expect send("paris", withdraw("1", "s1.name")) == paris_adopted
       and verdict_of("madrid/1") == "held"
   })
-}
-
-// Catalogs s1 and s2 with the name "label", and ranks Kew over Paris.
-fn prepare_labels() {
-  prepare(kew: 9, paris: 5)
-  expect send("ana", catalog(["id=s1 name=label", "id=s2 name=label"])) == ok
 }
 
 // The reply for a specimen that shows just its label's name. `locked` is a JSON list.
@@ -479,16 +470,14 @@ fn just_the_label(id: Str, locked: Str? = none) -> Text {
 
 test "everyone sees which fields are locked, even after a restart, and it's no news" {
   with_server(() => {
-    prepare_labels()
+    set_up()
     for field in ["date", "name", "name"] { expect send("ana", lock("s1.{field}")) == ok }
 
     for _ in 0..2 {
       expect send("kew", get_specimen("s1")) == just_the_label("s1", locked: `["name","date"]`)
       expect send("kew", get_specimen("s2")) == just_the_label("s2")
 
-      power_loss()
-      start([])
-      reconnect_everyone()
+      restart_after_power_loss()
     }
 
     expect send("ana", lock("s1.place")) == ok
@@ -505,7 +494,7 @@ test "everyone sees which fields are locked, even after a restart, and it's no n
 
 test "a peer is told of a lock, may correct the other fields, and gets in once it's lifted" {
   with_server(() => {
-    prepare_labels()
+    set_up()
     expect send("ana", lock("s1.name")) == ok
     expect send("kew", submit("1", "s1.name=k"))
       == `{"batch":"kew/1","verdict":"rejected","reasons":[{"why":"locked","specimen":"s1","field":"name"}]}`
@@ -519,13 +508,13 @@ test "a peer is told of a lock, may correct the other fields, and gets in once i
     since = end_of_news()
     expect send("ana", unlock("s1.name")) == ok
     expect news_after(since) == `[{"batch":"kew/1","verdict":"adopted"}]`
-    expect name_of("s1") == "k"
+    expect name_of("s1") == "k from kew/1"
   })
 }
 
 test "only a curator can lock or unlock, and only a field of a specimen in the catalog" {
   with_server(() => {
-    prepare_labels()
+    set_up()
     expect send("ana", lock("s1.name")) == ok
     for id in ["s1", "s2", "s9"] {
       for request in [lock("{id}.name"), unlock("{id}.name")] {
@@ -548,7 +537,7 @@ test "only a curator can lock or unlock, and only a field of a specimen in the c
 
 test "a lock holds whether it comes just before or just after a batch and its accept" {
   with_server(() => {
-    prepare_labels()
+    set_up()
     _ = send("luis", hello(token("luis")))
     _ = simulate(
       only: [],
@@ -565,12 +554,11 @@ test "a lock holds whether it comes just before or just after a batch and its ac
 
 test "whatever fails, a lock and its rejections take effect together or not at all" {
   with_server(() => {
-    prepare_labels()
+    set_up()
     _ = send("kew", submit("1", "s1.name=k"))
     reply = simulate(() => send("ana", lock("s1.name")))
 
-    wait(1m)
-    reconnect_everyone()
+    reconnect_after_faults()
     shown = send("kew", get_specimen("s1"))
     was_saved =
       shown == just_the_label("s1", locked: `["name"]`) and verdict_of("kew/1") == "rejected"
@@ -581,7 +569,7 @@ test "whatever fails, a lock and its rejections take effect together or not at a
 
 test "a catalog that would erase a locked value is refused whole" {
   with_server(() => {
-    prepare_labels()
+    set_up()
     expect send("ana", catalog(["id=t date=1783"])) == ok
     expect send("ana", lock("t.date")) == ok
     expect verdict_in(send("kew", submit("1", "s2.name=k t.date=1783"))) == "adopted"
@@ -601,7 +589,7 @@ test "a catalog that would erase a locked value is refused whole" {
     expect error_in(send("ana", get_specimen("u"))) == "unknown_specimen"
     expect send("ana", get_specimen("t"))
       == `{"specimen":"t","family":"Rubiaceae","date":{"value":"1783","from":"kew/1"},"locked":["date"]}`
-    expect name_of("s2") == "k" and end_of_news() == since
+    expect name_of("s2") == "k from kew/1" and end_of_news() == since
   })
 }
 
@@ -622,9 +610,11 @@ test "a locked value can be replaced by a specimen's last entry, or emptied once
 
 test "the curator can list the rankings and what's held" {
   with_server(() => {
-    make_tie()
+    set_up(kew: 5)
+    for name in ["kew", "paris"] { _ = send(name, submit("1", "s1.name={name}")) }
     expect send("ana", `{"op":"rankings"}`)
-      == `{"rankings":[{"source":"kew","rank":5},{"source":"paris","family":"Rubiaceae","rank":5}]}`
+      == `{"rankings":[{"source":"kew","rank":5},{"source":"madrid","rank":5},`
+        + `{"source":"paris","family":"Rubiaceae","rank":5}]}`
     expect send("ana", `{"op":"held","after":"kew/1"}`)
       == `{"held":[{"batch":"paris/1","verdict":"held","reasons":`
         + `[{"why":"tied","other":"kew/1","specimen":"s1","field":"name"}]}]}`
@@ -637,7 +627,7 @@ fn receive(connection: Str) -> Text {
 
 test "a follower is told when its batch is beaten, until its next request" {
   with_server(() => {
-    prepare(kew: 9, paris: 5)
+    set_up()
     _ = send("paris", submit("1", "s1.name=Cinchona"))
     expect send("paris", `{"op":"follow"}`)
       == `{"news":[{"batch":"paris/1","verdict":"adopted"}],"next":1,"more":false}`
@@ -668,7 +658,7 @@ test "a write waits for just one of a peer's, however many it sends, and all of 
   )
 
   with_server(() => {
-    prepare(kew: each(0, 9), paris: 5)
+    set_up(kew: each(0, 9))
     _ = send("paris", submit("1", "s1.name=Cinchona"))
     for at in 0..connections { _ = send("kew-{at}", hello(token("kew"))) }
     since = end_of_news()
