@@ -12,6 +12,8 @@ import ./requests {
 
 with scenarios
 
+// ## The server and its connections
+
 const everyone = ["ana", "kew", "madrid", "paris"]
 
 fn token(name: Str) -> Text { "{name}-0123456789abcdef" }
@@ -55,7 +57,12 @@ fn send(connection: Str, request: Str) -> Text {
   write_bytes(connection, "{request}\n", 10s).bytes().utf8_lossy().trim_end()
 }
 
-const ok = `{"ok":true}`
+// Sends a request, and doesn't wait for its reply.
+fn post(connection: Str, request: Str) { _ = write_bytes(connection, "{request}\n", 1ms) }
+
+fn receive(connection: Str) -> Text {
+  write_bytes(connection, "", 1s).bytes().utf8_lossy().trim_end()
+}
 
 // Catalogs s1 to s3 with the name "label". Paris and Madrid rank 5, and Paris only in their family.
 fn set_up(kew: Int = 9) {
@@ -69,32 +76,67 @@ fn set_up(kew: Int = 9) {
   }
 }
 
-test "the catalog survives a power failure" {
-  with_server(() => {
-    expect send("ana", get_specimen("s1"))
-      == `{"error":"unknown_specimen","message":"s1 isn't in the catalog"}`
-    expect send("ana", catalog(["id=s1 place=Bogotá"])) == ok
+// ## Replies
 
-    restart_after_power_loss()
-    expect send("kew", get_specimen("s1"))
-      == `{"specimen":"s1","family":"Rubiaceae","place":{"value":"Bogotá","from":"label"}}`
-  })
+const ok = `{"ok":true}`
+
+const paris_adopted = `{"batch":"paris/1","verdict":"adopted","reasons":[]}`
+
+// The reply for a specimen that shows just its label's name. `locked` is a JSON list.
+fn just_the_label(id: Str, locked: Str? = none) -> Text {
+  reply = json.object()
+    .put("specimen", id)
+    .put("family", "Rubiaceae")
+    .raw("name", `{"value":"label","from":"label"}`)
+  if locked is some(fields) { reply.raw("locked", fields).finish() } else { reply.finish() }
 }
 
-test "a malformed request is refused, and the connection stays open" {
-  with_server(() => {
-    for request in [
-      "hello",
-      `{"op":"burn"}`,
-      catalog(["id=s1 place=Bogotá"], family: "rubiaceae"),
-      catalog(["id=s1 plaec=Bogotá"]),
-      catalog(["id=s1 date=Bogotá"]),
-    ] {
-      expect send("ana", request).starts_with(`{"error":"bad_request"`)
-    }
+fn verdict_in(reply: Str) -> Text { json.parse(reply).at("verdict").text() }
 
-    expect send("ana", catalog(["id=s1 place=Bogotá"])) == ok
-  })
+fn error_in(reply: Str) -> Text { json.parse(reply).at("error").text() }
+
+fn verdict_of(batch: Str) -> Text { verdict_in(send("ana", get_batch(batch))) }
+
+// A specimen's name and its credit, as in "Cinchona from kew/1".
+fn name_of(specimen: Str) -> Text {
+  reply = json.parse(send("kew", get_specimen(specimen)))
+  "{reply.at("name").at("value").text()} from {reply.at("name").at("from").text()}"
+}
+
+fn end_of_news() -> Int { json.parse(send("ana", `{"op":"news"}`)).at("next").int() }
+
+fn news_after(position: Int) -> Text {
+  json.parse(send("ana", get_news(after: position))).at("news").json()
+}
+
+// ## Starting, signing in and stopping
+
+test "the server won't start with a shared token or a malformed source" {
+  peers: Text = each(
+    "kew:{token("ana")}",
+    "kew:{token("kew")},paris:{token("kew")}",
+    "Kew/Gardens:{token("kew")}",
+  )
+  curators = "CURATOR_TOKENS=ana:{token("ana")}"
+  scenarios.run(
+    main,
+    autostart: false,
+    settings: ["NO_TLS=1", curators, "PEER_TOKENS={peers}"],
+    () => { expect run_command("--listen 127.0.0.1:8090").exit_code == 2 },
+  )
+}
+
+test "the server won't take tokens in the clear unless it's told to" {
+  curators = "CURATOR_TOKENS=ana:{token("ana")}"
+  scenarios.run(
+    main,
+    autostart: false,
+    settings: [curators, "PEER_TOKENS=kew:{token("kew")}"],
+    () => {
+      outcome = run_command("--listen 127.0.0.1:8090")
+      expect outcome.exit_code == 2 and outcome.stderr.contains("TLS_CERT")
+    },
+  )
 }
 
 test "a caller is told their name and role" {
@@ -111,6 +153,39 @@ test "a stranger is turned away, and the lines after their first aren't run" {
     reply = write_bytes("stranger", "{first_line}\n{hello(token("ana"))}\n{cataloguing}\n", 1s)
     expect reply.bytes().starts_with(`{"error":"bad_token"`) and reply.is_closed()
     expect send("ana", get_specimen("s1")).starts_with(`{"error":"unknown_specimen"`)
+  })
+}
+
+// Runs a server whose tokens are short enough that guessing them is limited.
+fn with_short_tokens(scenario: fn()) {
+  (curators, peers) = ("CURATOR_TOKENS=ana:short-ana", "PEER_TOKENS=kew:short-kew")
+  scenarios.run(
+    main,
+    settings: ["--listen", "127.0.0.1:8090", "NO_TLS=1", curators, peers],
+    scenario,
+  )
+}
+
+// Signs in from a public address. The listener asks for that twice, and the sign-in once.
+fn call_as(name: Str) -> Text {
+  for _ in 0..3 {
+    Net.peer_key.answer_next(net.PeerKey { network: 7, subnet: 7, is_public: true })
+  }
+
+  reply = send("caller", hello("short-{name}"))
+  close("caller")
+  reply
+}
+
+test "only wrong tokens count against an address, and each counts once" {
+  (name, wrong_tries): (Text, Int) = (each("ana", "kew"), each(0, 29))
+  with_short_tokens(() => {
+    for _ in 0..wrong_tries { expect call_as("eve").starts_with(`{"error":"bad_token"`) }
+    for _ in 0..60 { expect call_as(name).starts_with(`{"name":"` + name) }
+
+    // Guessing is still slowed down.
+    for _ in 0..60 { _ = call_as("eve") }
+    expect [call_as("eve"), call_as("eve")].any(it => it.starts_with(`{"error":"unavailable"`))
   })
 }
 
@@ -131,19 +206,44 @@ test "a peer can't do the curator's work" {
   })
 }
 
-test "the server won't start with a shared token or a malformed source" {
-  peers: Text = each(
-    "kew:{token("ana")}",
-    "kew:{token("kew")},paris:{token("kew")}",
-    "Kew/Gardens:{token("kew")}",
-  )
-  curators = "CURATOR_TOKENS=ana:{token("ana")}"
-  scenarios.run(
-    main,
-    autostart: false,
-    settings: ["NO_TLS=1", curators, "PEER_TOKENS={peers}"],
-    () => { expect run_command("--listen 127.0.0.1:8090").exit_code == 2 },
-  )
+test "a malformed request is refused, and the connection stays open" {
+  with_server(() => {
+    for request in [
+      "hello",
+      `{"op":"burn"}`,
+      catalog(["id=s1 place=Bogotá"], family: "rubiaceae"),
+      catalog(["id=s1 plaec=Bogotá"]),
+      catalog(["id=s1 date=Bogotá"]),
+    ] {
+      expect send("ana", request).starts_with(`{"error":"bad_request"`)
+    }
+
+    expect send("ana", catalog(["id=s1 place=Bogotá"])) == ok
+  })
+}
+
+test "a shutdown doesn't wait for an idle caller or a follower" {
+  with_server(() => {
+    _ = send("kew", `{"op":"follow"}`)
+    since = checkpoint()
+    send_sigterm()
+    expect since.exit_codes() == [0]
+    expect checkpoint().at - since.at < 1_000
+  })
+}
+
+// ## The catalog and batches
+
+test "the catalog survives a power failure" {
+  with_server(() => {
+    expect send("ana", get_specimen("s1"))
+      == `{"error":"unknown_specimen","message":"s1 isn't in the catalog"}`
+    expect send("ana", catalog(["id=s1 place=Bogotá"])) == ok
+
+    restart_after_power_loss()
+    expect send("kew", get_specimen("s1"))
+      == `{"specimen":"s1","family":"Rubiaceae","place":{"value":"Bogotá","from":"label"}}`
+  })
 }
 
 test "a batch belongs to the peer that sent it, and a curator can't send one" {
@@ -157,10 +257,6 @@ test "a batch belongs to the peer that sent it, and a curator can't send one" {
     expect send("kew", get_batch("paris/1")).contains(`"value":"Cinchona"`)
   })
 }
-
-fn verdict_in(reply: Str) -> Text { json.parse(reply).at("verdict").text() }
-
-fn verdict_of(batch: Str) -> Text { verdict_in(send("ana", get_batch(batch))) }
 
 test "a peer is told what was adopted, and why not" {
   with_server(() => {
@@ -220,6 +316,54 @@ test "whatever fails, a batch takes effect whole or not at all, and a confirmed 
     expect (was_saved and not reply.contains("unavailable"))
       or (was_dropped and not reply.contains("adopted"))
     expect verdict_in(send("kew", rival)) == "adopted"
+  })
+}
+
+test "a write waits for just one of a peer's, however many it sends, and all of those are taken" {
+  (connections, each_sends) = (each(1, 3, 20), each(1, 2))
+
+  // Each of these writes puts that batch of Paris's in the news.
+  (other, request, batch): (Text, Text, Text) = each(
+    ("ana", reject("paris/1"), "paris/1"),
+    ("paris", submit("2", "s1.name=Cinchona"), "paris/2"),
+  )
+
+  with_server(() => {
+    set_up(kew: each(0, 9))
+    _ = send("paris", submit("1", "s1.name=Cinchona"))
+    for at in 0..connections { _ = send("kew-{at}", hello(token("kew"))) }
+    since = end_of_news()
+
+    set_disk_fault(:slow(1s))
+    for at in 0..connections {
+      for turn in 0..each_sends {
+        field = if turn == 0 { "name" } else { "place" }
+        post("kew-{at}", submit("{at}-{turn}", "s1.{field}=Cinchona"))
+      }
+    }
+
+    post(other, request)
+    wait(2m)
+    _ = receive(other)
+    news = send("ana", get_news(after: since))
+    (earlier, later) = news.cut_text(batch)
+    expect later is not none and earlier.count("kew/") <= 1
+    expect news.count("kew/") == connections * each_sends
+  })
+}
+
+// ## Rulings
+
+test "the curator can list the rankings and what's held" {
+  with_server(() => {
+    set_up(kew: 5)
+    for name in ["kew", "paris"] { _ = send(name, submit("1", "s1.name={name}")) }
+    expect send("ana", `{"op":"rankings"}`)
+      == `{"rankings":[{"source":"kew","rank":5},{"source":"madrid","rank":5},`
+        + `{"source":"paris","family":"Rubiaceae","rank":5}]}`
+    expect send("ana", `{"op":"held","after":"kew/1"}`)
+      == `{"held":[{"batch":"paris/1","verdict":"held","reasons":`
+        + `[{"why":"tied","other":"kew/1","specimen":"s1","field":"name"}]}]}`
   })
 }
 
@@ -315,19 +459,7 @@ test "a peer can't overturn a reject by sending the same value under a new id" {
   })
 }
 
-const paris_adopted = `{"batch":"paris/1","verdict":"adopted","reasons":[]}`
-
-fn end_of_news() -> Int { json.parse(send("ana", `{"op":"news"}`)).at("next").int() }
-
-fn news_after(position: Int) -> Text {
-  json.parse(send("ana", get_news(after: position))).at("news").json()
-}
-
-// A specimen's name and its credit, as in "Cinchona from kew/1".
-fn name_of(specimen: Str) -> Text {
-  reply = json.parse(send("kew", get_specimen(specimen)))
-  "{reply.at("name").at("value").text()} from {reply.at("name").at("from").text()}"
-}
+// ## Withdrawals and confirmations
 
 test "a peer gives way on one field, which it can safely say again, even after a restart" {
   with_server(() => {
@@ -377,8 +509,6 @@ test "a hold for a changed base outlasts a restart, and so does its confirmation
     expect verdict_of("madrid/1") == "adopted"
   })
 }
-
-fn error_in(reply: Str) -> Text { json.parse(reply).at("error").text() }
 
 test "only a batch's own source can withdraw or confirm, and a refusal withdraws nothing" {
   with_server(() => {
@@ -459,14 +589,7 @@ test "whatever fails, a withdrawal and its holds take effect together or not at 
   })
 }
 
-// The reply for a specimen that shows just its label's name. `locked` is a JSON list.
-fn just_the_label(id: Str, locked: Str? = none) -> Text {
-  reply = json.object()
-    .put("specimen", id)
-    .put("family", "Rubiaceae")
-    .raw("name", `{"value":"label","from":"label"}`)
-  if locked is some(fields) { reply.raw("locked", fields).finish() } else { reply.finish() }
-}
+// ## Locks
 
 test "everyone sees which fields are locked, even after a restart, and it's no news" {
   with_server(() => {
@@ -608,22 +731,7 @@ test "a locked value can be replaced by a specimen's last entry, or emptied once
   })
 }
 
-test "the curator can list the rankings and what's held" {
-  with_server(() => {
-    set_up(kew: 5)
-    for name in ["kew", "paris"] { _ = send(name, submit("1", "s1.name={name}")) }
-    expect send("ana", `{"op":"rankings"}`)
-      == `{"rankings":[{"source":"kew","rank":5},{"source":"madrid","rank":5},`
-        + `{"source":"paris","family":"Rubiaceae","rank":5}]}`
-    expect send("ana", `{"op":"held","after":"kew/1"}`)
-      == `{"held":[{"batch":"paris/1","verdict":"held","reasons":`
-        + `[{"why":"tied","other":"kew/1","specimen":"s1","field":"name"}]}]}`
-  })
-}
-
-fn receive(connection: Str) -> Text {
-  write_bytes(connection, "", 1s).bytes().utf8_lossy().trim_end()
-}
+// ## News
 
 test "a follower is told when its batch is beaten, until its next request" {
   with_server(() => {
@@ -642,97 +750,5 @@ test "a follower is told when its batch is beaten, until its next request" {
     expect send("paris", get_news(after: 1)) == beaten
     expect send("ana", reject("kew/1")) == ok
     expect receive("paris") == ""
-  })
-}
-
-// Sends a request, and doesn't wait for its reply.
-fn post(connection: Str, request: Str) { _ = write_bytes(connection, "{request}\n", 1ms) }
-
-test "a write waits for just one of a peer's, however many it sends, and all of those are taken" {
-  (connections, each_sends) = (each(1, 3, 20), each(1, 2))
-
-  // Each of these writes puts that batch of Paris's in the news.
-  (other, request, batch): (Text, Text, Text) = each(
-    ("ana", reject("paris/1"), "paris/1"),
-    ("paris", submit("2", "s1.name=Cinchona"), "paris/2"),
-  )
-
-  with_server(() => {
-    set_up(kew: each(0, 9))
-    _ = send("paris", submit("1", "s1.name=Cinchona"))
-    for at in 0..connections { _ = send("kew-{at}", hello(token("kew"))) }
-    since = end_of_news()
-
-    set_disk_fault(:slow(1s))
-    for at in 0..connections {
-      for turn in 0..each_sends {
-        field = if turn == 0 { "name" } else { "place" }
-        post("kew-{at}", submit("{at}-{turn}", "s1.{field}=Cinchona"))
-      }
-    }
-
-    post(other, request)
-    wait(2m)
-    _ = receive(other)
-    news = send("ana", get_news(after: since))
-    (earlier, later) = news.cut_text(batch)
-    expect later is not none and earlier.count("kew/") <= 1
-    expect news.count("kew/") == connections * each_sends
-  })
-}
-
-test "a shutdown doesn't wait for an idle caller or a follower" {
-  with_server(() => {
-    _ = send("kew", `{"op":"follow"}`)
-    since = checkpoint()
-    send_sigterm()
-    expect since.exit_codes() == [0]
-    expect checkpoint().at - since.at < 1_000
-  })
-}
-
-test "the server won't take tokens in the clear unless it's told to" {
-  curators = "CURATOR_TOKENS=ana:{token("ana")}"
-  scenarios.run(
-    main,
-    autostart: false,
-    settings: [curators, "PEER_TOKENS=kew:{token("kew")}"],
-    () => {
-      outcome = run_command("--listen 127.0.0.1:8090")
-      expect outcome.exit_code == 2 and outcome.stderr.contains("TLS_CERT")
-    },
-  )
-}
-
-// Runs a server whose tokens are short enough that guessing them is limited.
-fn with_short_tokens(scenario: fn()) {
-  (curators, peers) = ("CURATOR_TOKENS=ana:short-ana", "PEER_TOKENS=kew:short-kew")
-  scenarios.run(
-    main,
-    settings: ["--listen", "127.0.0.1:8090", "NO_TLS=1", curators, peers],
-    scenario,
-  )
-}
-
-// Signs in from a public address. The listener asks for that twice, and the sign-in once.
-fn call_as(name: Str) -> Text {
-  for _ in 0..3 {
-    Net.peer_key.answer_next(net.PeerKey { network: 7, subnet: 7, is_public: true })
-  }
-
-  reply = send("caller", hello("short-{name}"))
-  close("caller")
-  reply
-}
-
-test "only wrong tokens count against an address, and each counts once" {
-  (name, wrong_tries): (Text, Int) = (each("ana", "kew"), each(0, 29))
-  with_short_tokens(() => {
-    for _ in 0..wrong_tries { expect call_as("eve").starts_with(`{"error":"bad_token"`) }
-    for _ in 0..60 { expect call_as(name).starts_with(`{"name":"` + name) }
-
-    // Guessing is still slowed down.
-    for _ in 0..60 { _ = call_as("eve") }
-    expect [call_as("eve"), call_as("eve")].any(it => it.starts_with(`{"error":"unavailable"`))
   })
 }
