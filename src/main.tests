@@ -752,3 +752,109 @@ test "a follower is told when its batch is beaten, until its next request" {
     expect receive("paris") == ""
   })
 }
+
+// ## The surprises that README.md warns of
+
+test "taking back an accept leaves the bases that it accepted" {
+  with_server(() => {
+    set_up()
+    expect send("ana", unrank("madrid")) == ok
+    _ = send("madrid", submit("1", "s1.name=junk"))
+    _ = send("kew", submit("1", "s1.name=good"))
+    _ = send("paris", submit("1", "s2.name=p", on: ["madrid/1"]))
+    expect send("ana", accept("paris/1")) == `{"accepted":["madrid/1","paris/1"]}`
+
+    expect send("ana", each(reopen("paris/1"), reject("paris/1"))) == ok
+    expect send("ana", get_batch("madrid/1")).contains(`"decision":"accepted"`)
+    expect verdict_of("madrid/1") == "adopted" and verdict_of("kew/1") == "rejected"
+    expect name_of("s1") == "junk from madrid/1"
+
+    expect send("ana", reopen("madrid/1")) == ok
+    expect verdict_of("madrid/1") == "rejected" and verdict_of("paris/1") == "rejected"
+    expect name_of("s1") == "good from kew/1"
+  })
+}
+
+test "accepting a chain's start holds its accepted end, until that's accepted again" {
+  with_server(() => {
+    set_up()
+    _ = send("kew", submit("1", "s1.name=a"))
+    _ = send("kew", submit("2", "s1.name=b", on: ["kew/1"]))
+    _ = send("kew", submit("3", "s2.name=c", on: ["kew/2"]))
+    expect send("ana", accept("kew/3")) == `{"accepted":["kew/3"]}`
+
+    expect send("ana", accept("kew/1")) == `{"accepted":["kew/1"]}`
+    expect send("ana", `{"op":"held"}`)
+      == `{"held":[{"batch":"kew/2","verdict":"held","reasons":`
+        + `[{"why":"revises_accepted","other":"kew/1","specimen":"s1","field":"name"}]},`
+        + `{"batch":"kew/3","verdict":"held","reasons":[{"why":"builds_on","other":"kew/2"}]}]}`
+    expect name_of("s1") == "a from kew/1"
+
+    expect send("ana", accept("kew/3")) == `{"accepted":["kew/2","kew/3"]}`
+    expect name_of("s1") == "b from kew/2"
+  })
+}
+
+test "a withdrawal can uncover an earlier correction with the value that was rejected" {
+  with_server(() => {
+    set_up()
+    _ = send("kew", submit("1", "s1.name=a"))
+    _ = send("kew", submit("2", "s1.name=b s2.name=c", on: ["kew/1"]))
+    _ = send("kew", submit("3", "s1.name=a", on: ["kew/2"]))
+    expect send("ana", reject("kew/3")) == ok
+    expect name_of("s1") == "b from kew/2"
+
+    _ = send("kew", withdraw("2", "s1.name"))
+    expect name_of("s1") == "a from kew/1"
+    expect ["kew/1", "kew/2", "kew/3"].map(it => verdict_of(it))
+      == ["adopted", "adopted", "rejected"]
+  })
+}
+
+test "a rejected value with an invisible character added isn't a repeat" {
+  with_server(() => {
+    set_up()
+    _ = send("kew", submit("1", "s1.name=Remijia"))
+    expect send("ana", reject("kew/1")) == ok
+    expect verdict_in(send("kew", submit("2", "s1.name=Remijia\u{200b}"))) == "adopted"
+    expect name_of("s1") == "Remijia\u{200b} from kew/2"
+  })
+}
+
+test "a ranking for a misspelled source or family is taken, and changes nothing else" {
+  with_server(() => {
+    set_up()
+    _ = send("kew", submit("1", "s1.name=k"))
+    since = end_of_news()
+    expect send("ana", rank("kwe", 0)) == ok
+    expect send("ana", rank("kew", 0, family: "Rubiacae")) == ok
+
+    rankings = send("ana", `{"op":"rankings"}`)
+    expect rankings.contains(`{"source":"kwe","rank":0}`)
+    expect rankings.contains(`{"source":"kew","family":"Rubiacae","rank":0}`)
+    expect end_of_news() == since and name_of("s1") == "k from kew/1"
+  })
+}
+
+test "a confirmation that's sent again also covers a withdrawal that came in between" {
+  with_server(() => {
+    set_up()
+    _ = send("kew", submit("1", "s1.name=a s1.place=b s1.date=1783"))
+    _ = send("paris", submit("1", "s2.name=p", on: ["kew/1"]))
+    for field in ["s1.name", "s1.place"] {
+      _ = send("kew", withdraw("1", field))
+      expect verdict_of("paris/1") == "held"
+      expect send("paris", confirm("1")) == paris_adopted
+    }
+  })
+}
+
+test "a position past the end of the news is refused only until the news has grown that far" {
+  with_server(() => {
+    set_up()
+    _ = send("kew", submit("1", "s1.name=a"))
+    expect error_in(send("paris", get_news(after: 2))) == "bad_request"
+    _ = send("kew", submit("2", "s2.name=b"))
+    expect send("paris", get_news(after: 2)) == `{"news":[],"next":2,"more":false}`
+  })
+}

@@ -49,11 +49,11 @@ def herbarium(ranks, specimens, label="label", **settings):
     """
     shutil.rmtree("data", ignore_errors=True)
     with server(list(ranks), **settings) as process:
-        ana = Client("ana")
-        ana.catalog(specimens, name=label)
-        for name, rank in ranks.items():
-            if rank is not None:
-                ana.ask("rank", source=name, rank=rank)
+        with contextlib.closing(Client("ana")) as ana:
+            ana.catalog(specimens, name=label)
+            for name, rank in ranks.items():
+                if rank is not None:
+                    ana.ask("rank", source=name, rank=rank)
         yield process
 
 
@@ -86,6 +86,12 @@ def cpu_seconds(process):
     return (int(user) + int(system)) / os.sysconf("SC_CLK_TCK")
 
 
+class Refused(Exception):
+    def __init__(self, reply):
+        super().__init__(reply)
+        self.reply = reply
+
+
 class Client:
     def __init__(self, name, tls=None):
         connection = socket.create_connection(("127.0.0.1", PORT), timeout=120)
@@ -94,6 +100,10 @@ class Client:
         self.socket, self.stream = connection, connection.makefile("rwb")
         self.ask("hello", token=token(name))
 
+    def close(self):
+        self.stream.close()
+        self.socket.close()
+
     def attempt(self, op, **fields):
         self.stream.write(json.dumps({"op": op, **fields}).encode() + b"\n")
         self.stream.flush()
@@ -101,7 +111,8 @@ class Client:
 
     def ask(self, op, **fields):
         reply = self.attempt(op, **fields)
-        assert "error" not in reply, reply
+        if "error" in reply:
+            raise Refused(reply)
         return reply
 
     def submit_all(self, batches):
