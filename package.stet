@@ -6,5 +6,5 @@ limits src/main.stet
   may read $BACKUP_SENT, $TLS_CERT, $TLS_KEY
   may edit $DATA, data
 
-  // The rules in src/state.stet are proved of every change, with no exceptions.
+  // The rules in src/state_checks.stet are proved of every change, with no exceptions.
   nobody may use saved_state.Tx.skip_proof
