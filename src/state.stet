@@ -107,22 +107,30 @@ const other_families = "*"
 // How much of its quota a source has used.
 data Usage { entries: Size }
 
-// The text is the field's name. A cell's proposals are together, oldest first.
-type ProposalKey = (SpecimenId, Text, BatchNumber)
+// In both keys, the text is the field's name. So a cell's corrections are together under its own
+// key, oldest first.
+type CellKey = (SpecimenId, Text)
+type CorrectionKey = (SpecimenId, Text, BatchNumber)
+
+fn cell_key(cell: Cell) -> CellKey { (cell.specimen, cell.field.name) }
+
+fn correction_key(cell: Cell, number: BatchNumber) -> CorrectionKey {
+  (cell.specimen, cell.field.name, number)
+}
 
 pub type State {
   pub specimens: store.Table<SpecimenId, Specimen> = store.Table(),
   batches: store.Table<BatchNumber, Batch, store.InMemory, BatchIndexes> = store.Table(),
-  proposals: store.Table<ProposalKey, Proposal> = store.Table(),
-  withdrawn: store.Table<ProposalKey, Withdrawn> = store.Table(),
+  proposals: store.Table<CorrectionKey, Proposal> = store.Table(),
+  withdrawn: store.Table<CorrectionKey, Withdrawn> = store.Table(),
   usage: store.Table<Source, Usage> = store.Table(),
   standings: store.Table<BatchNumber, Standing, store.InMemory, StandingIndexes> = store.Table(),
   rankings: store.Table<(Source, Text), Ranking> = store.Table(),
   rulings: store.Table<BatchNumber, Ruling> = store.Table(),
   backings: store.Table<BatchNumber, Backing> = store.Table(),
-  spared: store.Table<ProposalKey, Spared> = store.Table(),
+  spared: store.Table<CorrectionKey, Spared> = store.Table(),
   changed_bases: store.Table<BatchNumber, ChangedBases> = store.Table(),
-  locks: store.Table<(SpecimenId, Text), Lock> = store.Table(),
+  locks: store.Table<CellKey, Lock> = store.Table(),
   pub readonly latest_news: Size = 0,
   pub is_upgraded: Bool = false,  // Whether src/upgrade.stet has been run on this data.
 }

@@ -17,7 +17,7 @@ pub fn State.label_of(self, cell: Cell) -> Value? {
 
 // ## Locks
 
-pub fn State.is_locked(self, cell: Cell) -> Bool { @locks.has((cell.specimen, cell.field.name)) }
+pub fn State.is_locked(self, cell: Cell) -> Bool { @locks.has(cell_key(cell)) }
 
 pub fn State.set_locked(edit self, cell: Cell, is_locked: Bool) {
   claim every other: Cell {
@@ -25,7 +25,7 @@ pub fn State.set_locked(edit self, cell: Cell, is_locked: Bool) {
       == if other == cell { is_locked } else { (old self).facts().is_locked(other) }
   }
 
-  key: (SpecimenId, Text) = (cell.specimen, cell.field.name)
+  key = cell_key(cell)
   if is_locked { @locks.put(key, Lock {}) } else { @locks.remove(key) }
 }
 
@@ -125,7 +125,7 @@ pub fn State.cells_corrected_by(self, source: Source) -> List<Cell> {
 }
 
 pub fn State.proposal(self, cell: Cell, number: BatchNumber) -> Proposal {
-  @proposals.get((cell.specimen, cell.field.name, number))
+  @proposals.get(correction_key(cell, number))
     else panic("a batch has a proposal for each of its cells")
 }
 
@@ -133,16 +133,16 @@ pub fn State.proposal(self, cell: Cell, number: BatchNumber) -> Proposal {
 pub fn State.proposals_for(self, cell: Cell) -> List<Proposal> {
   claim if @archive().is_filed() { @archive().lists(cell, result) }
 
-  walk = @proposals.all().under((cell.specimen, cell.field.name))
+  walk = @proposals.all().under(cell_key(cell))
   spec rows = walk.plan.rows
-  prove every key: ProposalKey {
+  prove every key: CorrectionKey {
     if rows.get(key) is some(it) {
       key.0 == cell.specimen and key.1 == cell.field.name and @proposals.row(key) == some(it)
     }
   }
 
   prove if @archive().is_filed() {
-    every key: ProposalKey {
+    every key: CorrectionKey {
       if rows.get(key) is some(it) { @archive().proposal(cell, it.batch) == some(it) }
     }
   }
@@ -183,7 +183,7 @@ pub fn State.add_batch(edit self, take batch: Batch, proposals: [Proposal]) {
       @archive().is_filed()
     }
 
-    @proposals.insert((cell.specimen, cell.field.name, number), proposals[at])
+    @proposals.insert(correction_key(cell, number), proposals[at])
   }
 
   entries = @usage_of(batch.source) + batch.cells.size + batch.bases.size
@@ -203,12 +203,12 @@ pub fn State.withdrawn_count(self, number: BatchNumber) -> Size {
 }
 
 pub fn State.withdrawn_from(self, cell: Cell, number: BatchNumber) -> Withdrawn? {
-  @withdrawn.get((cell.specimen, cell.field.name, number))
+  @withdrawn.get(correction_key(cell, number))
 }
 
 // Oldest batch first.
 pub fn State.withdrawn_for(self, cell: Cell) -> List<Withdrawn> {
-  @withdrawn.all().under((cell.specimen, cell.field.name)).values()
+  @withdrawn.all().under(cell_key(cell)).values()
 }
 
 // Moves the batch's corrections to these cells into the record of withdrawals, and puts it in the
@@ -277,12 +277,10 @@ fn State.withdraw_at(edit self, cell: Cell, number: BatchNumber, left: [Proposal
       }
     }
 
-    if it != @proposal(cell, it.batch) {
-      @proposals.put((cell.specimen, cell.field.name, it.batch), it)
-    }
+    if it != @proposal(cell, it.batch) { @proposals.put(correction_key(cell, it.batch), it) }
   }
 
-  key: ProposalKey = (cell.specimen, cell.field.name, number)
+  key = correction_key(cell, number)
   @proposals.remove(key)
   @withdrawn.insert(key, Withdrawn {
     batch: number,
@@ -334,7 +332,7 @@ pub fn State.set_backed(edit self, number: BatchNumber, is_backed: Bool) {
 }
 
 pub fn State.spared_by(self, cell: Cell, number: BatchNumber) -> List<BatchNumber> {
-  @spared.read((cell.specimen, cell.field.name, number), it => it.batches) else []
+  @spared.read(correction_key(cell, number), it => it.batches) else []
 }
 
 pub fn State.set_spared(
@@ -354,7 +352,7 @@ pub fn State.set_spared(
     }
   }
 
-  key: ProposalKey = (cell.specimen, cell.field.name, number)
+  key = correction_key(cell, number)
   if batches.is_empty() { @spared.remove(key) } else { @spared.put(key, Spared { batches }) }
 }
 

@@ -65,7 +65,7 @@ test "nor can it lose a cell, or have a value changed" {
 test "a withdrawn correction can't come back, or lose its record" {
   var before = ranked_herbarium()
   submit(edit before, "kew/1", "orchid.name=a")
-  key: ProposalKey = ("orchid", "name", BatchNumber(1))
+  key: CorrectionKey = ("orchid", "name", BatchNumber(1))
   proposal = before.proposals.get(key) else panic("it was just sent")
   withdraw(edit before, "kew/1")
 

@@ -1,11 +1,16 @@
 // What claims can know of a State. None of this runs.
 part of state
 
+// This doesn't call `correction_key`, so that a slip there would fail the proofs.
+spec fn key_at(cell: Cell, number: BatchNumber) -> CorrectionKey {
+  (cell.specimen, cell.field.name, number)
+}
+
 // All that the peers have sent.
 pub spec type Archive {
   batches: store.Table<BatchNumber, Batch, store.InMemory, BatchIndexes>,
-  proposals: store.Table<ProposalKey, Proposal>,
-  withdrawn: store.Table<ProposalKey, Withdrawn>,
+  proposals: store.Table<CorrectionKey, Proposal>,
+  withdrawn: store.Table<CorrectionKey, Withdrawn>,
 }
 
 pub spec fn State.archive(self) -> Archive {
@@ -17,16 +22,16 @@ pub spec fn Archive.size(self) -> Int { @batches.count_in(:all) }
 pub spec fn Archive.batch(self, number: BatchNumber) -> Batch? { @batches.row(number) }
 
 pub spec fn Archive.proposal(self, cell: Cell, number: BatchNumber) -> Proposal? {
-  @proposals.row((cell.specimen, cell.field.name, number))
+  @proposals.row(key_at(cell, number))
 }
 
 pub spec fn Archive.is_withdrawn(self, cell: Cell, number: BatchNumber) -> Bool {
-  @withdrawn.row((cell.specimen, cell.field.name, number)) is not none
+  @withdrawn.row(key_at(cell, number)) is not none
 }
 
 // Each proposal is kept under its own batch's number.
 pub spec fn Archive.is_filed(self) -> Bool {
-  every key: ProposalKey {
+  every key: CorrectionKey {
     if @proposals.row(key) is some(it) { it.batch == key.2 }
   }
 }
@@ -116,9 +121,9 @@ pub spec type Facts {
   rankings: store.Table<(Source, Text), Ranking>,
   rulings: store.Table<BatchNumber, Ruling>,
   backings: store.Table<BatchNumber, Backing>,
-  spared: store.Table<ProposalKey, Spared>,
+  spared: store.Table<CorrectionKey, Spared>,
   changed_bases: store.Table<BatchNumber, ChangedBases>,
-  locks: store.Table<(SpecimenId, Text), Lock>,
+  locks: store.Table<CellKey, Lock>,
 }
 
 pub spec fn State.facts(self) -> Facts {
@@ -174,7 +179,7 @@ pub spec fn Facts.decision(self, number: BatchNumber) -> Decision? {
 pub spec fn Facts.is_backed(self, number: BatchNumber) -> Bool { @backings.row(number) is not none }
 
 pub spec fn Facts.spared_by(self, cell: Cell, number: BatchNumber) -> List<BatchNumber> {
-  @spared.row((cell.specimen, cell.field.name, number))?.batches else []
+  @spared.row(key_at(cell, number))?.batches else []
 }
 
 pub spec fn Facts.is_unconfirmed(self, number: BatchNumber) -> Bool {
