@@ -21,7 +21,7 @@ data Options is cli.Cli {
 }
 
 fn serve(options: Options, tokens: access.Tokens, identity: tls.Identity?) {
-  if not database.state().is_upgraded {
+  if not database.state().is_upgraded_for_backing {
     database.change(rules.no_caller(), (state, _) => upgrade.weigh_afresh(edit state))
   }
 

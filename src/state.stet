@@ -99,7 +99,7 @@ data ChangedBases { batches: List<BatchNumber> }
 // replaces.
 data Lock {}
 
-data Ranking { rank: Rank }
+data GivenRank { rank: Rank }
 
 // In a ranking's key, this stands for every family that the source has no other ranking for.
 const other_families = "*"
@@ -125,17 +125,17 @@ pub type State {
   withdrawn: store.Table<CorrectionKey, Withdrawn> = store.Table(),
   usage: store.Table<Source, Usage> = store.Table(),
   standings: store.Table<BatchNumber, Standing, store.InMemory, StandingIndexes> = store.Table(),
-  rankings: store.Table<(Source, Text), Ranking> = store.Table(),
+  rankings: store.Table<(Source, Text), GivenRank> = store.Table(),
   rulings: store.Table<BatchNumber, Ruling> = store.Table(),
   backings: store.Table<BatchNumber, Backing> = store.Table(),
   spared: store.Table<CorrectionKey, Spared> = store.Table(),
   changed_bases: store.Table<BatchNumber, ChangedBases> = store.Table(),
   locks: store.Table<CellKey, Lock> = store.Table(),
   pub readonly latest_news: Size = 0,
-  pub is_upgraded: Bool = false,  // Whether src/upgrade.stet has been run on this data.
+  pub is_upgraded_for_backing: Bool = false,  // Whether src/upgrade.stet has been run.
 }
 
-pub State is store.Tables
+pub State is store.Tables { is_upgraded_for_backing as "is_upgraded" }
 
 pub const database = saved_state.Database<State>.new()
 

@@ -57,7 +57,7 @@ pub fn State.set_rank(edit self, source: Source, family: Family?, rank: Rank?) {
 
   key: (Source, Text) = (source, if family is some(named) { named } else { other_families })
   if rank is some(given) {
-    @rankings.put(key, Ranking { rank: given })
+    @rankings.put(key, GivenRank { rank: given })
   } else {
     @rankings.remove(key)
   }

@@ -118,7 +118,7 @@ pub spec fn Archive.withdraws(self, before: Archive, number: BatchNumber, cells:
 pub spec type Facts {
   pub archive: Archive,
   specimens: store.Table<SpecimenId, Specimen>,
-  rankings: store.Table<(Source, Text), Ranking>,
+  rankings: store.Table<(Source, Text), GivenRank>,
   rulings: store.Table<BatchNumber, Ruling>,
   backings: store.Table<BatchNumber, Backing>,
   spared: store.Table<CorrectionKey, Spared>,

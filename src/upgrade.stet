@@ -22,5 +22,5 @@ pub fn weigh_afresh(edit state: State) {
   repeats.update(edit state, numbers)
   _ = backing.update(edit state, numbers)
   weighing.reweigh_all(edit state)
-  state.is_upgraded = true
+  state.is_upgraded_for_backing = true
 }
