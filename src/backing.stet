@@ -117,7 +117,7 @@ pub proof fn rulings_are_local(was: Facts, now: Facts, ruled: [BatchNumber]) {
 
 // A new batch has no ruling, and nothing builds on it.
 pub proof fn arrival_keeps_step(was: Facts, now: Facts, arrival: BatchNumber) {
-  require is_in_step(was), is_complete(was.archive), now.is_curated_like(was)
+  require is_in_step(was), is_complete(was.archive), now.is_same_but_for(was, [:batches])
   require was.archive.batch(arrival) is none, was.decision(arrival) is none
   require every other: BatchNumber {
     other == arrival or identical(now.archive.batch(other), was.archive.batch(other))

@@ -39,8 +39,7 @@ spec fn would_empty(state: State, entries: [protocol.CatalogEntry], cell: Cell) 
 pub fn catalog(edit state: State, _by: Curator, entries: [protocol.CatalogEntry]) {
   spec was = old state
   claim if is_valid(was) { is_valid(state) }
-  claim state.facts().has_same_withdrawals(was.facts())
-  claim state.facts().has_same_locks(was.facts())
+  claim state.facts().is_same_but_for(was.facts(), [:catalog])
   claim if succeeds { has_entries(state, entries) } else { identical(state, was) }
   claim fails == any cell: Cell { would_empty(was, entries, cell) }
   claim state.facts().keeps_locked_values(was.facts())
@@ -136,7 +135,7 @@ pub fn set_lock(edit state: State, _by: Curator, cell: Cell, is_locked: Bool) {
   claim if fails { identical(state, was) }
 
   // **A lock leaves no mark** on the catalog, a ranking, a ruling or anything that a peer sent.
-  claim state.facts().is_same_but_for_locks(was.facts())
+  claim state.facts().is_same_but_for(was.facts(), [:locks])
 
   // It covers just that one field.
   claim if succeeds {
@@ -157,8 +156,7 @@ pub fn set_lock(edit state: State, _by: Curator, cell: Cell, is_locked: Bool) {
 pub fn rank(edit state: State, _by: Curator, source: Source, family: Family?, rank: Rank?) {
   spec was = old state
   claim if is_valid(was) { is_valid(state) }
-  claim state.facts().has_same_withdrawals(was.facts())
-  claim state.facts().has_same_locks(was.facts())
+  claim state.facts().is_same_but_for(was.facts(), [:rankings])
   claim rank
     == if family is some(named) {
       state.facts().family_ranking(source, named)

@@ -113,7 +113,7 @@ pub fn confirm(edit state: State, peer: Peer, id: LocalId) -> BatchNumber {
   claim if fails { identical(state, before) }
 
   // **It changes nothing that was sent or ruled,** nor the verdict on an accepted batch.
-  claim identical(state.archive(), was.archive) and state.facts().is_curated_like(was)
+  claim state.facts().is_same_but_for(was, [:changed_bases])
   claim if is_valid(before) { weighing.keeps_upheld_verdicts(before, state) }
 
   // **A peer confirms only its own batches,** and all of those in the chain that it names.
@@ -178,7 +178,7 @@ proof fn lifting_is_local(before: State, after: State, lifted: [BatchNumber]) {
   spec was = before.facts()
   spec now = after.facts()
 
-  require is_valid(before), identical(now.archive, was.archive), now.is_curated_like(was)
+  require is_valid(before), now.is_same_but_for(was, [:changed_bases])
   require every number: BatchNumber {
     after.saved_verdict(number) == before.saved_verdict(number)
       and (lifted.has(number) or now.is_unconfirmed(number) == was.is_unconfirmed(number))

@@ -50,8 +50,7 @@ pub fn record(
   claim if fails { identical(state, old state) }
 
   // **A peer can't do the curator's work.**
-  claim state.facts().is_curated_like((old state).facts())
-  claim state.facts().has_same_withdrawals((old state).facts())
+  claim state.facts().is_same_but_for((old state).facts(), [:batches])
 
   // **Nor can it overturn an accept.**
   claim if is_valid(old state) {
@@ -112,8 +111,7 @@ fn add(edit state: State, take batch: Batch, proposals: [Proposal]) {
     is_valid(state) and weighing.keeps_upheld_verdicts(was, state)
   }
 
-  claim state.facts().is_curated_like(was.facts())
-    and state.facts().has_same_withdrawals(was.facts())
+  claim state.facts().is_same_but_for(was.facts(), [:batches])
 
   number = state.next_batch_number()
   state.add_batch(batch, proposals)

@@ -4,7 +4,7 @@ import ./backing
 import ./contests { Clash, Entrant }
 import ./lineage
 import ./repeats
-import ./state { Facts, State }
+import ./state { curators_parts, Facts, peers_parts, State }
 import ./verdicts { Verdict }
 import ./vocabulary { BatchNumber, Cell, Rank, Source }
 
@@ -239,9 +239,7 @@ pub proof fn change_is_local(before: State, after: State, cells: [Cell]) {
   spec was = before.facts()
   spec now = after.facts()
 
-  require is_valid(before),
-    identical(after.archive(), before.archive()),
-    now.has_same_withdrawals(was)
+  require is_valid(before), now.is_same_but_for(was, curators_parts)
   require every number: BatchNumber { after.saved_verdict(number) == before.saved_verdict(number) }
   require every cell: Cell {
     every number: BatchNumber {
@@ -291,7 +289,7 @@ pub proof fn untouched_stays_weighed(before: State, after: State, number: BatchN
   spec was = before.facts()
   spec now = after.facts()
 
-  require is_weighed(before, number), now.is_curated_like(was)
+  require is_weighed(before, number), now.is_same_but_for(was, peers_parts)
   require every other: BatchNumber { after.saved_verdict(other) == before.saved_verdict(other) }
   require identical(now.archive.batch(number), was.archive.batch(number))
   require is_held_for_base(now, number) == is_held_for_base(was, number)
@@ -338,7 +336,7 @@ pub proof fn arrival_is_local(
     identical(now.archive.batch(number), was.archive.batch(number))
   require lineage.is_complete(now.archive)
   require every other: BatchNumber { after.saved_verdict(other) == before.saved_verdict(other) }
-  require now.is_curated_like(was), now.has_same_withdrawals(was)
+  require now.is_same_but_for(was, [:batches])
   require every cell: Cell {
     every other: BatchNumber {
       other == arrival or identical(entrant_at(now, cell, other), entrant_at(was, cell, other))

@@ -150,10 +150,7 @@ pub proof fn arrival_keeps_spares(
   arrival: BatchNumber,
   number: BatchNumber,
 ) {
-  require has_true_spares(was, number),
-    now.is_curated_like(was),
-    now.has_same_withdrawals(was),
-    number < arrival
+  require has_true_spares(was, number), now.is_same_but_for(was, [:batches]), number < arrival
   require every other: BatchNumber {
     other == arrival or identical(now.archive.batch(other), was.archive.batch(other))
   }

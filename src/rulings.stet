@@ -16,8 +16,7 @@ pub data Acceptance is Json { accepted: List<BatchId> }
 // If that wouldn't get it adopted, this fails, and the draft of the State must be discarded.
 pub fn accept(edit state: State, by: Curator, id: BatchId, now: Moment) -> Acceptance {
   claim if is_valid(old state) { is_valid(state) }
-  claim state.facts().has_same_withdrawals((old state).facts())
-  claim state.facts().has_same_locks((old state).facts())
+  claim state.facts().is_same_but_for((old state).facts(), [:rulings])
 
   // If it isn't refused, the batch is accepted and adopted.
   claim if succeeds {
@@ -61,8 +60,7 @@ spec fn rules_only_on(before: State, after: State, id: BatchId) -> Bool {
 // Rejects a batch, and so all that builds on it.
 pub fn reject(edit state: State, by: Curator, id: BatchId, now: Moment) {
   claim if is_valid(old state) { is_valid(state) }
-  claim state.facts().has_same_withdrawals((old state).facts())
-  claim state.facts().has_same_locks((old state).facts())
+  claim state.facts().is_same_but_for((old state).facts(), [:rulings])
   claim rules_only_on(old state, state, id)
   claim if succeeds {
     any number: BatchNumber {
@@ -81,8 +79,7 @@ pub fn reject(edit state: State, by: Curator, id: BatchId, now: Moment) {
 // Takes back the ruling on a batch, which leaves it to the rankings again.
 pub fn reopen(edit state: State, _by: Curator, id: BatchId) {
   claim if is_valid(old state) { is_valid(state) }
-  claim state.facts().has_same_withdrawals((old state).facts())
-  claim state.facts().has_same_locks((old state).facts())
+  claim state.facts().is_same_but_for((old state).facts(), [:rulings])
   claim rules_only_on(old state, state, id)
   claim if succeeds {
     any number: BatchNumber {
@@ -96,9 +93,7 @@ pub fn reopen(edit state: State, _by: Curator, id: BatchId) {
 fn rule_on(edit state: State, batches: [BatchNumber], ruling: Ruling?) {
   spec was = old state
   claim if is_valid(was) { is_valid(state) }
-  claim identical(state.archive(), was.archive())
-    and state.facts().has_same_withdrawals(was.facts())
-    and state.facts().has_same_locks(was.facts())
+  claim state.facts().is_same_but_for(was.facts(), [:rulings])
   claim every number: BatchNumber {
     state.facts().decision(number)
       == if batches.has(number) { ruling?.decision } else { was.facts().decision(number) }

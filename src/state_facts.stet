@@ -139,14 +139,33 @@ pub spec fn State.facts(self) -> Facts {
   }
 }
 
-// The catalog, the rankings, the rulings and the locks are all as they were.
-pub spec fn Facts.is_curated_like(self, before: Facts) -> Bool {
-  identical(@specimens, before.specimens)
-    and identical(@rankings, before.rankings)
-    and identical(@rulings, before.rulings)
-    and identical(@backings, before.backings)
-    and identical(@spared, before.spared)
-    and identical(@locks, before.locks)
+// The parts of the Facts that a request may change. Each table is in exactly one.
+pub type Part =
+  | batches        // The batches and their proposals.
+  | withdrawals    // The record of what's withdrawn.
+  | changed_bases  // Which batches await confirmation.
+  | catalog
+  | rankings
+  | rulings  // With what's stored because of them: which batches are backed or spared.
+  | locks
+
+pub const peers_parts: List<Part> = [:batches, :withdrawals, :changed_bases]
+pub const curators_parts: List<Part> = [:catalog, :rankings, :rulings, :locks]
+
+// Everything outside of these parts is as it was.
+pub spec fn Facts.is_same_but_for(self, before: Facts, parts: [Part]) -> Bool {
+  (parts.has(:batches)
+      or (identical(@archive.batches, before.archive.batches)
+        and identical(@archive.proposals, before.archive.proposals)))
+    and (parts.has(:withdrawals) or identical(@archive.withdrawn, before.archive.withdrawn))
+    and (parts.has(:changed_bases) or identical(@changed_bases, before.changed_bases))
+    and (parts.has(:catalog) or identical(@specimens, before.specimens))
+    and (parts.has(:rankings) or identical(@rankings, before.rankings))
+    and (parts.has(:rulings)
+      or (identical(@rulings, before.rulings)
+        and identical(@backings, before.backings)
+        and identical(@spared, before.spared)))
+    and (parts.has(:locks) or identical(@locks, before.locks))
 }
 
 pub spec fn Facts.family(self, id: SpecimenId) -> Family? { @specimens.row(id)?.family }
@@ -186,24 +205,11 @@ pub spec fn Facts.is_unconfirmed(self, number: BatchNumber) -> Bool {
   @changed_bases.row(number) is some(it) and it.batches.size > 0
 }
 
-pub spec fn Facts.has_same_locks(self, before: Facts) -> Bool { identical(@locks, before.locks) }
-
 // **A locked field never loses its value,** which is its label's.
 pub spec fn Facts.keeps_locked_values(self, before: Facts) -> Bool {
   every cell: Cell {
     if before.is_locked(cell) and before.label(cell) is not none { @label(cell) is not none }
   }
-}
-
-// Nothing is different but which fields are locked.
-pub spec fn Facts.is_same_but_for_locks(self, before: Facts) -> Bool {
-  identical(self, Facts { ..before, locks: @locks })
-}
-
-// The same corrections are withdrawn, and the same batches await confirmation.
-pub spec fn Facts.has_same_withdrawals(self, before: Facts) -> Bool {
-  identical(@archive.withdrawn, before.archive.withdrawn)
-    and identical(@changed_bases, before.changed_bases)
 }
 
 pub spec fn State.saved_verdict(self, number: BatchNumber) -> Verdict? {

@@ -16,7 +16,7 @@ pub fn weigh_afresh(edit state: State) {
   }
 
   claim if policy.is_valid(old state) { policy.is_valid(state) }
-  claim state.facts().has_same_withdrawals(was) and state.facts().has_same_locks(was)
+  claim state.facts().is_same_but_for(was, [:rulings])
 
   numbers = state.all_batches()
   repeats.update(edit state, numbers)

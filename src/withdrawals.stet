@@ -12,7 +12,7 @@ import ./protocol { Withdrawal }
 import ./refusal { Refusal }
 import ./repeats
 import ./revisions
-import ./state { Archive, State }
+import ./state { Archive, peers_parts, State }
 import ./vocabulary { BatchNumber, Cell }
 import ./weighing
 
@@ -31,7 +31,7 @@ pub fn withdraw(edit state: State, peer: Peer, sent: Withdrawal, now: Moment) ->
   claim if fails { identical(state, before) }
 
   // **A peer can't do the curator's work, or overturn it.**
-  claim state.facts().is_curated_like(was)
+  claim state.facts().is_same_but_for(was, peers_parts)
   claim if is_valid(before) { weighing.keeps_upheld_verdicts(before, state) }
 
   // **Only its own source withdraws a correction.** Just those that it names go, and none returns.
@@ -111,7 +111,8 @@ fn take_out(edit state: State, number: BatchNumber, cells: [Cell], now: Moment) 
   spec before = old state
   spec was = before.facts()
   spec is_sound = is_valid(before) and not is_upheld(was, number)
-  claim state.archive().withdraws(was.archive, number, cells) and state.facts().is_curated_like(was)
+  claim state.archive().withdraws(was.archive, number, cells)
+    and state.facts().is_same_but_for(was, peers_parts)
   claim if is_sound {
     is_valid(state) and weighing.keeps_upheld_verdicts(before, state)
   }

@@ -212,7 +212,7 @@ spec fn is_withdrawal(after: State, before: State, number: BatchNumber, cells: [
   (was, now) = (before.facts(), after.facts())
   is_valid(before)
     and not is_upheld(was, number)
-    and now.is_curated_like(was)
+    and now.is_same_but_for(was, peers_parts)
     and now.archive.withdraws(was.archive, number, cells)
     and is_in_order(now.archive)
     and has_same_chains(now.archive, was.archive)
