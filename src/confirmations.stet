@@ -2,7 +2,7 @@
 // built on its batch, until they confirm it.
 import ./access { Peer }
 import ./backing
-import ./intake
+import ./chains
 import ./lineage { builds_on, is_complete }
 import ./policy { is_valid }
 import ./reasons { max_reasons }
@@ -54,7 +54,7 @@ fn find_relying(state: State, number: BatchNumber) -> List<BatchNumber> {
 
   source = state.source_of(number)
   var relying = List<BatchNumber>()
-  dependents = find_dependents(state, number)
+  dependents = chains.find_dependents(state, number)
   for later in dependents {
     invariant every it: BatchNumber {
       relying.has(it)
@@ -67,41 +67,6 @@ fn find_relying(state: State, number: BatchNumber) -> List<BatchNumber> {
   }
 
   relying
-}
-
-// Returns all that builds on this batch, however far back.
-fn find_dependents(state: State, number: BatchNumber) -> Set<BatchNumber> {
-  spec archive = state.archive()
-  claim if is_complete(archive) {
-    every later: BatchNumber { result.has(later) == builds_on(archive, later, number) }
-  }
-
-  var found = Set<BatchNumber>(), due = state.dependents_of(number)
-  while due.pop() is some(later) {
-    invariant if is_complete(archive) {
-      every it: BatchNumber {
-        if found.has(it) or due.has(it) { builds_on(archive, it, number) }
-      }
-    }
-
-    invariant every it: BatchNumber {
-      if archive.batch(it) is some(batch) {
-        every base in batch.bases {
-          if base == number or found.has(base) { found.has(it) or due.has(it) }
-        }
-      }
-    }
-
-    if found.add(later) { due.extend(state.dependents_of(later)) }
-  }
-
-  prove every later: BatchNumber {
-    if builds_on(archive, later, number) { found.has(later) }
-  } by {
-    lineage.closed_set_has_dependents(archive, found, later, number)
-  }
-
-  found
 }
 
 // Lifts the holds on the peer's batch, and on its own batches that this builds on. Returns the
@@ -156,7 +121,7 @@ fn unconfirmed_chain(state: State, peer: Peer, number: BatchNumber) -> List<Batc
   }
 
   var unconfirmed = List<BatchNumber>()
-  chain = intake.find_chain(state, [number], BatchNumber(1))
+  chain = chains.find_whole(state, number)
   for link in chain {
     invariant every it: BatchNumber {
       unconfirmed.has(it)

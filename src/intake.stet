@@ -1,8 +1,9 @@
 // Records a peer's batch, whole or not at all, and has it weighed.
 import ./access { Peer }
 import ./backing
+import ./chains
 import ./contests { Proposal }
-import ./lineage { is_in_chain, is_in_order }
+import ./lineage { is_in_order }
 import ./policy { is_valid }
 import ./protocol { Correction, Submission }
 import ./refusal { Refusal }
@@ -208,7 +209,12 @@ fn propose(
   }
 
   earlier = cells.map(cell => proposals_with_room(state, peer, cell))
-  chain = find_chain(state, bases, oldest_differing(earlier, corrections))
+  chain = if oldest_differing(earlier, corrections) is some(oldest) {
+    chains.find_back_to(state, bases, oldest)
+  } else {
+    Set<BatchNumber>()
+  }
+
   number = state.next_batch_number()
   var proposals = List<Proposal>()
   for at, cell in cells {
@@ -274,56 +280,4 @@ fn proposals_with_room(state: State, peer: Peer, cell: Cell) -> List<Proposal> {
   }
 
   earlier
-}
-
-// Returns these bases and all that they build on, but only as far back as `oldest`, so that a long
-// chain costs nothing when its new batch differs from no earlier one.
-pub fn find_chain(state: State, bases: [BatchNumber], oldest: BatchNumber?) -> Set<BatchNumber> {
-  spec archive = state.archive()
-  claim if lineage.is_complete(archive) {
-    every number in result { is_in_chain(archive, bases, number) }
-  }
-
-  claim every number: BatchNumber {
-    if oldest is some(first) and number >= first and is_in_chain(archive, bases, number) {
-      result.has(number)
-    }
-  }
-
-  var chain = Set<BatchNumber>(), due = copy bases
-  limit = oldest else return chain
-  while due.pop() is some(number) {
-    invariant if lineage.is_complete(archive) {
-      every it in due { is_in_chain(archive, bases, it) }
-    }
-
-    invariant every base in bases { base < limit or chain.has(base) or due.has(base) }
-    invariant every it in chain {
-      if archive.batch(it) is some(batch) {
-        every base in batch.bases { base < limit or chain.has(base) or due.has(base) }
-      }
-    }
-
-    prove every last in bases {
-      every first: BatchNumber {
-        if lineage.builds_on(archive, last, number) and lineage.builds_on(archive, number, first) {
-          lineage.builds_on(archive, last, first)
-        }
-      }
-    } by {
-      lineage.building_is_transitive(archive, last, number, first)
-    }
-
-    if number >= limit and chain.add(number) { due.extend(state.bases_of(number)) }
-  }
-
-  prove every base in bases {
-    every number: BatchNumber {
-      if number >= limit and lineage.builds_on(archive, base, number) { chain.has(number) }
-    }
-  } by {
-    lineage.closed_set_has_chain(archive, chain, limit, base, number)
-  }
-
-  chain
 }

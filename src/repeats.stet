@@ -1,7 +1,7 @@
 // A curator's rejection holds the batches in which its source says the same, but spares those that
 // the rejected batch builds on. Its chain may be long, so they're found once, as it's rejected.
+import ./chains
 import ./contests { Proposal }
-import ./intake
 import ./lineage { builds_on, is_complete }
 import ./state { Archive, Facts, State }
 import ./vocabulary { BatchNumber, Cell }
@@ -75,7 +75,8 @@ fn find_spared(edit state: State, number: BatchNumber) {
 
   batch = state.batch(number)
   alike = batch.cells.map(cell => saying_the_same(state, cell, number))
-  chain = intake.find_chain(state, batch.bases, oldest_of(alike))
+  oldest = oldest_of(alike) else return  // It has no corrections left.
+  chain = chains.find_back_to(state, batch.bases, oldest)
   for at, cell in batch.cells {
     invariant if is_sound {
       every i in 0..at { has_true_spares_at(state.facts(), batch.cells[i], number) }
