@@ -3,12 +3,14 @@ import ./access
 import ./commands
 import ./confirmations
 import ./intake
-import ./protocol { CatalogEntry, Correction, Submission, Withdrawal }
+import ./protocol { CatalogEntry, Submission, Withdrawal }
 import ./queries
 import ./reasons
 import ./rulings
 import ./state { State }
-import ./vocabulary { BatchNumber, BatchId, Cell, Family, Field, Rank, Source, SpecimenId, Value }
+import ./vocabulary {
+  BatchNumber, BatchId, Cell, Correction, Family, Field, Rank, Source, SpecimenId, Value,
+}
 import ./withdrawals
 
 pub fn value(text: Str) -> Value { Value.read(text) else panic("not a value") }

@@ -5,11 +5,11 @@ import ./chains
 import ./contests { Proposal }
 import ./lineage { is_in_order }
 import ./policy { is_valid }
-import ./protocol { Correction, Submission }
+import ./protocol { Submission }
 import ./refusal { Refusal }
 import ./repeats
 import ./state { Archive, Batch, State }
-import ./vocabulary { BatchId, BatchNumber, Cell }
+import ./vocabulary { BatchId, BatchNumber, Cell, Correction }
 import ./weighing
 
 // Weighing a field takes time for each pair of its corrections, so no one peer may pile them up.
@@ -76,7 +76,7 @@ pub fn record(
   bases = find_bases(state, sent.builds_on)
   corrections = sent.corrections.sorted_by(it => (it.specimen[..], it.field.name))
   if state.find_batch(id) is some(number) {
-    if state.batch(number).bases == bases and corrections_of(state, number) == corrections {
+    if state.batch(number).bases == bases and state.corrections_as_sent(number) == corrections {
       return number
     }
 
@@ -144,15 +144,6 @@ fn add(edit state: State, take batch: Batch, proposals: [Proposal]) {
   }
 
   weighing.weigh_arrival(edit state, number)
-}
-
-// A batch's corrections as they were sent, in order of specimen and then field.
-pub fn corrections_of(state: State, number: BatchNumber) -> List<Correction> {
-  state.batch(number).cells_as_sent().map(cell => Correction {
-    specimen: cell.specimen,
-    field: cell.field,
-    value: state.withdrawn_from(cell, number)?.value else state.proposal(cell, number).value,
-  })
 }
 
 // Returns the numbers of these batches, in order and once each.

@@ -1,7 +1,7 @@
 // The requests, each of which is one line of JSON. README.md describes them.
 import json { Json }
 import ./refusal { Refusal }
-import ./vocabulary { BatchId, Cell, Family, Field, LocalId, Rank, Source, SpecimenId, Value }
+import ./vocabulary { BatchId, Cell, Correction, Family, LocalId, Rank, Source, SpecimenId, Value }
 
 const max_items = 1_000
 
@@ -50,10 +50,6 @@ pub data Submission { id: LocalId, builds_on: List<BatchId> = [], corrections: L
     1 <= corrections.size <= max_items, "must have 1 to 1000 corrections",
     has_distinct_cells(corrections), "can correct a specimen's field only once",
     corrections.all(it => it.value.is_visible()), "can't have a blank value"
-
-pub data Correction { specimen: SpecimenId, field: Field, value: Value }
-  where field is not :date or value.is_date(),
-    "must have a date such as 1940, 1940-02 or 1940-02-29"
 
 fn has_distinct_cells(corrections: [Correction]) -> Bool {
   Set.of(corrections.map(it => (it.specimen, it.field))).size == corrections.size

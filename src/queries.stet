@@ -4,13 +4,12 @@ import json { Json }
 import ./access { Curator }
 import ./contests { Proposal }
 import ./guarantees
-import ./intake
 import ./lineage
 import ./policy { is_valid }
-import ./protocol { Correction, Ranking }
+import ./protocol { Ranking }
 import ./reasons { Outcome }
 import ./state { Ruling, State }
-import ./vocabulary { BatchId, BatchNumber, Cell, Family, Field, SpecimenId, Value }
+import ./vocabulary { BatchId, BatchNumber, Cell, Correction, Family, Field, SpecimenId, Value }
 
 const held_per_page = 50
 
@@ -304,7 +303,7 @@ pub fn batch(state: State, id: BatchId) -> BatchReply {
     ruling: state.ruling_on(number),
     received: state.batch(number).received,
     builds_on: state.bases_of(number).map(base => state.id_of(base)),
-    corrections: intake.corrections_of(state, number).map(it => ListedCorrection {
+    corrections: state.corrections_as_sent(number).map(it => ListedCorrection {
       sent: format.Flat(it),
       withdrawn: state.withdrawn_from(Cell { specimen: it.specimen, field: it.field }, number)?.at,
     }),

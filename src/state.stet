@@ -9,7 +9,9 @@ import ./contests { Proposal }
 import ./policy
 import ./refusal { Refusal }
 import ./verdicts { Verdict }
-import ./vocabulary { BatchId, BatchNumber, Cell, Family, Field, Rank, Source, SpecimenId, Value }
+import ./vocabulary {
+  BatchId, BatchNumber, Cell, Correction, Family, Field, Rank, Source, SpecimenId, Value,
+}
 
 // A specimen as the curator catalogued it, with what its own label says.
 pub data Specimen { family: Family, name: Value?, place: Value?, date: Value? }
@@ -37,7 +39,7 @@ pub data Batch {
 pub data Withdrawn { batch: BatchNumber, source: Source, value: Value, at: Moment }
 
 // In order of specimen and then field.
-pub fn Batch.cells_as_sent(self) -> List<Cell> {
+fn Batch.cells_as_sent(self) -> List<Cell> {
   (@cells + @withdrawn).sorted_by(it => (it.specimen[..], it.field.name))
 }
 

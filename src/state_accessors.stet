@@ -150,6 +150,15 @@ pub fn State.proposals_for(self, cell: Cell) -> List<Proposal> {
   walk.values()
 }
 
+// Including any that are withdrawn, in order of specimen and then field.
+pub fn State.corrections_as_sent(self, number: BatchNumber) -> List<Correction> {
+  @batch(number).cells_as_sent().map(cell => Correction {
+    specimen: cell.specimen,
+    field: cell.field,
+    value: @withdrawn_from(cell, number)?.value else @proposal(cell, number).value,
+  })
+}
+
 pub fn State.usage_of(self, source: Source) -> Size { @usage.get(source)?.entries else 0 }
 
 pub fn State.next_batch_number(self) -> BatchNumber { BatchNumber(@batches.size() + 1) }

@@ -31,6 +31,10 @@ pub type Field = name | place | date
 // One field of one specimen, which is what corrections compete for.
 pub data Cell { specimen: SpecimenId, field: Field }
 
+pub data Correction { specimen: SpecimenId, field: Field, value: Value }
+  where field is not :date or value.is_date(),
+    "must have a date such as 1940, 1940-02 or 1940-02-29"
+
 // A name, a place or a date.
 pub type Value { pub readonly written: Text }
 
