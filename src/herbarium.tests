@@ -1,10 +1,12 @@
 // Helpers for tests that work on a State, with no server around it.
 import ./access
-import ./commands
+import ./catalog
 import ./confirmations
 import ./intake
+import ./locks
 import ./protocol { CatalogEntry, Submission, Withdrawal }
 import ./queries
+import ./rankings
 import ./reasons
 import ./rulings
 import ./state { State }
@@ -17,7 +19,7 @@ pub fn value(text: Str) -> Value { Value.read(text) else panic("not a value") }
 
 pub fn file_under(edit state: State, id: SpecimenId, family: Family) {
   entry = CatalogEntry { id, family, name: value("unnamed"), place: none, date: none }
-  commands.catalog(edit state, access.curator(), [entry])
+  catalog.put(edit state, access.curator(), [entry])
 }
 
 // A herbarium with two orchids and a coffee plant.
@@ -30,15 +32,15 @@ pub fn small_herbarium() -> State {
 }
 
 pub fn rank(edit state: State, source: Source, rank: Rank?, family: Family? = none) {
-  commands.rank(edit state, access.curator(), source, family, rank)
+  rankings.set(edit state, access.curator(), source, family, rank)
 }
 
 pub fn lock(edit state: State, specimen: SpecimenId, field: Field) {
-  commands.set_lock(edit state, access.curator(), Cell { specimen, field }, true)
+  locks.set(edit state, access.curator(), Cell { specimen, field }, true)
 }
 
 pub fn unlock(edit state: State, specimen: SpecimenId, field: Field) {
-  commands.set_lock(edit state, access.curator(), Cell { specimen, field }, false)
+  locks.set(edit state, access.curator(), Cell { specimen, field }, false)
 }
 
 // A small herbarium where Kew is trusted most, Paris and Madrid equally, and Lima least.

@@ -3,7 +3,7 @@
 import random
 import server/saved_state
 import ./access { curator }
-import ./commands
+import ./catalog
 import ./herbarium {
   accept, confirm, lock, rank, reject, reopen, small_herbarium, submit, unlock, value, withdraw,
 }
@@ -344,12 +344,12 @@ fn refile(edit state: State, edit model: Model, edit rng: random.Rng) {
     .flat_map(entry => Field.all.map(field => Cell { specimen: entry.id, field }))
     .filter(cell => model.locks.has(cell) and model.labels.has(cell) and not draft.labels.has(cell))
   if emptied.first() is some(cell) {
-    expect commands.catalog(edit state, curator(), entries) fails Refusal {
+    expect catalog.put(edit state, curator(), entries) fails Refusal {
       error: :blocked,
       message: "the {cell.field.name} of {cell.specimen} is locked, so give it a value or unlock it",
     }
   } else {
-    commands.catalog(edit state, curator(), entries)
+    catalog.put(edit state, curator(), entries)
     model = draft
   }
 }

@@ -10,12 +10,14 @@ import server/rules
 import server/saved_state
 import server/slots
 import ./access { Caller, Curator, Peer }
-import ./commands
+import ./catalog
 import ./confirmations
 import ./intake
+import ./locks
 import ./news
 import ./protocol
 import ./queries
+import ./rankings
 import ./reasons
 import ./refusal { Refusal }
 import ./rulings
@@ -100,16 +102,15 @@ fn push_news(edit connection: listener.Connection, caller: Caller, after: Size) 
 
 fn respond(caller: Caller, line: [u8], quota: Int, edit following: Size?) -> Text {
   match in_turn(caller, :parsing, () => protocol.parse(line)) {
-    :catalog(it) => curate(caller, (state, by, _) => commands.catalog(edit state, by, it.specimens))
+    :catalog(it) => curate(caller, (state, by, _) => catalog.put(edit state, by, it.specimens))
     :rank(it) =>
-      curate(caller, (state, by, _) => commands.rank(edit state, by, it.source, it.family, it.rank))
+      curate(caller, (state, by, _) => rankings.set(edit state, by, it.source, it.family, it.rank))
     :unrank(it) =>
-      curate(caller, (state, by, _) => commands.rank(edit state, by, it.source, it.family, none))
+      curate(caller, (state, by, _) => rankings.set(edit state, by, it.source, it.family, none))
     :reject(it) => curate(caller, (state, by, now) => rulings.reject(edit state, by, it.batch, now))
     :reopen(it) => curate(caller, (state, by, _) => rulings.reopen(edit state, by, it.batch))
-    :lock(cell) => curate(caller, (state, by, _) => commands.set_lock(edit state, by, cell, true))
-    :unlock(cell) =>
-      curate(caller, (state, by, _) => commands.set_lock(edit state, by, cell, false))
+    :lock(cell) => curate(caller, (state, by, _) => locks.set(edit state, by, cell, true))
+    :unlock(cell) => curate(caller, (state, by, _) => locks.set(edit state, by, cell, false))
     :accept(it) => {
       by = caller.as_curator()
       json.encode(change(caller, (state, now) => rulings.accept(edit state, by, it.batch, now)))

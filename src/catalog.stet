@@ -1,11 +1,10 @@
-// The curator's requests that write. Each edits a draft of the State, which is discarded if the
-// request is refused.
+// The curator's catalog, which gives each specimen its family and its label.
 import ./access { Curator }
 import ./policy { is_valid }
 import ./protocol
 import ./refusal { Refusal }
 import ./state { Specimen, State }
-import ./vocabulary { BatchNumber, Cell, Family, Field, Rank, Source, SpecimenId }
+import ./vocabulary { Cell, Field, SpecimenId }
 import ./weighing
 
 // Each of these specimens has the family and the label of its last entry.
@@ -36,7 +35,7 @@ spec fn would_empty(state: State, entries: [protocol.CatalogEntry], cell: Cell) 
 }
 
 // Adds specimens, or replaces their families and labels. A lock then guards the new label.
-pub fn catalog(edit state: State, _by: Curator, entries: [protocol.CatalogEntry]) {
+pub fn put(edit state: State, _by: Curator, entries: [protocol.CatalogEntry]) {
   spec was = old state
   claim if is_valid(was) { is_valid(state) }
   claim state.facts().is_same_but_for(was.facts(), [:catalog])
@@ -125,62 +124,4 @@ fn cells_of(specimen: SpecimenId) -> List<Cell> {
   claim every cell: Cell { result.has(cell) == (cell.specimen == specimen) }
 
   Field.all.map(field => Cell { specimen, field })
-}
-
-// Locks a field to its label or unlocks it, which applies to the batches that have already arrived
-// too.
-pub fn set_lock(edit state: State, _by: Curator, cell: Cell, is_locked: Bool) {
-  spec was = old state
-  claim if is_valid(was) { is_valid(state) }
-  claim if fails { identical(state, was) }
-
-  // **A lock leaves no mark** on the catalog, a ranking, a ruling or anything that a peer sent.
-  claim state.facts().is_same_but_for(was.facts(), [:locks])
-
-  // It covers just that one field.
-  claim if succeeds {
-    every other: Cell {
-      state.facts().is_locked(other)
-        == if other == cell { is_locked } else { was.facts().is_locked(other) }
-    }
-  }
-
-  _ = state.specimen(cell.specimen)
-  if state.is_locked(cell) == is_locked { return }
-  state.set_locked(cell, is_locked)
-  proof if is_valid(was) { policy.change_is_local(was, state, [cell]) }
-  weighing.reweigh_cells(edit state, [cell])
-}
-
-// Sets or removes a ranking, which applies to the batches that have already arrived too.
-pub fn rank(edit state: State, _by: Curator, source: Source, family: Family?, rank: Rank?) {
-  spec was = old state
-  claim if is_valid(was) { is_valid(state) }
-  claim state.facts().is_same_but_for(was.facts(), [:rankings])
-  claim rank
-    == if family is some(named) {
-      state.facts().family_ranking(source, named)
-    } else {
-      state.facts().general_ranking(source)
-    }
-
-  state.set_rank(source, family, rank)
-  corrected = state.cells_corrected_by(source)
-  cells = if family is some(named) { cells_in_family(state, corrected, named) } else { corrected }
-
-  proof if is_valid(was) { policy.change_is_local(was, state, cells) }
-  weighing.reweigh_cells(edit state, cells)
-}
-
-fn cells_in_family(state: State, take cells: List<Cell>, family: Family) -> List<Cell> {
-  claim every cell in old cells {
-    if state.facts().family(cell.specimen) == some(family) { result.has(cell) }
-  }
-
-  var found = List<Cell>()
-  for cell in take cells {
-    if state.family_of(cell) == family { found.push(cell) }
-  }
-
-  found
 }
