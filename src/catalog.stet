@@ -90,7 +90,7 @@ fn first_emptied(state: State, entries: [protocol.CatalogEntry]) -> Cell? {
   }
 
   for at, entry in entries {
-    emptied = cells_of(entry.id).first_where(it => {
+    emptied = cells_of_specimen(entry.id).first_where(it => {
       state.is_locked(it)
         and state.label_of(it) is not none
         and specimen_in(entry).label(it.field) is none
@@ -116,11 +116,12 @@ fn cells_upset_by(state: State, id: SpecimenId, after: Specimen) -> List<Cell> {
   }
 
   before = state.specimens.get(id) else return []
-  if before.family != after.family { return cells_of(id) }
-  cells_of(id).filter(it => before.label(it.field) != after.label(it.field) and state.is_locked(it))
+  if before.family != after.family { return cells_of_specimen(id) }
+  cells_of_specimen(id)
+    .filter(it => before.label(it.field) != after.label(it.field) and state.is_locked(it))
 }
 
-fn cells_of(specimen: SpecimenId) -> List<Cell> {
+fn cells_of_specimen(specimen: SpecimenId) -> List<Cell> {
   claim every cell: Cell { result.has(cell) == (cell.specimen == specimen) }
 
   Field.all.map(field => Cell { specimen, field })

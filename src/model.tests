@@ -494,7 +494,7 @@ fn expect_same_traces(state: State, model: Model, fates: [Fate]) {
       some("{sent.id} {text} {fates[at].name} {revised}")
     })
 
-    reply = queries.provenance(state, cell)
+    reply = queries.trace(state, cell)
     expect reply.history.map(it => "{it.batch} {it.value} {it.verdict} {it.revises}") == expected
     expect reply.label?.written == model.labels.get(cell)
     expect reply.current == queries.current_value(state, cell)

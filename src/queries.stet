@@ -246,7 +246,7 @@ pub data TraceEntry {
 }
 
 // Everything that has been said about one field, oldest first.
-pub fn provenance(state: State, cell: Cell) -> TraceReply {
+pub fn trace(state: State, cell: Cell) -> TraceReply {
   claim if succeeds and is_valid(state) {
     is_shown(state, cell, result.current) and result.label == label_at(state, cell)
   }

@@ -56,7 +56,7 @@ test "a trace has every correction to a field, with its source and its fate" {
   submit(edit state, "paris/1", "orchid.name=a orchid.place=x")
   submit(edit state, "lima/1", "orchid.name=b")
   submit(edit state, "kew/1", "orchid.name=c", ["paris/1"])
-  reply = provenance(state, Cell { specimen: "orchid", field: :name })
+  reply = trace(state, Cell { specimen: "orchid", field: :name })
   expect reply.label?.written == "unnamed" and reply.current?.from == "kew/1"
   expect reply.history.map(it => "{it.batch} {it.value} {it.verdict} {it.revises.join(",")}")
     == ["paris/1 a adopted ", "lima/1 b rejected ", "kew/1 c adopted paris/1"]
@@ -76,7 +76,7 @@ test "a withdrawn correction keeps its place in its batch and its trace, and its
     `{"specimen":"vanilla","field":"name","value":"c"}`,
   ]
 
-  history = provenance(state, Cell { specimen: "orchid", field: :name }).history
+  history = trace(state, Cell { specimen: "orchid", field: :name }).history
   expect history.map(it => "{it.batch} {it.value} {it.verdict} {it.revises.join(",")}")
     == ["paris/1 a adopted ", "kew/1 k withdrawn ", "lima/1 z rejected paris/1"]
   expect history.map(it => it.withdrawn) == [none, Moment.from_seconds(1), none]

@@ -117,12 +117,12 @@ fn rule_on(edit state: State, batches: [BatchNumber], ruling: Ruling?) {
   proof if is_valid(was) { backing.rulings_are_local(was.facts(), found, batches) }
   touched = backing.update(edit state, batches) + batches
   proof if is_valid(was) { repeats.rulings_are_local(found, state.facts(), []) }
-  cells = cells_of(state, touched)
+  cells = cells_of_batches(state, touched)
   proof if is_valid(was) { policy.change_is_local(was, state, cells) }
   weighing.reweigh_cells(edit state, cells)
 }
 
-fn cells_of(state: State, batches: [BatchNumber]) -> List<Cell> {
+fn cells_of_batches(state: State, batches: [BatchNumber]) -> List<Cell> {
   claim every number in batches {
     state.archive().batch(number) is some(batch) and every cell in batch.cells { result.has(cell) }
   }

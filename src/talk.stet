@@ -130,7 +130,7 @@ fn respond(caller: Caller, line: [u8], quota: Int, edit following: Size?) -> Tex
       following = page.next
       json.encode(page)
     }
-    :trace(cell) => look_up(caller, state => json.encode(queries.provenance(state, cell)))
+    :trace(cell) => look_up(caller, state => json.encode(queries.trace(state, cell)))
     :batch(about) => look_up(caller, state => json.encode(queries.batch(state, about.batch)))
     :specimen(about) =>
       look_up(caller, state => json.encode(queries.specimen(state, about.specimen)))

@@ -336,7 +336,7 @@ pub fn assess(state: State, number: BatchNumber) -> Assessment {
 
 // Remembers each cell's entrants until all of the batches that meet there have been assessed.
 // Keeping them any longer could take as much memory again as the stored values do.
-type Assessor { contests: Map<Cell, Contest> = Map() }
+type Assessor { by_cell: Map<Cell, Contest> = Map() }
 
 data Contest { entrants: List<Entrant>, assessed: Size = 0 }
 
@@ -362,10 +362,10 @@ fn Assessor.assess(edit self, state: State, number: BatchNumber) -> Assessment {
     }
 
     edit contest =
-      @contests.get_or_insert_by(cell, () => Contest { entrants: entrants_for(state, cell) })
+      @by_cell.get_or_insert_by(cell, () => Contest { entrants: entrants_for(state, cell) })
     assessment.add_cell(proof_only(facts), number, cell, contest.entrants, edit seen)
     contest.assessed += 1
-    if contest.assessed == contest.entrants.size { _ = @contests.swap_remove(cell) }
+    if contest.assessed == contest.entrants.size { _ = @by_cell.swap_remove(cell) }
   }
 
   prove if is_sound {

@@ -1,6 +1,6 @@
 import ./herbarium { file_under, rank, ranked_herbarium, submit, verdicts_in }
 
-test "a more trusted rival withdraws a whole chain, however late it comes" {
+test "a more trusted rival brings down a whole chain, however late it comes" {
   var state = ranked_herbarium()
   submit(edit state, "paris/1", "orchid.name=a coffee.place=b")
   submit(edit state, "madrid/1", "vanilla.name=c", ["paris/1"])

@@ -11,7 +11,7 @@ import ./policy { clash_at, is_valid }
 import ./protocol { Withdrawal }
 import ./refusal { Refusal }
 import ./repeats
-import ./revisions
+import ./after_withdrawal
 import ./state { Archive, peers_parts, State }
 import ./vocabulary { BatchNumber, Cell }
 import ./weighing
@@ -186,10 +186,10 @@ fn left_at(
   claim if is_sound { are_left(archive, cell, number, result) }
 
   (gone, proposals) = (state.proposal(cell, number), state.proposals_for(cell))
-  left = revisions.without(gone, proposals, bases)
+  left = after_withdrawal.without(gone, proposals, bases)
   prove every now in left {
     every was in proposals {
-      if is_sound and revisions.is_mended(gone, proposals, bases, was, now) {
+      if is_sound and after_withdrawal.is_mended(gone, proposals, bases, was, now) {
         is_left(archive, cell, number, now)
       }
     }

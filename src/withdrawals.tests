@@ -56,7 +56,7 @@ test "what a withdrawn correction revised is then revised by the next in its cha
   expect verdicts_in(state) == "adopted adopted rejected"
   expect names(state, "s1") == ["a from paris/1"]
   expect why(state, "lima/1") == ["revises_more_trusted paris/1 s1"]
-  history = queries.provenance(state, Cell { specimen: "s1", field: :name }).history
+  history = queries.trace(state, Cell { specimen: "s1", field: :name }).history
   expect history.map(it => it.revises.join(",")) == ["", "", "paris/1"]
 
   confirm(edit state, "lima/1")

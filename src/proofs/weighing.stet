@@ -42,7 +42,7 @@ spec fn Grounds.are_true(self, facts: Facts, number: BatchNumber) -> Bool {
 
 // What it remembers is what it would work out again.
 spec fn Assessor.is_fresh(self, facts: Facts) -> Bool {
-  every cell, contest in @contests { are_entrants(facts, cell, contest.entrants) }
+  every cell, contest in @by_cell { are_entrants(facts, cell, contest.entrants) }
 }
 
 // These are all of the cell's entrants and no others.

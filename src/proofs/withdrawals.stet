@@ -20,11 +20,11 @@ proof fn reaching_is_building(
 ) {
   require is_complete(archive), are_bases(archive, bases), archive.batch(later) is not none
   decreases max(Int(later), 0)
-  claim revisions.reaches(bases, later, earlier) == builds_on(archive, later, earlier)
+  claim after_withdrawal.reaches(bases, later, earlier) == builds_on(archive, later, earlier)
 
   if archive.batch(later) is some(batch) {
     prove every base in batch.bases {
-      revisions.reaches(bases, base, earlier) == builds_on(archive, base, earlier)
+      after_withdrawal.reaches(bases, base, earlier) == builds_on(archive, base, earlier)
     } by {
       reaching_is_building(archive, bases, base, earlier)
     }
@@ -70,13 +70,13 @@ proof fn mended_is_left(
   require is_in_order(archive), archive.lists(cell, proposals), proposals.has(was)
   require archive.proposal(cell, gone.batch) == some(gone)
   require gone.revises.size == 0 or are_bases(archive, bases)
-  require revisions.is_mended(gone, proposals, bases, was, now)
+  require after_withdrawal.is_mended(gone, proposals, bases, was, now)
   claim is_left(archive, cell, gone.batch, now)
 
   prove archive.proposal(cell, was.batch) == some(was)
   prove every between: BatchNumber {
     if gone.revises.size > 0 {
-      revisions.reaches(bases, was.batch, between) == builds_on(archive, was.batch, between)
+      after_withdrawal.reaches(bases, was.batch, between) == builds_on(archive, was.batch, between)
     }
   } by {
     reaching_is_building(archive, bases, was.batch, between)

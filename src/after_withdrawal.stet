@@ -211,7 +211,7 @@ fn gather_along_chains(masks: [u64], bases: [List<BatchNumber>]) -> List<u64> {
   claim result.size == bases.size
   claim every later, mask in result {
     every bit in 0..mask_bits {
-      has_bit(mask, bit) == is_in_chain(masks, bases, BatchNumber(later), bit)
+      has_bit(mask, bit) == chain_has_bit(masks, bases, BatchNumber(later), bit)
     }
   }
 
@@ -220,7 +220,7 @@ fn gather_along_chains(masks: [u64], bases: [List<BatchNumber>]) -> List<u64> {
     invariant gathered.size == at
     invariant every later, mask in gathered {
       every bit in 0..mask_bits {
-        has_bit(mask, bit) == is_in_chain(masks, bases, BatchNumber(later), bit)
+        has_bit(mask, bit) == chain_has_bit(masks, bases, BatchNumber(later), bit)
       }
     }
 
@@ -229,7 +229,7 @@ fn gather_along_chains(masks: [u64], bases: [List<BatchNumber>]) -> List<u64> {
       invariant every i in 0..done { 0 <= Int(its_bases[i]) < min(at, masks.size) }
       invariant every bit in 0..mask_bits {
         has_bit(mask, bit) == any i in 0..done {
-          has_bit(masks[Int(its_bases[i])], bit) or is_in_chain(masks, bases, its_bases[i], bit)
+          has_bit(masks[Int(its_bases[i])], bit) or chain_has_bit(masks, bases, its_bases[i], bit)
         }
       }
 
@@ -243,7 +243,7 @@ fn gather_along_chains(masks: [u64], bases: [List<BatchNumber>]) -> List<u64> {
 }
 
 // Some batch that this one builds on has the bit.
-spec fn is_in_chain(
+spec fn chain_has_bit(
   masks: [u64],
   bases: [List<BatchNumber>],
   later: BatchNumber,
