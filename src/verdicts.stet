@@ -6,6 +6,14 @@
 
 pub type Verdict = rejected | held | adopted
 
+pub table worse_of(one: Verdict, other: Verdict) -> Verdict {
+  :rejected | _         => :rejected
+  _         | :rejected => :rejected
+  :held     | _         => :held
+  _         | :held     => :held
+  :adopted  | :adopted  => :adopted
+}
+
 // One batch. The numbers are positions in the list of cases.
 pub data Case {
   at_best: Verdict = :adopted,  // Its verdict if no other case stands in its way.

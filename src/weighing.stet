@@ -123,7 +123,7 @@ fn reweigh(edit state: State, changed: Set<BatchNumber>) {
   prove every number: BatchNumber { positions.has(number) == affected.has(number) }
   cases = cases_for(state, numbers, positions, affected)
   decided = verdicts.decide(cases)
-  prove every verdict: Verdict { decided[Int(verdict)] == verdict } by { cases verdict }
+  prove every verdict: Verdict { decided[stand_in_for(verdict)] == verdict } by { cases verdict }
   for at, number in numbers {
     invariant identical(state.facts(), facts)
     invariant every other: BatchNumber {
@@ -161,6 +161,9 @@ fn reweigh(edit state: State, changed: Set<BatchNumber>) {
 
 // The first cases are one for each verdict, and stand in for the batches that aren't affected.
 const stand_ins = Verdict.all.size
+
+// They're laid out as `Verdict.all` is, whatever order that has.
+fn stand_in_for(verdict: Verdict) -> Size { Size(Int(verdict)) }
 
 // Returns where each of these batches is among the cases.
 fn positions_of(numbers: [BatchNumber]) -> Map<BatchNumber, Size> {
@@ -299,7 +302,7 @@ fn Assessment.grounds(self) -> Grounds {
   }
 
   for dispute in @disputes {
-    if Int(dispute.clash.at_best) < Int(grounds.at_best) { grounds.at_best = dispute.clash.at_best }
+    grounds.at_best = verdicts.worse_of(grounds.at_best, dispute.clash.at_best)
     if dispute.clash.is_threatened {
       grounds.threats.push(dispute.other)
     } else if dispute.clash is :upsets_accepted {
@@ -324,7 +327,7 @@ fn Grounds.case(self, state: State, positions: Map<BatchNumber, Size>) -> Case {
 fn position_of(state: State, positions: Map<BatchNumber, Size>, number: BatchNumber) -> Size {
   claim result == position_in(state, positions, number)
 
-  positions.get(number) else Size(Int(state.verdict_of(number)))
+  positions.get(number) else stand_in_for(state.verdict_of(number))
 }
 
 pub fn assess(state: State, number: BatchNumber) -> Assessment {
