@@ -5,19 +5,16 @@ Run it in an empty folder, with the built server's path in PROGRAM and a free po
 """
 import os
 import random
-import shutil
 import sys
 
 sys.path.insert(0, os.path.join(os.path.dirname(__file__), "..", "test", "support"))
-from harness import Client, peak_megabytes, server
+from harness import Client, herbarium, peak_megabytes
 
 QUOTA = 200_000
 
 
-def fill_quota(per_batch, id_bytes, value_bytes):
+def fill_quota(specimens, per_batch, id_bytes, value_bytes):
     """Each field gets 20 rival values, from batches whose fields are drawn at random."""
-    specimens = [f"{number:0{id_bytes}}" for number in range(QUOTA // 20)]
-    Client("ana").catalog(specimens, name="label")
     peer, rng = Client("paris"), random.Random(per_batch)
     for turn in range(20):
         # A batch takes as long as all that it's linked to by ties, so those are kept to blocks.
@@ -37,8 +34,9 @@ def fill_quota(per_batch, id_bytes, value_bytes):
 for per_batch in [1, 2, 10, 1000]:
     for id_bytes, value_bytes in [(5, 2), (64, 500)]:
         print(f"{per_batch} to a batch, ids of {id_bytes} bytes, values of {value_bytes}", flush=True)
-        with server(["paris"], STET_MEMORY="512M") as process:
-            fill_quota(per_batch, id_bytes, value_bytes)
+        specimens = [f"{number:0{id_bytes}}" for number in range(QUOTA // 20)]
+        with herbarium({"paris": None}, specimens, STET_MEMORY="512M") as process:
+            fill_quota(specimens, per_batch, id_bytes, value_bytes)
             print(f"  stored in {peak_megabytes(process)} MB", flush=True)
 
             # Each has a connection of its own, which stays open.
@@ -47,4 +45,3 @@ for per_batch in [1, 2, 10, 1000]:
                 ana.ask("rank", source="paris", rank=rank)
                 assert set(ana.verdicts().values()) == {verdict}
             print(f"  ranked in {peak_megabytes(process)} MB", flush=True)
-        shutil.rmtree("data")
