@@ -1,118 +1,143 @@
 # Herbarium Trust Exchange
 
-A server that takes corrections to specimens' names, places and dates from other herbaria. It weighs
-rival batches by its curator's rankings for each source and plant family, applies the clear winners,
-holds ties for the curator, and tells its peers what it adopted.
+A herbarium's pressed plants have duplicates in collections around the world, and those collections
+often learn of a better name, place or date. This server takes their corrections and decides which to
+adopt, going by how far its own curator trusts each of them.
 
-## Running it
+Each of those collections is a **peer**. It sends its corrections in **batches**, and is their
+**source**. A batch may **build on** earlier ones, which are its **bases**, and together they form a
+**chain**. Every batch gets one **verdict**, so it's adopted, rejected or held as a whole. A clear
+winner is adopted at once, and a tie is held for the curator. Peers read the verdicts in the **news**,
+and every value can be traced to its batch or to the specimen's own **label**.
 
-    stet build
-    export CURATOR_TOKENS=ana:ana-0123456789abcdef
-    export PEER_TOKENS=kew:kew-0123456789abcdef,paris:paris-0123456789abcdef
-    NO_TLS=1 tmp/main --listen 127.0.0.1:7400
+## Try it
 
-For real use, make each token from 16 random bytes, and set `TLS_CERT` and `TLS_KEY` to PEM files in
-place of `NO_TLS`. The data is kept in `./data`, or the folder in `DATA`. To make corrections of your
-own, list your herbarium as a peer too.
+Build the server, and start it with one curator and two peers:
 
-After you restore a backup, tell each peer that it must read the news from 0, send its batches again,
-and repeat its withdrawals and confirmations too. Until it does, what it had withdrawn since the
-backup is back in force. A repeated withdrawal holds whatever others have built on its batch by then,
-so confirmations should come last. Any lock or unlock since the backup has to be made again too.
+```sh
+stet build
+export CURATOR_TOKENS=ana:ana-0123456789abcdef
+export PEER_TOKENS=kew:kew-0123456789abcdef,paris:paris-0123456789abcdef
+NO_TLS=1 tmp/main --listen 127.0.0.1:7400
+```
 
-The first start on data from before there was backing weighs every batch again before it listens,
-which took up to 11 s for a million corrections. Each verdict that changes is in the news. Once
-this program has written to the data, you can't count on an earlier one opening it, so take a backup
-first. Some earlier builds do open it if it has no lock.
+Then paste this into another bash. Ana catalogs a specimen and trusts Kew and Paris equally. They
+disagree about its name, so she has to choose. Each reply is shown as a comment.
 
-To try it, in another bash:
+```sh
+as() {
+  exec 3<>/dev/tcp/127.0.0.1/7400
+  printf '%s\n' '{"op":"hello","token":"'$1'-0123456789abcdef"}' "$2" >&3
+  head -n 2 <&3 | tail -n 1
+}
+as ana '{"op":"catalog","specimens":[{"id":"Mutis-512","family":"Rubiaceae","name":"Cinchona sp."}]}'
+# {"ok":true}
+as ana '{"op":"rank","source":"kew","rank":5}'
+# {"ok":true}
+as ana '{"op":"rank","source":"paris","family":"Rubiaceae","rank":5}'
+# {"ok":true}
+as kew '{"op":"submit","id":"1","corrections":[{"specimen":"Mutis-512","field":"name","value":"Cinchona pubescens"}]}'
+# {"batch":"kew/1","verdict":"adopted","reasons":[]}
+as paris '{"op":"submit","id":"1","corrections":[{"specimen":"Mutis-512","field":"name","value":"Cinchona lancifolia"}]}'
+# {"batch":"paris/1","verdict":"held","reasons":[{"why":"tied","other":"kew/1","specimen":"Mutis-512","field":"name"}]}
+as ana '{"op":"accept","batch":"paris/1"}'
+# {"accepted":["paris/1"]}
+as kew '{"op":"news"}'
+# {"news":[{"batch":"kew/1","verdict":"rejected"},{"batch":"paris/1","verdict":"adopted"}],"next":5,"more":false}
+as kew '{"op":"specimen","specimen":"Mutis-512"}'
+# {"specimen":"Mutis-512","family":"Rubiaceae","name":{"value":"Cinchona lancifolia","from":"paris/1"}}
+```
 
-    as() {
-      exec 3<>/dev/tcp/127.0.0.1/7400
-      printf '%s\n' '{"op":"hello","token":"'$1'-0123456789abcdef"}' "$2" >&3
-      head -n 2 <&3 | tail -n 1
-    }
-    as ana '{"op":"catalog","specimens":[{"id":"Mutis-512","family":"Rubiaceae","name":"Cinchona sp."}]}'
-    as ana '{"op":"rank","source":"kew","rank":5}'
-    as ana '{"op":"rank","source":"paris","family":"Rubiaceae","rank":5}'
-    as kew '{"op":"submit","id":"1","corrections":[{"specimen":"Mutis-512","field":"name","value":"Cinchona pubescens"}]}'
-    # {"batch":"kew/1","verdict":"adopted","reasons":[]}
-    as paris '{"op":"submit","id":"1","corrections":[{"specimen":"Mutis-512","field":"name","value":"Cinchona lancifolia"}]}'
-    # {"batch":"paris/1","verdict":"held","reasons":[{"why":"tied","other":"kew/1","specimen":"Mutis-512","field":"name"}]}
-    as ana '{"op":"accept","batch":"paris/1"}'
-    # {"accepted":["paris/1"]}
-    as kew '{"op":"news"}'
-    # {"news":[{"batch":"kew/1","verdict":"rejected"},{"batch":"paris/1","verdict":"adopted"}],"next":5,"more":false}
-    as kew '{"op":"specimen","specimen":"Mutis-512"}'
-    # {"specimen":"Mutis-512","family":"Rubiaceae","name":{"value":"Cinchona lancifolia","from":"paris/1"}}
+## Running it for real
 
-A peer can also give way on one field, so that the rest of its batch gets in:
+Make each token from 16 random bytes, and set `TLS_CERT` and `TLS_KEY` to PEM files in place of
+`NO_TLS`. To make corrections of your own, list your herbarium as a peer too.
 
-    as ana '{"op":"catalog","specimens":[{"id":"Mutis-7","family":"Rubiaceae"}]}'
-    as kew '{"op":"submit","id":"2","corrections":[{"specimen":"Mutis-7","field":"date","value":"1783"}]}'
-    as paris '{"op":"submit","id":"2","corrections":[{"specimen":"Mutis-7","field":"date","value":"1784"},{"specimen":"Mutis-7","field":"place","value":"Mariquita"}]}'
-    # {"batch":"paris/2","verdict":"held","reasons":[{"why":"tied","other":"kew/2","specimen":"Mutis-7","field":"date"}]}
-    as paris '{"op":"withdraw","id":"2","corrections":[{"specimen":"Mutis-7","field":"date"}]}'
-    # {"batch":"paris/2","verdict":"adopted","reasons":[]}
-    as kew '{"op":"specimen","specimen":"Mutis-7"}'
-    # {"specimen":"Mutis-7","family":"Rubiaceae","place":{"value":"Mariquita","from":"paris/2"},"date":{"value":"1783","from":"kew/2"}}
+The data is kept in `./data`, or in the folder that `DATA` names. Take a backup before you move to a
+new build, since an earlier one may not open the data afterward. If the data is from before there was
+backing, every batch is weighed again before the server listens, and any new verdict is in the news.
 
-The curator can lock a field that isn't open to opinion, and it then shows just what its label says:
-
-    as ana '{"op":"lock","specimen":"Mutis-512","field":"name"}'
-    # {"ok":true}
-    as kew '{"op":"submit","id":"3","corrections":[{"specimen":"Mutis-512","field":"name","value":"Remijia"}]}'
-    # {"batch":"kew/3","verdict":"rejected","reasons":[{"why":"locked","specimen":"Mutis-512","field":"name"}]}
-    as kew '{"op":"specimen","specimen":"Mutis-512"}'
-    # {"specimen":"Mutis-512","family":"Rubiaceae","name":{"value":"Cinchona sp.","from":"label"},"locked":["name"]}
+After you restore a backup, make any later locks and unlocks again. Tell each peer to read the news
+from 0, and to send again its batches, then its withdrawals, and last its confirmations. Until it
+does, what it had withdrawn since the backup is back in force.
 
 ## How batches are weighed
 
-A source's **rank** runs from 0 to 100, and is the one for the specimen's family in this herbarium's
-catalog, or else the source's general one, or else 0. Two batches are **rivals** if they give one
-field different values and neither builds on the other, however far back. A rival is a **threat** if
-it ranks at least as high on any field that they dispute. A batch **revises** one that it builds on
-if it changes a value of that batch's which its chain hadn't changed already.
+No verdict is final. Each is revisited whenever anything that it rests on changes.
+
+### Trust
+
+The curator gives each source a **rank** from 0 to 100. The rank for the specimen's family in this
+herbarium's catalog counts first, and then the source's general one. A source with neither ranks 0.
+
+Two batches are **rivals** if they give one field different values and neither builds on the other,
+however far back. That's so even if they have the same source. A rival is a **threat** if it ranks at
+least as high on any field that they dispute. A batch **revises** one that it builds on if it changes
+a value of that batch's which its chain hadn't changed already.
 
 - A batch is **rejected** if it builds on a rejected batch, if a threat is adopted, if its source has
   rank 0 for any of its corrections, or if it revises a higher-ranked source's unaccepted batch.
-- Otherwise it's **held** while a threat or a batch that it builds on is held, or if it revises
-  another source of equal rank or a batch that the curator accepted.
+- Otherwise it's **held** while a threat or a base is held, or if it revises another source of equal
+  rank or a batch that the curator accepted.
 - Otherwise it's **adopted**. No verdict can be its own grounds, so two batches that threaten each
   other are both held until something else rejects one.
-- The curator can reject any batch, or accept one, which then outranks every batch that isn't
-  accepted and may revise anything. It still needs the batches that it builds on.
-- Those are **backed** while the accept stands, however far back, unless they're accepted too. Take a
-  field that a backed batch disputes with a rival that's neither accepted nor backed. If the rival
-  ranks lower there, it's threatened as usual. Otherwise that field makes neither a threat, and the
-  rival is at best held, unless the backed batch is rejected anyway. In all else a backed batch is
-  weighed as any other, so the curator can still bring it down by accepting the rival.
-- A batch is at best held if it gives any field the same value as a batch from its own source on
-  which a curator's rejection stands, whichever arrived first. That doesn't apply if it's accepted or
-  backed, or if the rejected batch builds on it, however far back.
-- A source can **withdraw** corrections from its own batch, unless that has a ruling or is backed.
-  Everything is then as if the batch had been sent without them. A batch with nothing left is
-  rejected, and can't be accepted. A withdrawal is final and frees no quota, but the source may make
-  the same correction in a new batch.
-- Each batch from another source that already builds on that one, however far back, is then at best
-  held until its own source **confirms** it, unless it's accepted or backed. A later withdrawal holds
-  it again.
-- The curator can **lock** a field, which then shows its label's value, or nothing if the label has
-  none. A batch that gives it any other value is rejected, whole and with all that builds on it,
-  whenever it arrived and even if it's accepted or backed. It can't be accepted, but its source can
-  let the rest in by withdrawing that correction, as usual. A correction that gives just the label's
-  value is weighed and credited like any other.
-- A lock isn't a ruling, so it makes nothing a repeat and bars no withdrawal. It outlasts cataloguing
-  the specimen again, and then guards the new label. That can replace a locked value, but to empty
-  one the curator unlocks it first. Once a lock is lifted, everything is as if the field had never been
-  locked, with the same rulings.
 
-Verdicts are revisited whenever a batch arrives, is withdrawn from or is confirmed, or a ranking, a
-ruling, a family, a lock or a locked field's label changes.
+A field shows an adopted correction that no adopted batch has replaced, by building on it and giving
+another value. If there are several, they agree. The credit then goes to the source that ranks highest
+for the specimen today, and among equals to the first to arrive. If there are none, it shows its label.
 
-A value is credited to one of the field's adopted corrections, leaving out any that an adopted batch
-builds on and gives another value. `from` names the one whose source ranks highest for the specimen
-today, and among equals the first to arrive.
+### Rulings
+
+The curator can **reject** or **accept** any batch, and **reopen** it to take that **ruling** back. An
+accepted batch outranks every batch that isn't accepted, and may revise anything.
+
+It still needs all that it builds on, however far back, so those batches are **backed** while the accept
+stands, unless they're accepted too. Backing protects a batch from a rival that's neither accepted nor
+backed. On a field where that rival ranks lower, the backed batch is a threat to it as usual. On any
+other, neither is a threat, and the rival is at best held unless the backed batch is rejected anyway.
+In all else a backed batch is weighed like any other, so accepting the rival still brings it down.
+
+A batch that the curator rejected is **ruled out**. Any other from the same source that gives a field
+the same value is a **repeat**, whichever arrived first, unless the ruled-out batch builds on it. A
+repeat is at best held, unless it's accepted or backed.
+
+### Withdrawals
+
+A source can **withdraw** corrections from its own batch, unless that has a ruling or is backed.
+Everything is then as if the batch had been sent without them. A batch with nothing left is rejected,
+and can't be accepted. A withdrawal is final, but the source may make the correction in a new batch.
+
+Other sources may have built on that batch as it was, directly or not. Each of their batches is at best
+held until its source **confirms** it, unless it's accepted or backed. A later withdrawal holds it again.
+
+### Locks
+
+The curator can **lock** a field, which then shows its label's value, or nothing if the label has none.
+A batch that gives it any other value is rejected, whenever it arrived and even if it's accepted or
+backed. It can't be accepted, but its source can let the rest in by withdrawing that correction, as
+usual. A correction that gives just the label's value is weighed and credited like any other.
+
+A lock outlasts cataloguing the specimen again, and then guards the new label. It isn't a ruling, and
+once it's lifted, everything is as if the field had never been locked, with the same rulings.
+
+## What may surprise you
+
+- **Taking back an accept leaves its bases accepted.** An `accept` may rule on several batches, even
+  from a source of rank 0, but `reopen` and `reject` rule on one. Keep the list in the accept's reply,
+  and reopen each batch in it.
+- **Accepting the start of a chain can hold its accepted end.** A link that revises the start now
+  revises an accepted batch, so it's held with all that builds on it. Accept the end again.
+- **A withdrawal can bring back a value that you rejected.** Say that a chain gives a name as a, b and
+  then a again, and you reject its last batch. If b is withdrawn, the first batch's a is shown.
+- **An invisible character makes a different value.** Values are compared exactly, once they're trimmed
+  and their accents are composed. So a rejected name with U+200B added isn't a repeat, and can be adopted.
+- **A misspelled ranking is taken silently.** Ranking the source `kwe` or the family `Rubiacae` gets
+  `{"ok":true}` and changes no verdict. Check what `rankings` lists.
+- **A held repeat of a ruled-out value still holds a less trusted rival,** until you rule on one of them.
+- **A `confirm` also covers a withdrawal that its sender hasn't read yet.** So a peer should look at the
+  bases again before it confirms, even if it's only sending a `confirm` again.
+- **After a restore, an old `after` is refused only until the news has grown that far.** From then on,
+  a peer that wasn't told to read from 0 misses news with no error.
 
 ## The protocol
 
@@ -152,138 +177,103 @@ where from then on `withdrawn` says how many it has lost in all.
 A refusal is `{"error":…,"message":…}`, with a code from src/refusal.stet, and changes nothing. After
 `unsure`, or no reply, a write may have been saved, so send it again.
 
-A line may have 8 MiB, a list 1,000 items and a value 500 bytes. Each peer may correct one field of a
-specimen 20 times, and send 200,000 corrections and `builds_on` links in all (`--quota N`). A
-connection that sends nothing for five minutes is closed, so a follower should repeat its `follow`.
+## Limits
 
-A value or a label can't be blank. It's blank if it has only spaces, default-ignorable characters,
-format characters (category Cf), U+2800, U+FFFC and U+1D159. That's the limit: any other value is
-taken, however it prints. A blank that an earlier build saved is still shown.
+- A line may have 8 MiB, a list 1,000 items and a value 500 bytes.
+- Each peer may correct one field of a specimen 20 times, and send 200,000 corrections and `builds_on`
+  links in all, which `--quota N` changes. A withdrawn correction still counts toward both.
+- A value or a label can't be blank. It's blank if it has only spaces, default-ignorable characters,
+  format characters (category Cf), U+2800, U+FFFC and U+1D159. Any other is taken, however it prints.
+- A connection that sends nothing for five minutes is closed, so a follower should repeat its `follow`.
+- Each caller's reads are answered one at a time, however many connections it has, and so are its writes.
+- The server takes one connection for each 2 MB of its memory limit, which is `STET_MEMORY` or else the
+  machine's. One address on the Internet may hold half of those, and a private one all of them.
+
+**One caller's connections aren't limited, so a peer can fill the server.** At 512 MB that takes about
+250. Callers who are signed in are still answered, but until some close, a new connection gets
+`{"error":"unavailable","message":"the server is full, so try again later"}`. Peers are known, so one
+that abuses this can lose its token.
 
 ## Time and memory
 
-Each caller's reads are answered one at a time, however many connections it has, and so are its
-writes. While one peer read a large batch on 1,000 connections, the others waited under 0.1 s. The
-server takes one connection for each 2 MB of its memory limit, which is `STET_MEMORY` or else the
-machine's. One address on the Internet may hold half of those, and a private one all of them.
-A caller's connections aren't limited, so one peer can fill the server, and newcomers are then told
-that it's full. The remedy is to take away that peer's token.
+A write takes as long as all the batches that it could upset, and other callers wait for it. A write
+that runs out of memory gets no reply. **Five peers at full quota need 4 GB,** even with short values,
+though one can be ranked in 512 MB.
 
-**Five peers at full quota need 4 GB,** with one correction to a batch. That was measured with short
-values, and 100 tied ones on each of 10,000 fields. The data took 190 MB, but ranking a peer took the
-server to 3.2 GB, for up to 10 s. One peer at full quota could be ranked within 512 MB, even with the
-longest ids and values. A write that runs out of memory gets no reply.
+The scripts below measured these times on a four-core machine. To run one, start it in an empty folder,
+with the built server's path in `PROGRAM` and a free port in `PORT`.
 
-With five peers at full quota, a write took up to 5 s if each field had few corrections, and 20 s if
-10,000 fields had about 100 each. That grows with the square of a field's corrections, and nearer the
-cube when they form one chain: a ranking over 20 such fields took 0.02 s at 200 corrections each, and
-2 s at 800. Even a small batch takes as long as all the batches that it could upset. Other callers
-wait for a write.
+| Load | Time | Script |
+|-|-|-|
+| Sending a chain of 50,000 batches that differs from no earlier correction | 3 s | test/agreeing_chain.py |
+| The slowest single writes, with five peers at full quota | 10 s | slow/full_quota.py |
+| A ranking over 20 fields, each with a chain of 200 corrections, or of 800 | 0.02 s, or 2 s | slow/known_costs.py |
+| Sending a chain of 10,000 that outranks separate batches, or another chain | 13 s, or 2 minutes | slow/known_costs.py |
+| Withdrawing a chain of 10,000, a batch at a time | 1 to 2 minutes | slow/known_costs.py |
 
-Sending a chain takes time in step with its length, so long as it differs from no earlier correction
-to its fields: 3 s for 50,000 one-correction batches. These grow with about the square of the length:
-- Sending a chain that outranks another peer's values took 17 s for 10,000 batches and 50 s for 20,000.
-  If that peer's were a chain too, it took 104 s and 419 s.
-- Sending a chain whose second half revises its first took 5 s for 10,000 and 23 s for 20,000.
-- Withdrawing a chain batch by batch took 18 s for 5,000 and 69 s for 10,000, newest first. Oldest
-  first, it took 29 s and 119 s.
+The last two grow with about the square of the chain's length, and so does sending a chain that revises
+its own values from far back.
 
-The heaviest withdrawal that was tried took 14 s. It took 999 corrections, each of which revised 95
-others, from under a chain of 445,000 batches. Confirming one peer's fifth of that chain took 1 s.
-Locking or unlocking one field took up to 16 s, where a chain that revised 10,000 fields rested on it.
+## What's proved, and what's only tested
 
-## What's proved, and what isn't
+`stet prove` checks the proofs, and `stet test --scripts` runs the tests.
 
-Throughout, two values are the same only if they match exactly, once they're trimmed and their accents
-are composed. So one with an invisible character added is a different value, and isn't a repeat.
-
-**Proved of everything that's saved,** whatever requests led to it, including any kind that's added
-later (src/guarantees.stet, and the last two rules in `State.rules`):
-- A batch is never adopted without all that it builds on, however far back.
-- If two adopted batches give a field different values, one builds on the other.
-- No verdict is stale. Each follows from today's ranks, families, rulings, locks and labels, and the
-  verdicts on its bases and rivals (src/policy.stet).
-- A batch is rejected for as long as the curator's rejection stands. So is one whose source has rank 0
-  for any of its corrections, unless it's accepted.
-- A batch that gives a locked field anything but its label's value is rejected, even if it's accepted.
-- A locked field whose label has a value is never left without one.
-- A batch never wins against a rival of equal or higher rank, unless it's accepted, or it's backed and
-  the rival is neither accepted nor backed, or the rival is rejected for some other reason.
+**These are proved of everything that's saved,** whatever requests led to it:
+- A batch is never adopted without all that it builds on, and two rivals are never both adopted.
+- No verdict is stale. Each follows from today's ranks, families, rulings, locks and labels, and from
+  the verdicts on its bases and rivals.
+- A batch is rejected if it's ruled out, has nothing left or contradicts a lock. So is one whose source
+  has rank 0 for any of its corrections, unless it's accepted.
+- A batch never wins against a rival of equal or higher rank, unless it's accepted, its backing protects
+  it, or the rival is rejected for some other reason.
 - Two rivals of equal rank are both held, unless one is accepted or is rejected for some other reason,
   or just one is backed.
-- A rival of a backed batch is never adopted, unless it's accepted or backed too, or the backed
-  batch is rejected.
-- A batch that repeats a correction of its source's that the curator rejected is never adopted,
-  unless it's accepted or backed, or the rejected batch builds on it.
-- Revising another source's value takes a higher rank, or the curator. Unless the curator accepted
-  one of the two, revising an equal is at best held, and revising a better source is rejected.
-- A withdrawn correction never gives a field its value or disputes one, and revises nothing, nor does
-  anything revise it. A batch with nothing left is rejected.
-- A batch that awaits its source's confirmation is never adopted, unless it's accepted or backed.
-- A clear winner is adopted. That's a batch with no ruling, whose bases are adopted, and which:
-  - has something left, and awaits no confirmation
-  - has no correction that ranks 0, contradicts a lock or repeats what the curator rejected
-  - outranks every correction that it differs from, none of which is accepted or a backed rival.
-- Corrections that agree never stand in each other's way, except as a repeat of a rejected one.
-- The server's own records of what revises what, which batches are backed, and which repeats a
-  rejected batch builds on, always match the batches and rulings (src/lineage.stet, src/backing.stet
-  and src/repeats.stet).
+- A repeat, a batch that awaits confirmation, and a rival of a backed batch that isn't rejected are
+  never adopted, unless they're accepted or backed themselves.
+- Revising another source's value takes a higher rank, or the curator's accept. If neither batch is
+  accepted, revising a better source is rejected.
+- A withdrawn correction never gives a field its value, and has no part in any dispute or revision.
+- A locked field whose label has a value is never left without one.
+- Corrections that agree never stand in each other's way, except as a repeat.
+- A clear winner is adopted. That's a batch with no ruling and with adopted bases, which outranks every
+  correction that it differs from, and which nothing else above stands against: another batch's ruling
+  or backing, a lock, a withdrawal or a rank of 0.
 
-**Proved of single requests:**
+**These are proved of single requests:**
 - A new batch is stored under its sender's name, with just the corrections and bases that were sent.
-- A withdrawal takes just the corrections that it covers, from its sender's own batch, and every other
-  keeps its value. It takes none from a batch that has a ruling or is backed. If it takes any, the
-  batches that other sources have built on that one must be confirmed, and it adds no others to that
-  wait. If it takes none, it changes nothing.
+- A withdrawal takes just the corrections that it covers, from its sender's own batch, and none from
+  one that has a ruling or is backed. If it takes any, just the batches that other sources have built on
+  that one start to await confirmation. If it takes none, it changes nothing.
 - A confirmation ends that wait for just the sender's own batches in the chain that it names.
-- Only a withdrawal changes what's withdrawn, and only those two change what awaits confirmation.
-- No `submit`, `withdraw` or `confirm` changes the catalog, a ranking, a ruling or the verdict on an
-  accepted batch.
-- A value that's shown is the one that the credited batch gave that field. That batch is adopted,
-  and no adopted batch has replaced its correction. No other such batch ranks higher, or ranks the
-  same and arrived earlier. If no adopted batch corrects the field, the value is the label's.
-- Each correction that's left in an adopted batch is shown, unless an adopted batch that builds on it
-  has replaced that.
-- A locked field shows its label's value, or nothing if the label has none, and `locked` lists just
-  the fields that are locked.
-- A `lock` or an `unlock` sets just that field's lock, and changes no catalog entry, ranking or ruling,
-  nor anything that a peer sent. No other request changes a lock.
-- A curator's `catalog` is refused just if a specimen's last entry would take a locked field's value
-  away, and then changes nothing. The refusal's code and message are only tested.
+- No peer's request changes the catalog, a ranking, a ruling, a lock or the verdict on an accepted batch.
+- Apart from the verdicts, each of the curator's requests changes only the catalog, only the rankings,
+  only the rulings or only the locks, and what it asked for is stored. A `lock` or `unlock` touches no
+  other field's lock, and a `reject` or `reopen` doesn't change whether another batch is accepted or
+  ruled out.
+- A `catalog` is refused just if it would take a locked field's value away, and then changes nothing.
+- An `accept` that isn't refused leaves its batch adopted, though the curator's later requests can still
+  bring it down.
+- A field's value and credit are as "Trust" says, so each correction that's left in an adopted batch is
+  shown unless another has replaced it. A locked field shows its label, and `locked` lists just those.
 - The verdict that's given with a batch's reasons is the one that's stored for it.
-- A catalog entry or a ranking is stored as given, and so is whether a batch is accepted or rejected.
-  A `reject` or a `reopen` doesn't change that for any other batch. That these requests leave the
-  rest of the catalog, rankings and rulings alone is only tested.
-- An `accept` that isn't refused leaves its batch adopted. A curator's later request can still bring
-  it down: a lock, say, or a ranking or a ruling that stops one of its bases.
-- Among the batches that one change revisits, no verdict rests on circular grounds, as it would if one
-  side of a tie were adopted just because the other was rejected for losing to it (src/verdicts.stet).
+- Among the batches that one change revisits, no verdict is its own grounds.
 
-**Where the proofs stop.** They start from an empty store, or from the earlier program's data once
-it's weighed again (src/upgrade.stet). That assumes that its batches, catalog and rulings are sound,
-and nothing checks those, or hand-edited data, at startup. They assume that the store's tables and
-indexes work. They begin at a parsed request from a signed-in caller and end before the reply is
-written, so they don't cover sign-in, JSON, tidying and checking values, or src/talk.stet passing on
-the right arguments. They don't say that a request is ever answered, how much time or memory it takes,
-or that a fair one isn't refused.
+**The proofs have limits.** They begin at a parsed request from a signed-in caller, and end before the
+reply is written. So they don't cover sign-in, JSON, the checks on values, or handing each request to
+the right function. They don't say that a request is ever answered, what it costs, or that a fair one
+isn't refused. They assume that the store's tables and indexes work, and that any data from an earlier
+build is sound. Nothing checks that, or hand-edited data, at startup.
 
-**Checked on every change,** which isn't saved if one is broken: no batch is adopted without its
-bases, no two rivals are both adopted, no batch is removed or left without a verdict, nothing that a
-peer sent is altered except by being marked as withdrawn, no withdrawal is undone, and every change
-of verdict takes a new place in the news.
+**These are checked on every change,** which isn't saved if one is broken. No batch is adopted without
+its bases or beside a rival, and none is removed or left without a verdict. Nothing that a peer sent is
+altered, except by being marked as withdrawn, and no withdrawal is undone. Every change of verdict takes
+a new place in the news.
 
-**Only tested,** against a plain model on random histories of names, places, dates, labels, families,
-ranks, rulings, locks, withdrawals and confirmations:
-- the reasons, the history in a trace, and what a peer reads in the news
-- which bases an `accept` covers, and when it's blocked
-- that fair batches and withdrawals are taken, and a batch isn't held for a withdrawal that came
-  before it
-- that no verdict comes to rest on circular grounds over several changes, that arrival order doesn't
-  otherwise change a verdict, and that a lock leaves no mark on one once it's lifted.
+**Everything else is only tested.** Random histories are compared with a plain model of the rules above.
+That covers the reasons, traces and news, which bases an `accept` rules on and when it's blocked, and
+that fair requests are taken. It also covers that a `catalog` or a `rank` leaves the other specimens and
+rankings alone, and that neither the order of arrival, a lifted lock nor a series of changes leaves a
+wrong verdict. Other tests cover sign-in and roles, the other replies, the limits, callers who act at
+once or crowd others out, crashes, bad disks, old data, and this page's example and surprises.
 
-Other tests cover sign-in and roles, including that a peer can't lock or unlock. They also cover what
-`batch`, `held` and `rankings` list, batches that are sent again, quotas, the times of withdrawals,
-paging, callers that act at once or crowd others out, crashes and bad disks, and that old data is
-weighed again before the server listens. Which values are blank is tested on every character. Scripts
-test that one caller's reads don't hold up the others, that a peer can be distrusted in 512 MB, and that
-an agreeing chain is quick to send. Those in slow/ measure the heavy loads described above.
+To change the program, start with AGENTS.md, which has a map of the code and its words.
